@@ -1,0 +1,85 @@
+// The caller's description of a heating system.
+//
+// Nothing here has a `where`, because a value that broke one would abort the C program. Mistakes
+// are reported by `Invalid` instead.
+
+pub data Radiator {
+  // The flow that the room needs, which has to be above zero.
+  need: F64,
+  // The settings that are marked on its valve, in any order, leaving out any that shuts it. This is
+  // empty if there's nothing to adjust.
+  marks: List<F64>,
+}
+
+// A `pipe` is anything with a fixed resistance, such as a boiler, a fitting or a bypass valve.
+pub type Kind = pipe | pump | radiator(Radiator)
+
+// Something that carries water between two junctions, which can have any numbers. A flow is
+// positive if it runs from `from` to `to`, and that's the way that a pump pushes.
+pub data Part { from: Int, to: Int, kind: Kind }
+
+pub data System {
+  // Everywhere else, a part is named by its position in this list.
+  parts: List<Part>,
+  // How much the flows into a junction may differ from the flows out of it.
+  tolerance: F64,
+}
+
+// A mistake in what the caller passed. Each number is the position of the part at fault.
+pub type Invalid =
+  | bad_tolerance
+  | no_pump
+  | no_radiator
+  | joined_to_itself(Size)
+  | bad_need(Size)
+  | bad_mark(Size)
+  | wrong_setting_count
+  | no_such_setting(Size)
+
+pub Invalid is Shown {
+  fn text(self) -> Text {
+    match self {
+      :bad_tolerance => "the tolerance has to be a finite number above zero"
+      :no_pump => "the system has no pump"
+      :no_radiator => "the system has no radiator"
+      :joined_to_itself(at) => "part {at} starts and ends at the same junction"
+      :bad_need(at) => "part {at} has to need a finite flow above zero"
+      :bad_mark(at) => "part {at} has a mark that isn't a finite number"
+      :wrong_setting_count => "there has to be one setting for each part"
+      :no_such_setting(at) => "part {at} doesn't have the setting that it was given"
+    }
+  }
+}
+
+// Returns the flow that a radiator needs, or none for any other part.
+pub fn Part.need(self) -> F64? {
+  if @kind is :radiator(radiator) { radiator.need } else { none }
+}
+
+// Whether the part can be set this way. Only a part that has no marks has the setting none.
+pub fn Part.has_setting(self, setting: F64?) -> Bool {
+  :radiator(radiator) = @kind else return setting is none
+  if setting is some(mark) { radiator.marks.has(mark) } else { radiator.marks.is_empty() }
+}
+
+pub fn System.validate(self) fails Invalid {
+  if not is_positive(@tolerance) { fail :bad_tolerance }
+  if not @parts.any(part => part.kind is :pump) { fail :no_pump }
+  if not @parts.any(part => part.kind is :radiator(_)) { fail :no_radiator }
+
+  for at, part in @parts {
+    if part.from == part.to { fail :joined_to_itself(at) }
+    :radiator(radiator) = part.kind else continue
+    if not is_positive(radiator.need) { fail :bad_need(at) }
+    if not radiator.marks.all(mark => mark.is_finite()) { fail :bad_mark(at) }
+  }
+}
+
+pub fn System.validate_settings(self, settings: [F64?]) fails Invalid {
+  if settings.size != @parts.size { fail :wrong_setting_count }
+  for at, part in @parts {
+    if not part.has_setting(settings[at]) { fail :no_such_setting(at) }
+  }
+}
+
+fn is_positive(number: F64) -> Bool { number.is_finite() and number > 0.0 }
