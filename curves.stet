@@ -1,0 +1,78 @@
+// Reads the caller's product data, and extends each curve to flows in either direction.
+
+import ./heating { Part }
+
+// Given a part's position, its setting and a flow, returns the pressure that a pump adds, or that
+// any other part loses. The flow is never negative, and is only zero for a pump.
+pub type Curves = fn(Size, F64?, F64) -> F64
+
+// A question that the curves gave an impossible answer to.
+pub data BadAnswer { part: Size, setting: F64?, flow: F64, pressure: F64 }
+
+// Why a valid system has no result.
+pub type Unsolved =
+  // A pressure wasn't finite, or something other than a pump lost less than nothing.
+  | bad_answer(BadAnswer)
+  // No flows were found that balance at this junction.
+  | unbalanced_junction(Int)
+  // No flows were found that agree with the curve of the part at this position.
+  | off_curve(Size)
+
+pub Unsolved is Shown {
+  fn text(self) -> Text {
+    match self {
+      :bad_answer(answer) => {
+        "part {answer.part} can't have a pressure of {answer.pressure} at a flow of {answer.flow}"
+      }
+      :unbalanced_junction(junction) => "the flows don't balance at junction {junction}"
+      :off_curve(at) => "the flows don't agree with the curve of part {at}"
+    }
+  }
+}
+
+// One part at one setting.
+pub data Curve { part: Size, setting: F64?, is_pump: Bool }
+
+// A point on a curve, and the slope there.
+pub data Tangent { drop: F64, slope: F64 }
+
+pub fn curves_at(parts: [Part], settings: [F64?]) -> List<Curve> {
+  List.filled_by(parts.size, at => {
+    Curve { part: at, setting: settings[at], is_pump: parts[at].kind is :pump }
+  })
+}
+
+// Returns how far the pressure falls from the part's start to its end, for a flow in either
+// direction. That's negative for a pump that's doing its job.
+pub fn Curve.drop(self, flow: F64, ask: Curves) -> F64 fails Unsolved {
+  if not @is_pump {
+    // Friction formulas often divide by the flow, so they aren't asked about zero.
+    return if flow == 0.0 { 0.0 } else { @answer(flow.abs(), ask).copysign(flow) }
+  }
+
+  added = @answer(flow.abs(), ask)
+  if flow >= 0.0 { return -added }
+
+  // A stronger pump is forcing water backward through this one, whose casing resists that as well.
+  at_rest = @answer(0.0, ask)
+  -(at_rest + (at_rest - added).abs())
+}
+
+// Returns the tangent of the curve as it would be drawn with straight lines between the multiples
+// of `spacing`. That turns a jump into a steep ramp, which Newton's method can land on. Real curves
+// do jump, where a bypass valve opens or a pipe's flow turns turbulent.
+pub fn Curve.tangent(self, flow: F64, spacing: F64, ask: Curves) -> Tangent fails Unsolved {
+  cell = (flow / spacing).floor()
+  low = @drop(cell * spacing, ask)
+  slope = (@drop((cell + 1.0) * spacing, ask) - low) / spacing
+  Tangent { drop: low + slope * (flow - cell * spacing), slope }
+}
+
+fn Curve.answer(self, flow: F64, ask: Curves) -> F64 fails Unsolved {
+  pressure = ask(@part, @setting, flow)
+  if not pressure.is_finite() or (pressure < 0.0 and not @is_pump) {
+    fail :bad_answer(BadAnswer { part: @part, setting: @setting, flow, pressure })
+  }
+
+  pressure
+}

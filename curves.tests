@@ -1,0 +1,30 @@
+const pipe = Curve { part: 3, setting: none, is_pump: false }
+const pump = Curve { part: 0, setting: none, is_pump: true }
+
+test "a pipe resists flow in either direction, and isn't asked about no flow" {
+  expect pipe.drop(3.0, (_, _, flow) => flow * flow) == 9.0
+  expect pipe.drop(-3.0, (_, _, flow) => flow * flow) == -9.0
+  expect pipe.drop(0.0, (_, _, _) => F64.nan()) == 0.0
+}
+
+test "a pump adds less as its flow grows, and resists being driven backward" {
+  (flow, drop) = each((0.0, -100.0), (3.0, -91.0), (11.0, 21.0), (-3.0, -109.0))
+  expect pump.drop(flow, (_, _, asked) => 100.0 - asked * asked) == drop
+}
+
+test "the curves are told which part and setting is meant" {
+  valve = Curve { part: 7, setting: 2.5, is_pump: false }
+  expect valve.drop(1.0, (part, setting, _) => F64(part) + (setting else 0.0)) == 9.5
+}
+
+test "a jump becomes a ramp" {
+  expect pipe.tangent(0.125, 0.5, (_, _, _) => 100.0) == Tangent { drop: 25.0, slope: 200.0 }
+  expect pipe.tangent(-0.125, 0.5, (_, _, _) => 100.0) == Tangent { drop: -25.0, slope: 200.0 }
+  expect pipe.tangent(0.75, 0.5, (_, _, _) => 100.0) == Tangent { drop: 100.0, slope: 0.0 }
+}
+
+test "an impossible answer is reported with its part" {
+  answer = each(F64.nan(), F64.infinity(), -1.0)
+  expect pipe.drop(-2.0, (_, _, _) => answer) fails :bad_answer(BadAnswer { part: 3, .. })
+  expect pump.drop(2.0, (_, _, _) => F64.nan()) fails :bad_answer(BadAnswer { part: 0, .. })
+}

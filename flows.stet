@@ -1,0 +1,153 @@
+// Finds the flows by Newton's method. It only proposes them, and prediction.stet checks the result.
+//
+// Each step replaces every curve by its tangent, and solves that linear network. The steady flows
+// are the ones that minimize the sum of the areas under the curves, so a step that overshoots is
+// shortened to near the least sum along it.
+
+import ./curves { Curve, Curves, Tangent, Unsolved, curves_at }
+import ./heating { System }
+import ./network { Network }
+
+// The curves are first drawn coarsely, so that their jumps are gentle, and then this many times
+// more finely in each pass.
+const refinement = 16.0
+
+// A pass usually takes two or three steps. These only end a search that's getting nowhere.
+const max_steps = 200
+const max_halvings = 60
+
+// A part with a flat curve would have an infinite conductance. This is the least slope that a step
+// supposes, as a fraction of the pump's pressure over the total need. It doesn't alter the
+// solution.
+const least_slope = 1e-8
+
+// The last pass ends when each part is this near its curve, as a fraction of the pump's pressure.
+const pressure_precision = 1e-9
+
+// Keeps the latest solution, which is a good start for the next when only a few valves have moved.
+pub type Solver {
+  pub readonly flows: List<F64>,
+  // The fall in pressure along each part. These add up to zero around any loop.
+  pub readonly drops: List<F64>,
+  // The most that any pump adds at no flow.
+  pub readonly pump_pressure: F64,
+  pub readonly network: Network,
+  total_need: F64,
+  coarsest: F64,
+  finest: F64,
+}
+
+// The system has to be valid.
+pub fn Solver.new(system: System, ask: Curves) -> Solver fails Unsolved {
+  var pump_pressure = 0.0
+  for at, part in system.parts {
+    if part.kind is not :pump { continue }
+    pump = Curve { part: at, setting: none, is_pump: true }
+    pump_pressure = max(pump_pressure, pump.drop(0.0, ask).abs())
+  }
+
+  needs = system.parts.filter_map(part => part.need())
+  least_need = needs.min() else panic("a valid system has a radiator")
+  Solver {
+    flows: List.filled(system.parts.size, 0.0),
+    drops: List.filled(system.parts.size, 0.0),
+    pump_pressure,
+    network: Network.new(system.parts),
+    total_need: needs.sum(),
+    coarsest: least_need / 2.0,
+    // A loose tolerance mustn't blur whether a radiator is short.
+    finest: min(system.tolerance / 2.0, least_need / 1000.0),
+  }
+}
+
+pub fn Solver.solve(edit self, curves: [Curve], ask: Curves) fails Unsolved {
+  var spacing = @coarsest
+  while spacing > @finest {
+    @settle(curves, spacing, ask)
+    spacing /= refinement
+  }
+
+  @settle(curves, @finest, ask)
+}
+
+fn Solver.settle(edit self, curves: [Curve], spacing: F64, ask: Curves) fails Unsolved {
+  var tangents = tangents_at(curves, @flows, spacing, ask)
+  for _ in 0..max_steps {
+    if @is_settled(tangents, spacing) { return }
+    (changes, drops) = @newton_step(tangents)
+    if not changes.all(change => change.is_finite()) { return }
+    @drops = drops
+    tangents = @advance(curves, tangents, changes, spacing, ask)
+  }
+}
+
+fn tangents_at(curves: [Curve], flows: [F64], spacing: F64, ask: Curves) -> List<Tangent>
+    fails Unsolved {
+  List.filled_by(curves.size, at => curves[at].tangent(flows[at], spacing, ask))
+}
+
+fn Solver.is_settled(self, tangents: [Tangent], spacing: F64) -> Bool {
+  for at, tangent in tangents {
+    // A coarse pass only has to get close. In the last, a steep ramp still magnifies rounding.
+    flow_error = if spacing > @finest { spacing / 10.0 } else { @flows[at].abs() * 1e-14 }
+    allowed = @pump_pressure * pressure_precision + tangent.slope.abs() * flow_error
+    if not ((tangent.drop - @drops[at]).abs() <= allowed) { return false }
+  }
+
+  true
+}
+
+// Returns the change in each flow, and the new drops, that would solve the system if every curve
+// were its tangent. It solves for corrections, so that rounding shrinks along with them.
+fn Solver.newton_step(self, tangents: [Tangent]) -> (List<F64>, List<F64>) {
+  floor = least_slope * @pump_pressure / @total_need
+  conductances = tangents.map(tangent => 1.0 / max(tangent.slope, floor))
+  count = tangents.size
+  pushes = List.filled_by(count, at => conductances[at] * (@drops[at] - tangents[at].drop))
+  pushed = List.filled_by(count, at => @flows[at] + pushes[at])
+  corrections = @network.balancing_drops(pushed, conductances)
+  (
+    List.filled_by(count, at => pushes[at] + conductances[at] * corrections[at]),
+    List.filled_by(count, at => @drops[at] + corrections[at]),
+  )
+}
+
+// Makes as much of the changes as helps, and returns the tangents at the new flows.
+fn Solver.advance(
+  edit self,
+  curves: [Curve],
+  tangents: [Tangent],
+  changes: [F64],
+  spacing: F64,
+  ask: Curves,
+) -> List<Tangent> fails Unsolved {
+  start = copy @flows
+  near_level = @gradient(tangents, changes).abs() / 4.0
+
+  // No flow grows much in one step, so the curves aren't asked about absurd ones.
+  reach = max(@total_need, largest(start))
+  var low = 0.0, high = min(1.0, reach / largest(changes)), fraction = high, halvings = 0
+  loop {
+    @flows = List.filled_by(start.size, at => start[at] + fraction * changes[at])
+    reached = tangents_at(curves, @flows, spacing, ask)
+    gradient = @gradient(reached, changes)
+    is_far_enough = halvings == 0 or gradient >= -near_level
+    if (gradient <= near_level and is_far_enough) or halvings == max_halvings { return reached }
+    if gradient > 0.0 { high = fraction } else { low = fraction }
+    fraction = (low + high) / 2.0
+    halvings += 1
+  }
+}
+
+// How fast the sum of the areas grows as the changes are made. It's positive after an overshoot.
+fn Solver.gradient(self, tangents: [Tangent], changes: [F64]) -> F64 {
+  var total = 0.0
+  for at, change in changes { total += change * (tangents[at].drop - @drops[at]) }
+  total
+}
+
+fn largest(numbers: [F64]) -> F64 {
+  var most = 0.0
+  for number in numbers { most = max(most, number.abs()) }
+  most
+}

@@ -1,0 +1,56 @@
+// Builds heating systems for the other tests. Flows are in litres an hour, and pressures in
+// pascals.
+
+import ./heating { Kind, Part, Radiator, System }
+
+// A product's pressure is `at_rest + resistance * flow²`, and a valve adds `(flow / mark)²` to
+// that.
+pub data Product { at_rest: F64, resistance: F64 }
+
+pub data House {
+  system: System = System { parts: [], tolerance: 0.01 },
+  products: List<Product> = [],
+}
+
+pub fn House.pressure(self, part: Size, setting: F64?, flow: F64) -> F64 {
+  valve = if setting is some(mark) { (flow / mark).powi(2) } else { 0.0 }
+  @products[part].at_rest + @products[part].resistance * flow * flow + valve
+}
+
+fn House.add(edit self, from: Int, to: Int, kind: Kind, at_rest: F64, resistance: F64) {
+  @system.parts.push(Part { from, to, kind })
+  @products.push(Product { at_rest, resistance })
+}
+
+pub fn House.pump(edit self, from: Int, to: Int, pressure: F64, droop: F64 = 0.0) {
+  @add(from, to, :pump, pressure, -droop)
+}
+
+pub fn House.pipe(edit self, from: Int, to: Int, resistance: F64, opens_at: F64 = 0.0) {
+  @add(from, to, :pipe, opens_at, resistance)
+}
+
+pub fn House.radiator(
+  edit self,
+  from: Int,
+  to: Int,
+  need: F64,
+  resistance: F64,
+  marks: [F64] = [],
+) {
+  @add(from, to, :radiator(Radiator { need, marks }), 0.0, resistance)
+}
+
+// Every valve at its largest mark.
+pub fn House.wide_open(self) -> List<F64?> {
+  @system.parts.map(part => if part.kind is :radiator(radiator) {
+    radiator.marks.max()
+  } else {
+    none
+  })
+}
+
+pub fn are_near(actual: [F64], expected: [F64], tolerance: F64 = 0.01) -> Bool {
+  actual.size == expected.size
+    and every at in 0..actual.size { actual[at].is_near(expected[at], tolerance) }
+}
