@@ -4,7 +4,7 @@
 // are the ones that minimize the sum of the areas under the curves, so a step that overshoots is
 // shortened to near the least sum along it.
 
-import ./curves { Curve, Curves, Tangent, Unsolved, curves_at }
+import ./curves { Curve, Curves, Tangent, Unsolved }
 import ./heating { System }
 import ./network { Network }
 

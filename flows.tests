@@ -1,3 +1,4 @@
+import ./curves { curves_at }
 import ./houses { House, are_near }
 
 fn solved_with(house: House, ask: Curves) -> List<F64> {

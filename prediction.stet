@@ -1,0 +1,147 @@
+// Checks the solver's flows, and names the radiators that they leave short.
+
+import ./curves { Curve, Curves, Unsolved, curves_at }
+import ./flows { Solver }
+import ./heating { Part, System }
+
+// How far a part's pressure may be from its curve, as a fraction of the strongest pump's.
+const pressure_tolerance = 1e-6
+
+// A radiator that gets less than it needs.
+pub data Shortfall {
+  part: Size,
+  // Its need, less the flow through it in either direction.
+  missing: F64,
+}
+
+pub data Prediction {
+  // The flow through each part, which is negative if it runs from `to` to `from`.
+  flows: List<F64>,
+  // How much lower the pressure is at each part's `to` than at its `from`.
+  drops: List<F64>,
+  // Every radiator that's short, in the order of the parts.
+  shortfalls: List<Shortfall>,
+}
+
+// The flows into a junction, less the flows out of it, among the first `count` parts.
+spec fn net_inflow(parts: [Part], flows: [F64], junction: Int, count: Int) -> F64 {
+  if count <= 0 or count > parts.size or count > flows.size { return 0.0 }
+  part = parts[count - 1]
+  before = net_inflow(parts, flows, junction, count - 1)
+  after_leaving = if part.from == junction { before - flows[count - 1] } else { before }
+  if part.to == junction { after_leaving + flows[count - 1] } else { after_leaving }
+}
+
+pub spec fn balances(system: System, flows: [F64]) -> Bool {
+  flows.size == system.parts.size and every part in system.parts {
+    net_inflow(system.parts, flows, part.from, flows.size).abs() <= system.tolerance
+      and net_inflow(system.parts, flows, part.to, flows.size).abs() <= system.tolerance
+  }
+}
+
+// A flow that isn't a number counts as short too.
+spec fn is_short(part: Part, flow: F64) -> Bool {
+  part.kind is :radiator(radiator) and not (flow.abs() >= radiator.need)
+}
+
+spec fn is_true_shortfall(shortfall: Shortfall, parts: [Part], flows: [F64]) -> Bool {
+  at = shortfall.part
+  at < parts.size
+    and at < flows.size
+    and is_short(parts[at], flows[at])
+    and parts[at].kind is :radiator(radiator)
+    and identical(shortfall.missing, radiator.need - flows[at].abs())
+}
+
+pub spec fn names_the_short(parts: [Part], flows: [F64], shortfalls: [Shortfall]) -> Bool {
+  flows.size == parts.size
+    and every shortfall in shortfalls { is_true_shortfall(shortfall, parts, flows) }
+    and every at in 0..parts.size {
+      if is_short(parts[at], flows[at]) { shortfalls.any(shortfall => shortfall.part == at) }
+    }
+}
+
+pub fn predict_with(
+  edit solver: Solver,
+  system: System,
+  settings: [F64?],
+  ask: Curves,
+) -> Prediction fails Unsolved {
+  claim if succeeds { balances(system, result.flows) }
+  claim if succeeds {
+    names_the_short(system.parts, result.flows, result.shortfalls)
+  }
+
+  curves = curves_at(system.parts, settings)
+  solver.solve(curves, ask)
+  check_junctions(system, solver.flows)
+  for at, curve in curves {
+    slack = solver.pump_pressure * pressure_tolerance
+    if not is_on_curve(curve, solver.flows[at], solver.drops[at], system.tolerance, slack, ask) {
+      fail :off_curve(at)
+    }
+  }
+
+  Prediction {
+    flows: solver.flows,
+    drops: solver.drops,
+    shortfalls: find_shortfalls(system.parts, solver.flows),
+  }
+}
+
+// This goes by the caller's own junction numbers, so that it trusts nothing of the solver's.
+fn check_junctions(system: System, flows: [F64]) fails Unsolved {
+  require flows.size == system.parts.size
+  claim succeeds == balances(system, flows)
+
+  var inflows = Map<Int, F64>()
+  for at, part in system.parts {
+    invariant every junction: Int {
+      identical(inflows.get(junction) else 0.0, net_inflow(system.parts, flows, junction, at))
+    }
+
+    inflows[part.from] = (inflows.get(part.from) else 0.0) - flows[at]
+    inflows[part.to] = (inflows.get(part.to) else 0.0) + flows[at]
+  }
+
+  for part in system.parts {
+    for junction in [part.from, part.to] {
+      inflow = inflows.get(junction) else 0.0
+      if not (inflow.abs() <= system.tolerance) { fail :unbalanced_junction(junction) }
+    }
+  }
+}
+
+// Whether the curve passes within `flow_slack` and `drop_slack` of this point. It takes both, since
+// a curve can be flat in one place and jump in another.
+fn is_on_curve(
+  curve: Curve,
+  flow: F64,
+  drop: F64,
+  flow_slack: F64,
+  drop_slack: F64,
+  ask: Curves,
+) -> Bool fails Unsolved {
+  at_flow = curve.drop(flow, ask)
+  if (drop - at_flow).abs() <= drop_slack { return true }
+
+  below = curve.drop(flow - flow_slack, ask)
+  above = curve.drop(flow + flow_slack, ask)
+  min(at_flow, min(below, above)) - drop_slack
+    <= drop
+    <= max(at_flow, max(below, above)) + drop_slack
+}
+
+fn find_shortfalls(parts: [Part], flows: [F64]) -> List<Shortfall> {
+  require flows.size == parts.size
+  claim names_the_short(parts, flows, result)
+
+  var shortfalls = List<Shortfall>()
+  for at, part in parts {
+    need = part.need() else continue
+    if flows[at].abs() >= need { continue }
+    shortfalls.push(Shortfall { part: at, missing: need - flows[at].abs() })
+  }
+
+  shortfalls
+}

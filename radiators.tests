@@ -1,0 +1,100 @@
+import random
+import ./houses { House, are_near }
+
+fn House.predicted(self, settings: [F64?]) -> Prediction {
+  predict(@system, settings, (part, setting, flow) => @pressure(part, setting, flow))
+}
+
+fn one_room(need: F64) -> House {
+  var house = House {}
+  house.pump(0, 1, 20_000.0)
+  house.radiator(1, 0, need, 1.0, [0.5, 1.0])
+  house
+}
+
+test "a prediction has the flows and pressures at the given settings" {
+  prediction = one_room(120.0).predicted([none, 1.0])
+  expect are_near(prediction.flows, [100.0, 100.0])
+  expect are_near(prediction.drops, [-20_000.0, 20_000.0])
+  expect prediction.shortfalls.map(shortfall => shortfall.part) == [1]
+  expect prediction.shortfalls[0].missing.is_near(20.0, 0.01)
+}
+
+test "a mistake in the input is refused" {
+  expect one_room(0.0).predicted([none, 1.0]) fails Invalid.bad_need(1)
+  expect one_room(50.0).predicted([none, 0.7]) fails Invalid.no_such_setting(1)
+}
+
+test "a pump that nothing resists is unsolved" {
+  var house = one_room(50.0)
+  house.pipe(1, 0, 0.0)
+  expect house.predicted([none, 1.0, none]) fails Unsolved.off_curve(_)
+}
+
+test "a curve that rises with every question is unsolved" {
+  var added = 20_000.0
+  expect predict(one_room(50.0).system, [none, 1.0], (part, _, flow) => {
+    added += 1_000.0
+    if part == 0 { added } else { flow * flow }
+  }) fails Unsolved.off_curve(_)
+}
+
+// Any parts between any junctions, with resistances that span eight powers of ten.
+fn tangle(seed: Int) -> House {
+  var rng = random.new(seed), house = House {}
+  junctions = rng.between(2, 12)
+  for at in 0..rng.between(2, 30) {
+    from = rng.below(junctions)
+    to = (from + 1 + rng.below(junctions - 1)) % junctions
+    resistance = F64(10).pow(8.0 * rng.float() - 6.0)
+    match if at < 2 { at } else { rng.below(8) } {
+      0 => house.pump(from, to, 60_000.0 * rng.float(), resistance)
+      1..=3 => house.radiator(from, to, 10.0 + 300.0 * rng.float(), resistance, [0.1, 0.4, 2.0])
+      4 => house.pipe(from, to, resistance, 20_000.0 * rng.float())
+      else => house.pipe(from, to, resistance)
+    }
+  }
+
+  house
+}
+
+// Checks a prediction against the two laws of a pipe network, with none of the library's code.
+fn House.expect_laws_hold(self, settings: [F64?], prediction: Prediction) {
+  parts = @system.parts
+  var inflows = Map<Int, F64>(), pressures = Map<Int, F64>()
+  for at, part in parts {
+    inflows.get_or_insert(part.from, 0.0) -= prediction.flows[at]
+    inflows.get_or_insert(part.to, 0.0) += prediction.flows[at]
+    least = @signed_drop(at, settings[at], prediction.flows[at] - @system.tolerance)
+    most = @signed_drop(at, settings[at], prediction.flows[at] + @system.tolerance)
+    expect least - 0.06 <= prediction.drops[at] <= most + 0.06
+  }
+
+  expect inflows.all((_, inflow) => inflow.abs() <= @system.tolerance)
+
+  // Each junction has one pressure, by whichever route it's reached.
+  for start in parts {
+    _ = pressures.get_or_insert(start.from, 0.0)
+    for _ in parts {
+      for at, part in parts {
+        drop = prediction.drops[at]
+        if pressures.get(part.to) is some(low) {
+          _ = pressures.get_or_insert(part.from, low + drop)
+        }
+
+        high = pressures.get(part.from) else continue
+        expect pressures.get_or_insert(part.to, high - drop).is_near(high - drop, 0.06)
+      }
+    }
+  }
+}
+
+fn House.signed_drop(self, part: Size, setting: F64?, flow: F64) -> F64 {
+  if @system.parts[part].kind is not :pump { return flow.sign() * @pressure(part, setting, flow) }
+  -@products[part].at_rest - @products[part].resistance * flow * flow.abs()
+}
+
+test "any tangle of pipes is solved" (seed: Int) {
+  house = tangle(seed)
+  house.expect_laws_hold(house.wide_open(), house.predicted(house.wide_open()))
+}
