@@ -54,3 +54,31 @@ pub fn are_near(actual: [F64], expected: [F64], tolerance: F64 = 0.01) -> Bool {
   actual.size == expected.size
     and every at in 0..actual.size { actual[at].is_near(expected[at], tolerance) }
 }
+
+// Like a presettable valve's Kv of 0.05 to 0.9.
+pub const valve_marks: List<F64> = [0.16, 0.24, 0.36, 0.54, 0.8, 1.2, 1.9, 2.8]
+
+// A row of radiators along one pair of pipes. Part 0 is the pump, and room n's radiator is part 3n.
+pub fn terrace(rooms: Int, pump_pressure: F64, marks: [F64] = valve_marks) -> House {
+  var house = House {}
+  house.pump(0, 1, pump_pressure, 0.005)
+  for room in 1..=rooms {
+    house.pipe(room, room + 1, 0.01)
+    house.pipe(-room, 1 - room, 0.01)
+    house.radiator(room + 1, -room, 80.0, 0.02, marks)
+  }
+
+  house
+}
+
+// Each radiator's flow over its need.
+pub fn House.shares(self, flows: [F64]) -> List<F64> {
+  var shares = List<F64>()
+  for at, part in @system.parts {
+    if part.kind is :radiator(radiator) { shares.push(flows[at].abs() / radiator.need) }
+  }
+
+  shares
+}
+
+pub fn unfairness(shares: [F64]) -> F64 { shares.sum(share => max(0.0, 1.0 - share).powi(2)) }

@@ -6,13 +6,34 @@ import ./curves { Curves, Unsolved }
 import ./flows { Solver }
 import ./heating { Invalid, System }
 import ./prediction { Prediction, balances, names_the_short, predict_with }
+import ./valves { are_marked, choose_settings }
 
-// Returns the flows at the given settings. There's one for each part: a mark for a radiator that
-// has marks, and none for anything else.
+pub data Plan {
+  // For each part, the mark to set its valve to, or none if it has no marks.
+  settings: List<F64?>,
+  // What happens at those settings.
+  prediction: Prediction,
+}
+
+// Chooses the tightest settings that give every radiator its need, or else shares out the shortage.
 //
 // `pressure` is given a part's position, its setting and a flow. It returns the pressure that a
 // pump adds, or that any other part loses, which for a radiator includes its valve. The flow is
 // never negative, and is only zero for a pump.
+export fn balance(system: System, pressure: Curves) -> Plan fails Invalid | Unsolved {
+  claim if succeeds { are_marked(system.parts, result.settings) }
+  claim if succeeds { balances(system, result.prediction.flows) }
+  claim if succeeds {
+    names_the_short(system.parts, result.prediction.flows, result.prediction.shortfalls)
+  }
+
+  system.validate()
+  trial = choose_settings(system, pressure)
+  Plan { settings: trial.settings, prediction: trial.prediction }
+}
+
+// Returns the flows at the given settings. There's one for each part: a mark for a radiator that
+// has marks, and none for anything else. `pressure` is as for `balance`.
 export fn predict(system: System, settings: [F64?], pressure: Curves) -> Prediction
     fails Invalid | Unsolved {
   claim if succeeds { balances(system, result.flows) }

@@ -1,8 +1,12 @@
 import random
-import ./houses { House, are_near }
+import ./houses { House, are_near, unfairness }
 
 fn House.predicted(self, settings: [F64?]) -> Prediction {
   predict(@system, settings, (part, setting, flow) => @pressure(part, setting, flow))
+}
+
+fn House.balanced(self) -> Plan {
+  balance(@system, (part, setting, flow) => @pressure(part, setting, flow))
 }
 
 fn one_room(need: F64) -> House {
@@ -22,6 +26,7 @@ test "a prediction has the flows and pressures at the given settings" {
 
 test "a mistake in the input is refused" {
   expect one_room(0.0).predicted([none, 1.0]) fails Invalid.bad_need(1)
+  expect one_room(0.0).balanced() fails Invalid.bad_need(1)
   expect one_room(50.0).predicted([none, 0.7]) fails Invalid.no_such_setting(1)
 }
 
@@ -97,4 +102,18 @@ fn House.signed_drop(self, part: Size, setting: F64?, flow: F64) -> F64 {
 test "any tangle of pipes is solved" (seed: Int) {
   house = tangle(seed)
   house.expect_laws_hold(house.wide_open(), house.predicted(house.wide_open()))
+}
+
+test "a plan's flows are the ones that its settings give" (seed: Int) {
+  house = tangle(seed)
+  plan = house.balanced()
+  house.expect_laws_hold(plan.settings, plan.prediction)
+  expect are_near(plan.prediction.flows, house.predicted(plan.settings).flows, 0.02)
+}
+
+test "a plan is never less fair than opening every valve" (seed: Int) {
+  house = tangle(seed)
+  wide_open = house.predicted(house.wide_open())
+  expect unfairness(house.shares(house.balanced().prediction.flows))
+    <= unfairness(house.shares(wide_open.flows)) + 1e-4
 }

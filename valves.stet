@@ -1,0 +1,134 @@
+// Chooses the valves' settings.
+//
+// The search starts with every valve at its tightest, and opens those of the radiators that are
+// worst off, a mark at a time, until no short radiator has a wider mark left. In a two-pipe system,
+// opening one valve only takes water from the others. So a radiator that's short now would be short
+// at this mark in any wider choice too, and the search can't pass a choice that suits every room.
+// If there's none, it keeps the fairest that it saw on the way.
+
+import ./curves { Curve, Curves, Unsolved }
+import ./flows { Solver }
+import ./heating { Part, System }
+import ./prediction { Prediction, Shortfall, balances, names_the_short, predict_with }
+
+// Radiators whose shares of their needs are this close count as equally badly off, and open
+// together. That keeps the number of trials from growing with the number of radiators.
+const share_step = 0.01
+
+// Some settings, and what they would do.
+pub data Trial { settings: List<F64?>, prediction: Prediction }
+
+// `ranking` has the position of each of a part's marks, tightest first. It's empty if there are
+// none.
+type Valve { ranking: List<Size>, notch: Size = 0 }
+
+pub spec fn are_marked(parts: [Part], settings: [F64?]) -> Bool {
+  settings.size == parts.size and every at in 0..parts.size { is_marked(parts[at], settings[at]) }
+}
+
+spec fn is_marked(part: Part, setting: F64?) -> Bool {
+  match (part.kind, setting) {
+    (:radiator(radiator), some(chosen)) => any mark in radiator.marks { identical(mark, chosen) }
+    (:radiator(radiator), none) => radiator.marks.size == 0
+    else => setting is none
+  }
+}
+
+spec fn is_sound(system: System, trial: Trial) -> Bool {
+  are_marked(system.parts, trial.settings)
+    and balances(system, trial.prediction.flows)
+    and names_the_short(system.parts, trial.prediction.flows, trial.prediction.shortfalls)
+}
+
+// The system has to be valid.
+pub fn choose_settings(system: System, ask: Curves) -> Trial fails Unsolved {
+  claim if succeeds { is_sound(system, result) }
+
+  parts = system.parts
+  var solver = Solver.new(system, ask)
+  var valves = List.filled_by(parts.size, at => Valve { ranking: rank_marks(at, parts[at], ask) })
+  var latest = run_trial(edit solver, system, valves, ask)
+  var best = copy latest, level = 0.0
+  loop {
+    invariant is_sound(system, best)
+
+    if not open_worst(edit valves, edit level, parts, latest.prediction) { break }
+    latest = run_trial(edit solver, system, valves, ask)
+    if is_fairer(parts, latest, best) { best = copy latest }
+  }
+
+  if best.prediction.shortfalls.is_empty() { return best }
+
+  // In other layouts, opening one valve can help another radiator, so wide open may be better
+  // still.
+  for edit valve in valves {
+    while valve.can_open() { valve.notch += 1 }
+  }
+
+  wide_open = run_trial(edit solver, system, valves, ask)
+  if is_fairer(parts, wide_open, best) { wide_open } else { best }
+}
+
+// Makers number their marks in either direction, so the curves decide which is tighter.
+fn rank_marks(at: Size, part: Part, ask: Curves) -> List<Size> fails Unsolved {
+  :radiator(radiator) = part.kind else return []
+  losses = radiator.marks.map(mark => {
+    Curve { part: at, setting: mark, is_pump: false }.drop(radiator.need, ask)
+  })
+
+  var ranking = List<Size>.filled_by(losses.size, position => position)
+  ranking.sort_by(position => -losses[position])
+  ranking
+}
+
+fn run_trial(edit solver: Solver, system: System, valves: [Valve], ask: Curves) -> Trial
+    fails Unsolved {
+  claim if succeeds { is_sound(system, result) }
+
+  settings = List.filled_by(system.parts.size, at => valves[at].setting(system.parts[at]))
+  prediction = predict_with(edit solver, system, settings, ask)
+  Trial { settings, prediction }
+}
+
+fn Valve.setting(self, part: Part) -> F64? {
+  claim is_marked(part, result)
+
+  :radiator(radiator) = part.kind else return none
+  if radiator.marks.is_empty() { none } else { radiator.marks[@ranking[@notch]] }
+}
+
+fn Valve.can_open(self) -> Bool { @notch + 1 < @ranking.size }
+
+// Opens each short radiator whose share is under `level` by one mark, first raising the level if
+// there's none. Returns false if no short radiator can open any further.
+fn open_worst(
+  edit valves: [Valve],
+  edit level: F64,
+  parts: [Part],
+  prediction: Prediction,
+) -> Bool {
+  shares = prediction.shortfalls
+    .filter(shortfall => valves[shortfall.part].can_open())
+    .map(shortfall => (shortfall.part, 1.0 - fraction_missing(parts, shortfall)))
+  lowest = shares.map(((_, share)) => share).min() else return false
+  if lowest >= level { level = lowest + share_step }
+  for (at, share) in shares {
+    if share < level { valves[at].notch += 1 }
+  }
+
+  true
+}
+
+// Squaring makes one very cold room worse than two cool ones, but doesn't let a hopeless radiator
+// drag all the others down to its level.
+fn is_fairer(parts: [Part], trial: Trial, other: Trial) -> Bool {
+  squared_shortfalls(parts, trial) < squared_shortfalls(parts, other)
+}
+
+fn squared_shortfalls(parts: [Part], trial: Trial) -> F64 {
+  trial.prediction.shortfalls.sum(shortfall => fraction_missing(parts, shortfall).powi(2))
+}
+
+fn fraction_missing(parts: [Part], shortfall: Shortfall) -> F64 {
+  shortfall.missing / (parts[shortfall.part].need() else panic("only a radiator can be short"))
+}
