@@ -5,6 +5,7 @@
 import ./curves { Curves, Unsolved }
 import ./flows { Solver }
 import ./heating { Invalid, System }
+import ./limit { Limit, find_limit }
 import ./prediction { Prediction, balances, names_the_short, predict_with }
 import ./valves { are_marked, choose_settings }
 
@@ -13,6 +14,8 @@ pub data Plan {
   settings: List<F64?>,
   // What happens at those settings.
   prediction: Prediction,
+  // The circuit that limits the rest.
+  limit: Limit,
 }
 
 // Chooses the tightest settings that give every radiator its need, or else shares out the shortage.
@@ -29,7 +32,8 @@ export fn balance(system: System, pressure: Curves) -> Plan fails Invalid | Unso
 
   system.validate()
   trial = choose_settings(system, pressure)
-  Plan { settings: trial.settings, prediction: trial.prediction }
+  limit = find_limit(system.parts, trial.prediction, pressure)
+  Plan { settings: trial.settings, prediction: trial.prediction, limit }
 }
 
 // Returns the flows at the given settings. There's one for each part: a mark for a radiator that

@@ -1,0 +1,61 @@
+// Finds the circuit that limits the rest, which fitters call the index circuit.
+
+import graph
+import ./curves { Curve, Curves, Unsolved }
+import ./heating { Part, Radiator }
+import ./network { Network }
+import ./prediction { Prediction }
+
+pub data Limit {
+  // The position of the radiator that has the least pressure to spare.
+  radiator: Size,
+  // The pressure across it in the plan, less what its needed flow takes with its valve wide open.
+  // The pump could be turned down by about this much, or if it's negative, has to add more.
+  spare_pressure: F64,
+  // The parts that its water passes through, in order, starting at a pump. If there are several
+  // routes, this is the one with the fewest parts. It's empty if no pump drives the radiator.
+  circuit: List<Size>,
+}
+
+// There has to be a radiator among the parts.
+pub fn find_limit(parts: [Part], prediction: Prediction, ask: Curves) -> Limit fails Unsolved {
+  var spares = List<(Size, F64)>()
+  for at, part in parts {
+    :radiator(radiator) = part.kind else continue
+    spares.push((at, prediction.drops[at].abs() - least_loss(at, radiator, ask)))
+  }
+
+  (radiator, spare_pressure) =
+    spares.min_by(((_, spare)) => spare) else panic("a valid system has a radiator")
+  Limit { radiator, spare_pressure, circuit: circuit_through(radiator, parts, prediction.flows) }
+}
+
+// The pressure that a radiator's needed flow takes, with its valve wide open.
+fn least_loss(part: Size, radiator: Radiator, ask: Curves) -> F64 fails Unsolved {
+  losses = radiator.marks.map(mark => {
+    Curve { part, setting: mark, is_pump: false }.drop(radiator.need, ask)
+  })
+
+  losses.min() else Curve { part, setting: none, is_pump: false }.drop(radiator.need, ask)
+}
+
+// Follows the water from the radiator's outlet back around to its inlet.
+fn circuit_through(radiator: Size, parts: [Part], flows: [F64]) -> List<Size> {
+  if flows[radiator] == 0.0 { return [] }
+
+  network = Network.new(parts)
+  downstream = List<(Int, Int)>.filled_by(parts.size, at => {
+    ends = network.ends[at]
+    if flows[at] > 0.0 { (ends.from, ends.to) } else { (ends.to, ends.from) }
+  })
+
+  flowing = List<Size>.filled_by(parts.size, at => at).filter(at => flows[at] != 0.0)
+  routes = graph.Network.from_edges(network.junction_count, flowing.map(at => downstream[at]))
+    else panic("a system has under a billion parts")
+  (inlet, outlet) = downstream[radiator]
+  way_back = routes.shortest_path(outlet, inlet, List.filled(flowing.size, u32(1))) else return []
+
+  circuit = way_back.edges.map(edge => flowing[edge]) + [radiator]
+  pump = circuit.find_where(at => parts[at].kind is :pump) else return []
+  circuit[pump..] + circuit[..pump]
+}
