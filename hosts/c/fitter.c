@@ -1,0 +1,92 @@
+// Balances a three-bedroom house, and prints a sheet for the fitter.
+// Usage: fitter [PUMP_KPA]
+#include <stdio.h>
+#include <stdlib.h>
+#include "products.h"
+
+// Junctions 1 to 5 are along the flow pipe, and 11 to 15 are their partners on the return.
+static Product house[] = {
+  {"pump", PUMP, 0, 1, .pressure = 30000, .flow = 2000},
+  {"boiler", BOILER, 11, 0, .kv = 2.5},
+  {"bypass", BYPASS, 1, 11, .pressure = 30000, .kv = 2},
+  {"main flow", TUBE, 1, 2, .bore = 20.2, .metres = 4},
+  {"main return", TUBE, 12, 11, .bore = 20.2, .metres = 4},
+  {"Hall", RADIATOR, 2, 12, .flow = 45, .kv = 2},
+  {"Lounge", RADIATOR, 2, 12, .flow = 150, .kv = 2},
+  {"riser flow", TUBE, 2, 3, .bore = 13.6, .metres = 9},
+  {"riser return", TUBE, 13, 12, .bore = 13.6, .metres = 9},
+  {"Bathroom", RADIATOR, 3, 13, .flow = 40, .kv = 2},
+  {"Front bedroom", RADIATOR, 3, 13, .flow = 90, .kv = 2},
+  {"landing flow", TUBE, 3, 4, .bore = 13.6, .metres = 7},
+  {"landing return", TUBE, 14, 13, .bore = 13.6, .metres = 7},
+  {"Back bedroom", RADIATOR, 4, 14, .flow = 70, .kv = 2},
+  {"loft flow", TUBE, 4, 5, .bore = 8.6, .metres = 9},
+  {"loft return", TUBE, 15, 14, .bore = 8.6, .metres = 9},
+  {"Loft", RADIATOR, 5, 15, .flow = 110, .kv = 2},
+};
+enum { PART_COUNT = sizeof house / sizeof *house };
+
+static int report_failure(const radiators_InvalidOrUnsolved *failure) {
+  bool is_invalid = failure->kind == radiators_InvalidOrUnsolved_Invalid;
+  radiators_Text why = is_invalid ? radiators_explain_invalid(&failure->Invalid)
+                                  : radiators_explain_unsolved(&failure->Unsolved);
+  fprintf(stderr, "%s: %.*s\n", is_invalid ? "Invalid" : "Unsolved", (int)why.size, why.data);
+  radiators_drop_Text(&why);
+  return 1;
+}
+
+static void print_sheet(const radiators_Prediction *before, const radiators_Plan *plan) {
+  puts("Radiator       Needs  Wide open  Set to  Gets (l/h)");
+  for (size_t at = 0; at < PART_COUNT; at++) {
+    if (house[at].type != RADIATOR) continue;
+    printf("%-14s %5.0f %10.0f %7g %5.0f\n", house[at].name, house[at].flow, before->flows.data[at],
+           plan->settings.data[at].value, plan->prediction.flows.data[at]);
+  }
+
+  putchar('\n');
+  for (size_t at = 0; at < plan->prediction.shortfalls.size; at++) {
+    radiators_Shortfall shortfall = plan->prediction.shortfalls.data[at];
+    printf("%s is short by %.3g l/h.\n", house[shortfall.part].name, shortfall.missing);
+  }
+
+  const radiators_Limit *limit = &plan->limit;
+  printf("%s limits the rest, with %.1f kPa %s.\n", house[limit->radiator].name,
+         fabs(limit->spare_pressure) / 1000, limit->spare_pressure < 0 ? "too little" : "to spare");
+  for (size_t at = 0; at < limit->circuit.size; at++) {
+    int64_t part = limit->circuit.data[at];
+    printf("  %-14s %+5.1f kPa\n", house[part].name, -plan->prediction.drops.data[part] / 1000);
+  }
+}
+
+int main(int argc, char **argv) {
+  if (argc > 1) {
+    char *end;
+    house[0].pressure = 1000 * strtod(argv[1], &end);
+    if (argc > 2 || *end || !(house[0].pressure > 0)) {
+      fputs("Usage: fitter [PUMP_KPA]\n", stderr);
+      return 2;
+    }
+  }
+
+  radiators_Part parts[PART_COUNT];
+  radiators_System system = describe(house, PART_COUNT, parts);
+
+  radiators_F64OrNone wide_open[PART_COUNT];
+  for (size_t at = 0; at < PART_COUNT; at++) {
+    wide_open[at] = (radiators_F64OrNone){house[at].type == RADIATOR, valve_marks[MARK_COUNT - 1]};
+  }
+  radiators_PredictionOrInvalidOrUnsolved before =
+    radiators_predict(&system, (radiators_F64OrNoneSlice){wide_open, PART_COUNT}, product_pressure, house);
+  if (before.kind != radiators_PredictionOrInvalidOrUnsolved_ok) return report_failure(&before.failed);
+
+  int status = 0;
+  radiators_PlanOrInvalidOrUnsolved plan = radiators_balance(&system, product_pressure, house);
+  if (plan.kind == radiators_PlanOrInvalidOrUnsolved_ok) {
+    print_sheet(&before.ok, &plan.ok);
+    radiators_drop_Plan(&plan.ok);
+  } else {
+    status = report_failure(&plan.failed);
+  }
+  radiators_drop_Prediction(&before.ok);
+  return status;
+}

@@ -1,0 +1,16 @@
+#!/bin/sh
+# Builds the library for C, and runs its callers. It runs in the package's folder.
+set -eu
+
+stet build --lib c radiators.stet -o dist/c
+cc -O2 -c dist/c/radiators_rt.c -o dist/radiators_rt.o
+compile() {
+  cc -O2 -Wall -Wextra -Werror -iquote dist/c "hosts/c/$1.c" dist/radiators_rt.o dist/c/libradiators.a \
+    -pthread -lm -o "dist/$1"
+}
+
+compile fitter
+dist/fitter > dist/sheet.txt
+diff hosts/c/sheet.txt dist/sheet.txt
+dist/fitter 12 > dist/weak.txt
+grep -q '^Loft is short by 52 l/h' dist/weak.txt
