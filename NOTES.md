@@ -8,7 +8,8 @@
 - **Which valves are adjusted?** Only each radiator's own. A valve on a branch that feeds several
   radiators is described as a pipe, at whatever setting the fitter has left it.
 - **What is "the circuit that limits the rest"?** It's taken to be the trade's index circuit: the
-  loop through the radiator that has the least pressure to spare with its valve wide open.
+  loop through the radiator that has the least pressure to spare with its valve wide open. If some
+  have too little, it's the one that has the smallest fraction of the pressure that it requires.
 
 ## Rules that must always hold
 1. Every recommended setting is one that the valve really has.

@@ -7,27 +7,41 @@ import ./network { Network }
 import ./prediction { Prediction }
 
 pub data Limit {
-  // The position of the radiator that has the least pressure to spare.
+  // The position of the radiator that's hardest to supply, even with its valve wide open.
   radiator: Size,
   // The pressure across it in the plan, less what its needed flow takes with its valve wide open.
-  // The pump could be turned down by about this much, or if it's negative, has to add more.
+  // If that's negative, it isn't all that the pump lacks, since more flow loses more in the pipes.
   spare_pressure: F64,
   // The parts that its water passes through, in order, starting at a pump. If there are several
   // routes, this is the one with the fewest parts. It's empty if no pump drives the radiator.
   circuit: List<Size>,
 }
 
+// The pressure that a radiator has in the plan, and the least that would give it its flow.
+data Supply { radiator: Size, available: F64, required: F64 }
+
 // There has to be a radiator among the parts.
 pub fn find_limit(parts: [Part], prediction: Prediction, ask: Curves) -> Limit fails Unsolved {
-  var spares = List<(Size, F64)>()
+  var supplies = List<Supply>()
   for at, part in parts {
     :radiator(radiator) = part.kind else continue
-    spares.push((at, prediction.drops[at].abs() - least_loss(at, radiator, ask)))
+    required = least_loss(at, radiator, ask)
+    supplies.push(Supply { radiator: at, available: prediction.drops[at].abs(), required })
   }
 
-  (radiator, spare_pressure) =
-    spares.min_by(((_, spare)) => spare) else panic("a valid system has a radiator")
-  Limit { radiator, spare_pressure, circuit: circuit_through(radiator, parts, prediction.flows) }
+  worst = supplies.min_by(supply => supply.margin()) else panic("a valid system has a radiator")
+  Limit {
+    radiator: worst.radiator,
+    spare_pressure: worst.available - worst.required,
+    circuit: circuit_through(worst.radiator, parts, prediction.flows),
+  }
+}
+
+// A surplus counts in full, since the least is the first to run out as the pump is turned down. A
+// lack counts as a fraction, or a feeble pump would always be blamed on the largest radiator.
+fn Supply.margin(self) -> F64 {
+  spare = @available - @required
+  if spare >= 0.0 { spare } else { spare / @required }
 }
 
 // The pressure that a radiator's needed flow takes, with its valve wide open.

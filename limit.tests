@@ -18,6 +18,12 @@ test "a near radiator is the limit if it's harder to supply, even if it was ente
   expect house.limit().radiator == 10 and house.limit().circuit == [0, 1, 10, 2]
 }
 
+test "a feeble pump isn't blamed on a large radiator that's close to it" {
+  var house = terrace(6, each(100.0, 1_000.0))
+  house.radiator(2, -1, 150.0, 0.02, valve_marks)
+  expect house.limit().radiator == 18
+}
+
 test "the spare pressure is what's left with the valve wide open" {
   (marks, spare): (List<F64>, F64) = each(([0.5, 2.0, 1.0], 16_875.0), ([], 17_500.0))
   var house = House {}

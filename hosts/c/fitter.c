@@ -6,7 +6,7 @@
 
 // Junctions 1 to 5 are along the flow pipe, and 11 to 15 are their partners on the return.
 static Product house[] = {
-  {"pump", PUMP, 0, 1, .pressure = 30000, .flow = 2000},
+  {"pump", PUMP, 0, 1, .pressure = 35000, .flow = 2000},
   {"boiler", BOILER, 11, 0, .kv = 2.5},
   {"bypass", BYPASS, 1, 11, .pressure = 30000, .kv = 2},
   {"main flow", TUBE, 1, 2, .bore = 20.2, .metres = 4},
@@ -50,8 +50,9 @@ static void print_sheet(const radiators_Prediction *before, const radiators_Plan
   }
 
   const radiators_Limit *limit = &plan->limit;
-  printf("%s limits the rest, with %.1f kPa %s.\n", house[limit->radiator].name,
-         fabs(limit->spare_pressure) / 1000, limit->spare_pressure < 0 ? "too little" : "to spare");
+  printf("%s limits the rest, ", house[limit->radiator].name);
+  if (limit->spare_pressure < 0) puts("and can't get its flow even with its valve wide open.");
+  else printf("with %.1f kPa to spare.\n", limit->spare_pressure / 1000);
   for (size_t at = 0; at < limit->circuit.size; at++) {
     int64_t part = limit->circuit.data[at];
     printf("  %-14s %+5.1f kPa\n", house[part].name, -plan->prediction.drops.data[part] / 1000);

@@ -1,21 +1,20 @@
 Radiator       Needs  Wide open  Set to  Gets (l/h)
-Hall              45        257       3    63
-Lounge           150        257       6   193
-Bathroom          40        118       3    50
-Front bedroom     90        118       5   110
-Back bedroom      70         88       4    70
-Loft             110         32       8   113
+Hall              45        272       2    46
+Lounge           150        272       5   157
+Bathroom          40        126       3    60
+Front bedroom     90        126       4    90
+Back bedroom      70         94       4    85
+Loft             110         35       6   115
 
-Back bedroom is short by 0.412 l/h.
-Loft limits the rest, with 0.1 kPa to spare.
-  pump           +27.3 kPa
-  main flow       -0.7 kPa
-  riser flow      -3.6 kPa
-  landing flow    -0.9 kPa
-  loft flow       -4.6 kPa
-  Loft            -1.9 kPa
-  loft return     -4.6 kPa
-  landing return  -0.9 kPa
-  riser return    -3.6 kPa
-  main return     -0.7 kPa
-  boiler          -5.8 kPa
+Loft limits the rest, with 5.3 kPa to spare.
+  pump           +32.3 kPa
+  main flow       -0.6 kPa
+  riser flow      -3.8 kPa
+  landing flow    -1.1 kPa
+  loft flow       -4.7 kPa
+  Loft            -7.1 kPa
+  loft return     -4.7 kPa
+  landing return  -1.1 kPa
+  riser return    -3.8 kPa
+  main return     -0.6 kPa
+  boiler          -4.9 kPa
