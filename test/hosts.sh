@@ -16,3 +16,6 @@ dist/fitter 12 > dist/weak.txt
 grep -q '^Loft is short by 52 l/h' dist/weak.txt
 dist/fitter 1 > dist/feeble.txt
 grep -q '^Loft limits the rest' dist/feeble.txt
+
+compile tests
+dist/tests

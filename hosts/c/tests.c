@@ -1,0 +1,193 @@
+// Tests the library as a C program sees it.
+#include <pthread.h>
+#include <stdio.h>
+#include <stdlib.h>
+#include <string.h>
+#include <time.h>
+#include "products.h"
+
+#define EXPECT(condition) \
+  do { \
+    if (!(condition)) { \
+      printf("FAILED at line %d: %s\n", __LINE__, #condition); \
+      exit(1); \
+    } \
+  } while (0)
+
+typedef radiators_PlanOrInvalidOrUnsolved Result;
+
+typedef struct {
+  Product *products;
+  radiators_Part *parts;
+  radiators_System system;
+  int junction_count;
+} Building;
+
+// A riser with a row of rooms on each floor. Each tube is sized for the rooms that it feeds.
+static Building build(int floors, int rooms, double pump_pressure, bool is_reverse_return) {
+  size_t count = 0, size = 1 + (size_t)floors * (2 + 3 * rooms);
+  Product *products = calloc(size, sizeof *products);
+  radiators_Part *parts = calloc(size, sizeof *parts);
+  EXPECT(products && parts);
+
+  // Each even junction is on the flow side, and the next is its partner on the return.
+  int next = 2, riser = 0;
+  products[count++] = (Product){"pump", PUMP, 1, 0, .pressure = pump_pressure, .flow = 300.0 * floors * rooms};
+  for (int floor = 0; floor < floors; floor++) {
+    double bore = 9 * pow((floors - floor) * rooms, 0.4);
+    int landing = next, last = landing + 2 * rooms;
+    products[count++] = (Product){"riser", TUBE, riser, landing, .bore = bore, .metres = 3};
+    int way_out = is_reverse_return ? last + 1 : landing + 1, joins = is_reverse_return ? 1 : riser + 1;
+    products[count++] = (Product){"riser", TUBE, way_out, joins, .bore = bore, .metres = 3};
+    for (int room = 0; room < rooms; room++) {
+      int here = landing + 2 * (room + 1);
+      double out = 9 * pow(rooms - room, 0.4), back = is_reverse_return ? 9 * pow(room + 1, 0.4) : out;
+      products[count++] = (Product){"flow", TUBE, here - 2, here, .bore = out, .metres = 4};
+      products[count++] = (Product){"return", TUBE, here + 1, here - 1, .bore = back, .metres = 4};
+      products[count++] = (Product){"room", RADIATOR, here, here + 1, .flow = 25 + here * 37 % 101, .kv = 2};
+    }
+    riser = landing;
+    next = last + 2;
+  }
+  return (Building){products, parts, describe(products, count, parts), next};
+}
+
+static void demolish(Building *building) {
+  free(building->products);
+  free(building->parts);
+}
+
+// Checks the spec's three promises, and returns the plan.
+static radiators_Plan checked_plan(const Building *building, radiators_balance_pressure pressure) {
+  Result result = radiators_balance(&building->system, pressure, building->products);
+  EXPECT(result.kind == radiators_PlanOrInvalidOrUnsolved_ok);
+  radiators_Prediction prediction = result.ok.prediction;
+  size_t count = building->system.parts.size, named = 0;
+  EXPECT(result.ok.settings.size == count && prediction.flows.size == count);
+
+  double *inflows = calloc(building->junction_count, sizeof *inflows);
+  EXPECT(inflows);
+  for (size_t at = 0; at < count; at++) {
+    const Product *product = &building->products[at];
+    radiators_F64OrNone setting = result.ok.settings.data[at];
+    double flow = prediction.flows.data[at];
+    inflows[product->from] -= flow;
+    inflows[product->to] += flow;
+    EXPECT(setting.is_some == (product->type == RADIATOR));
+    if (product->type != RADIATOR) continue;
+
+    EXPECT(setting.value >= 1 && setting.value <= MARK_COUNT && setting.value == floor(setting.value));
+    if (fabs(flow) >= product->flow) continue;
+    EXPECT(named < prediction.shortfalls.size);
+    radiators_Shortfall shortfall = prediction.shortfalls.data[named++];
+    EXPECT(shortfall.part == (int64_t)at && shortfall.missing == product->flow - fabs(flow));
+  }
+  EXPECT(named == prediction.shortfalls.size);
+  for (int at = 0; at < building->junction_count; at++) EXPECT(fabs(inflows[at]) <= building->system.tolerance);
+  free(inflows);
+  return result.ok;
+}
+
+static size_t count_short(const Building *building, radiators_balance_pressure pressure) {
+  radiators_Plan plan = checked_plan(building, pressure);
+  size_t count = plan.prediction.shortfalls.size;
+  radiators_drop_Plan(&plan);
+  return count;
+}
+
+static void expect_text(radiators_Text text, const char *expected) {
+  EXPECT(text.size == strlen(expected) && memcmp(text.data, expected, text.size) == 0);
+  radiators_drop_Text(&text);
+}
+
+static void test_a_mistake_is_explained(void) {
+  Building building = build(1, 2, 30000, false);
+  building.parts[5].kind.radiator.need = NAN;
+  Result result = radiators_balance(&building.system, product_pressure, building.products);
+  EXPECT(result.kind == radiators_PlanOrInvalidOrUnsolved_failed);
+  EXPECT(result.failed.kind == radiators_InvalidOrUnsolved_Invalid);
+  expect_text(radiators_explain_invalid(&result.failed.Invalid), "part 5 has to need a finite flow above zero");
+
+  radiators_System empty = {.tolerance = 1};
+  result = radiators_balance(&empty, product_pressure, NULL);
+  EXPECT(result.kind == radiators_PlanOrInvalidOrUnsolved_failed);
+  expect_text(radiators_explain_invalid(&result.failed.Invalid), "the system has no pump");
+  demolish(&building);
+}
+
+static void test_missing_product_data_is_unsolved(void) {
+  Building building = build(1, 2, 30000, false);
+  building.products[5].kv = 0;
+  Result result = radiators_balance(&building.system, product_pressure, building.products);
+  EXPECT(result.kind == radiators_PlanOrInvalidOrUnsolved_failed);
+  EXPECT(result.failed.kind == radiators_InvalidOrUnsolved_Unsolved);
+  expect_text(radiators_explain_unsolved(&result.failed.Unsolved),
+              "part 5 can't have a pressure of Infinity at a flow of 72");
+  demolish(&building);
+}
+
+static double in_floats(void *context, int64_t part, radiators_F64OrNone setting, double flow) {
+  return (float)product_pressure(context, part, setting, (float)flow);
+}
+
+static double in_whole_pascals(void *context, int64_t part, radiators_F64OrNone setting, double flow) {
+  return round(product_pressure(context, part, setting, flow));
+}
+
+static void test_rounded_product_data_is_solved(void) {
+  for (int pump_pressure = 2000; pump_pressure <= 40000; pump_pressure += 2000) {
+    Building building = build(3, 6, pump_pressure, false);
+    count_short(&building, in_floats);
+    count_short(&building, in_whole_pascals);
+    demolish(&building);
+  }
+}
+
+static void *balance_in_thread(void *building) {
+  radiators_Plan *plan = malloc(sizeof *plan);
+  EXPECT(plan);
+  *plan = checked_plan(building, product_pressure);
+  return plan;
+}
+
+static void test_threads_can_share_a_system(void) {
+  Building building = build(4, 8, 9000, false);
+  radiators_Plan alone = checked_plan(&building, product_pressure);
+  radiators_F64List flows = alone.prediction.flows;
+  pthread_t threads[4];
+  for (int at = 0; at < 4; at++) EXPECT(pthread_create(&threads[at], NULL, balance_in_thread, &building) == 0);
+  for (int at = 0; at < 4; at++) {
+    void *answer;
+    EXPECT(pthread_join(threads[at], &answer) == 0);
+    radiators_Plan *plan = answer;
+    EXPECT(memcmp(plan->prediction.flows.data, flows.data, flows.size * sizeof *flows.data) == 0);
+    radiators_drop_Plan(plan);
+    free(plan);
+  }
+  radiators_drop_Plan(&alone);
+  demolish(&building);
+}
+
+static void test_size(int floors, int rooms, double pump_pressure, bool is_reverse_return, bool is_enough) {
+  Building building = build(floors, rooms, pump_pressure, is_reverse_return);
+  clock_t start = clock();
+  size_t short_count = count_short(&building, product_pressure);
+  printf("%d radiators, %zu short: %.3f s\n", floors * rooms, short_count, (double)(clock() - start) / CLOCKS_PER_SEC);
+  EXPECT((short_count == 0) == is_enough);
+  demolish(&building);
+}
+
+int main(void) {
+  setbuf(stdout, NULL);
+  test_a_mistake_is_explained();
+  test_missing_product_data_is_unsolved();
+  test_threads_can_share_a_system();
+  for (int is_reverse_return = 0; is_reverse_return <= 1; is_reverse_return++) {
+    test_size(2, 8, 30000, is_reverse_return, true);
+    test_size(2, 8, 3000, is_reverse_return, false);
+    test_size(25, 40, 120000, is_reverse_return, true);
+    test_size(25, 40, 8000, is_reverse_return, false);
+  }
+  test_rounded_product_data_is_solved();
+  puts("passed");
+}
