@@ -68,6 +68,11 @@ pub fn Solver.solve(edit self, curves: [Curve], ask: Curves) fails Unsolved {
   }
 
   @settle(curves, @finest, ask)
+
+  // Rounding leaves a trace of flow in a dead end, so small that a friction formula can underflow.
+  for edit flow in @flows {
+    if flow.abs() < @finest * 1e-6 { flow = 0.0 }
+  }
 }
 
 fn Solver.settle(edit self, curves: [Curve], spacing: F64, ask: Curves) fails Unsolved {

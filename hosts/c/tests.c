@@ -143,6 +143,16 @@ static void test_rounded_product_data_is_solved(void) {
   }
 }
 
+// A reverse return leaves a dead end, whose flow once came out as 1e-50, which is zero as a float.
+static void test_a_dead_end_has_no_flow(void) {
+  Building building = build(3, 6, 494.16202102018252, true);
+  building.system.tolerance = 1;
+  radiators_Plan plan = checked_plan(&building, in_floats);
+  EXPECT(plan.prediction.flows.data[4] == 0);
+  radiators_drop_Plan(&plan);
+  demolish(&building);
+}
+
 static void *balance_in_thread(void *building) {
   radiators_Plan *plan = malloc(sizeof *plan);
   EXPECT(plan);
@@ -181,6 +191,7 @@ int main(void) {
   setbuf(stdout, NULL);
   test_a_mistake_is_explained();
   test_missing_product_data_is_unsolved();
+  test_a_dead_end_has_no_flow();
   test_threads_can_share_a_system();
   for (int is_reverse_return = 0; is_reverse_return <= 1; is_reverse_return++) {
     test_size(2, 8, 30000, is_reverse_return, true);
