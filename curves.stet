@@ -69,6 +69,9 @@ pub fn Curve.tangent(self, flow: F64, spacing: F64, ask: Curves) -> Tangent fail
 }
 
 fn Curve.answer(self, flow: F64, ask: Curves) -> F64 fails Unsolved {
+  // The solver's own arithmetic overflowed, which isn't the fault of the caller's data.
+  if not flow.is_finite() { fail :off_curve(@part) }
+
   pressure = ask(@part, @setting, flow)
   if not pressure.is_finite() or (pressure < 0.0 and not @is_pump) {
     fail :bad_answer(BadAnswer { part: @part, setting: @setting, flow, pressure })

@@ -47,16 +47,16 @@ pub fn Solver.new(system: System, ask: Curves) -> Solver fails Unsolved {
   }
 
   needs = system.parts.filter_map(part => part.need())
-  least_need = needs.min() else panic("a valid system has a radiator")
+  largest_need = needs.max() else panic("a valid system has a radiator")
   Solver {
     flows: List.filled(system.parts.size, 0.0),
     drops: List.filled(system.parts.size, 0.0),
     pump_pressure,
     network: Network.new(system.parts),
     total_need: needs.sum(),
-    coarsest: least_need / 2.0,
+    coarsest: largest_need / 8.0,
     // A loose tolerance mustn't blur whether a radiator is short.
-    finest: min(system.tolerance / 2.0, least_need / 1000.0),
+    finest: min(system.tolerance / 2.0, largest_need / 10_000.0),
   }
 }
 

@@ -1,5 +1,5 @@
 import random
-import ./houses { House, are_near, unfairness }
+import ./houses { House, are_near, terrace, unfairness }
 
 fn House.predicted(self, settings: [F64?]) -> Prediction {
   predict(@system, settings, (part, setting, flow) => @pressure(part, setting, flow))
@@ -116,4 +116,42 @@ test "a plan is never less fair than opening every valve" (seed: Int) {
   wide_open = house.predicted(house.wide_open())
   expect unfairness(house.shares(house.balanced().prediction.flows))
     <= unfairness(house.shares(wide_open.flows)) + 1e-4
+}
+
+test "a room that needs next to nothing doesn't upset the others" {
+  var house = terrace(3, 20_000.0)
+  house.radiator(2, -1, each(1e-6, 1e-12, 1e-300), 0.02, [0.16, 2.8])
+  plan = house.balanced()
+  house.expect_laws_hold(plan.settings, plan.prediction)
+  expect plan.settings[10] == 0.16 and plan.prediction.shortfalls.is_empty()
+}
+
+const extremes: List<F64> = [5e-324, 1e-300, 1e-9, 1.0, 1e9, 1e300, F64.max_value()]
+
+test "extreme numbers get an answer or an explanation, and the curves get only sane questions" {
+  var house = House {}
+  house.system.tolerance = each(extremes)
+  house.pump(Int.min_value(), Int.max_value(), each(extremes), 0.0)
+  (need, resistance) = (each(extremes), each(0.0, 1e-300, 1.0, 1e300))
+  for _ in 0..2 {
+    house.radiator(Int.max_value(), Int.min_value(), need, resistance, [0.5, 1.0])
+  }
+
+  plan = balance(house.system, (part, setting, flow) => {
+    expect flow.is_finite() and (flow > 0.0 or (flow == 0.0 and part == 0))
+    house.pressure(part, setting, flow)
+  }) catch Unsolved(_) {
+    return
+  }
+
+  expect plan.prediction.flows.all(flow => flow.is_finite())
+  expect plan.prediction.drops.all(drop => drop.is_finite())
+}
+
+test "curves that answer at random can't cause a crash" (seed: Int, answers: List<F64>) {
+  var rng = random.new(seed)
+  _ = balance(
+    tangle(seed).system,
+    (_, _, _) => (rng.choice(answers) else 0.0).abs(),
+  ) catch Unsolved(_) {}
 }
