@@ -16,6 +16,20 @@
 2. Flows balance at every junction within tolerance, or the result is marked unsolved.
 3. A radiator that falls short is always named, along with its shortfall.
 4. The predicted flows are the ones that my curves give at the recommended settings.
-5. On an ordinary two-pipe system, if some settings give every room its flow, I get such settings.
-6. Balancing never leaves the house worse off than opening every valve would.
+5. On an ordinary two-pipe system (direct return, and one pump whose pressure doesn't rise with its
+   flow), if some settings give every room its flow, I get such settings.
+6. Balancing never shares the water less fairly than opening every valve would.
 7. A mistake in my system or my product data gets an explanation, and doesn't crash my program.
+
+## Other rules
+- A radiator's flow counts in either direction, so its two ends can be entered either way round.
+- Any shortfall is named, even one that's smaller than the tolerance.
+- A strong pump's surplus is throttled away at every valve, and shows as the limit's spare pressure.
+- Which mark is tighter is decided by its loss at the radiator's needed flow, and not by its number.
+- A dead end, or a loop with no pump, is accepted and carries no flow. A radiator there is short by
+  its whole need.
+- A need of zero is refused. A radiator that's turned off is left out of the system.
+- If any settings that the search tries can't be solved, the whole result is unsolved.
+- A tolerance that's finer than the arithmetic can meet, about 1e-12 of the total flow, may give an
+  unsolved result.
+- A pump that's driven backward resists by as much as its pressure changes at that flow forward.
