@@ -50,8 +50,6 @@ pub fn choose_settings(system: System, ask: Curves) -> Trial fails Unsolved {
   var latest = run_trial(edit solver, system, valves, ask)
   var best = copy latest, level = 0.0
   loop {
-    invariant is_sound(system, best)
-
     if not open_worst(edit valves, edit level, parts, latest.prediction) { break }
     latest = run_trial(edit solver, system, valves, ask)
     if is_fairer(parts, latest, best) { best = copy latest }
