@@ -53,12 +53,14 @@ spec fn is_true_shortfall(shortfall: Shortfall, parts: [Part], flows: [F64]) -> 
     and identical(shortfall.missing, radiator.need - flows[at].abs())
 }
 
+// Each radiator that's short is named once, in the order of the parts, and nothing else is.
 pub spec fn names_the_short(parts: [Part], flows: [F64], shortfalls: [Shortfall]) -> Bool {
   flows.size == parts.size
     and every shortfall in shortfalls { is_true_shortfall(shortfall, parts, flows) }
     and every at in 0..parts.size {
       if is_short(parts[at], flows[at]) { shortfalls.any(shortfall => shortfall.part == at) }
     }
+    and every at in 1..shortfalls.size { shortfalls[at - 1].part < shortfalls[at].part }
 }
 
 pub fn predict_with(
