@@ -17,6 +17,8 @@ pub type Unsolved =
   | unbalanced_junction(Int)
   // No flows were found that agree with the curve of the part at this position.
   | off_curve(Size)
+  // No pressures were found that add up to zero around a loop through the part at this position.
+  | unbalanced_loop(Size)
 
 pub Unsolved is Shown {
   fn text(self) -> Text {
@@ -26,6 +28,7 @@ pub Unsolved is Shown {
       }
       :unbalanced_junction(junction) => "the flows don't balance at junction {junction}"
       :off_curve(at) => "the flows don't agree with the curve of part {at}"
+      :unbalanced_loop(at) => "the pressures don't add up to zero around a loop through part {at}"
     }
   }
 }

@@ -18,6 +18,8 @@ data Star { junction: Size, arms: List<Arm>, mesh: List<Size> }
 pub type Network {
   pub readonly ends: List<Ends>,
   pub readonly junction_count: Size,
+  // The caller's number for each junction.
+  junctions: List<Int>,
   part_links: List<Size>,
   link_count: Size,
   // Every junction, in the order of removal.
@@ -37,7 +39,14 @@ pub fn Network.new(parts: [Part]) -> Network {
   var links = Links { neighbors: List.filled_by(numbers.size, _ => Map<Size, Size>()) }
   part_links = ends.map(pair => links.join(pair.from, pair.to))
   stars = links.remove_all()
-  Network { ends, junction_count: numbers.size, part_links, link_count: links.count, stars }
+  Network {
+    ends,
+    junction_count: numbers.size,
+    junctions: numbers.keys(),
+    part_links,
+    link_count: links.count,
+    stars,
+  }
 }
 
 fn renumber(edit numbers: Map<Int, Size>, junction: Int) -> Size {
@@ -91,6 +100,18 @@ fn Links.remove(edit self, junction: Size) -> Star {
 // Returns the pressure drop along each part that balances every junction, if a part's flow is
 // `flows[at] + conductances[at] * drop`. The conductances have to be above zero.
 pub fn Network.balancing_drops(self, flows: [F64], conductances: [F64]) -> List<F64> {
+  pressures = @balancing_pressures(flows, conductances)
+  @ends.map(pair => pressures[pair.from] - pressures[pair.to])
+}
+
+// Returns the pressure at each of the caller's junctions that fits the drops best, by least
+// squares. The fit is exact if they add up to zero around every loop.
+pub fn Network.fitted_pressures(self, drops: [F64]) -> Map<Int, F64> {
+  pressures = @balancing_pressures(drops.map(drop => -drop), List.filled(drops.size, 1.0))
+  Map.of_pairs(List.filled_by(pressures.size, at => (@junctions[at], pressures[at])))
+}
+
+fn Network.balancing_pressures(self, flows: [F64], conductances: [F64]) -> List<F64> {
   var inflows = List.filled(@junction_count, 0.0), linked = List.filled(@link_count, 0.0)
   for at, pair in @ends {
     inflows[pair.from] -= flows[at]
@@ -108,7 +129,7 @@ pub fn Network.balancing_drops(self, flows: [F64], conductances: [F64]) -> List<
     pressures[star.junction] = (inflows[star.junction] + pull) / star.conductance(linked)
   }
 
-  @ends.map(pair => pressures[pair.from] - pressures[pair.to])
+  pressures
 }
 
 fn Star.conductance(self, linked: [F64]) -> F64 { @arms.sum(arm => linked[arm.link]) }

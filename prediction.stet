@@ -39,6 +39,15 @@ pub spec fn balances(system: System, flows: [F64]) -> Bool {
   }
 }
 
+// Each part's drop is the difference between the pressures at its ends, to within `slack`.
+spec fn fits_pressures(parts: [Part], drops: [F64], pressures: Map<Int, F64>, slack: F64) -> Bool {
+  drops.size == parts.size and every at in 0..parts.size {
+    pressures.get(parts[at].from) is some(high)
+      and pressures.get(parts[at].to) is some(low)
+      and (high - low - drops[at]).abs() <= slack
+  }
+}
+
 // A flow that isn't a number counts as short too.
 spec fn is_short(part: Part, flow: F64) -> Bool {
   part.kind is :radiator(radiator) and not (flow.abs() >= radiator.need)
@@ -77,8 +86,9 @@ pub fn predict_with(
   curves = curves_at(system.parts, settings)
   solver.solve(curves, ask)
   check_junctions(system, solver.flows)
+  slack = solver.pump_pressure * pressure_tolerance
+  check_loops(system.parts, solver.drops, solver.network.fitted_pressures(solver.drops), slack)
   for at, curve in curves {
-    slack = solver.pump_pressure * pressure_tolerance
     if not is_on_curve(curve, solver.flows[at], solver.drops[at], system.tolerance, slack, ask) {
       fail :off_curve(at)
     }
@@ -111,6 +121,19 @@ fn check_junctions(system: System, flows: [F64]) fails Unsolved {
       inflow = inflows.get(junction) else 0.0
       if not (inflow.abs() <= system.tolerance) { fail :unbalanced_junction(junction) }
     }
+  }
+}
+
+// If each junction has one pressure, the drops add up to zero around every loop. That holds
+// whichever pressures are proposed, so they needn't be trusted.
+fn check_loops(parts: [Part], drops: [F64], pressures: Map<Int, F64>, slack: F64) fails Unsolved {
+  require drops.size == parts.size
+  claim succeeds == fits_pressures(parts, drops, pressures, slack)
+
+  for at, part in parts {
+    high = pressures.get(part.from) else fail :unbalanced_loop(at)
+    low = pressures.get(part.to) else fail :unbalanced_loop(at)
+    if not ((high - low - drops[at]).abs() <= slack) { fail :unbalanced_loop(at) }
   }
 }
 
