@@ -39,6 +39,41 @@ pub data Curve { part: Size, setting: F64?, is_pump: Bool }
 // A point on a curve, and the slope there.
 pub data Tangent { drop: F64, slope: F64 }
 
+// The fall in pressure that the caller's data gives for a curve, at a flow in either direction.
+pub spec fn drop_by_data(curve: Curve, flow: F64, ask: Curves) -> F64 {
+  answer = ask(curve.part, curve.setting, flow.abs())
+  if not curve.is_pump {
+    return if flow == 0.0 { 0.0 } else { answer.copysign(flow) }
+  }
+
+  at_rest = ask(curve.part, curve.setting, 0.0)
+  if flow >= 0.0 { -answer } else { -(at_rest + (at_rest - answer).abs()) }
+}
+
+// The most that any pump among the first `count` parts adds at no flow.
+pub spec fn strongest_by_data(parts: [Part], count: Int, ask: Curves) -> F64 {
+  if count <= 0 or count > parts.size { return 0.0 }
+  at = count - 1
+  before = strongest_by_data(parts, at, ask)
+  if parts[at].kind is :pump { max(before, ask(at, none, 0.0).abs()) } else { before }
+}
+
+// Returns the most that any pump adds at no flow.
+pub fn strongest_pump(parts: [Part], ask: Curves) -> F64 fails Unsolved {
+  claim if succeeds { identical(result, strongest_by_data(parts, parts.size, ask)) }
+
+  var strongest = 0.0
+  for at, part in parts {
+    invariant identical(strongest, strongest_by_data(parts, at, ask))
+
+    if part.kind is not :pump { continue }
+    pump = Curve { part: at, setting: none, is_pump: true }
+    strongest = max(strongest, pump.answer(0.0, ask).abs())
+  }
+
+  strongest
+}
+
 pub fn curves_at(parts: [Part], settings: [F64?]) -> List<Curve> {
   List.filled_by(parts.size, at => {
     Curve { part: at, setting: settings[at], is_pump: parts[at].kind is :pump }
@@ -48,6 +83,8 @@ pub fn curves_at(parts: [Part], settings: [F64?]) -> List<Curve> {
 // Returns how far the pressure falls from the part's start to its end, for a flow in either
 // direction. That's negative for a pump that's doing its job.
 pub fn Curve.drop(self, flow: F64, ask: Curves) -> F64 fails Unsolved {
+  claim if succeeds { identical(result, drop_by_data(self, flow, ask)) }
+
   if not @is_pump {
     // Friction formulas often divide by the flow, so they aren't asked about zero.
     return if flow == 0.0 { 0.0 } else { @answer(flow.abs(), ask).copysign(flow) }

@@ -4,7 +4,7 @@
 // are the ones that minimize the sum of the areas under the curves, so a step that overshoots is
 // shortened to near the least sum along it.
 
-import ./curves { Curve, Curves, Tangent, Unsolved }
+import ./curves { Curve, Curves, Tangent, Unsolved, strongest_pump }
 import ./heating { System }
 import ./network { Network }
 
@@ -29,9 +29,9 @@ pub type Solver {
   pub readonly flows: List<F64>,
   // The fall in pressure along each part. These add up to zero around any loop.
   pub readonly drops: List<F64>,
-  // The most that any pump adds at no flow.
-  pub readonly pump_pressure: F64,
   pub readonly network: Network,
+  // The most that any pump adds at no flow.
+  pump_pressure: F64,
   total_need: F64,
   coarsest: F64,
   finest: F64,
@@ -39,19 +39,12 @@ pub type Solver {
 
 // The system has to be valid.
 pub fn Solver.new(system: System, ask: Curves) -> Solver fails Unsolved {
-  var pump_pressure = 0.0
-  for at, part in system.parts {
-    if part.kind is not :pump { continue }
-    pump = Curve { part: at, setting: none, is_pump: true }
-    pump_pressure = max(pump_pressure, pump.drop(0.0, ask).abs())
-  }
-
   needs = system.parts.filter_map(part => part.need())
   largest_need = needs.max() else panic("a valid system has a radiator")
   Solver {
     flows: List.filled(system.parts.size, 0.0),
     drops: List.filled(system.parts.size, 0.0),
-    pump_pressure,
+    pump_pressure: strongest_pump(system.parts, ask),
     network: Network.new(system.parts),
     total_need: needs.sum(),
     coarsest: largest_need / 8.0,

@@ -1,6 +1,8 @@
 // Checks the solver's flows, and names the radiators that they leave short.
 
-import ./curves { Curve, Curves, Unsolved, curves_at }
+import ./curves {
+  Curve, Curves, Unsolved, curves_at, drop_by_data, strongest_by_data, strongest_pump,
+}
 import ./flows { Solver }
 import ./heating { Part, System }
 
@@ -48,6 +50,44 @@ spec fn fits_pressures(parts: [Part], drops: [F64], pressures: Map<Int, F64>, sl
   }
 }
 
+// The drop is within `slack` of the curve at this flow, or of the range that the curve covers
+// within `tolerance` of this flow.
+spec fn fits_curve(
+  curve: Curve,
+  flow: F64,
+  drop: F64,
+  tolerance: F64,
+  slack: F64,
+  ask: Curves,
+) -> Bool {
+  here = drop_by_data(curve, flow, ask)
+  below = drop_by_data(curve, flow - tolerance, ask)
+  above = drop_by_data(curve, flow + tolerance, ask)
+  (drop - here).abs() <= slack
+    or min(here, min(below, above)) - slack <= drop <= max(here, max(below, above)) + slack
+}
+
+// With `balances`, this makes the flows the ones that the caller's curves give at these settings.
+// The drops add up to zero around every loop, and each part lies on the curve for its own setting.
+pub spec fn follows_curves(
+  system: System,
+  settings: [F64?],
+  prediction: Prediction,
+  ask: Curves,
+) -> Bool {
+  parts = system.parts
+  (flows, drops) = (prediction.flows, prediction.drops)
+  slack = strongest_by_data(parts, parts.size, ask) * 1e-6
+  settings.size == parts.size
+    and flows.size == parts.size
+    and drops.size == parts.size
+    and any pressures: Map<Int, F64> { fits_pressures(parts, drops, pressures, slack) }
+    and every at in 0..parts.size {
+      curve = Curve { part: at, setting: settings[at], is_pump: parts[at].kind is :pump }
+      fits_curve(curve, flows[at], drops[at], system.tolerance, slack, ask)
+    }
+}
+
 // A flow that isn't a number counts as short too.
 spec fn is_short(part: Part, flow: F64) -> Bool {
   part.kind is :radiator(radiator) and not (flow.abs() >= radiator.need)
@@ -78,7 +118,9 @@ pub fn predict_with(
   settings: [F64?],
   ask: Curves,
 ) -> Prediction fails Unsolved {
+  require settings.size == system.parts.size
   claim if succeeds { balances(system, result.flows) }
+  claim if succeeds { follows_curves(system, settings, result, ask) }
   claim if succeeds {
     names_the_short(system.parts, result.flows, result.shortfalls)
   }
@@ -86,7 +128,7 @@ pub fn predict_with(
   curves = curves_at(system.parts, settings)
   solver.solve(curves, ask)
   check_junctions(system, solver.flows)
-  slack = solver.pump_pressure * pressure_tolerance
+  slack = strongest_pump(system.parts, ask) * pressure_tolerance
   check_loops(system.parts, solver.drops, solver.network.fitted_pressures(solver.drops), slack)
   for at, curve in curves {
     if not is_on_curve(curve, solver.flows[at], solver.drops[at], system.tolerance, slack, ask) {
@@ -147,6 +189,10 @@ fn is_on_curve(
   drop_slack: F64,
   ask: Curves,
 ) -> Bool fails Unsolved {
+  claim if succeeds {
+    result == fits_curve(curve, flow, drop, flow_slack, drop_slack, ask)
+  }
+
   at_flow = curve.drop(flow, ask)
   if (drop - at_flow).abs() <= drop_slack { return true }
 

@@ -6,7 +6,7 @@ import ./curves { Curves, Unsolved }
 import ./flows { Solver }
 import ./heating { Invalid, System }
 import ./limit { Limit, find_limit }
-import ./prediction { Prediction, balances, names_the_short, predict_with }
+import ./prediction { Prediction, balances, follows_curves, names_the_short, predict_with }
 import ./valves { are_marked, choose_settings }
 
 pub data Plan {
@@ -27,6 +27,10 @@ export fn balance(system: System, pressure: Curves) -> Plan fails Invalid | Unso
   claim if succeeds { are_marked(system.parts, result.settings) }
   claim if succeeds { balances(system, result.prediction.flows) }
   claim if succeeds {
+    follows_curves(system, result.settings, result.prediction, pressure)
+  }
+
+  claim if succeeds {
     names_the_short(system.parts, result.prediction.flows, result.prediction.shortfalls)
   }
 
@@ -41,6 +45,7 @@ export fn balance(system: System, pressure: Curves) -> Plan fails Invalid | Unso
 export fn predict(system: System, settings: [F64?], pressure: Curves) -> Prediction
     fails Invalid | Unsolved {
   claim if succeeds { balances(system, result.flows) }
+  claim if succeeds { follows_curves(system, settings, result, pressure) }
   claim if succeeds {
     names_the_short(system.parts, result.flows, result.shortfalls)
   }

@@ -9,7 +9,9 @@
 import ./curves { Curve, Curves, Unsolved }
 import ./flows { Solver }
 import ./heating { Part, System }
-import ./prediction { Prediction, Shortfall, balances, names_the_short, predict_with }
+import ./prediction {
+  Prediction, Shortfall, balances, follows_curves, names_the_short, predict_with,
+}
 
 // Radiators whose shares of their needs are this close count as equally badly off, and open
 // together. That keeps the number of trials from growing with the number of radiators.
@@ -43,6 +45,9 @@ spec fn is_sound(system: System, trial: Trial) -> Bool {
 // The system has to be valid.
 pub fn choose_settings(system: System, ask: Curves) -> Trial fails Unsolved {
   claim if succeeds { is_sound(system, result) }
+  claim if succeeds {
+    follows_curves(system, result.settings, result.prediction, ask)
+  }
 
   parts = system.parts
   var solver = Solver.new(system, ask)
@@ -82,6 +87,9 @@ fn rank_marks(at: Size, part: Part, ask: Curves) -> List<Size> fails Unsolved {
 fn run_trial(edit solver: Solver, system: System, valves: [Valve], ask: Curves) -> Trial
     fails Unsolved {
   claim if succeeds { is_sound(system, result) }
+  claim if succeeds {
+    follows_curves(system, result.settings, result.prediction, ask)
+  }
 
   settings = List.filled_by(system.parts.size, at => valves[at].setting(system.parts[at]))
   prediction = predict_with(edit solver, system, settings, ask)
