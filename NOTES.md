@@ -33,3 +33,7 @@
 - A tolerance that's finer than the arithmetic can meet, about 1e-12 of the total flow, may give an
   unsolved result.
 - A pump that's driven backward resists by as much as its pressure changes at that flow forward.
+- The limiting circuit doesn't take a short cut through a shut bypass valve. A flow that's within half
+  the tolerance of zero, and under a ten-thousandth of the largest need, is followed only if there's no
+  other way around.
+- If radiators are equally hard to supply, the first in the list is the limit.

@@ -39,18 +39,25 @@ pub type Solver {
 
 // The system has to be valid.
 pub fn Solver.new(system: System, ask: Curves) -> Solver fails Unsolved {
-  needs = system.parts.filter_map(part => part.need())
-  largest_need = needs.max() else panic("a valid system has a radiator")
   Solver {
     flows: List.filled(system.parts.size, 0.0),
     drops: List.filled(system.parts.size, 0.0),
     pump_pressure: strongest_pump(system.parts, ask),
     network: Network.new(system.parts),
-    total_need: needs.sum(),
-    coarsest: largest_need / 8.0,
-    // A loose tolerance mustn't blur whether a radiator is short.
-    finest: min(system.tolerance / 2.0, largest_need / 10_000.0),
+    total_need: system.parts.filter_map(part => part.need()).sum(),
+    coarsest: largest_need(system) / 8.0,
+    finest: finest_flow(system),
   }
+}
+
+// How precisely the flows are found. A shut bypass valve can seem to pass up to this much.
+pub fn finest_flow(system: System) -> F64 {
+  // A loose tolerance mustn't blur whether a radiator is short.
+  min(system.tolerance / 2.0, largest_need(system) / 10_000.0)
+}
+
+fn largest_need(system: System) -> F64 {
+  system.parts.filter_map(part => part.need()).max() else panic("a valid system has a radiator")
 }
 
 pub fn Solver.solve(edit self, curves: [Curve], ask: Curves) fails Unsolved {

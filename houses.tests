@@ -1,6 +1,7 @@
 // Builds heating systems for the other tests. Flows are in litres an hour, and pressures in
 // pascals.
 
+import random
 import ./heating { Kind, Part, Radiator, System }
 
 // A product's pressure is `at_rest + resistance * flow²`, and a valve adds `(flow / mark)²` to
@@ -66,6 +67,62 @@ pub fn terrace(rooms: Int, pump_pressure: F64, marks: [F64] = valve_marks) -> Ho
     house.pipe(room, room + 1, 0.01)
     house.pipe(-room, 1 - room, 0.01)
     house.radiator(room + 1, -room, 80.0, 0.02, marks)
+  }
+
+  house
+}
+
+// Four radiators with three or four marks each, on pipes that branch at random. With a reverse
+// return, they're in a row and the return pipe runs on past the last.
+pub fn small_house(seed: Int, is_reverse_return: Bool) -> House {
+  var rng = random.new(seed), house = House {}
+  house.pump(
+    if is_reverse_return { -5 } else { -1 },
+    1,
+    2_000.0 + 20_000.0 * rng.float(),
+    0.02 * rng.float(),
+  )
+  for room in 2..=5 {
+    parent = if is_reverse_return { room - 1 } else { 1 + rng.below(room - 1) }
+    house.pipe(parent, room, 0.03 * rng.float())
+    house.pipe(-room, -parent, 0.03 * rng.float())
+    marks = rng.sample(valve_marks, 3 + rng.below(2))
+    house.radiator(room, -room, 30.0 + 90.0 * rng.float(), 0.1 * rng.float(), marks)
+  }
+
+  house
+}
+
+// A small house with two more pipes between any of its junctions. Half have a second pump as well.
+pub fn cross_connected_house(seed: Int) -> House {
+  var rng = random.new(~seed), house = small_house(seed, false)
+  junctions = [1, 2, 3, 4, 5, -1, -2, -3, -4, -5]
+  for extra in 0..2 + rng.below(2) {
+    ends = rng.sample(junctions, 2)
+    if extra < 2 {
+      house.pipe(ends[0], ends[1], F64(10).pow(3.0 * rng.float() - 2.0))
+    } else {
+      house.pump(ends[0], ends[1], 2_000.0 + 20_000.0 * rng.float(), 0.1 * rng.float())
+    }
+  }
+
+  house
+}
+
+// Any parts between any junctions, with resistances that span eight powers of ten.
+pub fn tangle(seed: Int) -> House {
+  var rng = random.new(seed), house = House {}
+  junctions = rng.between(2, 12)
+  for at in 0..rng.between(2, 30) {
+    from = rng.below(junctions)
+    to = (from + 1 + rng.below(junctions - 1)) % junctions
+    resistance = F64(10).pow(8.0 * rng.float() - 6.0)
+    match if at < 2 { at } else { rng.below(8) } {
+      0 => house.pump(from, to, 60_000.0 * rng.float(), resistance)
+      1..=3 => house.radiator(from, to, 10.0 + 300.0 * rng.float(), resistance, [0.1, 0.4, 2.0])
+      4 => house.pipe(from, to, resistance, 20_000.0 * rng.float())
+      else => house.pipe(from, to, resistance)
+    }
   }
 
   house

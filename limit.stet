@@ -2,7 +2,8 @@
 
 import graph
 import ./curves { Curve, Curves, Unsolved }
-import ./heating { Part, Radiator }
+import ./flows { finest_flow }
+import ./heating { Radiator, System }
 import ./network { Network }
 import ./prediction { Prediction }
 
@@ -12,8 +13,9 @@ pub data Limit {
   // The pressure across it in the plan, less what its needed flow takes with its valve wide open.
   // If that's negative, it isn't all that the pump lacks, since more flow loses more in the pipes.
   spare_pressure: F64,
-  // The parts that its water passes through, in order, starting at a pump. If there are several
-  // routes, this is the one with the fewest parts. It's empty if no pump drives the radiator.
+  // The parts that its water passes through, in order, starting at the pump that adds the most. If
+  // there are several routes, this is the one with the fewest parts. It's empty if no pump drives
+  // the radiator.
   circuit: List<Size>,
 }
 
@@ -21,9 +23,9 @@ pub data Limit {
 data Supply { radiator: Size, available: F64, required: F64 }
 
 // There has to be a radiator among the parts.
-pub fn find_limit(parts: [Part], prediction: Prediction, ask: Curves) -> Limit fails Unsolved {
+pub fn find_limit(system: System, prediction: Prediction, ask: Curves) -> Limit fails Unsolved {
   var supplies = List<Supply>()
-  for at, part in parts {
+  for at, part in system.parts {
     :radiator(radiator) = part.kind else continue
     required = least_loss(at, radiator, ask)
     supplies.push(Supply { radiator: at, available: prediction.drops[at].abs(), required })
@@ -33,7 +35,7 @@ pub fn find_limit(parts: [Part], prediction: Prediction, ask: Curves) -> Limit f
   Limit {
     radiator: worst.radiator,
     spare_pressure: worst.available - worst.required,
-    circuit: circuit_through(worst.radiator, parts, prediction.flows),
+    circuit: circuit_through(worst.radiator, system, prediction),
   }
 }
 
@@ -54,7 +56,8 @@ fn least_loss(part: Size, radiator: Radiator, ask: Curves) -> F64 fails Unsolved
 }
 
 // Follows the water from the radiator's outlet back around to its inlet.
-fn circuit_through(radiator: Size, parts: [Part], flows: [F64]) -> List<Size> {
+fn circuit_through(radiator: Size, system: System, prediction: Prediction) -> List<Size> {
+  (parts, flows) = (system.parts, prediction.flows)
   if flows[radiator] == 0.0 { return [] }
 
   network = Network.new(parts)
@@ -66,10 +69,16 @@ fn circuit_through(radiator: Size, parts: [Part], flows: [F64]) -> List<Size> {
   flowing = List<Size>.filled_by(parts.size, at => at).filter(at => flows[at] != 0.0)
   routes = graph.Network.from_edges(network.junction_count, flowing.map(at => downstream[at]))
     else panic("a system has under a billion parts")
+
+  // A trickle may be only a shut valve, so it costs more than the longest way around.
+  trickle = finest_flow(system)
+  costs = flowing.map(at => u32(if flows[at].abs() > trickle { 1 } else { flowing.size }))
   (inlet, outlet) = downstream[radiator]
-  way_back = routes.shortest_path(outlet, inlet, List.filled(flowing.size, u32(1))) else return []
+  way_back = routes.shortest_path(outlet, inlet, costs) else return []
 
   circuit = way_back.edges.map(edge => flowing[edge]) + [radiator]
-  pump = circuit.find_where(at => parts[at].kind is :pump) else return []
-  circuit[pump..] + circuit[..pump]
+  pumps = circuit.filter(at => parts[at].kind is :pump)
+  driver = pumps.min_by(at => prediction.drops[at] * flows[at].sign()) else return []
+  start = circuit.find(driver) else panic("the pump came from the circuit")
+  circuit[start..] + circuit[..start]
 }

@@ -1,9 +1,11 @@
-import ./houses { House, terrace, valve_marks }
-import ./radiators { balance }
+import ./houses { House, cross_connected_house, small_house, tangle, terrace, valve_marks }
+import ./radiators { Plan, balance }
 
-fn House.limit(self) -> Limit {
-  balance(@system, (part, setting, flow) => @pressure(part, setting, flow)).limit
+fn House.plan(self) -> Plan {
+  balance(@system, (part, setting, flow) => @pressure(part, setting, flow))
 }
+
+fn House.limit(self) -> Limit { @plan().limit }
 
 test "the farthest of equal radiators limits the rest, however strong the pump is" {
   (pump_pressure, has_spare) = each((3_000.0, false), (40_000.0, true))
@@ -36,4 +38,152 @@ test "a radiator that no pump drives has no circuit" {
   var house = terrace(3, 20_000.0)
   house.radiator(each(2, 98), 99, 80.0, 0.02, valve_marks)
   expect house.limit().radiator == 10 and house.limit().circuit == []
+}
+
+test "with a reverse return, the middle radiator is the limit, and its water returns past the last" {
+  var house = House {}
+  house.pump(-4, 0, 20_000.0)
+  for room in 1..=3 {
+    house.pipe(room - 1, room, 0.01)
+    house.pipe(-room, -room - 1, 0.01)
+    house.radiator(room, -room, 80.0, 0.375)
+  }
+
+  expect house.limit().radiator == 6 and house.limit().circuit == [0, 1, 4, 6, 5, 8]
+}
+
+test "a bypass from the flow to the return is never in the circuit, and takes spare pressure if it opens" {
+  (opens_at, is_open) = each((30_000.0, false), (8_000.0, true))
+  var house = terrace(3, 20_000.0)
+  without = house.limit()
+  house.pipe(2, -1, 0.1, opens_at)
+  limit = house.limit()
+  expect limit.radiator == 9 and limit.circuit == [0, 1, 4, 7, 9, 8, 5, 2]
+  expect (limit.spare_pressure < without.spare_pressure - 10.0) == is_open
+}
+
+test "a bypass around the boiler is a short cut only if it's open" {
+  (opens_at, circuit): (F64, List<Size>) = each((5_000.0, [0, 1, 2, 4]), (500.0, [0, 3, 4]))
+  var house = House {}
+  house.pump(0, 1, 12_000.0)
+  house.pipe(1, 2, 0.1)
+  house.pipe(2, 3, 0.1)
+  house.pipe(1, 3, 1.0, opens_at)
+  house.radiator(3, 0, 50.0, 1.0)
+  house.system.tolerance = each(0.01, 1_000.0)
+  expect house.limit().circuit == circuit
+}
+
+test "of two zones that share a boiler, the one with the weaker pump is the limit" {
+  (upstairs, radiator, circuit): (F64, Size, List<Size>) =
+    each((9_000.0, 2, [1, 2, 0]), (11_000.0, 4, [3, 4, 0]))
+  var house = House {}
+  house.pipe(0, 1, 0.01)
+  for (zone, pressure) in [(2, upstairs), (3, 10_000.0)] {
+    house.pump(1, zone, pressure)
+    house.radiator(zone, 0, 80.0, 0.02, valve_marks)
+  }
+
+  expect house.limit().radiator == radiator and house.limit().circuit == circuit
+}
+
+test "the circuit starts at the pump that drives it, and not at one that's driven backward" {
+  var house = House {}
+  house.pump(1, 0, 2_000.0)
+  house.pump(1, 2, 12_000.0)
+  house.radiator(2, 0, 50.0, 1.0)
+  expect house.limit().circuit == [1, 2, 0]
+}
+
+test "a radiator that only gets a trickle still has a circuit" {
+  var house = House {}
+  house.pump(0, 1, 2_000.0)
+  house.radiator(1, 0, 50.0, 1e10)
+  expect house.limit().circuit == [0, 1]
+}
+
+test "of equally hard radiators, the first is named" {
+  var house = House {}
+  house.pump(0, 1, each(100.0, 20_000.0))
+  for _ in 0..3 { house.radiator(1, 0, 50.0, 1.0) }
+  expect house.limit().radiator == 1
+}
+
+type Layout = direct_return | reverse_return | cross_connected | tangled
+
+fn Layout.house(self, seed: Int) -> House {
+  match self {
+    :direct_return => small_house(seed, false)
+    :reverse_return => small_house(seed, true)
+    :cross_connected => cross_connected_house(seed)
+    :tangled => tangle(seed)
+  }
+}
+
+// Checks a plan's limit against NOTES.md, with none of the library's code.
+fn House.expect_hardest_is_named(self, plan: Plan) {
+  var spares = Map<Size, F64>(), fractions = Map<Size, F64>()
+  for at, part in @system.parts {
+    :radiator(radiator) = part.kind else continue
+    required = @pressure(at, radiator.marks.max(), radiator.need)
+    spares[at] = plan.prediction.drops[at].abs() - required
+    fractions[at] = plan.prediction.drops[at].abs() / required
+  }
+
+  named = plan.limit.radiator
+  expect plan.limit.spare_pressure == spares[named]
+  if spares.all((_, spare) => spare >= 0.0) {
+    expect spares.all((_, spare) => spare >= spares[named])
+  } else {
+    expect fractions.all((_, fraction) => fraction >= fractions[named] - 1e-12)
+  }
+}
+
+// The junctions where a part's water comes in and goes out.
+fn House.way_through(self, at: Size, flows: [F64]) -> (Int, Int) {
+  part = @system.parts[at]
+  if flows[at] > 0.0 { (part.from, part.to) } else { (part.to, part.from) }
+}
+
+// The fewest parts in a loop that follows the water through this one, if each carries over `least`.
+fn House.shortest_loop(self, radiator: Size, flows: [F64], least: F64) -> Int? {
+  if flows[radiator].abs() <= least { return none }
+  (inlet, outlet) = @way_through(radiator, flows)
+  var reached = Set.of([outlet])
+  for size in 1..=flows.size {
+    if reached.has(inlet) { return size }
+    before = copy reached
+    for at, flow in flows {
+      (start, end) = @way_through(at, flows)
+      if flow.abs() > least and before.has(start) { reached.add(end) }
+    }
+  }
+
+  none
+}
+
+fn House.expect_circuit_follows_water(self, plan: Plan) {
+  (circuit, flows) = (plan.limit.circuit, plan.prediction.flows)
+  if @shortest_loop(plan.limit.radiator, flows, @system.tolerance) is some(fewest) {
+    expect 2 <= circuit.size <= fewest
+    expect circuit.all(at => flows[at].abs() > 0.001)
+  }
+
+  pump = circuit.first() else return
+  expect @system.parts[pump].kind is :pump and flows[pump] > 0.0
+  expect plan.prediction.drops[pump] < 0.0
+  expect circuit.has(plan.limit.radiator) and Set.of(circuit).size == circuit.size
+  for step, at in circuit {
+    next = circuit[(step + 1) % circuit.size]
+    expect flows[at] != 0.0 and @way_through(at, flows).1 == @way_through(next, flows).0
+  }
+}
+
+test "in any layout, the limit is the hardest radiator, and its circuit follows the water" (
+  seed: Int,
+) {
+  house = each(Layout.all).house(seed)
+  plan = house.plan()
+  house.expect_hardest_is_named(plan)
+  house.expect_circuit_follows_water(plan)
 }

@@ -36,7 +36,7 @@ export fn balance(system: System, pressure: Curves) -> Plan fails Invalid | Unso
 
   system.validate()
   trial = choose_settings(system, pressure)
-  limit = find_limit(system.parts, trial.prediction, pressure)
+  limit = find_limit(system, trial.prediction, pressure)
   Plan { settings: trial.settings, prediction: trial.prediction, limit }
 }
 

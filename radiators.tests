@@ -1,5 +1,5 @@
 import random
-import ./houses { House, are_near, terrace, unfairness }
+import ./houses { House, are_near, tangle, terrace, unfairness }
 
 fn House.predicted(self, settings: [F64?]) -> Prediction {
   predict(@system, settings, (part, setting, flow) => @pressure(part, setting, flow))
@@ -42,25 +42,6 @@ test "a curve that rises with every question is unsolved" {
     added += 1_000.0
     if part == 0 { added } else { flow * flow }
   }) fails Unsolved.off_curve(_)
-}
-
-// Any parts between any junctions, with resistances that span eight powers of ten.
-fn tangle(seed: Int) -> House {
-  var rng = random.new(seed), house = House {}
-  junctions = rng.between(2, 12)
-  for at in 0..rng.between(2, 30) {
-    from = rng.below(junctions)
-    to = (from + 1 + rng.below(junctions - 1)) % junctions
-    resistance = F64(10).pow(8.0 * rng.float() - 6.0)
-    match if at < 2 { at } else { rng.below(8) } {
-      0 => house.pump(from, to, 60_000.0 * rng.float(), resistance)
-      1..=3 => house.radiator(from, to, 10.0 + 300.0 * rng.float(), resistance, [0.1, 0.4, 2.0])
-      4 => house.pipe(from, to, resistance, 20_000.0 * rng.float())
-      else => house.pipe(from, to, resistance)
-    }
-  }
-
-  house
 }
 
 // Checks a prediction against the two laws of a pipe network, with none of the library's code.

@@ -1,5 +1,4 @@
-import random
-import ./houses { House, terrace, unfairness, valve_marks }
+import ./houses { House, small_house, terrace, unfairness, valve_marks }
 
 fn House.chosen(self) -> Trial {
   choose_settings(@system, (part, setting, flow) => @pressure(part, setting, flow))
@@ -52,27 +51,6 @@ test "a radiator with no marks is left alone, and named if it's short" {
   trial = terrace(6, 20_000.0, []).chosen()
   expect trial.settings.all(setting => setting is none)
   expect trial.prediction.shortfalls.any(shortfall => shortfall.part == 18)
-}
-
-// Four radiators with three or four marks each, on pipes that branch at random. With a reverse
-// return, they're in a row and the return pipe runs on past the last.
-fn small_house(seed: Int, is_reverse_return: Bool) -> House {
-  var rng = random.new(seed), house = House {}
-  house.pump(
-    if is_reverse_return { -5 } else { -1 },
-    1,
-    2_000.0 + 20_000.0 * rng.float(),
-    0.02 * rng.float(),
-  )
-  for room in 2..=5 {
-    parent = if is_reverse_return { room - 1 } else { 1 + rng.below(room - 1) }
-    house.pipe(parent, room, 0.03 * rng.float())
-    house.pipe(-room, -parent, 0.03 * rng.float())
-    marks = rng.sample(valve_marks, 3 + rng.below(2))
-    house.radiator(room, -room, 30.0 + 90.0 * rng.float(), 0.1 * rng.float(), marks)
-  }
-
-  house
 }
 
 fn House.every_choice(self) -> List<List<F64?>> {
