@@ -1,9 +1,9 @@
 // Finds the circuit that limits the rest, which fitters call the index circuit.
 
 import graph
-import ./curves { Curve, Curves, Unsolved }
+import ./curves { Curve, Curves, Unsolved, drop_by_data }
 import ./flows { finest_flow }
-import ./heating { Radiator, System }
+import ./heating { Part, Radiator, System }
 import ./network { Network }
 import ./prediction { Prediction }
 
@@ -19,35 +19,108 @@ pub data Limit {
   circuit: List<Size>,
 }
 
-// The pressure that a radiator has in the plan, and the least that would give it its flow.
-data Supply { radiator: Size, available: F64, required: F64 }
+// The least pressure that would give a radiator its flow, and how much more it has in the plan.
+data Supply { radiator: Size, required: F64, spare: F64 }
 
-// There has to be a radiator among the parts.
+// What a radiator's needed flow takes with its valve wide open, by the caller's data.
+spec fn required_by_data(parts: [Part], at: Size, ask: Curves) -> F64 {
+  if at >= parts.size { return 0.0 }
+  :radiator(radiator) = parts[at].kind else return 0.0
+  least_loss_by_data(at, radiator, ask)
+}
+
+spec fn least_loss_by_data(at: Size, radiator: Radiator, ask: Curves) -> F64 {
+  losses = radiator.marks.map(mark => {
+    drop_by_data(Curve { part: at, setting: mark, is_pump: false }, radiator.need, ask)
+  })
+
+  losses.min()
+    else drop_by_data(Curve { part: at, setting: none, is_pump: false }, radiator.need, ask)
+}
+
+spec fn is_true_supply(supply: Supply, parts: [Part], drops: [F64], ask: Curves) -> Bool {
+  at = supply.radiator
+  at < parts.size
+    and at < drops.size
+    and parts[at].kind is :radiator(_)
+    and identical(supply.required, required_by_data(parts, at, ask))
+    and identical(supply.spare, drops[at].abs() - supply.required)
+}
+
+// The limit is a radiator, and has the spare pressure that's reported. If that's enough, no other
+// has less. If it isn't, no other lacks a larger fraction of what it requires.
+pub spec fn is_hardest(limit: Limit, parts: [Part], drops: [F64], ask: Curves) -> Bool {
+  required = required_by_data(parts, limit.radiator, ask)
+  drops.size == parts.size
+    and limit.radiator < parts.size
+    and parts[limit.radiator].kind is :radiator(_)
+    and identical(limit.spare_pressure, drops[limit.radiator].abs() - required)
+    and every at in 0..parts.size {
+      its_required = required_by_data(parts, at, ask)
+      its_spare = drops[at].abs() - its_required
+      if parts[at].kind is :radiator(_) {
+        if limit.spare_pressure >= 0.0 {
+          not (its_spare < limit.spare_pressure)
+        } else {
+          not (its_spare < 0.0 and its_spare / its_required < limit.spare_pressure / required)
+        }
+      }
+    }
+}
+
+// The system has to be valid.
 pub fn find_limit(system: System, prediction: Prediction, ask: Curves) -> Limit fails Unsolved {
+  require prediction.drops.size == system.parts.size
+  claim if succeeds { is_hardest(result, system.parts, prediction.drops, ask) }
+
   var supplies = List<Supply>()
   for at, part in system.parts {
+    invariant every supply in supplies {
+      is_true_supply(supply, system.parts, prediction.drops, ask)
+    }
+
+    invariant every earlier in 0..at {
+      if system.parts[earlier].kind is :radiator(_) {
+        supplies.any(supply => supply.radiator == earlier)
+      }
+    }
+
     :radiator(radiator) = part.kind else continue
     required = least_loss(at, radiator, ask)
-    supplies.push(Supply { radiator: at, available: prediction.drops[at].abs(), required })
+    supplies.push(Supply { radiator: at, spare: prediction.drops[at].abs() - required, required })
   }
 
-  worst = supplies.min_by(supply => supply.margin()) else panic("a valid system has a radiator")
+  worst = hardest(supplies)
   Limit {
     radiator: worst.radiator,
-    spare_pressure: worst.available - worst.required,
+    spare_pressure: worst.spare,
     circuit: circuit_through(worst.radiator, system, prediction),
   }
 }
 
+fn hardest(supplies: [Supply]) -> Supply {
+  claim any supply in supplies { identical(supply, result) }
+  claim every supply in supplies { not supply.is_harder_than(result) }
+
+  var worst = supplies.first() else panic("a valid system has a radiator")
+  for supply in supplies {
+    if supply.is_harder_than(worst) { worst = supply }
+  }
+
+  worst
+}
+
 // A surplus counts in full, since the least is the first to run out as the pump is turned down. A
 // lack counts as a fraction, or a feeble pump would always be blamed on the largest radiator.
-fn Supply.margin(self) -> F64 {
-  spare = @available - @required
-  if spare >= 0.0 { spare } else { spare / @required }
+fn Supply.is_harder_than(self, other: Supply) -> Bool {
+  if other.spare >= 0.0 { return @spare < other.spare }
+  @spare < 0.0 and @spare / @required < other.spare / other.required
 }
 
 // The pressure that a radiator's needed flow takes, with its valve wide open.
 fn least_loss(part: Size, radiator: Radiator, ask: Curves) -> F64 fails Unsolved {
+  claim if succeeds { identical(result, least_loss_by_data(part, radiator, ask)) }
+
   losses = radiator.marks.map(mark => {
     Curve { part, setting: mark, is_pump: false }.drop(radiator.need, ask)
   })

@@ -5,7 +5,7 @@
 import ./curves { Curves, Unsolved }
 import ./flows { Solver }
 import ./heating { Invalid, System }
-import ./limit { Limit, find_limit }
+import ./limit { Limit, find_limit, is_hardest }
 import ./prediction { Prediction, balances, follows_curves, names_the_short, predict_with }
 import ./valves { are_marked, choose_settings }
 
@@ -32,6 +32,10 @@ export fn balance(system: System, pressure: Curves) -> Plan fails Invalid | Unso
 
   claim if succeeds {
     names_the_short(system.parts, result.prediction.flows, result.prediction.shortfalls)
+  }
+
+  claim if succeeds {
+    is_hardest(result.limit, system.parts, result.prediction.drops, pressure)
   }
 
   system.validate()
