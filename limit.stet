@@ -68,9 +68,32 @@ pub spec fn is_hardest(limit: Limit, parts: [Part], drops: [F64], ask: Curves) -
     }
 }
 
+// Water leaves one part at the junction where it enters the next.
+spec fn feeds(parts: [Part], flows: [F64], at: Size, next: Size) -> Bool {
+  at < parts.size
+    and next < parts.size
+    and flows.size == parts.size
+    and flows[at] != 0.0
+    and (if flows[at] > 0.0 { parts[at].to } else { parts[at].from })
+      == (if flows[next] > 0.0 { parts[next].from } else { parts[next].to })
+}
+
+// The circuit follows the water from a pump, through the radiator and back, and has no part twice.
+pub spec fn is_circuit(circuit: [Size], radiator: Size, parts: [Part], flows: [F64]) -> Bool {
+  circuit.has(radiator)
+    and feeds(parts, flows, circuit[circuit.size - 1], circuit[0])
+    and parts[circuit[0]].kind is :pump
+    and every step in 1..circuit.size { feeds(parts, flows, circuit[step - 1], circuit[step]) }
+    and every step in 0..circuit.size { not circuit[..step].has(circuit[step]) }
+}
+
 // The system has to be valid.
 pub fn find_limit(system: System, prediction: Prediction, ask: Curves) -> Limit fails Unsolved {
-  require prediction.drops.size == system.parts.size
+  require prediction.drops.size == system.parts.size, prediction.flows.size == system.parts.size
+  claim if succeeds and not result.circuit.is_empty() {
+    is_circuit(result.circuit, result.radiator, system.parts, prediction.flows)
+  }
+
   claim if succeeds { is_hardest(result, system.parts, prediction.drops, ask) }
 
   var supplies = List<Supply>()
@@ -91,11 +114,13 @@ pub fn find_limit(system: System, prediction: Prediction, ask: Curves) -> Limit 
   }
 
   worst = hardest(supplies)
-  Limit {
-    radiator: worst.radiator,
-    spare_pressure: worst.spare,
-    circuit: circuit_through(worst.radiator, system, prediction),
+  circuit = circuit_through(worst.radiator, system, prediction)
+  if not circuit.is_empty()
+      and not follows_water(circuit, worst.radiator, system.parts, prediction.flows) {
+    panic("a shortest path follows the water, and repeats no part")
   }
+
+  Limit { radiator: worst.radiator, spare_pressure: worst.spare, circuit }
 }
 
 fn hardest(supplies: [Supply]) -> Supply {
@@ -154,4 +179,23 @@ fn circuit_through(radiator: Size, system: System, prediction: Prediction) -> Li
   driver = pumps.min_by(at => prediction.drops[at] * flows[at].sign()) else return []
   start = circuit.find(driver) else panic("the pump came from the circuit")
   circuit[start..] + circuit[..start]
+}
+
+// This goes by the caller's own junction numbers, so that it trusts nothing of the search's.
+fn follows_water(circuit: [Size], radiator: Size, parts: [Part], flows: [F64]) -> Bool {
+  require flows.size == parts.size
+  claim if result { is_circuit(circuit, radiator, parts, flows) }
+
+  if not circuit.has(radiator) or parts[circuit[0]].kind is not :pump { return false }
+
+  var seen = Set<Size>()
+  for step, at in circuit {
+    before = circuit[if step == 0 { circuit.size - 1 } else { step - 1 }]
+    outlet = if flows[before] > 0.0 { parts[before].to } else { parts[before].from }
+    inlet = if flows[at] > 0.0 { parts[at].from } else { parts[at].to }
+    if flows[before] == 0.0 or outlet != inlet or seen.has(at) { return false }
+    seen.add(at)
+  }
+
+  true
 }

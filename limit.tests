@@ -109,6 +109,15 @@ test "of equally hard radiators, the first is named" {
   expect house.limit().radiator == 1
 }
 
+test "a route that isn't a circuit is noticed" {
+  house = terrace(2, 20_000.0)
+  (parts, flows) = (house.system.parts, house.plan().prediction.flows)
+  expect follows_water([0, 1, 3, 2], 3, parts, flows)
+  wrong: List<Size> =
+    each([0, 1, 4, 6, 5, 2], [0, 2, 3, 1], [1, 3, 2, 0], [0, 1, 3], [0, 1, 3, 2, 0, 1, 3, 2])
+  expect not follows_water(wrong, 3, parts, flows)
+}
+
 type Layout = direct_return | reverse_return | cross_connected | tangled
 
 fn Layout.house(self, seed: Int) -> House {
@@ -171,7 +180,8 @@ fn House.expect_circuit_follows_water(self, plan: Plan) {
 
   pump = circuit.first() else return
   expect @system.parts[pump].kind is :pump and flows[pump] > 0.0
-  expect plan.prediction.drops[pump] < 0.0
+  rises = circuit.map(at => -plan.prediction.drops[at] * flows[at].sign())
+  expect rises[0] > 0.0 and rises.max() == rises[0]
   expect circuit.has(plan.limit.radiator) and Set.of(circuit).size == circuit.size
   for step, at in circuit {
     next = circuit[(step + 1) % circuit.size]

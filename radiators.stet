@@ -5,7 +5,7 @@
 import ./curves { Curves, Unsolved }
 import ./flows { Solver }
 import ./heating { Invalid, System }
-import ./limit { Limit, find_limit, is_hardest }
+import ./limit { Limit, find_limit, is_circuit, is_hardest }
 import ./prediction { Prediction, balances, follows_curves, names_the_short, predict_with }
 import ./valves { are_marked, choose_settings }
 
@@ -36,6 +36,10 @@ export fn balance(system: System, pressure: Curves) -> Plan fails Invalid | Unso
 
   claim if succeeds {
     is_hardest(result.limit, system.parts, result.prediction.drops, pressure)
+  }
+
+  claim if succeeds and not result.limit.circuit.is_empty() {
+    is_circuit(result.limit.circuit, result.limit.radiator, system.parts, result.prediction.flows)
   }
 
   system.validate()
