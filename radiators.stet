@@ -18,7 +18,11 @@ pub data Plan {
   limit: Limit,
 }
 
-// Chooses the tightest settings that give every radiator its need, or else shares out the shortage.
+// Looks for tight settings that give every radiator its need, or else shares out the shortage.
+//
+// In an ordinary two-pipe system, it finds the tightest such settings if there are any. In others
+// it can miss them, and in any system it can miss the fairest way to share. README.md has the
+// limits.
 //
 // `pressure` is given a part's position, its setting and a flow. It returns the pressure that a
 // pump adds, or that any other part loses, which for a radiator includes its valve. The flow is

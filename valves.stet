@@ -5,6 +5,9 @@
 // opening one valve only takes water from the others. So a radiator that's short now would be short
 // at this mark in any wider choice too, and the search can't pass a choice that suits every room.
 // If there's none, it keeps the fairest that it saw on the way.
+//
+// In other layouts, such as radiators in series, opening one valve can help another radiator. So
+// the search also tries every valve wide open, and then moves single valves while that helps.
 
 import ./curves { Curve, Curves, Unsolved }
 import ./flows { Solver }
@@ -16,6 +19,13 @@ import ./prediction {
 // Radiators whose shares of their needs are this close count as equally badly off, and open
 // together. That keeps the number of trials from growing with the number of radiators.
 const share_step = 0.01
+
+// Moving single valves takes a few trials for each, so its time grows with the square of their
+// number. It's left out of a system that has more adjustable valves than this.
+const max_refined_valves = 30
+
+// A move has to lower the sum of squared shortfalls by this much, so that rounding moves no valve.
+const least_gain = 1e-6
 
 // Some settings, and what they would do.
 pub data Trial { settings: List<F64?>, prediction: Prediction }
@@ -53,24 +63,57 @@ pub fn choose_settings(system: System, ask: Curves) -> Trial fails Unsolved {
   var solver = Solver.new(system, ask)
   var valves = List.filled_by(parts.size, at => Valve { ranking: rank_marks(at, parts[at], ask) })
   var latest = run_trial(edit solver, system, valves, ask)
-  var best = copy latest, level = 0.0
+  var best = copy latest, best_valves = copy valves, level = 0.0
   loop {
     if not open_worst(edit valves, edit level, parts, latest.prediction) { break }
     latest = run_trial(edit solver, system, valves, ask)
-    if is_fairer(parts, latest, best) { best = copy latest }
+    if is_fairer(parts, latest, best) { (best, best_valves) = (copy latest, copy valves) }
   }
 
-  if best.prediction.shortfalls.is_empty() { return best }
+  if not best.suits_every_room() {
+    for edit valve in valves {
+      while valve.can_open() { valve.notch += 1 }
+    }
 
-  // In other layouts, opening one valve can help another radiator, so wide open may be better
-  // still.
-  for edit valve in valves {
-    while valve.can_open() { valve.notch += 1 }
+    wide_open = run_trial(edit solver, system, valves, ask)
+    if is_fairer(parts, wide_open, best) { (best, best_valves) = (wide_open, valves) }
   }
 
-  wide_open = run_trial(edit solver, system, valves, ask)
-  if is_fairer(parts, wide_open, best) { wide_open } else { best }
+  refine(edit solver, system, edit best_valves, edit best, ask)
+  best
 }
+
+// Moves each valve in turn by one mark, until no move is fairer, or is tighter and still suits
+// every room. `best` has to be the trial of these valves.
+fn refine(edit solver: Solver, system: System, edit valves: [Valve], edit best: Trial, ask: Curves)
+    fails Unsolved {
+  adjustable = List<Size>.filled_by(valves.size, at => at).filter(at => valves[at].ranking.size > 1)
+  if adjustable.size > max_refined_valves { return }
+
+  var turn = 0, unmoved = 0
+  while unmoved < adjustable.size {
+    at = adjustable[turn]
+    turn = (turn + 1) % adjustable.size
+    unmoved += 1
+    start = valves[at].notch
+    for notch in [start - 1, start + 1] {
+      if not (0 <= notch < valves[at].ranking.size) { continue }
+      if notch > start and best.suits_every_room() { continue }
+      valves[at].notch = notch
+      trial = run_trial(edit solver, system, valves, ask)
+      gain = squared_shortfalls(system.parts, best) - squared_shortfalls(system.parts, trial)
+      if trial.suits_every_room() or gain > least_gain {
+        best = trial
+        unmoved = 0
+        break
+      }
+
+      valves[at].notch = start
+    }
+  }
+}
+
+fn Trial.suits_every_room(self) -> Bool { @prediction.shortfalls.is_empty() }
 
 // Makers number their marks in either direction, so the curves decide which is tighter.
 fn rank_marks(at: Size, part: Part, ask: Curves) -> List<Size> fails Unsolved {
@@ -81,6 +124,7 @@ fn rank_marks(at: Size, part: Part, ask: Curves) -> List<Size> fails Unsolved {
 
   var ranking = List<Size>.filled_by(losses.size, position => position)
   ranking.sort_by(position => -losses[position])
+  ranking.dedup_by(position => radiator.marks[position])
   ranking
 }
 

@@ -1,4 +1,6 @@
-import ./houses { House, small_house, terrace, unfairness, valve_marks }
+import ./houses {
+  House, cross_connected_house, small_house, tangle, terrace, unfairness, valve_marks,
+}
 
 fn House.chosen(self) -> Trial {
   choose_settings(@system, (part, setting, flow) => @pressure(part, setting, flow))
@@ -76,10 +78,91 @@ test "if any settings suit every room in a two-pipe system, it finds the tightes
   }
 }
 
+// How far the chosen settings are from the best of all, in root-sum-square shortfall.
+fn House.unfairness_over_fairest(self) -> F64 {
+  fairest = @every_choice().map(choice => unfairness(@shares(@flows_at(choice)))).min()
+    else panic("there's always a choice")
+  unfairness(@shares(@chosen().prediction.flows)).sqrt() - fairest.sqrt()
+}
+
 test "in sixty small houses, it comes close to the fairest of all settings" {
-  house = small_house(each(0..30), each(false, true))
-  fairest =
-    house.every_choice().map(choice => unfairness(house.shares(house.flows_at(choice)))).min()
-  chosen = unfairness(house.shares(house.chosen().prediction.flows))
-  expect fairest is some(least) and chosen.sqrt() <= least.sqrt() + 0.03
+  expect small_house(each(0..30), each(false, true)).unfairness_over_fairest() <= 0.03
+}
+
+// Two radiators in series, with the Kv of 2 and the valves that hosts/c/products.h has.
+fn series_house() -> House {
+  var house = House {}
+  marks = [0.05, 0.09, 0.14, 0.21, 0.31, 0.44, 0.62, 0.90].map(kv => kv * F64(10).sqrt())
+  house.pump(0, 1, 20_000.0, 0.005)
+  house.radiator(1, 2, 80.0, 0.025, marks)
+  house.radiator(2, 0, 60.0, 0.025, marks)
+  house
+}
+
+test "two radiators in series are both set to their fifth mark, and aren't left wide open" {
+  house = series_house()
+  trial = house.chosen()
+  fifth = 0.31 * F64(10).sqrt()
+  expect trial.settings == [none, fifth, fifth]
+  expect trial.prediction.flows[1].is_near(96.7, 0.1)
+}
+
+test "thirty valves are still moved singly, however many radiators have none" {
+  var house = series_house()
+  for _ in 0..28 { house.radiator(1, 0, 1.0, 2_000.0, [1.0, 2.0]) }
+  house.radiator(1, 0, 1.0, 2_000.0)
+  fifth = 0.31 * F64(10).sqrt()
+  expect house.chosen().settings
+    == [none, some(fifth), some(fifth)] + List.filled(28, some(1.0)) + [none]
+}
+
+test "cross-connected houses that once missed the fairest settings by 0.17 to 0.31 now get them" {
+  house = cross_connected_house(each(1252, 3312, 3421, 5044))
+  expect house.unfairness_over_fairest() <= 1e-6
+}
+
+test "in sixty cross-connected houses, it comes close to the fairest of all settings" {
+  expect cross_connected_house(each(0..60)).unfairness_over_fairest() <= 0.03
+}
+
+// Every choice that differs from these settings by one mark on one valve, and whether it's tighter.
+fn House.neighbors_of(self, settings: [F64?]) -> List<(List<F64?>, Bool)> {
+  var neighbors = List<(List<F64?>, Bool)>()
+  for at, part in @system.parts {
+    :radiator(radiator) = part.kind else continue
+    setting = settings[at] else continue
+    tighter = radiator.marks.filter(mark => mark < setting).max()
+    wider = radiator.marks.filter(mark => mark > setting).min()
+    for mark in [tighter, wider] {
+      if mark is none { continue }
+      var moved = copy settings
+      moved[at] = mark
+      neighbors.push((moved, mark == tighter))
+    }
+  }
+
+  neighbors
+}
+
+test "in any layout, moving one valve by one mark is no fairer, and tightening it chills a room" (
+  seed: Int,
+) {
+  house = each(small_house(seed, true), cross_connected_house(seed), tangle(seed))
+  trial = house.chosen()
+  chosen = unfairness(house.shares(trial.prediction.flows))
+  for (settings, is_tighter) in house.neighbors_of(trial.settings) {
+    moved = unfairness(house.shares(house.flows_at(settings)))
+    expect moved >= chosen - 1e-4
+    if is_tighter { expect moved > 0.0 }
+  }
+}
+
+test "a repeated mark doesn't stop a valve from being moved past it" {
+  house = cross_connected_house(each(1252, 3312, 3421, 5044))
+  var doubled = copy house
+  for edit part in doubled.system.parts {
+    if edit part.kind is :radiator(radiator) { radiator.marks = radiator.marks + radiator.marks }
+  }
+
+  expect doubled.chosen().settings == house.chosen().settings
 }
