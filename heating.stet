@@ -62,7 +62,42 @@ pub fn Part.has_setting(self, setting: F64?) -> Bool {
   if setting is some(mark) { radiator.marks.has(mark) } else { radiator.marks.is_empty() }
 }
 
+// The system has this mistake, at the part that it names.
+pub spec fn has_mistake(system: System, mistake: Invalid) -> Bool {
+  parts = system.parts
+  match mistake {
+    :bad_tolerance => not (system.tolerance.is_finite() and system.tolerance > 0.0)
+    :no_pump => every part in parts { part.kind is not :pump }
+    :no_radiator => every part in parts { part.kind is not :radiator(_) }
+    :joined_to_itself(at) => at < parts.size and parts[at].from == parts[at].to
+    :bad_need(at) => at < parts.size
+      and parts[at].kind is :radiator(radiator)
+      and not (radiator.need.is_finite() and radiator.need > 0.0)
+    :bad_mark(at) => at < parts.size
+      and parts[at].kind is :radiator(radiator)
+      and any mark in radiator.marks { not mark.is_finite() }
+    :wrong_setting_count | :no_such_setting(_) => false
+  }
+}
+
+// The settings have this mistake, at the part that it names.
+pub spec fn has_wrong_setting(parts: [Part], settings: [F64?], mistake: Invalid) -> Bool {
+  if settings.size != parts.size { return mistake is :wrong_setting_count }
+  :no_such_setting(at) = mistake else return false
+  at < parts.size and match (parts[at].kind, settings[at]) {
+    (:radiator(radiator), some(chosen)) => every mark in radiator.marks { mark != chosen }
+    (:radiator(radiator), none) => radiator.marks.size > 0
+    else => settings[at] is not none
+  }
+}
+
 pub fn System.validate(self) fails Invalid {
+  claim if succeeds {
+    every mistake: Invalid { not has_mistake(self, mistake) }
+  }
+
+  claim if fails mistake { has_mistake(self, mistake) }
+
   if not is_positive(@tolerance) { fail :bad_tolerance }
   if not @parts.any(part => part.kind is :pump) { fail :no_pump }
   if not @parts.any(part => part.kind is :radiator(_)) { fail :no_radiator }
@@ -76,6 +111,12 @@ pub fn System.validate(self) fails Invalid {
 }
 
 pub fn System.validate_settings(self, settings: [F64?]) fails Invalid {
+  claim if succeeds {
+    every mistake: Invalid { not has_wrong_setting(@parts, settings, mistake) }
+  }
+
+  claim if fails mistake { has_wrong_setting(@parts, settings, mistake) }
+
   if settings.size != @parts.size { fail :wrong_setting_count }
   for at, part in @parts {
     if not part.has_setting(settings[at]) { fail :no_such_setting(at) }

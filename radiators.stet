@@ -4,7 +4,7 @@
 
 import ./curves { Curves, Unsolved }
 import ./flows { Solver }
-import ./heating { Invalid, System }
+import ./heating { Invalid, System, has_mistake, has_wrong_setting }
 import ./limit { Limit, find_limit, is_circuit, is_hardest }
 import ./prediction { Prediction, balances, follows_curves, names_the_short, predict_with }
 import ./valves { are_marked, choose_settings }
@@ -28,6 +28,13 @@ pub data Plan {
 // pump adds, or that any other part loses, which for a radiator includes its valve. The flow is
 // never negative, and is only zero for a pump.
 export fn balance(system: System, pressure: Curves) -> Plan fails Invalid | Unsolved {
+  // A system is refused if and only if it has a mistake, and the one that's named is real.
+  claim every mistake: Invalid {
+    if has_mistake(system, mistake) { fails Invalid }
+  }
+
+  claim if fails Invalid(mistake) { has_mistake(system, mistake) }
+
   claim if succeeds { are_marked(system.parts, result.settings) }
   claim if succeeds { balances(system, result.prediction.flows) }
   claim if succeeds {
@@ -56,6 +63,16 @@ export fn balance(system: System, pressure: Curves) -> Plan fails Invalid | Unso
 // has marks, and none for anything else. `pressure` is as for `balance`.
 export fn predict(system: System, settings: [F64?], pressure: Curves) -> Prediction
     fails Invalid | Unsolved {
+  claim every mistake: Invalid {
+    if has_mistake(system, mistake) or has_wrong_setting(system.parts, settings, mistake) {
+      fails Invalid
+    }
+  }
+
+  claim if fails Invalid(mistake) {
+    has_mistake(system, mistake) or has_wrong_setting(system.parts, settings, mistake)
+  }
+
   claim if succeeds { balances(system, result.flows) }
   claim if succeeds { follows_curves(system, settings, result, pressure) }
   claim if succeeds {
