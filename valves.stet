@@ -52,8 +52,9 @@ spec fn is_sound(system: System, trial: Trial) -> Bool {
     and names_the_short(system.parts, trial.prediction.flows, trial.prediction.shortfalls)
 }
 
-// The system has to be valid.
-pub fn choose_settings(system: System, ask: Curves) -> Trial fails Unsolved {
+// The system has to be valid. Tests lower `max_refined` to treat a small house as a large one.
+pub fn choose_settings(system: System, ask: Curves, max_refined: Size = max_refined_valves) -> Trial
+    fails Unsolved {
   claim if succeeds { is_sound(system, result) }
   claim if succeeds {
     follows_curves(system, result.settings, result.prediction, ask)
@@ -76,10 +77,13 @@ pub fn choose_settings(system: System, ask: Curves) -> Trial fails Unsolved {
     }
 
     wide_open = run_trial(edit solver, system, valves, ask)
-    if is_fairer(parts, wide_open, best) { (best, best_valves) = (wide_open, valves) }
+    if is_fairer(parts, wide_open, best) { (best, best_valves) = (wide_open, copy valves) }
   }
 
-  refine(edit solver, system, edit best_valves, edit best, ask)
+  if valves.count(valve => valve.is_adjustable()) <= max_refined {
+    refine(edit solver, system, edit best_valves, edit best, ask)
+  }
+
   best
 }
 
@@ -87,9 +91,7 @@ pub fn choose_settings(system: System, ask: Curves) -> Trial fails Unsolved {
 // every room. `best` has to be the trial of these valves.
 fn refine(edit solver: Solver, system: System, edit valves: [Valve], edit best: Trial, ask: Curves)
     fails Unsolved {
-  adjustable = List<Size>.filled_by(valves.size, at => at).filter(at => valves[at].ranking.size > 1)
-  if adjustable.size > max_refined_valves { return }
-
+  adjustable = List<Size>.filled_by(valves.size, at => at).filter(at => valves[at].is_adjustable())
   var turn = 0, unmoved = 0
   while unmoved < adjustable.size {
     at = adjustable[turn]
@@ -146,6 +148,8 @@ fn Valve.setting(self, part: Part) -> F64? {
   :radiator(radiator) = part.kind else return none
   if radiator.marks.is_empty() { none } else { radiator.marks[@ranking[@notch]] }
 }
+
+fn Valve.is_adjustable(self) -> Bool { @ranking.size > 1 }
 
 fn Valve.can_open(self) -> Bool { @notch + 1 < @ranking.size }
 

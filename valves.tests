@@ -2,8 +2,11 @@ import ./houses {
   House, cross_connected_house, small_house, tangle, terrace, unfairness, valve_marks,
 }
 
-fn House.chosen(self) -> Trial {
-  choose_settings(@system, (part, setting, flow) => @pressure(part, setting, flow))
+// Moving single valves could hide a fault in the sweep, which is all that a large building gets.
+const with_and_without_moves: List<Size> = [max_refined_valves, 0]
+
+fn House.chosen(self, max_refined: Size = max_refined_valves) -> Trial {
+  choose_settings(@system, (part, setting, flow) => @pressure(part, setting, flow), max_refined)
 }
 
 fn House.flows_at(self, settings: [F64?]) -> List<F64> {
@@ -21,20 +24,21 @@ test "the near radiator is held back until the far one gets its flow" {
   before = house.shares(house.flows_at(house.wide_open()))
   expect before[0].is_near(2.893, 0.001) and before[5].is_near(0.743, 0.001)
 
-  after = house.shares(house.chosen().prediction.flows)
+  after = house.shares(house.chosen(each(with_and_without_moves)).prediction.flows)
   expect after.all(share => 1.0 <= share < 1.5)
 }
 
 test "a weak pump's shortage is shared" {
   house = terrace(6, 7_000.0)
   expect house.shares(house.flows_at(house.wide_open()))[5].is_near(0.440, 0.001)
-  expect house.shares(house.chosen().prediction.flows).all(share => share > 0.6)
+  trial = house.chosen(each(with_and_without_moves))
+  expect house.shares(trial.prediction.flows).all(share => share > 0.6)
 }
 
 test "a blocked or unconnected radiator doesn't chill the other rooms" {
   var house = terrace(6, 25_000.0)
   house.radiator(7, each(-6, 99), 80.0, 50.0, valve_marks)
-  shares = house.shares(house.chosen().prediction.flows)
+  shares = house.shares(house.chosen(each(with_and_without_moves)).prediction.flows)
   expect shares[..6].all(share => share > 0.95) and shares[6] < 0.25
 }
 
@@ -69,24 +73,41 @@ fn House.every_choice(self) -> List<List<F64?>> {
 test "if any settings suit every room in a two-pipe system, it finds the tightest that do" (
   seed: Int,
 ) {
-  house = small_house(seed, false)
-  trial = house.chosen()
+  var house = small_house(seed, false)
+  has_bypass = each(false, true)
+  if has_bypass { house.pipe(2, -2, 0.5, 5_000.0) }
+  trials = with_and_without_moves.map(max_refined => house.chosen(max_refined))
   for choice in house.every_choice() {
     if house.shares(house.flows_at(choice)).any(share => share < 1.0) { continue }
-    expect trial.prediction.shortfalls.is_empty()
-    expect every at in 0..choice.size { (trial.settings[at] else 0.0) <= (choice[at] else 0.0) }
+    for trial in trials {
+      expect trial.prediction.shortfalls.is_empty()
+      expect every at in 0..choice.size { (trial.settings[at] else 0.0) <= (choice[at] else 0.0) }
+    }
   }
 }
 
+test "without single moves, radiators in series still get their flow with their valves wide open" {
+  house = series_house()
+  trial = house.chosen(0)
+  expect trial.settings == house.wide_open() and trial.prediction.shortfalls.is_empty()
+}
+
+test "without single moves, it's still never less fair than opening every valve" (seed: Int) {
+  house = each(cross_connected_house(seed), tangle(seed))
+  expect unfairness(house.shares(house.chosen(0).prediction.flows))
+    <= unfairness(house.shares(house.flows_at(house.wide_open()))) + 1e-4
+}
+
 // How far the chosen settings are from the best of all, in root-sum-square shortfall.
-fn House.unfairness_over_fairest(self) -> F64 {
+fn House.unfairness_over_fairest(self, max_refined: Size = max_refined_valves) -> F64 {
   fairest = @every_choice().map(choice => unfairness(@shares(@flows_at(choice)))).min()
     else panic("there's always a choice")
-  unfairness(@shares(@chosen().prediction.flows)).sqrt() - fairest.sqrt()
+  unfairness(@shares(@chosen(max_refined).prediction.flows)).sqrt() - fairest.sqrt()
 }
 
 test "in sixty small houses, it comes close to the fairest of all settings" {
-  expect small_house(each(0..30), each(false, true)).unfairness_over_fairest() <= 0.03
+  house = small_house(each(0..30), each(false, true))
+  expect house.unfairness_over_fairest(each(with_and_without_moves)) <= 0.03
 }
 
 // Two radiators in series, with the Kv of 2 and the valves that hosts/c/products.h has.
