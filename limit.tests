@@ -95,6 +95,15 @@ test "the circuit starts at the pump that drives it, and not at one that's drive
   expect house.limit().circuit == [1, 2, 0]
 }
 
+test "two pumps can drive a stronger one backward, and the circuit starts at the greater of them" {
+  var house = House {}
+  house.pump(1, 0, 8_000.0)
+  house.pump(1, 2, 6_000.0)
+  house.pump(2, 3, 7_000.0)
+  house.radiator(3, 0, 50.0, 1.0)
+  expect house.limit().circuit == [2, 3, 0, 1]
+}
+
 test "a radiator that only gets a trickle still has a circuit" {
   var house = House {}
   house.pump(0, 1, 2_000.0)

@@ -136,3 +136,20 @@ test "curves that answer at random can't cause a crash" (seed: Int, answers: Lis
     (_, _, _) => (rng.choice(answers) else 0.0).abs(),
   ) catch Unsolved(_) {}
 }
+
+test explain_unsolved {
+  :unbalanced_junction(-3) => "the flows don't balance at junction -3"
+  :off_curve(4)            => "the flows don't agree with the curve of part 4"
+  :unbalanced_loop(5)      => "the pressures don't add up to zero around a loop through part 5"
+}
+
+test explain_invalid {
+  :bad_tolerance       => "the tolerance has to be a finite number above zero"
+  :no_pump             => "the system has no pump"
+  :no_radiator         => "the system has no radiator"
+  :joined_to_itself(1) => "part 1 starts and ends at the same junction"
+  :bad_need(2)         => "part 2 has to need a finite flow above zero"
+  :bad_mark(3)         => "part 3 has a mark that isn't a finite number"
+  :wrong_setting_count => "there has to be one setting for each part"
+  :no_such_setting(4)  => "part 4 doesn't have the setting that it was given"
+}

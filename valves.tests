@@ -1,3 +1,4 @@
+import ./heating { Radiator }
 import ./houses {
   House, cross_connected_house, small_house, tangle, terrace, unfairness, valve_marks,
 }
@@ -51,6 +52,13 @@ test "a valve may be numbered with its widest mark lowest" {
   house = terrace(6, 20_000.0, valve_marks.map(mark => -mark))
   expected = terrace(6, 20_000.0).chosen().settings.map(setting => setting.map(mark => -mark))
   expect house.chosen().settings == expected
+}
+
+test "marks whose curves cross are ranked by their loss at the needed flow" {
+  (need, ranking): (F64, List<Size>) = each((50.0, [0, 1]), (200.0, [1, 0]))
+  part = Part { from: 0, to: 1, kind: :radiator(Radiator { need, marks: [1.0, 2.0] }) }
+  expect rank_marks(0, part, (_, mark, flow) => flow * if mark == 1.0 { 100.0 } else { flow })
+    == ranking
 }
 
 test "a radiator with no marks is left alone, and named if it's short" {

@@ -57,7 +57,25 @@ static void demolish(Building *building) {
   free(building->parts);
 }
 
-// Checks the spec's three promises, and returns the plan.
+// Every building here has a pump, which is part 0, and the limit's water has to get back to it.
+static void check_limit(const Building *building, const radiators_Plan *plan) {
+  const radiators_Limit *limit = &plan->limit;
+  EXPECT(building->products[limit->radiator].type == RADIATOR);
+  EXPECT(limit->circuit.size >= 2 && limit->circuit.data[0] == 0);
+
+  int junction = building->products[0].from, visits = 0;
+  for (size_t step = 0; step < limit->circuit.size; step++) {
+    int64_t at = limit->circuit.data[step];
+    const Product *product = &building->products[at];
+    bool is_forward = plan->prediction.flows.data[at] > 0;
+    EXPECT(junction == (is_forward ? product->from : product->to));
+    junction = is_forward ? product->to : product->from;
+    visits += at == limit->radiator;
+  }
+  EXPECT(junction == building->products[0].from && visits == 1);
+}
+
+// Checks the spec's three promises and the limiting circuit, and returns the plan.
 static radiators_Plan checked_plan(const Building *building, radiators_balance_pressure pressure) {
   Result result = radiators_balance(&building->system, pressure, building->products);
   EXPECT(result.kind == radiators_PlanOrInvalidOrUnsolved_ok);
@@ -85,6 +103,7 @@ static radiators_Plan checked_plan(const Building *building, radiators_balance_p
   EXPECT(named == prediction.shortfalls.size);
   for (int at = 0; at < building->junction_count; at++) EXPECT(fabs(inflows[at]) <= building->system.tolerance);
   free(inflows);
+  check_limit(building, &result.ok);
   return result.ok;
 }
 
@@ -153,6 +172,21 @@ static void test_a_dead_end_has_no_flow(void) {
   demolish(&building);
 }
 
+// These were once both left at 8, with 257 l/h.
+static void test_radiators_in_series_are_throttled(void) {
+  Product products[] = {
+    {"pump", PUMP, 0, 1, .pressure = 20000, .flow = 2000},
+    {"first", RADIATOR, 1, 2, .flow = 80, .kv = 2},
+    {"second", RADIATOR, 2, 0, .flow = 60, .kv = 2},
+  };
+  radiators_Part parts[3];
+  Building building = {products, parts, describe(products, 3, parts), 3};
+  radiators_Plan plan = checked_plan(&building, product_pressure);
+  EXPECT(plan.settings.data[1].value == 5 && plan.settings.data[2].value == 5);
+  EXPECT(round(plan.prediction.flows.data[1]) == 97);
+  radiators_drop_Plan(&plan);
+}
+
 static void *balance_in_thread(void *building) {
   radiators_Plan *plan = malloc(sizeof *plan);
   EXPECT(plan);
@@ -192,6 +226,7 @@ int main(void) {
   test_a_mistake_is_explained();
   test_missing_product_data_is_unsolved();
   test_a_dead_end_has_no_flow();
+  test_radiators_in_series_are_throttled();
   test_threads_can_share_a_system();
   for (int is_reverse_return = 0; is_reverse_return <= 1; is_reverse_return++) {
     test_size(2, 8, 30000, is_reverse_return, true);
