@@ -1,6 +1,10 @@
 # Notes
 
 ## Open questions about the spec
+- **Does rule 5 have to cover a valve whose marks' curves cross?** It's taken to be about ordinary
+  valves, whose tighter marks lose more at every flow. If a mark is tighter at the needed flow but
+  passes more at a high pressure, the search can miss settings that suit every room. Any radiator that
+  it leaves short is still named.
 - **Who goes short when the pump can't supply everyone?** The spec doesn't say. Giving every
   radiator the same share would chill a whole house for the sake of one blocked pipe, and serving the
   nearest first is the fault that we're here to cure. So the library looks for the least sum of
@@ -20,6 +24,8 @@
    flow), if some settings give every room its flow, I get such settings.
 6. Balancing never shares the water less fairly than opening every valve would.
 7. A mistake in my system or my product data gets an explanation, and doesn't crash my program.
+8. The limiting circuit is a loop that the water really follows, through the radiator that's hardest
+   to supply.
 
 ## Other rules
 - A radiator's flow counts in either direction, so its two ends can be entered either way round.
@@ -31,7 +37,8 @@
 - A need of zero is refused. A radiator that's turned off is left out of the system.
 - If any settings that the search tries can't be solved, the whole result is unsolved.
 - A tolerance that's finer than the arithmetic can meet, about 1e-12 of the total flow, may give an
-  unsolved result.
+  unsolved result. So may a pressure across a part that's over about a billion times the pump's, since
+  the loops can't then be checked.
 - A pump that's driven backward resists by as much as its pressure changes at that flow forward.
 - The limiting circuit doesn't take a short cut through a shut bypass valve. A flow that's within half
   the tolerance of zero, and under a ten-thousandth of the largest need, is followed only if there's no
