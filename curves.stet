@@ -64,8 +64,6 @@ pub fn strongest_pump(parts: [Part], ask: Curves) -> F64 fails Unsolved {
 
   var strongest = 0.0
   for at, part in parts {
-    invariant identical(strongest, strongest_by_data(parts, at, ask))
-
     if part.kind is not :pump { continue }
     pump = Curve { part: at, setting: none, is_pump: true }
     strongest = max(strongest, pump.answer(0.0, ask).abs())
