@@ -58,6 +58,13 @@ pub spec fn strongest_by_data(parts: [Part], count: Int, ask: Curves) -> F64 {
   if parts[at].kind is :pump { max(before, ask(at, none, 0.0).abs()) } else { before }
 }
 
+// The part is in the system, and the flow is finite, never negative, and only zero for a pump.
+pub spec fn is_fair_question(parts: [Part], curve: Curve, flow: F64) -> Bool {
+  curve.part < parts.size
+    and flow.is_finite()
+    and (flow > 0.0 or (flow == 0.0 and parts[curve.part].kind is :pump))
+}
+
 // Returns the most that any pump adds at no flow.
 pub fn strongest_pump(parts: [Part], ask: Curves) -> F64 fails Unsolved {
   claim if succeeds { identical(result, strongest_by_data(parts, parts.size, ask)) }
@@ -110,10 +117,13 @@ fn Curve.answer(self, flow: F64, ask: Curves) -> F64 fails Unsolved {
   // The solver's own arithmetic overflowed, which isn't the fault of the caller's data.
   if not flow.is_finite() { fail :off_curve(@part) }
 
-  pressure = ask(@part, @setting, flow)
+  pressure = @consult(flow, ask)
   if not pressure.is_finite() or (pressure < 0.0 and not @is_pump) {
     fail :bad_answer(BadAnswer { part: @part, setting: @setting, flow, pressure })
   }
 
   pressure
 }
+
+// Every question for the caller goes through here, so that claims can say what's asked.
+fn Curve.consult(self, flow: F64, ask: Curves) -> F64 { ask(@part, @setting, flow) }

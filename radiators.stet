@@ -2,12 +2,12 @@
 //
 // Flows and pressures can be in any units, so long as the system and its curves use the same ones.
 
-import ./curves { Curves, Unsolved }
+import ./curves { Curve, Curves, Unsolved, is_fair_question }
 import ./flows { Solver }
 import ./heating { Invalid, System, has_mistake, has_wrong_setting }
 import ./limit { Limit, find_limit, is_circuit, is_hardest }
 import ./prediction { Prediction, balances, follows_curves, names_the_short, predict_with }
-import ./valves { are_marked, choose_settings }
+import ./valves { are_marked, choose_settings, is_marked }
 
 pub data Plan {
   // For each part, the mark to set its valve to, or none if it has no marks.
@@ -25,8 +25,9 @@ pub data Plan {
 // limits.
 //
 // `pressure` is given a part's position, its setting and a flow. It returns the pressure that a
-// pump adds, or that any other part loses, which for a radiator includes its valve. The flow is
-// never negative, and is only zero for a pump.
+// pump adds, or that any other part loses, which for a radiator includes its valve. The setting is
+// one of that part's marks, or none if it has none. The flow is finite and never negative, and is
+// only zero for a pump.
 export fn balance(system: System, pressure: Curves) -> Plan fails Invalid | Unsolved {
   // A system is refused if and only if it has a mistake, and the one that's named is real.
   claim every mistake: Invalid {
@@ -34,6 +35,13 @@ export fn balance(system: System, pressure: Curves) -> Plan fails Invalid | Unso
   }
 
   claim if fails Invalid(mistake) { has_mistake(system, mistake) }
+
+  // The curves are only asked what they can look up, and nothing if the system is refused.
+  claim if fails Invalid { Curve.consult never called }
+  claim before Curve.consult(curve, flow, _) {
+    is_fair_question(system.parts, curve, flow)
+      and is_marked(system.parts[curve.part], curve.setting)
+  }
 
   claim if succeeds { are_marked(system.parts, result.settings) }
   claim if succeeds { balances(system, result.prediction.flows) }
@@ -71,6 +79,13 @@ export fn predict(system: System, settings: [F64?], pressure: Curves) -> Predict
 
   claim if fails Invalid(mistake) {
     has_mistake(system, mistake) or has_wrong_setting(system.parts, settings, mistake)
+  }
+
+  claim if fails Invalid { Curve.consult never called }
+  claim before Curve.consult(curve, flow, _) {
+    is_fair_question(system.parts, curve, flow)
+      and curve.part < settings.size
+      and identical(curve.setting, settings[curve.part])
   }
 
   claim if succeeds { balances(system, result.flows) }

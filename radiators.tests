@@ -107,6 +107,28 @@ test "a room that needs next to nothing doesn't upset the others" {
   expect plan.settings[10] == 0.16 and plan.prediction.shortfalls.is_empty()
 }
 
+// Answers as a C caller would that indexes its tables by the question, and so can't take any other.
+fn House.looked_up(self, part: Size, setting: F64?, flow: F64) -> F64 {
+  kind = @system.parts[part].kind
+  marks = if kind is :radiator(radiator) { radiator.marks } else { [] }
+  expect if setting is some(mark) { marks.has(mark) } else { marks.is_empty() }
+  expect flow.is_finite() and (flow > 0.0 or (flow == 0.0 and kind is :pump))
+  @pressure(part, setting, flow)
+}
+
+test "the curves are only asked about a part's own settings, at a flow that it can have" (
+  seed: Int,
+) {
+  var house = tangle(seed)
+  house.radiator(0, 1, 50.0, 1.0)
+  plan = balance(house.system, (part, setting, flow) => house.looked_up(part, setting, flow))
+  _ = predict(
+    house.system,
+    plan.settings,
+    (part, setting, flow) => house.looked_up(part, setting, flow),
+  )
+}
+
 const extremes: List<F64> = [5e-324, 1e-300, 1e-9, 1.0, 1e9, 1e300, F64.max_value()]
 
 test "extreme numbers get an answer or an explanation, and the curves get only sane questions" {

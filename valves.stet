@@ -38,7 +38,7 @@ pub spec fn are_marked(parts: [Part], settings: [F64?]) -> Bool {
   settings.size == parts.size and every at in 0..parts.size { is_marked(parts[at], settings[at]) }
 }
 
-spec fn is_marked(part: Part, setting: F64?) -> Bool {
+pub spec fn is_marked(part: Part, setting: F64?) -> Bool {
   match (part.kind, setting) {
     (:radiator(radiator), some(chosen)) => any mark in radiator.marks { identical(mark, chosen) }
     (:radiator(radiator), none) => radiator.marks.size == 0
