@@ -1,7 +1,8 @@
 // Checks the solver's flows, and names the radiators that they leave short.
 
 import ./curves {
-  Curve, Curves, Unsolved, curves_at, drop_by_data, strongest_by_data, strongest_pump,
+  Curve, Curves, Unsolved, curves_at, drop_by_data, is_fair_question, strongest_by_data,
+  strongest_pump,
 }
 import ./flows { Solver }
 import ./heating { Part, System }
@@ -123,6 +124,12 @@ pub fn predict_with(
   claim if succeeds { follows_curves(system, settings, result, ask) }
   claim if succeeds {
     names_the_short(system.parts, result.flows, result.shortfalls)
+  }
+
+  claim before Curve.consult(curve, flow, _) {
+    is_fair_question(system.parts, curve, flow)
+      and (identical(curve.setting, settings[curve.part])
+        or (system.parts[curve.part].kind is :pump and curve.setting is none))
   }
 
   curves = curves_at(system.parts, settings)

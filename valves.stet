@@ -9,7 +9,7 @@
 // In other layouts, such as radiators in series, opening one valve can help another radiator. So
 // the search also tries every valve wide open, and then moves single valves while that helps.
 
-import ./curves { Curve, Curves, Unsolved }
+import ./curves { Curve, Curves, Unsolved, is_fair_question }
 import ./flows { Solver }
 import ./heating { Part, System }
 import ./prediction {
@@ -58,6 +58,11 @@ pub fn choose_settings(system: System, ask: Curves, max_refined: Size = max_refi
   claim if succeeds { is_sound(system, result) }
   claim if succeeds {
     follows_curves(system, result.settings, result.prediction, ask)
+  }
+
+  claim before Curve.consult(curve, flow, _) {
+    is_fair_question(system.parts, curve, flow)
+      and is_marked(system.parts[curve.part], curve.setting)
   }
 
   parts = system.parts
@@ -135,6 +140,11 @@ fn run_trial(edit solver: Solver, system: System, valves: [Valve], ask: Curves) 
   claim if succeeds { is_sound(system, result) }
   claim if succeeds {
     follows_curves(system, result.settings, result.prediction, ask)
+  }
+
+  claim before Curve.consult(curve, flow, _) {
+    is_fair_question(system.parts, curve, flow)
+      and is_marked(system.parts[curve.part], curve.setting)
   }
 
   settings = List.filled_by(system.parts.size, at => valves[at].setting(system.parts[at]))
