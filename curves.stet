@@ -61,8 +61,9 @@ pub spec fn strongest_by_data(parts: [Part], count: Int, ask: Curves) -> F64 {
 // The part is in the system, and the flow is finite, never negative, and only zero for a pump.
 pub spec fn is_fair_question(parts: [Part], curve: Curve, flow: F64) -> Bool {
   curve.part < parts.size
+    and curve.is_pump == (parts[curve.part].kind is :pump)
     and flow.is_finite()
-    and (flow > 0.0 or (flow == 0.0 and parts[curve.part].kind is :pump))
+    and (flow > 0.0 or (flow == 0.0 and curve.is_pump))
 }
 
 // Returns the most that any pump adds at no flow.
@@ -114,6 +115,20 @@ pub fn Curve.tangent(self, flow: F64, spacing: F64, ask: Curves) -> Tangent fail
 }
 
 fn Curve.answer(self, flow: F64, ask: Curves) -> F64 fails Unsolved {
+  // An answer is refused if and only if it's impossible, and is reported as it was given.
+  claim every Curve.consult(curve, asked, _) returned given {
+    if given.is_finite() and (given >= 0.0 or @is_pump) {
+      succeeds and identical(result, given)
+    } else {
+      fails :bad_answer(bad) and identical(bad, BadAnswer {
+        part: curve.part,
+        setting: curve.setting,
+        flow: asked,
+        pressure: given,
+      })
+    }
+  }
+
   // The solver's own arithmetic overflowed, which isn't the fault of the caller's data.
   if not flow.is_finite() { fail :off_curve(@part) }
 

@@ -61,6 +61,8 @@ fn largest_need(system: System) -> F64 {
 }
 
 pub fn Solver.solve(edit self, curves: [Curve], ask: Curves) fails Unsolved {
+  claim if succeeds { Curve.answer never failed }
+
   var spacing = @coarsest
   while spacing > @finest {
     @settle(curves, spacing, ask)

@@ -95,6 +95,7 @@ pub fn find_limit(system: System, prediction: Prediction, ask: Curves) -> Limit 
   }
 
   claim if succeeds { is_hardest(result, system.parts, prediction.drops, ask) }
+  claim if succeeds { Curve.answer never failed }
 
   var supplies = List<Supply>()
   for at, part in system.parts {

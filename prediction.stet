@@ -126,6 +126,7 @@ pub fn predict_with(
     names_the_short(system.parts, result.flows, result.shortfalls)
   }
 
+  claim if succeeds { Curve.answer never failed }
   claim before Curve.consult(curve, flow, _) {
     is_fair_question(system.parts, curve, flow)
       and (identical(curve.setting, settings[curve.part])

@@ -43,6 +43,10 @@ export fn balance(system: System, pressure: Curves) -> Plan fails Invalid | Unso
       and is_marked(system.parts[curve.part], curve.setting)
   }
 
+  // Neither an impossible answer nor a trial that couldn't be solved is ever passed over.
+  claim never uses Curve.consult except [Curve.answer]
+  claim if succeeds { Curve.answer never failed and predict_with never failed }
+
   claim if succeeds { are_marked(system.parts, result.settings) }
   claim if succeeds { balances(system, result.prediction.flows) }
   claim if succeeds {
@@ -87,6 +91,9 @@ export fn predict(system: System, settings: [F64?], pressure: Curves) -> Predict
       and curve.part < settings.size
       and identical(curve.setting, settings[curve.part])
   }
+
+  claim never uses Curve.consult except [Curve.answer]
+  claim if succeeds { Curve.answer never failed }
 
   claim if succeeds { balances(system, result.flows) }
   claim if succeeds { follows_curves(system, settings, result, pressure) }

@@ -1,4 +1,5 @@
 import random
+import ./curves { BadAnswer }
 import ./houses { House, are_near, tangle, terrace, unfairness }
 
 fn House.predicted(self, settings: [F64?]) -> Prediction {
@@ -129,6 +130,32 @@ test "the curves are only asked about a part's own settings, at a flow that it c
   )
 }
 
+test "one impossible answer at any stage is reported as it was given" (seed: Int) {
+  house = terrace(3, each(3_000.0, 20_000.0))
+  var questions = List<(Size, F64?, F64)>()
+  _ = balance(house.system, (part, setting, flow) => {
+    questions.push((part, setting, flow))
+    house.pressure(part, setting, flow)
+  })
+
+  var rng = random.new(seed), asked = 0
+  spoiled = each(0, rng.below(questions.size), questions.size - 1)
+  (part, setting, flow) = questions[spoiled]
+  bad = BadAnswer { part, setting, flow, pressure: if part == 0 { F64.infinity() } else { -1.0 } }
+  expect balance(house.system, (at, mark, rate) => {
+    asked += 1
+    if asked - 1 == spoiled { bad.pressure } else { house.pressure(at, mark, rate) }
+  }) fails Unsolved.bad_answer(bad)
+}
+
+test "if one of the settings that are tried can't be solved, the whole result is unsolved" {
+  // The first mark leaves the room short, and at the second nothing resists the pump.
+  system = one_room(120.0).system
+  expect balance(system, (part, setting, flow) => {
+    if part == 0 { 20_000.0 } else if setting == 0.5 { 5.0 * flow * flow } else { 0.0 }
+  }) fails Unsolved.off_curve(_)
+}
+
 const extremes: List<F64> = [5e-324, 1e-300, 1e-9, 1.0, 1e9, 1e300, F64.max_value()]
 
 test "extreme numbers get an answer or an explanation, and the curves get only sane questions" {
@@ -163,6 +190,11 @@ test explain_unsolved {
   :unbalanced_junction(-3) => "the flows don't balance at junction -3"
   :off_curve(4)            => "the flows don't agree with the curve of part 4"
   :unbalanced_loop(5)      => "the pressures don't add up to zero around a loop through part 5"
+}
+
+test "a bad answer is explained with its part, its pressure and its flow" {
+  bad = BadAnswer { part: 2, setting: none, flow: 7.5, pressure: -1.0 }
+  expect explain_unsolved(:bad_answer(bad)) == "part 2 can't have a pressure of -1 at a flow of 7.5"
 }
 
 test explain_invalid {

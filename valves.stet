@@ -60,6 +60,7 @@ pub fn choose_settings(system: System, ask: Curves, max_refined: Size = max_refi
     follows_curves(system, result.settings, result.prediction, ask)
   }
 
+  claim if succeeds { Curve.answer never failed and predict_with never failed }
   claim before Curve.consult(curve, flow, _) {
     is_fair_question(system.parts, curve, flow)
       and is_marked(system.parts[curve.part], curve.setting)
@@ -96,6 +97,8 @@ pub fn choose_settings(system: System, ask: Curves, max_refined: Size = max_refi
 // every room. `best` has to be the trial of these valves.
 fn refine(edit solver: Solver, system: System, edit valves: [Valve], edit best: Trial, ask: Curves)
     fails Unsolved {
+  claim if succeeds { Curve.answer never failed and predict_with never failed }
+
   adjustable = List<Size>.filled_by(valves.size, at => at).filter(at => valves[at].is_adjustable())
   var turn = 0, unmoved = 0
   while unmoved < adjustable.size {
@@ -142,6 +145,7 @@ fn run_trial(edit solver: Solver, system: System, valves: [Valve], ask: Curves) 
     follows_curves(system, result.settings, result.prediction, ask)
   }
 
+  claim if succeeds { Curve.answer never failed and predict_with never failed }
   claim before Curve.consult(curve, flow, _) {
     is_fair_question(system.parts, curve, flow)
       and is_marked(system.parts[curve.part], curve.setting)
