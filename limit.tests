@@ -74,6 +74,30 @@ test "a bypass around the boiler is a short cut only if it's open" {
   expect house.limit().circuit == circuit
 }
 
+test "a shut bypass is no short cut, however many parts the way around has" {
+  var house = House {}
+  house.pump(0, 1, 12_000.0)
+  house.pipe(1, 21, 1.0, 11_000.0)
+  house.radiator(21, 0, 50.0, 1.0)
+  for junction in 1..21 { house.pipe(junction, junction + 1, 0.05) }
+  expect house.limit().circuit == [0] + List<Size>.filled_by(20, at => at + 3) + [2]
+}
+
+test "a thin pipe is a short cut, unless it only carries a trickle" {
+  // The thin pipe has a pressure of 100 across it.
+  (tolerance, flow, is_short_cut) =
+    each((1.0, 0.02, true), (1.0, 0.005, false), (0.002, 0.002, true), (0.002, 0.0005, false))
+  var house = House {}
+  house.pump(0, 1, 10_100.0)
+  house.pipe(1, 2, 0.005)
+  house.pipe(2, 3, 0.005)
+  house.pipe(1, 3, 100.0 / (flow * flow))
+  house.radiator(3, 0, 100.0, 1.0)
+  house.system.tolerance = tolerance
+  expected: List<Size> = if is_short_cut { [0, 3, 4] } else { [0, 1, 2, 4] }
+  expect house.limit().circuit == expected
+}
+
 test "of two zones that share a boiler, the one with the weaker pump is the limit" {
   (upstairs, radiator, circuit): (F64, Size, List<Size>) =
     each((9_000.0, 2, [1, 2, 0]), (11_000.0, 4, [3, 4, 0]))
@@ -205,4 +229,11 @@ test "in any layout, the limit is the hardest radiator, and its circuit follows 
   plan = house.plan()
   house.expect_hardest_is_named(plan)
   house.expect_circuit_follows_water(plan)
+}
+
+test "in any layout, a limit that lacks pressure is also named as short" (seed: Int) {
+  plan = each(Layout.all).house(seed).plan()
+  if plan.limit.spare_pressure < -0.06 {
+    expect plan.prediction.shortfalls.any(shortfall => shortfall.part == plan.limit.radiator)
+  }
 }

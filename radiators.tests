@@ -25,6 +25,22 @@ test "a prediction has the flows and pressures at the given settings" {
   expect prediction.shortfalls[0].missing.is_near(20.0, 0.01)
 }
 
+test "a loose tolerance doesn't blur whether a radiator is short" {
+  (need, is_short) = each((100.0001, true), (99.9999, false))
+  var house = one_room(need)
+  house.radiator(1, 0, 137.0, 0.5)
+  house.system.tolerance = each(0.01, 1_000.0)
+  expect house.predicted([none, 1.0, none]).shortfalls.size == if is_short { 1 } else { 0 }
+}
+
+test "a radiator in a dead end, or in a loop with no pump, is short by its whole need" {
+  var house = one_room(50.0)
+  for (from, to) in [(1, 7), (8, 9), (9, 8)] { house.radiator(from, to, 60.0, 1.0, [0.5, 1.0]) }
+  shortfalls = house.balanced().prediction.shortfalls
+  expect shortfalls.map(shortfall => (shortfall.part, shortfall.missing))
+    == [(2, 60.0), (3, 60.0), (4, 60.0)]
+}
+
 test "a mistake in the input is refused" {
   expect one_room(0.0).predicted([none, 1.0]) fails Invalid.bad_need(1)
   expect one_room(0.0).balanced() fails Invalid.bad_need(1)
