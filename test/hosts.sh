@@ -5,11 +5,11 @@ set -eu
 stet build --lib c radiators.stet -o dist/c
 cc -O2 -c dist/c/radiators_rt.c -o dist/radiators_rt.o
 compile() {
-  cc -O2 -Wall -Wextra -Werror -iquote dist/c "hosts/c/$1.c" dist/radiators_rt.o dist/c/libradiators.a \
-    -pthread -lm -o "dist/$1"
+  cc -O2 -Wall -Wextra -Werror -iquote dist/c "$1" dist/radiators_rt.o dist/c/libradiators.a \
+    -pthread -lm -o "dist/$(basename "$1" .c)"
 }
 
-compile fitter
+compile hosts/c/fitter.c
 dist/fitter > dist/sheet.txt
 diff hosts/c/sheet.txt dist/sheet.txt
 dist/fitter 12 > dist/weak.txt
@@ -17,5 +17,11 @@ grep -q '^Loft is short by 52 l/h' dist/weak.txt
 dist/fitter 1 > dist/feeble.txt
 grep -q '^Loft limits the rest' dist/feeble.txt
 
-compile tests
+compile hosts/c/tests.c
 dist/tests
+
+# The README's example has to print what its comment says.
+sed -n '/^```c$/,/^```$/p' README.md | sed '1d;$d' > dist/example.c
+compile dist/example.c
+dist/example > dist/example.txt
+sed -n 's|.*printf(.*// ||p' dist/example.c | diff - dist/example.txt

@@ -145,6 +145,22 @@ static void test_missing_product_data_is_unsolved(void) {
   demolish(&building);
 }
 
+static void test_a_stop_can_be_survived(void) {
+  Building building = build(2, 8, 30000, false);
+  Result result;
+  radiators_Heap small = {.limit = 1000}, roomy = {0};
+  EXPECT(radiators_TRY(&small, result = radiators_balance(&building.system, product_pressure, building.products))
+         == radiators_OUT_OF_MEMORY);
+
+  building.parts[1].kind.kind = 99;
+  EXPECT(radiators_TRY(&roomy, result = radiators_balance(&building.system, product_pressure, building.products))
+         == radiators_PANICKED);
+
+  building.parts[1].kind.kind = radiators_Kind_pipe;
+  EXPECT(count_short(&building, product_pressure) == 0);
+  demolish(&building);
+}
+
 static double in_floats(void *context, int64_t part, radiators_F64OrNone setting, double flow) {
   return (float)product_pressure(context, part, setting, (float)flow);
 }
@@ -212,12 +228,22 @@ static void test_threads_can_share_a_system(void) {
   demolish(&building);
 }
 
+static long question_count;
+
+static double counted(void *context, int64_t part, radiators_F64OrNone setting, double flow) {
+  question_count++;
+  return product_pressure(context, part, setting, flow);
+}
+
+// The number of questions stands in for the time, since it's the same on a slow machine.
 static void test_size(int floors, int rooms, double pump_pressure, bool is_reverse_return, bool is_enough) {
   Building building = build(floors, rooms, pump_pressure, is_reverse_return);
   clock_t start = clock();
-  size_t short_count = count_short(&building, product_pressure);
+  question_count = 0;
+  size_t short_count = count_short(&building, counted);
   printf("%d radiators, %zu short: %.3f s\n", floors * rooms, short_count, (double)(clock() - start) / CLOCKS_PER_SEC);
   EXPECT((short_count == 0) == is_enough);
+  EXPECT(question_count / (long)building.system.parts.size <= (is_enough ? 5000 : 50000));
   demolish(&building);
 }
 
@@ -225,12 +251,15 @@ int main(void) {
   setbuf(stdout, NULL);
   test_a_mistake_is_explained();
   test_missing_product_data_is_unsolved();
+  test_a_stop_can_be_survived();
   test_a_dead_end_has_no_flow();
   test_radiators_in_series_are_throttled();
   test_threads_can_share_a_system();
   for (int is_reverse_return = 0; is_reverse_return <= 1; is_reverse_return++) {
     test_size(2, 8, 30000, is_reverse_return, true);
     test_size(2, 8, 3000, is_reverse_return, false);
+    test_size(3, 10, 30000, is_reverse_return, true);
+    test_size(3, 10, 3000, is_reverse_return, false);
     test_size(25, 40, 120000, is_reverse_return, true);
     test_size(25, 40, 8000, is_reverse_return, false);
   }
