@@ -1,6 +1,10 @@
 # Notes
 
 ## Open questions about the spec
+- **Does rule 5 have to cover two radiators in series on one branch?** It's taken not to, since that
+  isn't two-pipe plumbing. The search can then miss settings that suit every room, as README.md
+  measures, though it names any radiator that it leaves short. Covering it would need a search that
+  moves a branch's valves together.
 - **Does rule 5 have to cover a valve whose marks' curves cross?** It's taken to be about ordinary
   valves, whose tighter marks lose more at every flow. If a mark is tighter at the needed flow but
   passes more at a high pressure, the search can miss settings that suit every room. Any radiator that
@@ -26,6 +30,7 @@
 7. A mistake in my system or my product data gets an explanation, and doesn't crash my program.
 8. The limiting circuit is a loop that the water really follows, through the radiator that's hardest
    to supply.
+9. My curves are only asked about a part's own settings, and never about a negative flow.
 
 ## Other rules
 - A radiator's flow counts in either direction, so its two ends can be entered either way round.
