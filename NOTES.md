@@ -1,23 +1,7 @@
 # Notes
 
 ## Open questions about the spec
-- **Does rule 5 have to cover two radiators in series on one branch?** It's taken not to, since that
-  isn't two-pipe plumbing. The search can then miss settings that suit every room, as README.md
-  measures, though it names any radiator that it leaves short. Covering it would need a search that
-  moves a branch's valves together.
-- **Does rule 5 have to cover a valve whose marks' curves cross?** It's taken to be about ordinary
-  valves, whose tighter marks lose more at every flow. If a mark is tighter at the needed flow but
-  passes more at a high pressure, the search can miss settings that suit every room. Any radiator that
-  it leaves short is still named.
-- **Who goes short when the pump can't supply everyone?** The spec doesn't say. Giving every
-  radiator the same share would chill a whole house for the sake of one blocked pipe, and serving the
-  nearest first is the fault that we're here to cure. So the library looks for the least sum of
-  squared shortfalls, each as a fraction of that radiator's need.
-- **Which valves are adjusted?** Only each radiator's own. A valve on a branch that feeds several
-  radiators is described as a pipe, at whatever setting the fitter has left it.
-- **What is "the circuit that limits the rest"?** It's taken to be the trade's index circuit: the
-  loop through the radiator that has the least pressure to spare with its valve wide open. If some
-  have too little, it's the one that has the smallest fraction of the pressure that it requires.
+None.
 
 ## Rules that must always hold
 1. Every recommended setting is one that the valve really has.
@@ -25,14 +9,28 @@
 3. A radiator that falls short is always named, along with its shortfall.
 4. The predicted flows are the ones that my curves give at the recommended settings.
 5. On an ordinary two-pipe system (direct return, and one pump whose pressure doesn't rise with its
-   flow), if some settings give every room its flow, I get such settings.
+   flow), if some settings give every room its flow, I get such settings. The owner has decided that
+   this covers neither radiators in series on one branch, nor a valve whose marks' curves cross.
+   README.md has to keep both limits.
 6. Balancing never shares the water less fairly than opening every valve would.
 7. A mistake in my system or my product data gets an explanation, and doesn't crash my program.
 8. The limiting circuit is a loop that the water really follows, through the radiator that's hardest
    to supply.
 9. My curves are only asked about a part's own settings, and never about a negative flow.
+10. On a fresh copy, the commands in README.md build the library as a release and run its example,
+    exactly as shown.
 
 ## Other rules
+The owner has decided these three:
+- When the pump can't supply everyone, the shortage is shared by the least sum of squared shortfalls,
+  each as a fraction of its radiator's need.
+- Only a radiator's own valve is adjusted. A valve on a branch that feeds several radiators is
+  described as a pipe, at whatever setting the fitter has left it.
+- The circuit that limits the rest is the trade's index circuit: the loop through the radiator that has
+  the least pressure to spare with its valve wide open. If some have too little, it's the one that has
+  the smallest fraction of the pressure that it requires.
+
+The rest are the library's own choices:
 - A radiator's flow counts in either direction, so its two ends can be entered either way round.
 - Any shortfall is named, even one that's smaller than the tolerance.
 - A strong pump's surplus is throttled away at every valve, and shows as the limit's spare pressure.
