@@ -12,8 +12,17 @@ compile() {
 compile hosts/c/fitter.c
 dist/fitter > dist/sheet.txt
 diff hosts/c/sheet.txt dist/sheet.txt
+
 dist/fitter 12 > dist/weak.txt
+test "$(sed -n 's/ is short by .*//p' dist/weak.txt | paste -sd, -)" = \
+  'Hall,Lounge,Front bedroom,Back bedroom,Loft'
 grep -q '^Loft is short by 52 l/h' dist/weak.txt
+grep -q '^Loft limits the rest' dist/weak.txt
+
+dist/fitter 60 > dist/strong.txt
+test "$(grep -c 'is short' dist/strong.txt)" = 0
+grep -qx 'Loft limits the rest, with 11\.2 kPa to spare\.' dist/strong.txt
+
 dist/fitter 1 > dist/feeble.txt
 grep -q '^Loft limits the rest' dist/feeble.txt
 

@@ -203,6 +203,37 @@ static void test_radiators_in_series_are_throttled(void) {
   radiators_drop_Plan(&plan);
 }
 
+// The curves of README.md's example.
+static double example_pressure(void *context, int64_t part, radiators_F64OrNone setting, double flow) {
+  (void)context;
+  if (part == 0) return 8000 - 0.01 * flow * flow;
+  if (part == 2) return 0.8 * flow * flow;
+  double kv = setting.value / 10;
+  return 0.1 * flow * flow / (kv * kv);
+}
+
+static void test_the_example_is_short_with_its_far_valve_a_mark_tighter(void) {
+  double marks[] = {1, 2, 3, 4, 5, 6};
+  radiators_Kind room = {.kind = radiators_Kind_radiator, .radiator = {.need = 80, .marks = {marks, 6, 0}}};
+  radiators_Part parts[] = {
+    {.from = 0, .to = 1, .kind = {.kind = radiators_Kind_pump}},
+    {.from = 1, .to = 0, .kind = room},
+    {.from = 1, .to = 2, .kind = {.kind = radiators_Kind_pipe}},
+    {.from = 2, .to = 0, .kind = room},
+  };
+  radiators_System system = {.parts = {parts, 4, 0}, .tolerance = 0.01};
+  radiators_F64OrNone settings[4] = {[1] = {true, 3}, [3] = {true, 4}};
+  radiators_PredictionOrInvalidOrUnsolved result =
+    radiators_predict(&system, (radiators_F64OrNoneSlice){settings, 4}, example_pressure, NULL);
+  EXPECT(result.kind == radiators_PredictionOrInvalidOrUnsolved_ok);
+
+  radiators_Prediction prediction = result.ok;
+  EXPECT(fabs(prediction.flows.data[1] - 83.5) < 0.05 && fabs(prediction.flows.data[3] - 73.8) < 0.05);
+  EXPECT(prediction.shortfalls.size == 1 && prediction.shortfalls.data[0].part == 3);
+  EXPECT(fabs(prediction.shortfalls.data[0].missing - 6.2) < 0.05);
+  radiators_drop_Prediction(&prediction);
+}
+
 static void *balance_in_thread(void *building) {
   radiators_Plan *plan = malloc(sizeof *plan);
   EXPECT(plan);
@@ -254,6 +285,7 @@ int main(void) {
   test_a_stop_can_be_survived();
   test_a_dead_end_has_no_flow();
   test_radiators_in_series_are_throttled();
+  test_the_example_is_short_with_its_far_valve_a_mark_tighter();
   test_threads_can_share_a_system();
   for (int is_reverse_return = 0; is_reverse_return <= 1; is_reverse_return++) {
     test_size(2, 8, 30000, is_reverse_return, true);
