@@ -1,36 +1,48 @@
 #!/bin/sh
-# Builds the library for C, and runs its callers. It runs in the package's folder.
+# Releases the library for C on a fresh copy of the project, and runs its callers against that. It
+# runs in the package's folder.
 set -eu
 
-stet build --lib c radiators.stet -o dist/c
-cc -O2 -c dist/c/radiators_rt.c -o dist/radiators_rt.o
+copy=$(mktemp -d)
+trap 'rm -rf "$copy"' EXIT
+for entry in *; do
+  case $entry in
+    out | dist | tmp) ;;
+    *) cp -R "$entry" "$copy" ;;
+  esac
+done
+cd "$copy"
+
+# A release proves more than `stet prove` does, so a plain build can't stand in for it.
+stet release radiators.stet --lib c -o out
+
 compile() {
-  cc -O2 -Wall -Wextra -Werror -iquote dist/c "$1" dist/radiators_rt.o dist/c/libradiators.a \
-    -pthread -lm -o "dist/$(basename "$1" .c)"
+  cc -O2 -Wall -Wextra -Werror -iquote out "$1" out/radiators_rt.c out/libradiators.a \
+    -pthread -lm -o "out/$(basename "$1" .c)"
 }
 
 compile hosts/c/fitter.c
-dist/fitter > dist/sheet.txt
-diff hosts/c/sheet.txt dist/sheet.txt
+out/fitter > out/sheet.txt
+diff hosts/c/sheet.txt out/sheet.txt
 
-dist/fitter 12 > dist/weak.txt
-test "$(sed -n 's/ is short by .*//p' dist/weak.txt | paste -sd, -)" = \
+out/fitter 12 > out/weak.txt
+test "$(sed -n 's/ is short by .*//p' out/weak.txt | paste -sd, -)" = \
   'Hall,Lounge,Front bedroom,Back bedroom,Loft'
-grep -q '^Loft is short by 52 l/h' dist/weak.txt
-grep -q '^Loft limits the rest' dist/weak.txt
+grep -q '^Loft is short by 52 l/h' out/weak.txt
+grep -q '^Loft limits the rest' out/weak.txt
 
-dist/fitter 60 > dist/strong.txt
-test "$(grep -c 'is short' dist/strong.txt)" = 0
-grep -qx 'Loft limits the rest, with 11\.2 kPa to spare\.' dist/strong.txt
+out/fitter 60 > out/strong.txt
+test "$(grep -c 'is short' out/strong.txt)" = 0
+grep -qx 'Loft limits the rest, with 11\.2 kPa to spare\.' out/strong.txt
 
-dist/fitter 1 > dist/feeble.txt
-grep -q '^Loft limits the rest' dist/feeble.txt
+out/fitter 1 > out/feeble.txt
+grep -q '^Loft limits the rest' out/feeble.txt
 
 compile hosts/c/tests.c
-dist/tests
+out/tests
 
 # The README's example has to print what its comment says.
-sed -n '/^```c$/,/^```$/p' README.md | sed '1d;$d' > dist/example.c
-compile dist/example.c
-dist/example > dist/example.txt
-sed -n 's|.*printf(.*// ||p' dist/example.c | diff - dist/example.txt
+sed -n '/^```c$/,/^```$/p' README.md | sed '1d;$d' > out/example.c
+compile out/example.c
+out/example > out/example.txt
+sed -n 's|.*printf(.*// ||p' out/example.c | diff - out/example.txt
