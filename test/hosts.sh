@@ -1,6 +1,6 @@
 #!/bin/sh
-# Releases the library for C on a fresh copy of the project, and runs its callers against that. It
-# runs in the package's folder.
+# Follows README.md on a fresh copy of the project, and runs the C callers against the library that
+# it builds. It runs in the package's folder. Any arguments are added to README.md's release command.
 set -eu
 
 copy=$(mktemp -d)
@@ -13,13 +13,29 @@ for entry in *; do
 done
 cd "$copy"
 
-# A release proves more than `stet prove` does, so a plain build can't stand in for it.
-stet release radiators.stet --lib c -o out
+sed -n '/^```c$/,/^```$/p' README.md | sed '1d;$d' > example.c
+sed -n '/^```/,/^```$/d; s/^    //p' README.md > commands.sh
+
+# It has to be a release. A plain build checks less, and passing `stet prove` doesn't mean that a
+# release will pass.
+release=$(grep '^stet release ' commands.sh)
+sh -exc "$(sed "s/^stet release .*/& $*/" commands.sh)"
+
+# The last command runs the example, which has to print what its comment says, and nothing else.
+sh -ec "$(tail -n 1 commands.sh)" > out/example.txt 2>&1
+echo 'near: 3, far: 5' | diff - out/example.txt
+sed -n 's|.*printf(.*// ||p' example.c | diff - out/example.txt
+
+# It has to work again, over its own output.
+sh -ec "$release"
 
 compile() {
   cc -O2 -Wall -Wextra -Werror -iquote out "$1" out/radiators_rt.c out/libradiators.a \
     -pthread -lm -o "out/$(basename "$1" .c)"
 }
+
+# The example has to compile without warnings too.
+compile example.c
 
 compile hosts/c/fitter.c
 out/fitter > out/sheet.txt
@@ -40,9 +56,3 @@ grep -q '^Loft limits the rest' out/feeble.txt
 
 compile hosts/c/tests.c
 out/tests
-
-# The README's example has to print what its comment says.
-sed -n '/^```c$/,/^```$/p' README.md | sed '1d;$d' > out/example.c
-compile out/example.c
-out/example > out/example.txt
-sed -n 's|.*printf(.*// ||p' out/example.c | diff - out/example.txt
