@@ -97,24 +97,16 @@ pub fn find_limit(system: System, prediction: Prediction, ask: Curves) -> Limit 
   claim if succeeds { is_hardest(result, system.parts, prediction.drops, ask) }
   claim if succeeds { Curve.answer never failed }
 
-  var supplies = List<Supply>()
-  for at, part in system.parts {
-    invariant every supply in supplies {
-      is_true_supply(supply, system.parts, prediction.drops, ask)
-    }
+  supplies = find_supplies(system.parts, prediction.drops, ask)
+  worst = hardest(supplies)
 
-    invariant every earlier in 0..at {
-      if system.parts[earlier].kind is :radiator(_) {
-        supplies.any(supply => supply.radiator == earlier)
-      }
+  // Every radiator has a supply in the list, so none is harder to supply than this one.
+  prove every at in 0..system.parts.size {
+    if system.parts[at].kind is :radiator(_) {
+      any supply in supplies { supply.radiator == at and not supply.is_harder_than(worst) }
     }
-
-    :radiator(radiator) = part.kind else continue
-    required = least_loss(at, radiator, ask)
-    supplies.push(Supply { radiator: at, spare: prediction.drops[at].abs() - required, required })
   }
 
-  worst = hardest(supplies)
   circuit = circuit_through(worst.radiator, system, prediction)
   if not circuit.is_empty()
       and not follows_water(circuit, worst.radiator, system.parts, prediction.flows) {
@@ -122,6 +114,34 @@ pub fn find_limit(system: System, prediction: Prediction, ask: Curves) -> Limit 
   }
 
   Limit { radiator: worst.radiator, spare_pressure: worst.spare, circuit }
+}
+
+// Returns each radiator's supply, in the order of the parts.
+//
+// What the loop finds is stated in claims, and not in an invariant. A claim that calls `ask` only
+// covers curves that have no effects, but a release has to prove an invariant for any C function.
+fn find_supplies(parts: [Part], drops: [F64], ask: Curves) -> List<Supply> fails Unsolved {
+  require drops.size == parts.size
+  claim if succeeds {
+    every supply in result { is_true_supply(supply, parts, drops, ask) }
+  }
+
+  claim if succeeds {
+    every at in 0..parts.size {
+      if parts[at].kind is :radiator(_) { result.any(supply => supply.radiator == at) }
+    }
+  }
+
+  claim if succeeds { Curve.answer never failed }
+
+  var supplies = List<Supply>()
+  for at, part in parts {
+    :radiator(radiator) = part.kind else continue
+    required = least_loss(at, radiator, ask)
+    supplies.push(Supply { radiator: at, spare: drops[at].abs() - required, required })
+  }
+
+  supplies
 }
 
 fn hardest(supplies: [Supply]) -> Supply {
