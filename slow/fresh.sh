@@ -1,4 +1,4 @@
 #!/bin/sh
 # Follows README.md as test/hosts.sh does, but with none of this machine's cached proofs or tests.
-# That takes about two minutes, so the gate doesn't run it. Run it in the package's folder.
+# That takes over a minute, so the gate doesn't run it. Run it in the package's folder.
 exec test/hosts.sh --fresh
