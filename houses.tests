@@ -4,17 +4,28 @@
 import random
 import ./heating { Kind, Part, Radiator, System }
 
-// A product's pressure is `at_rest + resistance * flow²`, and a valve adds `(flow / mark)²` to
-// that.
+// A product's pressure is `at_rest + resistance * flow²`, plus the loss of any valve.
 pub data Product { at_rest: F64, resistance: F64 }
+
+// A limiter loses nothing up to 100 litres an hour for each unit of its mark, and passes little
+// more.
+pub type ValveKind = orifice | limiter
+
+fn ValveKind.loss(self, mark: F64, flow: F64) -> F64 {
+  match self {
+    :orifice => (flow / mark).powi(2)
+    :limiter => 10_000.0 * max(0.0, flow - 100.0 * mark.abs())
+  }
+}
 
 pub data House {
   system: System = System { parts: [], tolerance: 0.01 },
   products: List<Product> = [],
+  valves: ValveKind = :orifice,
 }
 
 pub fn House.pressure(self, part: Size, setting: F64?, flow: F64) -> F64 {
-  valve = if setting is some(mark) { (flow / mark).powi(2) } else { 0.0 }
+  valve = if setting is some(mark) { @valves.loss(mark, flow) } else { 0.0 }
   @products[part].at_rest + @products[part].resistance * flow * flow + valve
 }
 

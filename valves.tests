@@ -61,6 +61,18 @@ test "marks whose curves cross are ranked by their loss at the needed flow" {
     == ranking
 }
 
+test "a flow limiter whose marks are listed out of order is still turned down for the far room" {
+  direction = each(1.0, -1.0)
+  var house = House { valves: :limiter }
+  house.pump(0, 1, 10_000.0)
+  house.pipe(1, 2, 0.2)
+  house.radiator(2, 0, 50.0, 0.05, [2.0, 3.0, 0.6, 4.0, 0.3].map(mark => mark * direction))
+  house.radiator(2, 0, 60.0, 1.0)
+  trial = house.chosen()
+  expect trial.prediction.shortfalls == []
+  expect trial.settings[2] == 0.6 * direction
+}
+
 test "a radiator with no marks is left alone, and named if it's short" {
   trial = terrace(6, 20_000.0, []).chosen()
   expect trial.settings.all(setting => setting is none)
