@@ -1,6 +1,6 @@
 import ./heating { Radiator }
 import ./houses {
-  House, cross_connected_house, small_house, tangle, terrace, unfairness, valve_marks,
+  House, ValveKind, cross_connected_house, small_house, tangle, terrace, unfairness, valve_marks,
 }
 
 // Moving single valves could hide a fault in the sweep, which is all that a large building gets.
@@ -48,6 +48,17 @@ test "the order of the marks, and repeats among them, make no difference" {
   expect terrace(6, 20_000.0, marks).chosen().settings == terrace(6, 20_000.0).chosen().settings
 }
 
+test "in any layout and with any valves, listing the marks backward changes nothing" (seed: Int) {
+  var house = each(small_house(seed, false), small_house(seed, true), cross_connected_house(seed))
+  house.valves = each(ValveKind.all)
+  expected = house.chosen().settings
+  for edit part in house.system.parts {
+    if edit part.kind is :radiator(radiator) { radiator.marks.reverse() }
+  }
+
+  expect house.chosen().settings == expected
+}
+
 test "a valve may be numbered with its widest mark lowest" {
   house = terrace(6, 20_000.0, valve_marks.map(mark => -mark))
   expected = terrace(6, 20_000.0).chosen().settings.map(setting => setting.map(mark => -mark))
@@ -93,7 +104,7 @@ fn House.every_choice(self) -> List<List<F64?>> {
 test "if any settings suit every room in a two-pipe system, it finds the tightest that do" (
   seed: Int,
 ) {
-  var house = small_house(seed, false)
+  var house = House { ..small_house(seed, false), valves: each(ValveKind.all) }
   has_bypass = each(false, true)
   if has_bypass { house.pipe(2, -2, 0.5, 5_000.0) }
   trials = with_and_without_moves.map(max_refined => house.chosen(max_refined))
