@@ -35,6 +35,8 @@ The rest are the library's own choices:
 - Any shortfall is named, even one that's smaller than the tolerance.
 - A strong pump's surplus is throttled away at every valve, and shows as the limit's spare pressure.
 - Which mark is tighter is decided by its loss at the radiator's needed flow, and not by its number.
+  Of two that lose the same there, as a flow limiter's do, it's the one that passes less at the pump's
+  full pressure. If that's the same too, it's the lower number.
 - A dead end, or a loop with no pump, is accepted and carries no flow. A radiator there is short by
   its whole need.
 - A need of zero is refused. A radiator that's turned off is left out of the system.

@@ -31,7 +31,7 @@ pub type Solver {
   pub readonly drops: List<F64>,
   pub readonly network: Network,
   // The most that any pump adds at no flow.
-  pump_pressure: F64,
+  pub readonly pump_pressure: F64,
   total_need: F64,
   coarsest: F64,
   finest: F64,

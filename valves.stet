@@ -27,6 +27,10 @@ const max_refined_valves = 30
 // A move has to lower the sum of squared shortfalls by this much, so that rounding moves no valve.
 const least_gain = 1e-6
 
+// The flow that a mark passes is found to a billionth, up to about a million times the need.
+const max_doublings = 20
+const bisections = 30
+
 // Some settings, and what they would do.
 pub data Trial { settings: List<F64?>, prediction: Prediction }
 
@@ -68,7 +72,10 @@ pub fn choose_settings(system: System, ask: Curves, max_refined: Size = max_refi
 
   parts = system.parts
   var solver = Solver.new(system, ask)
-  var valves = List.filled_by(parts.size, at => Valve { ranking: rank_marks(at, parts[at], ask) })
+  var valves = List.filled_by(parts.size, at => {
+    Valve { ranking: rank_marks(at, parts[at], solver.pump_pressure, ask) }
+  })
+
   var latest = run_trial(edit solver, system, valves, ask)
   var best = copy latest, best_valves = copy valves, level = 0.0
   loop {
@@ -126,16 +133,39 @@ fn refine(edit solver: Solver, system: System, edit valves: [Valve], edit best: 
 fn Trial.suits_every_room(self) -> Bool { @prediction.shortfalls.is_empty() }
 
 // Makers number their marks in either direction, so the curves decide which is tighter.
-fn rank_marks(at: Size, part: Part, ask: Curves) -> List<Size> fails Unsolved {
+fn rank_marks(at: Size, part: Part, pump_pressure: F64, ask: Curves) -> List<Size> fails Unsolved {
   :radiator(radiator) = part.kind else return []
-  losses = radiator.marks.map(mark => {
-    Curve { part: at, setting: mark, is_pump: false }.drop(radiator.need, ask)
-  })
-
-  var ranking = List<Size>.filled_by(losses.size, position => position)
-  ranking.sort_by(position => -losses[position])
+  curves = radiator.marks.map(mark => Curve { part: at, setting: mark, is_pump: false })
+  losses = curves.map(curve => curve.drop(radiator.need, ask))
+  var ranking = List<Size>.filled_by(curves.size, position => position)
+  ranking.sort_by(position => (-losses[position], radiator.marks[position]))
   ranking.dedup_by(position => radiator.marks[position])
+
+  // A flow limiter loses the same at every mark that's wide enough, so those differ only in how
+  // much they let through.
+  has_tie = any rank in 1..ranking.size { losses[ranking[rank - 1]] == losses[ranking[rank]] }
+  if has_tie {
+    passed = curves.map(curve => flow_passed(curve, pump_pressure, radiator.need, ask))
+    ranking.sort_by(position => (-losses[position], passed[position]))
+  }
+
   ranking
+}
+
+// Returns the flow at which a radiator loses this much pressure.
+fn flow_passed(curve: Curve, pressure: F64, need: F64, ask: Curves) -> F64 fails Unsolved {
+  var low = 0.0, high = need
+  for _ in 0..max_doublings {
+    if curve.drop(high, ask) > pressure { break }
+    (low, high) = (high, 2.0 * high)
+  }
+
+  for _ in 0..bisections {
+    middle = (low + high) / 2.0
+    if curve.drop(middle, ask) > pressure { high = middle } else { low = middle }
+  }
+
+  low
 }
 
 fn run_trial(edit solver: Solver, system: System, valves: [Valve], ask: Curves) -> Trial

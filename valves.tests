@@ -68,8 +68,12 @@ test "a valve may be numbered with its widest mark lowest" {
 test "marks whose curves cross are ranked by their loss at the needed flow" {
   (need, ranking): (F64, List<Size>) = each((50.0, [0, 1]), (200.0, [1, 0]))
   part = Part { from: 0, to: 1, kind: :radiator(Radiator { need, marks: [1.0, 2.0] }) }
-  expect rank_marks(0, part, (_, mark, flow) => flow * if mark == 1.0 { 100.0 } else { flow })
-    == ranking
+  expect rank_marks(
+    0,
+    part,
+    20_000.0,
+    (_, mark, flow) => flow * if mark == 1.0 { 100.0 } else { flow },
+  ) == ranking
 }
 
 test "a flow limiter whose marks are listed out of order is still turned down for the far room" {
