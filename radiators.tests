@@ -1,6 +1,6 @@
 import random
 import ./curves { BadAnswer }
-import ./houses { House, are_near, tangle, terrace, unfairness }
+import ./houses { House, are_near, small_house, tangle, terrace, unfairness }
 
 fn House.predicted(self, settings: [F64?]) -> Prediction {
   predict(@system, settings, (part, setting, flow) => @pressure(part, setting, flow))
@@ -114,6 +114,21 @@ test "a plan is never less fair than opening every valve" (seed: Int) {
   wide_open = house.predicted(house.wide_open())
   expect unfairness(house.shares(house.balanced().prediction.flows))
     <= unfairness(house.shares(wide_open.flows)) + 1e-4
+}
+
+// A small house with a bypass valve, whose pump holds its pressure at any flow.
+fn steady_house(seed: Int) -> House {
+  var house = small_house(seed, false)
+  house.products[0].resistance = 0.0
+  house.pipe(2, -2, 0.5, 5_000.0)
+  house
+}
+
+test "a constant-pressure pump and a bypass are solved to a ten-millionth of a litre an hour" {
+  var house = steady_house(each(2, 21, 28))
+  house.system.tolerance = 1e-7
+  plan = house.balanced()
+  house.expect_laws_hold(plan.settings, plan.prediction)
 }
 
 test "a room that needs next to nothing doesn't upset the others" {
