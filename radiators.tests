@@ -131,6 +131,15 @@ test "a constant-pressure pump and a bypass are solved to a ten-millionth of a l
   house.expect_laws_hold(plan.settings, plan.prediction)
 }
 
+test "any tolerance that the arithmetic can meet is met" (seed: Int) {
+  var house = each(steady_house(seed), small_house(seed, true), tangle(seed))
+  total = house.predicted(house.wide_open()).flows.sum(flow => flow.abs())
+  house.system.tolerance = max(total, 1.0) * each(1e-6, 1e-9, 1e-11)
+  house.expect_laws_hold(house.wide_open(), house.predicted(house.wide_open()))
+  plan = house.balanced()
+  house.expect_laws_hold(plan.settings, plan.prediction)
+}
+
 test "a room that needs next to nothing doesn't upset the others" {
   var house = terrace(3, 20_000.0)
   house.radiator(2, -1, each(1e-6, 1e-12, 1e-300), 0.02, [0.16, 2.8])
