@@ -101,7 +101,8 @@ fn Solver.is_settled(self, tangents: [Tangent], spacing: F64) -> Bool {
     if not ((tangent.drop - @drops[at]).abs() <= allowed) { return false }
   }
 
-  true
+  // A flat curve's huge conductance magnifies a step's rounding, which the next step removes.
+  largest(@network.net_inflows(@flows)) <= spacing
 }
 
 // Returns the change in each flow, and the new drops, that would solve the system if every curve

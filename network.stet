@@ -111,14 +111,20 @@ pub fn Network.fitted_pressures(self, drops: [F64]) -> Map<Int, F64> {
   Map.of_pairs(List.filled_by(pressures.size, at => (@junctions[at], pressures[at])))
 }
 
-fn Network.balancing_pressures(self, flows: [F64], conductances: [F64]) -> List<F64> {
-  var inflows = List.filled(@junction_count, 0.0), linked = List.filled(@link_count, 0.0)
+// Returns the flows into each junction, less the flows out of it.
+pub fn Network.net_inflows(self, flows: [F64]) -> List<F64> {
+  var inflows = List.filled(@junction_count, 0.0)
   for at, pair in @ends {
     inflows[pair.from] -= flows[at]
     inflows[pair.to] += flows[at]
-    linked[@part_links[at]] += conductances[at]
   }
 
+  inflows
+}
+
+fn Network.balancing_pressures(self, flows: [F64], conductances: [F64]) -> List<F64> {
+  var inflows = @net_inflows(flows), linked = List.filled(@link_count, 0.0)
+  for at, link in @part_links { linked[link] += conductances[at] }
   for star in @stars { star.spread(edit inflows, edit linked) }
 
   var pressures = List.filled(@junction_count, 0.0)
