@@ -140,6 +140,15 @@ test "any tolerance that the arithmetic can meet is met" (seed: Int) {
   house.expect_laws_hold(plan.settings, plan.prediction)
 }
 
+// Rounding makes each curve a staircase, which is flat almost everywhere.
+fn House.balanced_in_steps(self, step: F64) -> Plan {
+  balance(@system, (part, setting, flow) => (@pressure(part, setting, flow) / step).round() * step)
+}
+
+test "product data in whole pascals is solved, though every part of a loop is on a flat step" {
+  expect tangle(each(17, 88, 112)).balanced_in_steps(1.0) succeeds
+}
+
 test "a room that needs next to nothing doesn't upset the others" {
   var house = terrace(3, 20_000.0)
   house.radiator(2, -1, each(1e-6, 1e-12, 1e-300), 0.02, [0.16, 2.8])
