@@ -149,6 +149,12 @@ test "product data in whole pascals is solved, though every part of a loop is on
   expect tangle(each(17, 88, 112)).balanced_in_steps(1.0) succeeds
 }
 
+test "any tangle of pipes is solved, however its data is rounded" (seed: Int) {
+  var house = tangle(seed)
+  house.system.tolerance = each(0.01, 1.0)
+  expect house.balanced_in_steps(each(0.01, 0.1, 1.0, 10.0, 100.0)) succeeds
+}
+
 test "a room that needs next to nothing doesn't upset the others" {
   var house = terrace(3, 20_000.0)
   house.radiator(2, -1, each(1e-6, 1e-12, 1e-300), 0.02, [0.16, 2.8])
