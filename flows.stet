@@ -16,10 +16,14 @@ const refinement = 16.0
 const max_steps = 200
 const max_halvings = 60
 
-// A part with a flat curve would have an infinite conductance. This is the least slope that a step
-// supposes, as a fraction of the pump's pressure over the total need. It doesn't alter the
+// A part with a flat curve would have an infinite conductance. So a step supposes a slope of at
+// least its damping, times the pump's pressure over the total need. That doesn't alter the
 // solution.
-const least_slope = 1e-8
+const least_damping = 1e-8
+const most_damping = 1e-2
+
+// A whole step divides the damping by this, and one that's cut by more than this raises it.
+const relaxation = 16.0
 
 // The last pass ends when each part is this near its curve, as a fraction of the pump's pressure.
 const pressure_precision = 1e-9
@@ -78,13 +82,18 @@ pub fn Solver.solve(edit self, curves: [Curve], ask: Curves) fails Unsolved {
 }
 
 fn Solver.settle(edit self, curves: [Curve], spacing: F64, ask: Curves) fails Unsolved {
-  var tangents = tangents_at(curves, @flows, spacing, ask)
+  var tangents = tangents_at(curves, @flows, spacing, ask), damping = least_damping
   for _ in 0..max_steps {
     if @is_settled(tangents, spacing) { return }
-    (changes, drops) = @newton_step(tangents)
+    (changes, drops) = @newton_step(tangents, damping)
     if not changes.all(change => change.is_finite()) { return }
     @drops = drops
-    tangents = @advance(curves, tangents, changes, spacing, ask)
+    (reached, fraction) = @advance(curves, tangents, changes, spacing, ask)
+    tangents = reached
+
+    // Rounded data can leave a whole loop flat. Without more damping, the vast change around that
+    // loop would cut every step so short that nothing else moved.
+    damping = (damping / (relaxation * fraction)).clamp(least_damping, most_damping)
   }
 }
 
@@ -107,8 +116,8 @@ fn Solver.is_settled(self, tangents: [Tangent], spacing: F64) -> Bool {
 
 // Returns the change in each flow, and the new drops, that would solve the system if every curve
 // were its tangent. It solves for corrections, so that rounding shrinks along with them.
-fn Solver.newton_step(self, tangents: [Tangent]) -> (List<F64>, List<F64>) {
-  floor = least_slope * @pump_pressure / @total_need
+fn Solver.newton_step(self, tangents: [Tangent], damping: F64) -> (List<F64>, List<F64>) {
+  floor = damping * @pump_pressure / @total_need
   conductances = tangents.map(tangent => 1.0 / max(tangent.slope, floor))
   count = tangents.size
   pushes = List.filled_by(count, at => conductances[at] * (@drops[at] - tangents[at].drop))
@@ -120,7 +129,7 @@ fn Solver.newton_step(self, tangents: [Tangent]) -> (List<F64>, List<F64>) {
   )
 }
 
-// Makes as much of the changes as helps, and returns the tangents at the new flows.
+// Makes as much of the changes as helps. Returns the tangents at the new flows, and that fraction.
 fn Solver.advance(
   edit self,
   curves: [Curve],
@@ -128,7 +137,7 @@ fn Solver.advance(
   changes: [F64],
   spacing: F64,
   ask: Curves,
-) -> List<Tangent> fails Unsolved {
+) -> (List<Tangent>, F64) fails Unsolved {
   start = copy @flows
   near_level = @gradient(tangents, changes).abs() / 4.0
 
@@ -140,7 +149,10 @@ fn Solver.advance(
     reached = tangents_at(curves, @flows, spacing, ask)
     gradient = @gradient(reached, changes)
     is_far_enough = halvings == 0 or gradient >= -near_level
-    if (gradient <= near_level and is_far_enough) or halvings == max_halvings { return reached }
+    if (gradient <= near_level and is_far_enough) or halvings == max_halvings {
+      return (reached, fraction)
+    }
+
     if gradient > 0.0 { high = fraction } else { low = fraction }
     fraction = (low + high) / 2.0
     halvings += 1
