@@ -155,6 +155,21 @@ test "any tangle of pipes is solved, however its data is rounded" (seed: Int) {
   expect house.balanced_in_steps(each(0.01, 0.1, 1.0, 10.0, 100.0)) succeeds
 }
 
+// The pump's curve is so steep that it gives 300 litres an hour against any ordinary pressure.
+fn fixed_flow_house(at_rest: F64) -> House {
+  var house = House {}
+  house.pump(0, 1, at_rest, at_rest / 90_000.0)
+  house.radiator(1, 0, 120.0, 1.0)
+  house.radiator(1, 0, 120.0, 0.25)
+  house
+}
+
+test "a fixed flow is shared by the radiators' resistances, however steep the pump's curve is" {
+  prediction = fixed_flow_house(each(1e9, 1e12, 1e15, 1e18)).predicted([none, none, none])
+  expect are_near(prediction.flows, [300.0, 100.0, 200.0])
+  expect prediction.shortfalls.map(shortfall => shortfall.part) == [1]
+}
+
 test "a room that needs next to nothing doesn't upset the others" {
   var house = terrace(3, 20_000.0)
   house.radiator(2, -1, each(1e-6, 1e-12, 1e-300), 0.02, [0.16, 2.8])
