@@ -78,7 +78,10 @@ pub spec fn follows_curves(
 ) -> Bool {
   parts = system.parts
   (flows, drops) = (prediction.flows, prediction.drops)
-  slack = strongest_by_data(parts, parts.size, ask) * 1e-6
+
+  // A steep pump works far below its pressure at no flow, so that alone could excuse any answer.
+  largest_drop = drops.map(drop => drop.abs()).max() else 0.0
+  slack = min(strongest_by_data(parts, parts.size, ask), largest_drop) * 1e-6
   settings.size == parts.size
     and flows.size == parts.size
     and drops.size == parts.size

@@ -1,6 +1,6 @@
 import random
 import ./curves { BadAnswer }
-import ./houses { House, are_near, small_house, tangle, terrace, unfairness }
+import ./houses { House, Product, are_near, small_house, tangle, terrace, unfairness }
 
 fn House.predicted(self, settings: [F64?]) -> Prediction {
   predict(@system, settings, (part, setting, flow) => @pressure(part, setting, flow))
@@ -168,6 +168,15 @@ test "a fixed flow is shared by the radiators' resistances, however steep the pu
   prediction = fixed_flow_house(each(1e9, 1e12, 1e15, 1e18)).predicted([none, none, none])
   expect are_near(prediction.flows, [300.0, 100.0, 200.0])
   expect prediction.shortfalls.map(shortfall => shortfall.part) == [1]
+}
+
+test "a steeper pump through the same working point gives the same flows" (seed: Int) {
+  var house = small_house(seed, each(false, true))
+  expected = house.predicted(house.wide_open())
+  (flow, added) = (expected.flows[0], -expected.drops[0])
+  at_rest = each(1e6, 1e9, 1e12, 1e15, 1e18)
+  house.products[0] = Product { at_rest, resistance: (added - at_rest) / (flow * flow) }
+  expect are_near(house.predicted(house.wide_open()).flows, expected.flows)
 }
 
 test "a room that needs next to nothing doesn't upset the others" {
