@@ -43,7 +43,8 @@ The rest are the library's own choices:
 - If any settings that the search tries can't be solved, the whole result is unsolved.
 - A tolerance that's finer than the arithmetic can meet, about 1e-12 of the total flow, may give an
   unsolved result. So may a pressure across a part that's over about a billion times the pump's, since
-  the loops can't then be checked.
+  the loops can't then be checked. So may a curve that jumps by over about a billion times the
+  pressures that the system works at, or a pump whose pressure at no flow is over 1e24 times those.
 - A pump that's driven backward resists by as much as its pressure changes at that flow forward.
 - The limiting circuit doesn't take a short cut through a shut bypass valve. A flow that's within half
   the tolerance of zero, and under a ten-thousandth of the largest need, is followed only if there's no

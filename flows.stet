@@ -17,7 +17,7 @@ const max_steps = 200
 const max_halvings = 60
 
 // A part with a flat curve would have an infinite conductance. So a step supposes a slope of at
-// least its damping, times the pump's pressure over the total need. That doesn't alter the
+// least its damping, times the working pressure over the total need. That doesn't alter the
 // solution.
 const least_damping = 1e-8
 const most_damping = 1e-2
@@ -25,14 +25,20 @@ const most_damping = 1e-2
 // A whole step divides the damping by this, and one that's cut by more than this raises it.
 const relaxation = 16.0
 
-// The last pass ends when each part is this near its curve, as a fraction of the pump's pressure.
+// The last pass ends when each part is this near its curve, as a fraction of the working pressure.
 const pressure_precision = 1e-9
+
+// A pump that's short-circuited leaves no pressure anywhere, which the steps only approach. This
+// fraction of its pressure at no flow counts as none.
+const trace_of_pressure = 1e-30
 
 // Keeps the latest solution, which is a good start for the next when only a few valves have moved.
 pub type Solver {
   pub readonly flows: List<F64>,
-  // The fall in pressure along each part. These add up to zero around any loop.
+  // The fall in pressure along each part. These are always worked out afresh from the junctions'
+  // pressures, so they add up to zero around any loop, however large they were on the way.
   pub readonly drops: List<F64>,
+  pressures: List<F64>,
   pub readonly network: Network,
   // The most that any pump adds at no flow.
   pub readonly pump_pressure: F64,
@@ -43,11 +49,13 @@ pub type Solver {
 
 // The system has to be valid.
 pub fn Solver.new(system: System, ask: Curves) -> Solver fails Unsolved {
+  network = Network.new(system.parts)
   Solver {
     flows: List.filled(system.parts.size, 0.0),
     drops: List.filled(system.parts.size, 0.0),
+    pressures: List.filled(network.junction_count, 0.0),
     pump_pressure: strongest_pump(system.parts, ask),
-    network: Network.new(system.parts),
+    network,
     total_need: system.parts.filter_map(part => part.need()).sum(),
     coarsest: largest_need(system) / 8.0,
     finest: finest_flow(system),
@@ -81,13 +89,19 @@ pub fn Solver.solve(edit self, curves: [Curve], ask: Curves) fails Unsolved {
   }
 }
 
+fn Solver.set_pressures(edit self, take pressures: List<F64>) {
+  if largest(pressures) < @pump_pressure * trace_of_pressure { pressures.fill(0.0) }
+  @drops = @network.drops(pressures)
+  @pressures = pressures
+}
+
 fn Solver.settle(edit self, curves: [Curve], spacing: F64, ask: Curves) fails Unsolved {
   var tangents = tangents_at(curves, @flows, spacing, ask), damping = least_damping
   for _ in 0..max_steps {
     if @is_settled(tangents, spacing) { return }
-    (changes, drops) = @newton_step(tangents, damping)
+    (changes, pressures) = @newton_step(tangents, damping)
     if not changes.all(change => change.is_finite()) { return }
-    @drops = drops
+    @set_pressures(pressures)
     (reached, fraction) = @advance(curves, tangents, changes, spacing, ask)
     tangents = reached
 
@@ -102,11 +116,19 @@ fn tangents_at(curves: [Curve], flows: [F64], spacing: F64, ask: Curves) -> List
   List.filled_by(curves.size, at => curves[at].tangent(flows[at], spacing, ask))
 }
 
+// The scale of the system's pressures. A steep pump, such as one that gives a fixed flow, works far
+// below its pressure at no flow, but that's all there is to go by before the first step.
+fn Solver.working_pressure(self) -> F64 {
+  largest_drop = largest(@drops)
+  if largest_drop == 0.0 { @pump_pressure } else { min(largest_drop, @pump_pressure) }
+}
+
 fn Solver.is_settled(self, tangents: [Tangent], spacing: F64) -> Bool {
+  pressure_error = @working_pressure() * pressure_precision
   for at, tangent in tangents {
     // A coarse pass only has to get close. In the last, a steep ramp still magnifies rounding.
     flow_error = if spacing > @finest { spacing / 10.0 } else { @flows[at].abs() * 1e-14 }
-    allowed = @pump_pressure * pressure_precision + tangent.slope.abs() * flow_error
+    allowed = pressure_error + tangent.slope.abs() * flow_error
     if not ((tangent.drop - @drops[at]).abs() <= allowed) { return false }
   }
 
@@ -114,18 +136,19 @@ fn Solver.is_settled(self, tangents: [Tangent], spacing: F64) -> Bool {
   largest(@network.net_inflows(@flows)) <= spacing
 }
 
-// Returns the change in each flow, and the new drops, that would solve the system if every curve
-// were its tangent. It solves for corrections, so that rounding shrinks along with them.
+// Returns the change in each flow, and the new pressures, that would solve the system if every
+// curve were its tangent. It solves for corrections, so that rounding shrinks along with them.
 fn Solver.newton_step(self, tangents: [Tangent], damping: F64) -> (List<F64>, List<F64>) {
-  floor = damping * @pump_pressure / @total_need
+  floor = damping * @working_pressure() / @total_need
   conductances = tangents.map(tangent => 1.0 / max(tangent.slope, floor))
   count = tangents.size
   pushes = List.filled_by(count, at => conductances[at] * (@drops[at] - tangents[at].drop))
   pushed = List.filled_by(count, at => @flows[at] + pushes[at])
-  corrections = @network.balancing_drops(pushed, conductances)
+  rises = @network.balancing_pressures(pushed, conductances)
+  corrections = @network.drops(rises)
   (
     List.filled_by(count, at => pushes[at] + conductances[at] * corrections[at]),
-    List.filled_by(count, at => @drops[at] + corrections[at]),
+    List.filled_by(rises.size, junction => @pressures[junction] + rises[junction]),
   )
 }
 

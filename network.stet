@@ -97,10 +97,8 @@ fn Links.remove(edit self, junction: Size) -> Star {
   Star { junction, arms, mesh }
 }
 
-// Returns the pressure drop along each part that balances every junction, if a part's flow is
-// `flows[at] + conductances[at] * drop`. The conductances have to be above zero.
-pub fn Network.balancing_drops(self, flows: [F64], conductances: [F64]) -> List<F64> {
-  pressures = @balancing_pressures(flows, conductances)
+// Returns the pressure drop along each part, given the pressure at each junction.
+pub fn Network.drops(self, pressures: [F64]) -> List<F64> {
   @ends.map(pair => pressures[pair.from] - pressures[pair.to])
 }
 
@@ -122,7 +120,9 @@ pub fn Network.net_inflows(self, flows: [F64]) -> List<F64> {
   inflows
 }
 
-fn Network.balancing_pressures(self, flows: [F64], conductances: [F64]) -> List<F64> {
+// Returns the pressures at the junctions that balance them all, if a part's flow is
+// `flows[at] + conductances[at] * drop`. The conductances have to be above zero.
+pub fn Network.balancing_pressures(self, flows: [F64], conductances: [F64]) -> List<F64> {
   var inflows = @net_inflows(flows), linked = List.filled(@link_count, 0.0)
   for at, link in @part_links { linked[link] += conductances[at] }
   for star in @stars { star.spread(edit inflows, edit linked) }

@@ -1,5 +1,9 @@
 fn pipe(from: Int, to: Int) -> Part { Part { from, to, kind: :pipe } }
 
+fn Network.balancing_drops(self, flows: [F64], conductances: [F64]) -> List<F64> {
+  @drops(@balancing_pressures(flows, conductances))
+}
+
 test "a flow that's forced through one part comes back through the others" {
   network = Network.new([pipe(70, -3), pipe(-3, 70), pipe(70, -3)])
   expect network.balancing_drops([8.0, 0.0, 0.0], [1.0, 1.0, 2.0]) == [-2.0, 2.0, -2.0]

@@ -7,7 +7,8 @@ import ./curves {
 import ./flows { Solver }
 import ./heating { Part, System }
 
-// How far a part's pressure may be from its curve, as a fraction of the strongest pump's.
+// How far a part's pressure may be from its curve, as a fraction of the largest across any part, or
+// of the strongest pump's at no flow if that's less.
 const pressure_tolerance = 1e-6
 
 // A radiator that gets less than it needs.
@@ -139,7 +140,8 @@ pub fn predict_with(
   curves = curves_at(system.parts, settings)
   solver.solve(curves, ask)
   check_junctions(system, solver.flows)
-  slack = strongest_pump(system.parts, ask) * pressure_tolerance
+  largest_drop = solver.drops.map(drop => drop.abs()).max() else 0.0
+  slack = min(strongest_pump(system.parts, ask), largest_drop) * pressure_tolerance
   check_loops(system.parts, solver.drops, solver.network.fitted_pressures(solver.drops), slack)
   for at, curve in curves {
     if not is_on_curve(curve, solver.flows[at], solver.drops[at], system.tolerance, slack, ask) {

@@ -165,9 +165,25 @@ fn fixed_flow_house(at_rest: F64) -> House {
 }
 
 test "a fixed flow is shared by the radiators' resistances, however steep the pump's curve is" {
-  prediction = fixed_flow_house(each(1e9, 1e12, 1e15, 1e18)).predicted([none, none, none])
+  prediction = fixed_flow_house(each(1e9, 1e12, 1e15, 1e18, 1e30)).predicted([none, none, none])
   expect are_near(prediction.flows, [300.0, 100.0, 200.0])
   expect prediction.shortfalls.map(shortfall => shortfall.part) == [1]
+}
+
+test "a pump that's too steep for the arithmetic is unsolved" {
+  expect fixed_flow_house(1e300).predicted([none, none, none]) fails Unsolved(_)
+}
+
+test "a short-circuited pump runs at its full flow, and leaves every room short" (seed: Int) {
+  var house = small_house(each(seed, -332_521, 65_284), false)
+  house.products[0].resistance -= 0.001
+  house.pipe(1, 99, 0.0)
+  house.pipe(99, -1, each(0.0, 1e-20, 1e-16, 1e-13))
+  prediction = house.balanced().prediction
+  pump = house.products[0]
+  expect prediction.flows[0].is_near((-pump.at_rest / pump.resistance).sqrt(), 0.01)
+  expect prediction.shortfalls.size == 4
+    and house.shares(prediction.flows).all(share => share < 1e-3)
 }
 
 test "a steeper pump through the same working point gives the same flows" (seed: Int) {
