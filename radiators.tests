@@ -33,6 +33,19 @@ test "a loose tolerance doesn't blur whether a radiator is short" {
   expect house.predicted([none, 1.0, none]).shortfalls.size == if is_short { 1 } else { 0 }
 }
 
+test "a loose tolerance doesn't let the wrong flows pass as solved" {
+  var house = fixed_flow_house(1e300)
+  house.system.tolerance = 1_000.0
+  expect house.predicted([none, none, none]) fails Unsolved(_)
+}
+
+test "the loosest tolerance doesn't get a shut bypass blamed for an impossible answer" {
+  var house = one_room(50.0)
+  house.pipe(1, 0, 1.0, 30_000.0)
+  house.system.tolerance = F64.max_value()
+  expect are_near(house.predicted([none, 1.0, none]).flows, [100.0, 100.0, 0.0])
+}
+
 test "a radiator in a dead end, or in a loop with no pump, is short by its whole need" {
   var house = one_room(50.0)
   for (from, to) in [(1, 7), (8, 9), (9, 8)] { house.radiator(from, to, 60.0, 1.0, [0.5, 1.0]) }
