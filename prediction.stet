@@ -83,13 +83,17 @@ pub spec fn follows_curves(
   // A steep pump works far below its pressure at no flow, so that alone could excuse any answer.
   largest_drop = drops.map(drop => drop.abs()).max() else 0.0
   slack = min(strongest_by_data(parts, parts.size, ask), largest_drop) * 1e-6
+
+  // So could a loose tolerance.
+  needs = parts.filter_map(part => part.need())
+  flow_slack = min(system.tolerance, (needs.max() else 0.0) / 5_000.0)
   settings.size == parts.size
     and flows.size == parts.size
     and drops.size == parts.size
     and any pressures: Map<Int, F64> { fits_pressures(parts, drops, pressures, slack) }
     and every at in 0..parts.size {
       curve = Curve { part: at, setting: settings[at], is_pump: parts[at].kind is :pump }
-      fits_curve(curve, flows[at], drops[at], system.tolerance, slack, ask)
+      fits_curve(curve, flows[at], drops[at], flow_slack, slack, ask)
     }
 }
 

@@ -46,6 +46,14 @@ test "the loosest tolerance doesn't get a shut bypass blamed for an impossible a
   expect are_near(house.predicted([none, 1.0, none]).flows, [100.0, 100.0, 0.0])
 }
 
+test "however loose the tolerance is, the plan is the same" (seed: Int) {
+  var house = each(steady_house(seed), tangle(seed))
+  house.system.tolerance = 1.0
+  expected = house.balanced()
+  house.system.tolerance = each(1e3, 1e150, F64.max_value())
+  expect house.balanced() == expected
+}
+
 test "a radiator in a dead end, or in a loop with no pump, is short by its whole need" {
   var house = one_room(50.0)
   for (from, to) in [(1, 7), (8, 9), (9, 8)] { house.radiator(from, to, 60.0, 1.0, [0.5, 1.0]) }
