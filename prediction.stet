@@ -69,6 +69,13 @@ spec fn fits_curve(
     or min(here, min(below, above)) - slack <= drop <= max(here, max(below, above)) + slack
 }
 
+// The tolerance alone could excuse any answer, if it's loose.
+spec fn allowed_flow_error(system: System) -> F64 {
+  needs =
+    system.parts.map(part => if part.kind is :radiator(radiator) { radiator.need } else { 0.0 })
+  min(system.tolerance, (needs.max() else 0.0) / 5_000.0)
+}
+
 // With `balances`, this makes the flows the ones that the caller's curves give at these settings.
 // The drops add up to zero around every loop, and each part lies on the curve for its own setting.
 pub spec fn follows_curves(
@@ -83,17 +90,13 @@ pub spec fn follows_curves(
   // A steep pump works far below its pressure at no flow, so that alone could excuse any answer.
   largest_drop = drops.map(drop => drop.abs()).max() else 0.0
   slack = min(strongest_by_data(parts, parts.size, ask), largest_drop) * 1e-6
-
-  // So could a loose tolerance.
-  needs = parts.filter_map(part => part.need())
-  flow_slack = min(system.tolerance, (needs.max() else 0.0) / 5_000.0)
   settings.size == parts.size
     and flows.size == parts.size
     and drops.size == parts.size
     and any pressures: Map<Int, F64> { fits_pressures(parts, drops, pressures, slack) }
     and every at in 0..parts.size {
       curve = Curve { part: at, setting: settings[at], is_pump: parts[at].kind is :pump }
-      fits_curve(curve, flows[at], drops[at], flow_slack, slack, ask)
+      fits_curve(curve, flows[at], drops[at], allowed_flow_error(system), slack, ask)
     }
 }
 
@@ -147,8 +150,9 @@ pub fn predict_with(
   largest_drop = solver.drops.map(drop => drop.abs()).max() else 0.0
   slack = min(strongest_pump(system.parts, ask), largest_drop) * pressure_tolerance
   check_loops(system.parts, solver.drops, solver.network.fitted_pressures(solver.drops), slack)
+  flow_slack = flow_tolerance(system)
   for at, curve in curves {
-    if not is_on_curve(curve, solver.flows[at], solver.drops[at], system.tolerance, slack, ask) {
+    if not is_on_curve(curve, solver.flows[at], solver.drops[at], flow_slack, slack, ask) {
       fail :off_curve(at)
     }
   }
@@ -158,6 +162,14 @@ pub fn predict_with(
     drops: solver.drops,
     shortfalls: find_shortfalls(system.parts, solver.flows),
   }
+}
+
+// How far a flow may be from its curve. That's twice the solver's `finest_flow`.
+fn flow_tolerance(system: System) -> F64 {
+  claim identical(result, allowed_flow_error(system))
+
+  largest_need = system.parts.map(part => part.need() else 0.0).max() else 0.0
+  min(system.tolerance, largest_need / 5_000.0)
 }
 
 // This goes by the caller's own junction numbers, so that it trusts nothing of the solver's.
