@@ -275,6 +275,8 @@ test "if one of the settings that are tried can't be solved, the whole result is
 const extremes: List<F64> = [5e-324, 1e-300, 1e-9, 1.0, 1e9, 1e300, F64.max_value()]
 
 test "extreme numbers get an answer or an explanation, and the curves get only sane questions" {
+  // At a tolerance that can't be met, each of hundreds of passes takes all of its steps.
+  set_time_limit(120s)
   var house = House {}
   house.system.tolerance = each(extremes)
   house.pump(Int.min_value(), Int.max_value(), each(extremes), 0.0)
