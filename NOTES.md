@@ -1,7 +1,24 @@
 # Notes
 
 ## Open questions about the spec
-None.
+- **Should the limiting circuit be found at the needed flows, or at the plan's?** Today it's at the
+  plan's. A radiator that gets far more than it needs wastes pressure in its own pipes, and can then
+  look hardest to supply. Add a towel rail with no valve to the sample house, on 5 m of 8.6 mm pipe each
+  way, and run it at 45 kPa. The rail gets 250 l/h for a need of 30 and is named as the limit, though
+  the loft is the one that goes short as the pump is turned down. With a valve on every radiator, the
+  two ways named different radiators in 4 to 10% of random houses. The needed flows are what the trade
+  uses, but they'd change the spare pressures that the owner has accepted, such as the loft's 11.2 kPa.
+- **Does rule 5's "direct return" cover return pipes that branch differently from the flow pipes?** It's
+  taken not to. Opening one valve can then help another radiator, as README.md measures. Covering it
+  would need a search that moves several valves together.
+- **What should happen when the curves allow more than one set of flows?** That can happen if a pump's
+  pressure rises with its flow, or if coarse rounding leaves a loop flat. Today one set is returned
+  with no warning, and a prediction at a plan's own settings may return another. With two unequal
+  proportional-pressure pumps side by side, they differed in 2 of 150 random houses, by up to 31 l/h.
+  The alternative is to solve the chosen settings again from rest, and be unsolved if the two disagree.
+- **Is close to the least sum of squared shortfalls good enough?** Today it's taken to be. Of 205 random
+  houses with a shortage and up to 13 radiators, moving two valves at once was fairer in 22, by at most
+  0.02 on README.md's scale. Trying pairs would take some thirty times as many trials with 30 valves.
 
 ## Rules that must always hold
 1. Every recommended setting is one that the valve really has.
@@ -32,7 +49,10 @@ The owner has decided these three:
 
 The rest are the library's own choices:
 - A radiator's flow counts in either direction, so its two ends can be entered either way round.
-- Any shortfall is named, even one that's smaller than the tolerance.
+- Any shortfall is named, even one that's smaller than the tolerance. It goes by the predicted flow, so
+  a radiator whose true flow is all but equal to its need may be counted either way.
+- A loose tolerance only loosens the junctions. The flows are still found and checked to a
+  five-thousandth of the largest need.
 - A strong pump's surplus is throttled away at every valve, and shows as the limit's spare pressure.
 - Which mark is tighter is decided by its loss at the radiator's needed flow, and not by its number.
   Of two that lose the same there, as a flow limiter's do, it's the one that passes less at the pump's

@@ -156,8 +156,8 @@ fn hardest(supplies: [Supply]) -> Supply {
   worst
 }
 
-// A surplus counts in full, since the least is the first to run out as the pump is turned down. A
-// lack counts as a fraction, or a feeble pump would always be blamed on the largest radiator.
+// A surplus counts in full, as it does in the trade's index circuit. A lack counts as a fraction,
+// or a feeble pump would always be blamed on the largest radiator.
 fn Supply.is_harder_than(self, other: Supply) -> Bool {
   if other.spare >= 0.0 { return @spare < other.spare }
   @spare < 0.0 and @spare / @required < other.spare / other.required
