@@ -8,17 +8,6 @@
   the loft is the one that goes short as the pump is turned down. With a valve on every radiator, the
   two ways named different radiators in 4 to 10% of random houses. The needed flows are what the trade
   uses, but they'd change the spare pressures that the owner has accepted, such as the loft's 11.2 kPa.
-- **Does rule 5's "direct return" cover return pipes that branch differently from the flow pipes?** It's
-  taken not to. Opening one valve can then help another radiator, as README.md measures. Covering it
-  would need a search that moves several valves together.
-- **What should happen when the curves allow more than one set of flows?** That can happen if a pump's
-  pressure rises with its flow, or if coarse rounding leaves a loop flat. Today one set is returned
-  with no warning, and a prediction at a plan's own settings may return another. With two unequal
-  proportional-pressure pumps side by side, they differed in 2 of 150 random houses, by up to 31 l/h.
-  The alternative is to solve the chosen settings again from rest, and be unsolved if the two disagree.
-- **Is close to the least sum of squared shortfalls good enough?** Today it's taken to be. Of 205 random
-  houses with a shortage and up to 13 radiators, moving two valves at once was fairer in 22, by at most
-  0.02 on README.md's scale. Trying pairs would take some thirty times as many trials with 30 valves.
 
 ## Rules that must always hold
 1. Every recommended setting is one that the valve really has.
@@ -27,8 +16,8 @@
 4. The predicted flows are the ones that my curves give at the recommended settings.
 5. On an ordinary two-pipe system (direct return, and one pump whose pressure doesn't rise with its
    flow), if some settings give every room its flow, I get such settings. The owner has decided that
-   this covers neither radiators in series on one branch, nor a valve whose marks' curves cross.
-   README.md has to keep both limits.
+   this covers neither radiators in series on one branch, nor a valve whose marks' curves cross, and
+   only returns that branch as the flow pipes do. README.md has to keep all three limits.
 6. Balancing never shares the water less fairly than opening every valve would.
 7. A mistake in my system or my product data gets an explanation, and doesn't crash my program.
 8. The limiting circuit is a loop that the water really follows, through the radiator that's hardest
@@ -38,9 +27,12 @@
     exactly as shown.
 
 ## Other rules
-The owner has decided these three:
+The owner has decided these:
 - When the pump can't supply everyone, the shortage is shared by the least sum of squared shortfalls,
-  each as a fraction of its radiator's need.
+  each as a fraction of its radiator's need. Close to the least is good enough, and README.md has to
+  keep that limit.
+- Where the curves allow several sets of flows, any one of them may be returned, and README.md has to
+  say so.
 - Only a radiator's own valve is adjusted. A valve on a branch that feeds several radiators is
   described as a pipe, at whatever setting the fitter has left it.
 - The circuit that limits the rest is the trade's index circuit: the loop through the radiator that has
