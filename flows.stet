@@ -72,6 +72,17 @@ fn largest_need(system: System) -> F64 {
   system.parts.filter_map(part => part.need()).max() else panic("a valid system has a radiator")
 }
 
+// Sets the flows to start from. The parts that have these curves then take up whatever doesn't
+// balance, since a step that's cut short would only mend some of it.
+pub fn Solver.start_from(edit self, flows: [F64], curves: [Curve]) {
+  var conductances = List.filled(flows.size, 0.0)
+  for curve in curves { conductances[curve.part] = 1.0 }
+  drops = @network.drops(@network.balancing_pressures(flows, conductances))
+  @flows = List.filled_by(flows.size, at => flows[at] + conductances[at] * drops[at])
+}
+
+// A part that has none of these curves is held at the flow that it has, whatever pressure that
+// takes. Its ends have to be joined by parts that aren't held.
 pub fn Solver.solve(edit self, curves: [Curve], ask: Curves) fails Unsolved {
   claim if succeeds { Curve.answer never failed }
 
@@ -84,8 +95,8 @@ pub fn Solver.solve(edit self, curves: [Curve], ask: Curves) fails Unsolved {
   @settle(curves, @finest, ask)
 
   // Rounding leaves a trace of flow in a dead end, so small that a friction formula can underflow.
-  for edit flow in @flows {
-    if flow.abs() < @finest * 1e-6 { flow = 0.0 }
+  for curve in curves {
+    if @flows[curve.part].abs() < @finest * 1e-6 { @flows[curve.part] = 0.0 }
   }
 }
 
@@ -113,7 +124,13 @@ fn Solver.settle(edit self, curves: [Curve], spacing: F64, ask: Curves) fails Un
 
 fn tangents_at(curves: [Curve], flows: [F64], spacing: F64, ask: Curves) -> List<Tangent>
     fails Unsolved {
-  List.filled_by(curves.size, at => curves[at].tangent(flows[at], spacing, ask))
+  // A part that's held has a vertical curve, so no step changes its flow.
+  var tangents = List.filled(flows.size, Tangent { drop: 0.0, slope: F64.infinity() })
+  for curve in curves {
+    tangents[curve.part] = curve.tangent(flows[curve.part], spacing, ask)
+  }
+
+  tangents
 }
 
 // The scale of the system's pressures. A steep pump, such as one that gives a fixed flow, works far

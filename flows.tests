@@ -86,3 +86,20 @@ test "a pump that's off moves nothing" {
   house.radiator(1, 0, 50.0, 1.0)
   expect solved(house) == [0.0, 0.0]
 }
+
+test "a part with no curve is held at its flow, and the others decide the pressure across it" {
+  // The last of these runs the pump past the flow at which it adds nothing.
+  (held, drop) = each((50.0, 7_500.0), (-50.0, 12_500.0), (1e-12, 10_000.0), (200.0, -30_000.0))
+  var house = House {}
+  house.pump(0, 1, 10_000.0, 0.2)
+  house.pipe(1, 2, 1.8)
+  house.pipe(2, 1, 7.2)
+  house.radiator(2, 0, 50.0, 1.0)
+  curves = curves_at(house.system.parts, house.wide_open())[..3]
+  var solver =
+    Solver.new(house.system, (part, setting, flow) => house.pressure(part, setting, flow))
+  solver.start_from([0.0, 0.0, 0.0, held], curves)
+  solver.solve(curves, (part, setting, flow) => house.pressure(part, setting, flow))
+  expect are_near(solver.flows, [held, held * 2.0 / 3.0, -held / 3.0, held])
+  expect solver.flows[3] == held and solver.drops[3].is_near(drop, 0.01)
+}

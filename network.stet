@@ -121,7 +121,8 @@ pub fn Network.net_inflows(self, flows: [F64]) -> List<F64> {
 }
 
 // Returns the pressures at the junctions that balance them all, if a part's flow is
-// `flows[at] + conductances[at] * drop`. The conductances have to be above zero.
+// `flows[at] + conductances[at] * drop`. A conductance may only be zero if the part's ends are
+// joined by others whose conductances are above zero.
 pub fn Network.balancing_pressures(self, flows: [F64], conductances: [F64]) -> List<F64> {
   var inflows = @net_inflows(flows), linked = List.filled(@link_count, 0.0)
   for at, link in @part_links { linked[link] += conductances[at] }
