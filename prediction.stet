@@ -44,7 +44,12 @@ pub spec fn balances(system: System, flows: [F64]) -> Bool {
 }
 
 // Each part's drop is the difference between the pressures at its ends, to within `slack`.
-spec fn fits_pressures(parts: [Part], drops: [F64], pressures: Map<Int, F64>, slack: F64) -> Bool {
+pub spec fn fits_pressures(
+  parts: [Part],
+  drops: [F64],
+  pressures: Map<Int, F64>,
+  slack: F64,
+) -> Bool {
   drops.size == parts.size and every at in 0..parts.size {
     pressures.get(parts[at].from) is some(high)
       and pressures.get(parts[at].to) is some(low)
@@ -54,7 +59,7 @@ spec fn fits_pressures(parts: [Part], drops: [F64], pressures: Map<Int, F64>, sl
 
 // The drop is within `slack` of the curve at this flow, or of the range that the curve covers
 // within `tolerance` of this flow.
-spec fn fits_curve(
+pub spec fn fits_curve(
   curve: Curve,
   flow: F64,
   drop: F64,
@@ -70,10 +75,16 @@ spec fn fits_curve(
 }
 
 // The tolerance alone could excuse any answer, if it's loose.
-spec fn allowed_flow_error(system: System) -> F64 {
+pub spec fn allowed_flow_error(system: System) -> F64 {
   needs =
     system.parts.map(part => if part.kind is :radiator(radiator) { radiator.need } else { 0.0 })
   min(system.tolerance, (needs.max() else 0.0) / 5_000.0)
+}
+
+// A steep pump works far below its pressure at no flow, so that alone could excuse any answer.
+pub spec fn allowed_pressure_error(parts: [Part], drops: [F64], ask: Curves) -> F64 {
+  largest = drops.map(drop => drop.abs()).max() else 0.0
+  min(strongest_by_data(parts, parts.size, ask), largest) * 1e-6
 }
 
 // With `balances`, this makes the flows the ones that the caller's curves give at these settings.
@@ -86,10 +97,7 @@ pub spec fn follows_curves(
 ) -> Bool {
   parts = system.parts
   (flows, drops) = (prediction.flows, prediction.drops)
-
-  // A steep pump works far below its pressure at no flow, so that alone could excuse any answer.
-  largest_drop = drops.map(drop => drop.abs()).max() else 0.0
-  slack = min(strongest_by_data(parts, parts.size, ask), largest_drop) * 1e-6
+  slack = allowed_pressure_error(parts, drops, ask)
   settings.size == parts.size
     and flows.size == parts.size
     and drops.size == parts.size
@@ -146,23 +154,51 @@ pub fn predict_with(
 
   curves = curves_at(system.parts, settings)
   solver.solve(curves, ask)
-  check_junctions(system, solver.flows)
-  largest_drop = solver.drops.map(drop => drop.abs()).max() else 0.0
-  slack = min(strongest_pump(system.parts, ask), largest_drop) * pressure_tolerance
-  check_loops(system.parts, solver.drops, solver.network.fitted_pressures(solver.drops), slack)
-  flow_slack = flow_tolerance(system)
-  for at, curve in curves {
-    if not is_on_curve(curve, solver.flows[at], solver.drops[at], flow_slack, slack, ask) {
-      fail :off_curve(at)
-    }
-  }
-
+  check_solution(solver, system, curves, pressure_slack(system.parts, solver.drops, ask), ask)
   Prediction {
     flows: solver.flows,
     drops: solver.drops,
     shortfalls: find_shortfalls(system.parts, solver.flows),
   }
 }
+
+// Checks every junction and every loop, and the parts that have these curves. A pressure may be off
+// by `slack`.
+pub fn check_solution(solver: Solver, system: System, curves: [Curve], slack: F64, ask: Curves)
+    fails Unsolved {
+  claim if succeeds { balances(system, solver.flows) }
+  claim if succeeds {
+    any pressures: Map<Int, F64> { fits_pressures(system.parts, solver.drops, pressures, slack) }
+  }
+
+  claim if succeeds {
+    every curve in curves {
+      (flow, drop) = (solver.flows[curve.part], solver.drops[curve.part])
+      fits_curve(curve, flow, drop, allowed_flow_error(system), slack, ask)
+    }
+  }
+
+  claim if succeeds { Curve.answer never failed }
+
+  check_junctions(system, solver.flows)
+  check_loops(system.parts, solver.drops, solver.network.fitted_pressures(solver.drops), slack)
+  flow_slack = flow_tolerance(system)
+  for curve in curves {
+    at = curve.part
+    if not is_on_curve(curve, solver.flows[at], solver.drops[at], flow_slack, slack, ask) {
+      fail :off_curve(at)
+    }
+  }
+}
+
+// How far a pressure may be from its curve, in a system that has these drops.
+pub fn pressure_slack(parts: [Part], drops: [F64], ask: Curves) -> F64 fails Unsolved {
+  claim if succeeds { identical(result, allowed_pressure_error(parts, drops, ask)) }
+
+  min(strongest_pump(parts, ask), largest_drop(drops)) * pressure_tolerance
+}
+
+pub fn largest_drop(drops: [F64]) -> F64 { drops.map(drop => drop.abs()).max() else 0.0 }
 
 // How far a flow may be from its curve. That's twice the solver's `finest_flow`.
 fn flow_tolerance(system: System) -> F64 {
