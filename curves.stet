@@ -91,6 +91,9 @@ pub fn curves_at(parts: [Part], settings: [F64?]) -> List<Curve> {
 pub fn Curve.drop(self, flow: F64, ask: Curves) -> F64 fails Unsolved {
   claim if succeeds { identical(result, drop_by_data(self, flow, ask)) }
 
+  // The solver's own arithmetic overflowed, which isn't the fault of the caller's data.
+  if not flow.is_finite() { fail :off_curve(@part) }
+
   if not @is_pump {
     // Friction formulas often divide by the flow, so they aren't asked about zero.
     return if flow == 0.0 { 0.0 } else { @answer(flow.abs(), ask).copysign(flow) }
@@ -128,9 +131,6 @@ fn Curve.answer(self, flow: F64, ask: Curves) -> F64 fails Unsolved {
       })
     }
   }
-
-  // The solver's own arithmetic overflowed, which isn't the fault of the caller's data.
-  if not flow.is_finite() { fail :off_curve(@part) }
 
   pressure = @consult(flow, ask)
   if not pressure.is_finite() or (pressure < 0.0 and not @is_pump) {

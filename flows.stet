@@ -42,19 +42,23 @@ pub type Solver {
   pub readonly network: Network,
   // The most that any pump adds at no flow.
   pub readonly pump_pressure: F64,
+  pressure_ceiling: F64,
   total_need: F64,
   coarsest: F64,
   finest: F64,
 }
 
-// The system has to be valid.
-pub fn Solver.new(system: System, ask: Curves) -> Solver fails Unsolved {
+// The system has to be valid. Pressures are found to a fraction of those that it works at, or of
+// `pressure_ceiling` if that's less.
+pub fn Solver.new(system: System, ask: Curves, pressure_ceiling: F64 = F64.infinity()) -> Solver
+    fails Unsolved {
   network = Network.new(system.parts)
   Solver {
     flows: List.filled(system.parts.size, 0.0),
     drops: List.filled(system.parts.size, 0.0),
     pressures: List.filled(network.junction_count, 0.0),
     pump_pressure: strongest_pump(system.parts, ask),
+    pressure_ceiling,
     network,
     total_need: system.parts.filter_map(part => part.need()).sum(),
     coarsest: largest_need(system) / 8.0,
@@ -84,7 +88,7 @@ pub fn Solver.start_from(edit self, flows: [F64], curves: [Curve]) {
 // A part that has none of these curves is held at the flow that it has, whatever pressure that
 // takes. Its ends have to be joined by parts that aren't held.
 pub fn Solver.solve(edit self, curves: [Curve], ask: Curves) fails Unsolved {
-  claim if succeeds { Curve.answer never failed }
+  claim if not fails :bad_answer(_) { Curve.answer never failed }
 
   var spacing = @coarsest
   while spacing > @finest {
@@ -141,7 +145,7 @@ fn Solver.working_pressure(self) -> F64 {
 }
 
 fn Solver.is_settled(self, tangents: [Tangent], spacing: F64) -> Bool {
-  pressure_error = @working_pressure() * pressure_precision
+  pressure_error = min(@working_pressure(), @pressure_ceiling) * pressure_precision
   for at, tangent in tangents {
     // A coarse pass only has to get close. In the last, a steep ramp still magnifies rounding.
     flow_error = if spacing > @finest { spacing / 10.0 } else { @flows[at].abs() * 1e-14 }

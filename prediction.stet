@@ -178,7 +178,7 @@ pub fn check_solution(solver: Solver, system: System, curves: [Curve], slack: F6
     }
   }
 
-  claim if succeeds { Curve.answer never failed }
+  claim if not fails :bad_answer(_) { Curve.answer never failed }
 
   check_junctions(system, solver.flows)
   check_loops(system.parts, solver.drops, solver.network.fitted_pressures(solver.drops), slack)
