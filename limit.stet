@@ -107,7 +107,8 @@ pub fn find_limit(system: System, prediction: Prediction, ask: Curves) -> Limit 
     }
   }
 
-  circuit = circuit_through(worst.radiator, system, prediction)
+  routes = Routes.new(system, prediction.flows)
+  circuit = routes.circuit_through(worst.radiator, system, prediction)
   if not circuit.is_empty()
       and not follows_water(circuit, worst.radiator, system.parts, prediction.flows) {
     panic("a shortest path follows the water, and repeats no part")
@@ -174,11 +175,17 @@ fn least_loss(part: Size, radiator: Radiator, ask: Curves) -> F64 fails Unsolved
   losses.min() else Curve { part, setting: none, is_pump: false }.drop(radiator.need, ask)
 }
 
-// Follows the water from the radiator's outlet back around to its inlet.
-fn circuit_through(radiator: Size, system: System, prediction: Prediction) -> List<Size> {
-  (parts, flows) = (system.parts, prediction.flows)
-  if flows[radiator] == 0.0 { return [] }
+// The ways that the water runs in the plan. Each edge of the graph is one of the `flowing` parts.
+type Routes {
+  graph: graph.Network,
+  flowing: List<Size>,
+  costs: List<u32>,
+  // The junctions where each part's water comes in and goes out.
+  downstream: List<(Int, Int)>,
+}
 
+fn Routes.new(system: System, flows: [F64]) -> Routes {
+  parts = system.parts
   network = Network.new(parts)
   downstream = List<(Int, Int)>.filled_by(parts.size, at => {
     ends = network.ends[at]
@@ -186,16 +193,29 @@ fn circuit_through(radiator: Size, system: System, prediction: Prediction) -> Li
   })
 
   flowing = List<Size>.filled_by(parts.size, at => at).filter(at => flows[at] != 0.0)
-  routes = graph.Network.from_edges(network.junction_count, flowing.map(at => downstream[at]))
+  directed = graph.Network.from_edges(network.junction_count, flowing.map(at => downstream[at]))
     else panic("a system has under a billion parts")
 
   // A trickle may be only a shut valve, so it costs more than the longest way around.
   trickle = finest_flow(system)
   costs = flowing.map(at => u32(if flows[at].abs() > trickle { 1 } else { flowing.size }))
-  (inlet, outlet) = downstream[radiator]
-  way_back = routes.shortest_path(outlet, inlet, costs) else return []
+  Routes { graph: directed, flowing, costs, downstream }
+}
 
-  circuit = way_back.edges.map(edge => flowing[edge]) + [radiator]
+// Follows the water from the radiator's outlet back around to its inlet.
+fn Routes.circuit_through(
+  self,
+  radiator: Size,
+  system: System,
+  prediction: Prediction,
+) -> List<Size> {
+  (parts, flows) = (system.parts, prediction.flows)
+  if flows[radiator] == 0.0 { return [] }
+
+  (inlet, outlet) = @downstream[radiator]
+  way_back = @graph.shortest_path(outlet, inlet, @costs) else return []
+
+  circuit = way_back.edges.map(edge => @flowing[edge]) + [radiator]
   pumps = circuit.filter(at => parts[at].kind is :pump)
   driver = pumps.min_by(at => prediction.drops[at] * flows[at].sign()) else return []
   start = circuit.find(driver) else panic("the pump came from the circuit")
