@@ -20,6 +20,22 @@ test "a near radiator is the limit if it's harder to supply, even if it was ente
   expect house.limit().radiator == 10 and house.limit().circuit == [0, 1, 10, 2]
 }
 
+// Neither radiator has a valve, and the second gets over three times its need.
+fn oversupplied_house() -> House {
+  var house = House {}
+  house.pump(0, 1, 10_000.0)
+  house.radiator(1, 0, 100.0, 0.5)
+  house.pipe(1, 2, 0.9)
+  house.radiator(2, 0, 30.0, 0.1)
+  house
+}
+
+test "a radiator isn't the limit because its surplus flow wastes pressure in its own pipe" {
+  limit = oversupplied_house().limit()
+  expect limit.radiator == 1 and limit.circuit == [0, 1]
+  expect limit.spare_pressure.is_near(5_000.0, 0.01)
+}
+
 test "a feeble pump isn't blamed on a large radiator that's close to it" {
   var house = terrace(6, each(100.0, 1_000.0))
   house.radiator(2, -1, 150.0, 0.02, valve_marks)

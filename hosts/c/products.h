@@ -38,7 +38,8 @@ static double product_pressure(void *context, int64_t part, radiators_F64OrNone 
     case TUBE: return tube_loss(product, flow);
     case BOILER: return kv_loss(product->kv, flow);
     case BYPASS: return product->pressure + kv_loss(product->kv, flow);
-    case RADIATOR: return kv_loss(product->kv, flow) + kv_loss(valve_kvs[(int)setting.value - 1], flow);
+    case RADIATOR:
+      return kv_loss(product->kv, flow) + (setting.is_some ? kv_loss(valve_kvs[(int)setting.value - 1], flow) : 0);
   }
   return NAN;
 }

@@ -4,7 +4,7 @@
 #include <stdlib.h>
 #include <string.h>
 #include <time.h>
-#include "products.h"
+#include "sample.h"
 
 #define EXPECT(condition) \
   do { \
@@ -203,6 +203,33 @@ static void test_radiators_in_series_are_throttled(void) {
   radiators_drop_Plan(&plan);
 }
 
+static void test_a_towel_rail_with_no_valve_is_not_the_limit(bool is_loft_backward) {
+  enum { LOFT = PART_COUNT - 1, RAIL = PART_COUNT + 2, COUNT };
+  Product products[COUNT] = {
+    [PART_COUNT] = {"rail flow", TUBE, 2, 6, .bore = 8.6, .metres = 5},
+    {"rail return", TUBE, 16, 12, .bore = 8.6, .metres = 5},
+    {"Towel rail", RADIATOR, 6, 16, .flow = 30, .kv = 2},
+  };
+  memcpy(products, house, sizeof house);
+  products[0].pressure = 45000;
+  if (is_loft_backward) {
+    products[LOFT].from = house[LOFT].to;
+    products[LOFT].to = house[LOFT].from;
+  }
+
+  radiators_Part parts[COUNT];
+  Building building = {products, parts, describe(products, COUNT, parts), 17};
+  parts[RAIL].kind.radiator.marks.size = 0;
+  Result result = radiators_balance(&building.system, product_pressure, products);
+  EXPECT(result.kind == radiators_PlanOrInvalidOrUnsolved_ok);
+  radiators_Plan plan = result.ok;
+  EXPECT(round(plan.prediction.flows.data[RAIL]) == 250);
+  EXPECT(plan.limit.radiator == LOFT);
+  EXPECT(fabs(plan.limit.spare_pressure - 1700) < 50);
+  check_limit(&building, &plan);
+  radiators_drop_Plan(&plan);
+}
+
 // The curves of README.md's example.
 static double example_pressure(void *context, int64_t part, radiators_F64OrNone setting, double flow) {
   (void)context;
@@ -285,6 +312,8 @@ int main(void) {
   test_a_stop_can_be_survived();
   test_a_dead_end_has_no_flow();
   test_radiators_in_series_are_throttled();
+  test_a_towel_rail_with_no_valve_is_not_the_limit(false);
+  test_a_towel_rail_with_no_valve_is_not_the_limit(true);
   test_the_example_is_short_with_its_far_valve_a_mark_tighter();
   test_threads_can_share_a_system();
   for (int is_reverse_return = 0; is_reverse_return <= 1; is_reverse_return++) {
