@@ -1,5 +1,6 @@
+import random
 import ./houses { House, cross_connected_house, small_house, tangle, terrace, valve_marks }
-import ./radiators { Plan, balance }
+import ./radiators { Plan, balance, predict }
 
 fn House.plan(self) -> Plan {
   balance(@system, (part, setting, flow) => @pressure(part, setting, flow))
@@ -167,18 +168,91 @@ test "a route that isn't a circuit is noticed" {
   expect not follows_water(wrong, 3, parts, flows)
 }
 
-type Layout = direct_return | reverse_return | cross_connected | tangled
+type Layout = direct_return | with_towel_rail | reverse_return | cross_connected | tangled
 
 fn Layout.house(self, seed: Int) -> House {
   match self {
     :direct_return => small_house(seed, false)
+    :with_towel_rail => house_with_towel_rail(seed)
     :reverse_return => small_house(seed, true)
     :cross_connected => cross_connected_house(seed)
     :tangled => tangle(seed)
   }
 }
 
-// Checks a plan's limit against NOTES.md, with none of the library's code.
+// The rail has no valve, is on thin pipes of its own, and is entered either way round.
+fn house_with_towel_rail(seed: Int) -> House {
+  var rng = random.new(~seed), house = small_house(seed, false)
+  (branch, inlet) = (1 + rng.below(5), if rng.below(2) == 0 { 6 } else { -6 })
+  house.pipe(branch, 6, 0.3 * rng.float())
+  house.pipe(-6, -branch, 0.3 * rng.float())
+  house.radiator(inlet, -inlet, 10.0 + 40.0 * rng.float(), 0.1 * rng.float())
+  house
+}
+
+// Whether pumps and pipes alone lead from one end of the radiator to the other.
+fn House.is_joined_around(self, radiator: Size) -> Bool {
+  var reached = Set.of([@system.parts[radiator].from])
+  for _ in @system.parts {
+    for part in @system.parts {
+      if part.need() is none and (reached.has(part.from) or reached.has(part.to)) {
+        reached.extend([part.from, part.to])
+      }
+    }
+  }
+
+  reached.has(@system.parts[radiator].to)
+}
+
+// Whether the water in these parts can go on to complete a loop, with a pump or without, that
+// passes no junction twice.
+fn House.has_loop(self, route: [Size], flows: [F64], with_pump: Bool) -> Bool {
+  last = route[route.size - 1]
+  if flows[last] == 0.0 { return false }
+  outlet = @way_through(last, flows).1
+  if route.find_where(at => @way_through(at, flows).0 == outlet) is some(step) {
+    return step == 0 and route.any(at => @system.parts[at].kind is :pump) == with_pump
+  }
+
+  any next in 0..flows.size {
+    @way_through(next, flows).0 == outlet and @has_loop(route + [next], flows, with_pump)
+  }
+}
+
+// Each radiator's margin, by NOTES.md. The needed flows come from ordinary predictions, for a house
+// whose radiators are swapped for pumps so steep that each all but fixes its flow.
+fn House.margins(self, plan: Plan) -> Map<Size, F64>? {
+  flows = plan.prediction.flows
+  var forced = copy self, required = Map<Size, F64>()
+  for at, part in @system.parts {
+    :radiator(radiator) = part.kind else continue
+    if not @is_joined_around(at) or not @has_loop([at], flows, with_pump: true) { return none }
+    (from, to) = @way_through(at, flows)
+    forced.system.parts[at] = Part { from, to, kind: :pump }
+    required[at] = @pressure(at, radiator.marks.max(), radiator.need)
+  }
+
+  // A system has to have a radiator, and the largest need sets how closely the flows are found.
+  // This one is apart from the rest.
+  needs = @system.parts.map(part => part.need() else 0.0)
+  forced.radiator(998, 999, needs.max() else 0.0, 1.0)
+
+  // Each round moves those pumps' curves to give the need at the pressure that the last one found.
+  var left = List.filled(needs.size, 0.0)
+  for _ in 0..3 {
+    left = predict(forced.system, forced.wide_open(), (at, setting, flow) => {
+      if required.has(at) {
+        1e9 * (needs[at] - flow) - left[at]
+      } else {
+        forced.pressure(at, setting, flow)
+      }
+    }).drops
+  }
+
+  Map.of_pairs(required.map((at, loss) => (at, left[at] - loss)))
+}
+
+// Checks a plan's limit against NOTES.md, with none of the code that finds it.
 fn House.expect_hardest_is_named(self, plan: Plan) {
   var spares = Map<Size, F64>(), fractions = Map<Size, F64>()
   for at, part in @system.parts {
@@ -190,7 +264,10 @@ fn House.expect_hardest_is_named(self, plan: Plan) {
 
   named = plan.limit.radiator
   expect plan.limit.spare_pressure == spares[named]
-  if spares.all((_, spare) => spare >= 0.0) {
+  if @margins(plan) is some(margins) {
+    error = 0.01 + 1e-8 * margins[named].abs()
+    expect margins.all((_, margin) => margin >= margins[named] - error)
+  } else if spares.all((_, spare) => spare >= 0.0) {
     expect spares.all((_, spare) => spare >= spares[named])
   } else {
     expect fractions.all((_, fraction) => fraction >= fractions[named] - 1e-12)
@@ -245,6 +322,18 @@ test "in any layout, the limit is the hardest radiator, and its circuit follows 
   plan = house.plan()
   house.expect_hardest_is_named(plan)
   house.expect_circuit_follows_water(plan)
+}
+
+test "the limit is the same however much of their surplus the valves throttle" (seed: Int) {
+  var house = house_with_towel_rail(seed)
+  expected = house.limit()
+  for edit part in house.system.parts {
+    if edit part.kind is :radiator(radiator) {
+      radiator.marks = radiator.marks.sorted().last_items(1)
+    }
+  }
+
+  expect house.limit().radiator == expected.radiator
 }
 
 test "in any layout, a limit that lacks pressure is also named as short" (seed: Int) {
