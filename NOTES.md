@@ -1,13 +1,7 @@
 # Notes
 
 ## Open questions about the spec
-- **Should the limiting circuit be found at the needed flows, or at the plan's?** Today it's at the
-  plan's. A radiator that gets far more than it needs wastes pressure in its own pipes, and can then
-  look hardest to supply. Add a towel rail with no valve to the sample house, on 5 m of 8.6 mm pipe each
-  way, and run it at 45 kPa. The rail gets 250 l/h for a need of 30 and is named as the limit, though
-  the loft is the one that goes short as the pump is turned down. With a valve on every radiator, the
-  two ways named different radiators in 4 to 10% of random houses. The needed flows are what the trade
-  uses, but they'd change the spare pressures that the owner has accepted, such as the loft's 11.2 kPa.
+None.
 
 ## Rules that must always hold
 1. Every recommended setting is one that the valve really has.
@@ -20,11 +14,13 @@
    only returns that branch as the flow pipes do. README.md has to keep all three limits.
 6. Balancing never shares the water less fairly than opening every valve would.
 7. A mistake in my system or my product data gets an explanation, and doesn't crash my program.
-8. The limiting circuit is a loop that the water really follows, through the radiator that's hardest
-   to supply.
+8. The limiting circuit is a loop that the water really follows in the plan, through the named
+   radiator.
 9. My curves are only asked about a part's own settings, and never about a negative flow.
 10. On a fresh copy, the commands in README.md build the library as a release and run its example,
     exactly as shown.
+11. Where a margin is given, it's the named radiator's own by my curves, and no radiator has less.
+12. Finding the limit never changes a plan's settings, flows or shortfalls.
 
 ## Other rules
 The owner has decided these:
@@ -35,9 +31,17 @@ The owner has decided these:
   say so.
 - Only a radiator's own valve is adjusted. A valve on a branch that feeds several radiators is
   described as a pipe, at whatever setting the fitter has left it.
-- The circuit that limits the rest is the trade's index circuit: the loop through the radiator that has
-  the least pressure to spare with its valve wide open. If some have too little, it's the one that has
-  the smallest fraction of the pressure that it requires.
+- The circuit that limits the rest is the trade's index circuit, which is found at the needed flows.
+  Suppose that every radiator carries exactly its need, in the direction that it runs in the plan. Its
+  margin is the pressure left across it in that direction, less what its need takes with its valve
+  wide open. The limit has the least margin, whatever its sign, and is the first in the list of equals.
+  Its spare pressure and its circuit are the plan's. README.md has to say that the margin supposes
+  perfect valves.
+- There's no margin if pumps and pipes alone don't join some radiator's ends, if no pump drives some
+  radiator, or if the needed flows can't be solved, and README.md has to say so. The plan is still
+  returned. Its limit has the least pressure to spare, or if some radiators have too little, the
+  smallest fraction of the pressure that it requires.
+- An impossible answer from the curves fails the call wherever it's met, even at the needed flows.
 
 The rest are the library's own choices:
 - A radiator's flow counts in either direction, so its two ends can be entered either way round.
@@ -61,4 +65,9 @@ The rest are the library's own choices:
 - The limiting circuit doesn't take a short cut through a shut bypass valve. A flow that's within half
   the tolerance of zero, and under a ten-thousandth of the largest need, is followed only if there's no
   other way around.
-- If radiators are equally hard to supply, the first in the list is the limit.
+- If radiators are equally hard to supply, the first in the list is the limit. Margins count as equal
+  if they're within a hundred-millionth of the largest pressure across a part in the plan.
+- A pump drives a radiator if that radiator would have a circuit as the limit. A trickle through a shut
+  bypass valve counts. A flow that only rounding leaves doesn't, even if a real trickle is lost in it.
+- The needed flows have to be solved as closely as the plan's. So there may be no margin if they take
+  over about a billion times the plan's pressures, as they do of a very steep fixed-flow pump.

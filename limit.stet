@@ -4,11 +4,20 @@ import graph
 import ./curves { Curve, Curves, Unsolved, drop_by_data }
 import ./flows { finest_flow }
 import ./heating { Part, Radiator, System }
+import ./needs { AtNeeds, along, meets_needs, solve_at_needs }
 import ./network { Network }
-import ./prediction { Prediction }
+import ./prediction { Prediction, largest_drop }
+
+// Margins count as equal if they differ by no more than this fraction of the largest pressure
+// across a part in the plan, so that rounding doesn't choose between two radiators that are alike.
+const equal_margins = 1e-8
+
+// A pressure that's under this fraction of the largest in the plan may be only rounding.
+const faint_pressure = 1e-6
 
 pub data Limit {
-  // The position of the radiator that's hardest to supply, even with its valve wide open.
+  // The position of the radiator that's hardest to supply, even with its valve wide open. That's
+  // the one with the least margin. If there's no margin, it goes by the spare pressures.
   radiator: Size,
   // The pressure across it in the plan, less what its needed flow takes with its valve wide open.
   // If that's negative, it isn't all that the pump lacks, since more flow loses more in the pipes.
@@ -17,6 +26,11 @@ pub data Limit {
   // there are several routes, this is the one with the fewest parts. It's empty if no pump drives
   // the radiator.
   circuit: List<Size>,
+  // The pressure that would be left across it if every radiator carried exactly its need, less what
+  // its need takes with its valve wide open. It may be negative, and it supposes perfect valves, so
+  // a room can be short while it's above zero. It's none if pumps and pipes alone don't join some
+  // radiator's ends, if no pump drives some radiator, or if the needed flows can't be solved.
+  margin: F64?,
 }
 
 // The least pressure that would give a radiator its flow, and how much more it has in the plan.
@@ -47,25 +61,73 @@ spec fn is_true_supply(supply: Supply, parts: [Part], drops: [F64], ask: Curves)
     and identical(supply.spare, drops[at].abs() - supply.required)
 }
 
-// The limit is a radiator, and has the spare pressure that's reported. If that's enough, no other
-// has less. If it isn't, no other lacks a larger fraction of what it requires.
-pub spec fn is_hardest(limit: Limit, parts: [Part], drops: [F64], ask: Curves) -> Bool {
+// The pressure that's left across a radiator in the direction of its planned flow, less what it
+// requires.
+spec fn margin_by_data(
+  parts: [Part],
+  at: Size,
+  planned: [F64],
+  state: AtNeeds,
+  ask: Curves,
+) -> F64 {
+  if at >= planned.size or at >= state.drops.size { return 0.0 }
+  along(planned[at], state.drops[at]) - required_by_data(parts, at, ask)
+}
+
+// The margin is the named radiator's own. Every radiator before it in the list has more, and none
+// after it has less, apart from rounding.
+spec fn has_least_margin(
+  named: Size,
+  margin: F64,
+  parts: [Part],
+  prediction: Prediction,
+  state: AtNeeds,
+  ask: Curves,
+) -> Bool {
+  rounding = (prediction.drops.map(drop => drop.abs()).max() else 0.0) * 1e-8
+  identical(margin, margin_by_data(parts, named, prediction.flows, state, ask))
+    and every at in 0..parts.size {
+      its_margin = margin_by_data(parts, at, prediction.flows, state, ask)
+      if parts[at].kind is :radiator(_) and at != named {
+        not if at < named { its_margin <= margin } else { its_margin < margin - rounding }
+      }
+    }
+}
+
+// The limit is a radiator, and has the spare pressure that's reported. If it has a margin, that's
+// the least at the needed flows. Otherwise it has the least to spare in the plan.
+pub spec fn is_hardest(limit: Limit, system: System, prediction: Prediction, ask: Curves) -> Bool {
+  (parts, drops) = (system.parts, prediction.drops)
   required = required_by_data(parts, limit.radiator, ask)
   drops.size == parts.size
     and limit.radiator < parts.size
     and parts[limit.radiator].kind is :radiator(_)
     and identical(limit.spare_pressure, drops[limit.radiator].abs() - required)
-    and every at in 0..parts.size {
-      its_required = required_by_data(parts, at, ask)
-      its_spare = drops[at].abs() - its_required
-      if parts[at].kind is :radiator(_) {
-        if limit.spare_pressure >= 0.0 {
-          not (its_spare < limit.spare_pressure)
-        } else {
-          not (its_spare < 0.0 and its_spare / its_required < limit.spare_pressure / required)
-        }
+    and if limit.margin is some(margin) {
+      any state: AtNeeds {
+        meets_needs(state, system, prediction, ask)
+          and has_least_margin(limit.radiator, margin, parts, prediction, state, ask)
+      }
+    } else {
+      has_least_spare(limit, parts, drops, ask)
+    }
+}
+
+// If the limit has enough pressure, no other radiator has less to spare. If it hasn't, no other
+// lacks a larger fraction of what it requires.
+spec fn has_least_spare(limit: Limit, parts: [Part], drops: [F64], ask: Curves) -> Bool {
+  required = required_by_data(parts, limit.radiator, ask)
+  drops.size == parts.size and every at in 0..parts.size {
+    its_required = required_by_data(parts, at, ask)
+    its_spare = drops[at].abs() - its_required
+    if parts[at].kind is :radiator(_) {
+      if limit.spare_pressure >= 0.0 {
+        not (its_spare < limit.spare_pressure)
+      } else {
+        not (its_spare < 0.0 and its_spare / its_required < limit.spare_pressure / required)
       }
     }
+  }
 }
 
 // Water leaves one part at the junction where it enters the next.
@@ -94,27 +156,29 @@ pub fn find_limit(system: System, prediction: Prediction, ask: Curves) -> Limit 
     is_circuit(result.circuit, result.radiator, system.parts, prediction.flows)
   }
 
-  claim if succeeds { is_hardest(result, system.parts, prediction.drops, ask) }
+  claim if succeeds { is_hardest(result, system, prediction, ask) }
   claim if succeeds { Curve.answer never failed }
 
-  supplies = find_supplies(system.parts, prediction.drops, ask)
-  worst = hardest(supplies)
-
-  // Every radiator has a supply in the list, so none is harder to supply than this one.
-  prove every at in 0..system.parts.size {
-    if system.parts[at].kind is :radiator(_) {
-      any supply in supplies { supply.radiator == at and not supply.is_harder_than(worst) }
-    }
+  routes = Routes.new(system, prediction.flows)
+  at_needs = if routes.drive_every_radiator(system, prediction) {
+    solve_at_needs(system, prediction, ask)
+  } else {
+    none
   }
 
-  routes = Routes.new(system, prediction.flows)
+  (worst, margin): (Supply, F64?) = if at_needs is some(state) {
+    least_margin(system.parts, prediction, state, ask)
+  } else {
+    (hardest(find_supplies(system.parts, prediction.drops, ask)), none)
+  }
+
   circuit = routes.circuit_through(worst.radiator, system, prediction)
   if not circuit.is_empty()
       and not follows_water(circuit, worst.radiator, system.parts, prediction.flows) {
     panic("a shortest path follows the water, and repeats no part")
   }
 
-  Limit { radiator: worst.radiator, spare_pressure: worst.spare, circuit }
+  Limit { radiator: worst.radiator, spare_pressure: worst.spare, circuit, margin }
 }
 
 // Returns each radiator's supply, in the order of the parts.
@@ -133,6 +197,12 @@ fn find_supplies(parts: [Part], drops: [F64], ask: Curves) -> List<Supply> fails
     }
   }
 
+  claim if succeeds {
+    every later in 0..result.size {
+      every earlier in 0..later { result[earlier].radiator < result[later].radiator }
+    }
+  }
+
   claim if succeeds { Curve.answer never failed }
 
   var supplies = List<Supply>()
@@ -143,6 +213,39 @@ fn find_supplies(parts: [Part], drops: [F64], ask: Curves) -> List<Supply> fails
   }
 
   supplies
+}
+
+// Returns the supply of the radiator with the least margin, and that margin.
+fn least_margin(parts: [Part], prediction: Prediction, state: AtNeeds, ask: Curves) -> (Supply, F64)
+    fails Unsolved {
+  claim if succeeds { is_true_supply(result.0, parts, prediction.drops, ask) }
+  claim if succeeds {
+    has_least_margin(result.0.radiator, result.1, parts, prediction, state, ask)
+  }
+
+  supplies = find_supplies(parts, prediction.drops, ask)
+  margins = supplies.map(supply => {
+    drop = state.drops[supply.radiator]
+    (if prediction.flows[supply.radiator] > 0.0 { drop } else { -drop }) - supply.required
+  })
+
+  least = find_least(margins, largest_drop(prediction.drops) * equal_margins)
+  (supplies[least], margins[least])
+}
+
+// Returns the position of the least margin, or of the first if several are within `rounding`.
+fn find_least(margins: [F64], rounding: F64) -> Size {
+  require margins.size > 0, rounding >= 0.0
+  claim result < margins.size
+  claim every at in 0..result { not (margins[at] <= margins[result]) }
+  claim every at in result + 1..margins.size { not (margins[at] < margins[result] - rounding) }
+
+  var least = 0
+  for at, margin in margins {
+    if margin < margins[least] - rounding { least = at }
+  }
+
+  least
 }
 
 fn hardest(supplies: [Supply]) -> Supply {
@@ -200,6 +303,17 @@ fn Routes.new(system: System, flows: [F64]) -> Routes {
   trickle = finest_flow(system)
   costs = flowing.map(at => u32(if flows[at].abs() > trickle { 1 } else { flowing.size }))
   Routes { graph: directed, flowing, costs, downstream }
+}
+
+// Rounding can leave a trace of flow where no pump drives it, or a flow around a loop that loses
+// nothing. Only a pump can keep up both a flow and a pressure, so most radiators need no search.
+fn Routes.drive_every_radiator(self, system: System, prediction: Prediction) -> Bool {
+  (trickle, faint) = (finest_flow(system), largest_drop(prediction.drops) * faint_pressure)
+  every at in 0..system.parts.size {
+    system.parts[at].kind is not :radiator(_)
+      or (prediction.flows[at].abs() > trickle and prediction.drops[at].abs() > faint)
+      or not @circuit_through(at, system, prediction).is_empty()
+  }
 }
 
 // Follows the water from the radiator's outlet back around to its inlet.

@@ -1,5 +1,6 @@
 import random
-import ./houses { House, cross_connected_house, small_house, tangle, terrace, valve_marks }
+import ./curves { BadAnswer }
+import ./houses { House, Product, cross_connected_house, small_house, tangle, terrace, valve_marks }
 import ./radiators { Plan, balance, predict }
 
 fn House.plan(self) -> Plan {
@@ -7,6 +8,10 @@ fn House.plan(self) -> Plan {
 }
 
 fn House.limit(self) -> Limit { @plan().limit }
+
+fn Limit.has_margin(self, expected: F64, error: F64 = 0.05) -> Bool {
+  @margin is some(margin) and margin.is_near(expected, error)
+}
 
 test "the farthest of equal radiators limits the rest, however strong the pump is" {
   (pump_pressure, has_spare) = each((3_000.0, false), (40_000.0, true))
@@ -34,7 +39,89 @@ fn oversupplied_house() -> House {
 test "a radiator isn't the limit because its surplus flow wastes pressure in its own pipe" {
   limit = oversupplied_house().limit()
   expect limit.radiator == 1 and limit.circuit == [0, 1]
-  expect limit.spare_pressure.is_near(5_000.0, 0.01)
+  expect limit.spare_pressure.is_near(5_000.0, 0.01) and limit.has_margin(5_000.0)
+}
+
+test "with a radiator in a dead end there's no margin, and that radiator is the limit" {
+  var house = oversupplied_house()
+  house.radiator(1, 7, 50.0, 0.1)
+  expect house.limit() == Limit { radiator: 4, spare_pressure: -250.0, circuit: [], margin: none }
+}
+
+test "with radiators in series there's no margin, and the limit has the least to spare" {
+  var house = House {}
+  house.pump(0, 1, 10_000.0)
+  house.radiator(1, 2, 60.0, 0.5)
+  house.radiator(2, 0, 80.0, 0.5)
+  limit = house.limit()
+  expect limit.radiator == 2 and limit.margin is none
+  expect limit.spare_pressure.is_near(1_800.0, 0.01)
+}
+
+test "a radiator on a one-pipe loop has a margin" {
+  var house = House {}
+  house.pump(0, 1, 10_000.0)
+  house.pipe(1, 2, 0.03)
+  house.pipe(2, 0, 0.01)
+  house.radiator(2, 0, 100.0, 0.09)
+  expect house.limit().has_margin(890.3) and house.limit().spare_pressure.is_near(678.9, 0.05)
+}
+
+test "the pressure left counts as negative if it's against the radiator's flow" {
+  var house = oversupplied_house()
+  (from, to) = each((2, 0), (0, 2))
+  house.radiator(from, to, 170.0, 0.1)
+  expect house.limit().radiator == 4 and house.limit().has_margin(10_000.0 - 36_000.0 - 2_890.0)
+}
+
+test "a room can be short while the margin is above zero" {
+  // The pump could suit both rooms, but the second has no valve, and takes the first one's water.
+  var house = House {}
+  house.pump(0, 1, 10_000.0, 0.2)
+  house.radiator(1, 0, 100.0, 0.5)
+  house.radiator(1, 0, 30.0, 0.1)
+  plan = house.plan()
+  expect plan.prediction.shortfalls.map(shortfall => shortfall.part) == [1]
+  expect plan.limit.radiator == 1 and plan.limit.has_margin(1_620.0)
+}
+
+test "there's no margin if no pump drives a radiator, though rounding leaves it a flow" {
+  var traces = 0
+  for seed in 0..100 {
+    var house = small_house(seed, false)
+    house.system.tolerance = 1e-7
+    house.pipe(3, 99, 0.0)
+    house.radiator(99, 3, 10.0, 0.5)
+    plan = house.plan()
+    expect plan.limit.margin is none
+    if plan.prediction.flows[14] != 0.0 { traces += 1 }
+  }
+
+  expect traces > 0
+}
+
+test "if the needed flows can't be solved, the limit has the least to spare, and no margin" {
+  // This pump gives 300 litres an hour, and only a vast pressure would hold it to the needed 240.
+  var house = terrace(3, 20_000.0)
+  house.products[0] = Product { at_rest: 1e24, resistance: -1e24 / (300.0 * 300.0) }
+  expect house.limit().radiator == 9 and house.limit().margin is none
+}
+
+test "an impossible answer that's only met at the needed flows fails the call" {
+  // The plan's flow is 100.
+  var house = House {}
+  house.pump(0, 1, 10_000.0)
+  house.radiator(1, 0, 400.0, 1.0)
+  expect predict(house.system, [none, none], (part, _, flow) => short_table(part, flow)) succeeds
+  expect balance(
+    house.system,
+    (part, _, flow) => short_table(part, flow),
+  ) fails Unsolved.bad_answer(BadAnswer { part: 0, .. })
+}
+
+// The pump's data runs out at 300 litres an hour.
+fn short_table(part: Size, flow: F64) -> F64 {
+  if part == 1 { flow * flow } else if flow < 300.0 { 10_000.0 } else { F64.nan() }
 }
 
 test "a feeble pump isn't blamed on a large radiator that's close to it" {
@@ -159,6 +246,27 @@ test "of equally hard radiators, the first is named" {
   expect house.limit().radiator == 1
 }
 
+test "rounding doesn't choose between radiators whose margins are equal" (seed: Int) {
+  // With a reverse return and equal rooms, the middle two are as far from the pump as each other.
+  var rng = random.new(seed), house = House {}
+  (resistance, need) = (0.001 + 0.02 * rng.float(), 30.0 + 90.0 * rng.float())
+  house.pump(-5, 0, 2_000.0 + 30_000.0 * rng.float(), 0.01)
+  for room in 1..=4 {
+    house.pipe(room - 1, room, resistance)
+    house.pipe(-room, -room - 1, resistance)
+    house.radiator(room, -room, need, 0.02, valve_marks)
+  }
+
+  expect house.limit().radiator == 6
+}
+
+test "a margin that's less by a thousandth of a pascal isn't equal" {
+  var house = House {}
+  house.pump(0, 1, 10_000.0)
+  for resistance in [0.5, 0.5000001] { house.radiator(1, 0, 100.0, resistance) }
+  expect house.limit().radiator == 2
+}
+
 test "a route that isn't a circuit is noticed" {
   house = terrace(2, 20_000.0)
   (parts, flows) = (house.system.parts, house.plan().prediction.flows)
@@ -227,6 +335,9 @@ fn House.margins(self, plan: Plan) -> Map<Size, F64>? {
   for at, part in @system.parts {
     :radiator(radiator) = part.kind else continue
     if not @is_joined_around(at) or not @has_loop([at], flows, with_pump: true) { return none }
+
+    // Water only circles without a pump by rounding, which can hide a trickle that a pump drives.
+    if plan.limit.margin is none and @has_loop([at], flows, with_pump: false) { return none }
     (from, to) = @way_through(at, flows)
     forced.system.parts[at] = Part { from, to, kind: :pump }
     required[at] = @pressure(at, radiator.marks.max(), radiator.need)
@@ -266,8 +377,13 @@ fn House.expect_hardest_is_named(self, plan: Plan) {
   expect plan.limit.spare_pressure == spares[named]
   if @margins(plan) is some(margins) {
     error = 0.01 + 1e-8 * margins[named].abs()
+    expect plan.limit.has_margin(margins[named], error) and not plan.limit.circuit.is_empty()
     expect margins.all((_, margin) => margin >= margins[named] - error)
-  } else if spares.all((_, spare) => spare >= 0.0) {
+    return
+  }
+
+  expect plan.limit.margin is none
+  if spares.all((_, spare) => spare >= 0.0) {
     expect spares.all((_, spare) => spare >= spares[named])
   } else {
     expect fractions.all((_, fraction) => fraction >= fractions[named] - 1e-12)
@@ -324,6 +440,13 @@ test "in any layout, the limit is the hardest radiator, and its circuit follows 
   house.expect_circuit_follows_water(plan)
 }
 
+test "a radiator whose trickle is lost in rounding isn't driven, so there's no margin" {
+  house = tangle(each(8_493, 9_376))
+  plan = house.plan()
+  expect plan.limit.margin is none
+  house.expect_hardest_is_named(plan)
+}
+
 test "the limit is the same however much of their surplus the valves throttle" (seed: Int) {
   var house = house_with_towel_rail(seed)
   expected = house.limit()
@@ -333,7 +456,9 @@ test "the limit is the same however much of their surplus the valves throttle" (
     }
   }
 
-  expect house.limit().radiator == expected.radiator
+  limit = house.limit()
+  expect limit.radiator == expected.radiator
+  expect expected.margin is some(margin) and limit.has_margin(margin)
 }
 
 test "in any layout, a limit that lacks pressure is also named as short" (seed: Int) {

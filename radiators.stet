@@ -58,11 +58,19 @@ export fn balance(system: System, pressure: Curves) -> Plan fails Invalid | Unso
   }
 
   claim if succeeds {
-    is_hardest(result.limit, system.parts, result.prediction.drops, pressure)
+    is_hardest(result.limit, system, result.prediction, pressure)
   }
 
   claim if succeeds and not result.limit.circuit.is_empty() {
     is_circuit(result.limit.circuit, result.limit.radiator, system.parts, result.prediction.flows)
+  }
+
+  // Finding the limit changes nothing that the search chose.
+  claim if succeeds {
+    every choose_settings returned chosen {
+      identical(result.settings, chosen.settings)
+        and identical(result.prediction, chosen.prediction)
+    }
   }
 
   system.validate()

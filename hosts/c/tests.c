@@ -200,6 +200,7 @@ static void test_radiators_in_series_are_throttled(void) {
   radiators_Plan plan = checked_plan(&building, product_pressure);
   EXPECT(plan.settings.data[1].value == 5 && plan.settings.data[2].value == 5);
   EXPECT(round(plan.prediction.flows.data[1]) == 97);
+  EXPECT(!plan.limit.margin.is_some);
   radiators_drop_Plan(&plan);
 }
 
@@ -225,6 +226,7 @@ static void test_a_towel_rail_with_no_valve_is_not_the_limit(bool is_loft_backwa
   radiators_Plan plan = result.ok;
   EXPECT(round(plan.prediction.flows.data[RAIL]) == 250);
   EXPECT(plan.limit.radiator == LOFT);
+  EXPECT(plan.limit.margin.is_some && fabs(plan.limit.margin.value - 11400) < 50);
   EXPECT(fabs(plan.limit.spare_pressure - 1700) < 50);
   check_limit(&building, &plan);
   radiators_drop_Plan(&plan);
@@ -239,7 +241,7 @@ static double example_pressure(void *context, int64_t part, radiators_F64OrNone 
   return 0.1 * flow * flow / (kv * kv);
 }
 
-static void test_the_example_is_short_with_its_far_valve_a_mark_tighter(void) {
+static void test_the_example_is_limited_by_its_far_room_and_short_a_mark_tighter(void) {
   double marks[] = {1, 2, 3, 4, 5, 6};
   radiators_Kind room = {.kind = radiators_Kind_radiator, .radiator = {.need = 80, .marks = {marks, 6, 0}}};
   radiators_Part parts[] = {
@@ -249,6 +251,13 @@ static void test_the_example_is_short_with_its_far_valve_a_mark_tighter(void) {
     {.from = 2, .to = 0, .kind = room},
   };
   radiators_System system = {.parts = {parts, 4, 0}, .tolerance = 0.01};
+  Result balanced = radiators_balance(&system, example_pressure, NULL);
+  EXPECT(balanced.kind == radiators_PlanOrInvalidOrUnsolved_ok);
+  radiators_Limit limit = balanced.ok.limit;
+  EXPECT(limit.radiator == 3 && fabs(limit.spare_pressure - 799.6) < 0.05);
+  EXPECT(limit.margin.is_some && fabs(limit.margin.value - 846.2) < 0.05);
+  radiators_drop_Plan(&balanced.ok);
+
   radiators_F64OrNone settings[4] = {[1] = {true, 3}, [3] = {true, 4}};
   radiators_PredictionOrInvalidOrUnsolved result =
     radiators_predict(&system, (radiators_F64OrNoneSlice){settings, 4}, example_pressure, NULL);
@@ -298,10 +307,13 @@ static void test_size(int floors, int rooms, double pump_pressure, bool is_rever
   Building building = build(floors, rooms, pump_pressure, is_reverse_return);
   clock_t start = clock();
   question_count = 0;
-  size_t short_count = count_short(&building, counted);
+  radiators_Plan plan = checked_plan(&building, counted);
+  size_t short_count = plan.prediction.shortfalls.size;
   printf("%d radiators, %zu short: %.3f s\n", floors * rooms, short_count, (double)(clock() - start) / CLOCKS_PER_SEC);
   EXPECT((short_count == 0) == is_enough);
+  EXPECT(plan.limit.margin.is_some && (plan.limit.margin.value > 0) == is_enough);
   EXPECT(question_count / (long)building.system.parts.size <= (is_enough ? 5000 : 50000));
+  radiators_drop_Plan(&plan);
   demolish(&building);
 }
 
@@ -314,7 +326,7 @@ int main(void) {
   test_radiators_in_series_are_throttled();
   test_a_towel_rail_with_no_valve_is_not_the_limit(false);
   test_a_towel_rail_with_no_valve_is_not_the_limit(true);
-  test_the_example_is_short_with_its_far_valve_a_mark_tighter();
+  test_the_example_is_limited_by_its_far_room_and_short_a_mark_tighter();
   test_threads_can_share_a_system();
   for (int is_reverse_return = 0; is_reverse_return <= 1; is_reverse_return++) {
     test_size(2, 8, 30000, is_reverse_return, true);
