@@ -46,13 +46,25 @@ test "$(sed -n 's/ is short by .*//p' out/weak.txt | paste -sd, -)" = \
   'Hall,Lounge,Front bedroom,Back bedroom,Loft'
 grep -q '^Loft is short by 52 l/h' out/weak.txt
 grep -q '^Loft limits the rest' out/weak.txt
+grep -qx 'Its margin at the needed flows is -12\.2 kPa\.' out/weak.txt
+
+out/fitter 30 > out/modest.txt
+grep -q '^Loft limits the rest' out/modest.txt
+grep -qx 'Its margin at the needed flows is 4\.6 kPa\.' out/modest.txt
 
 out/fitter 60 > out/strong.txt
 test "$(grep -c 'is short' out/strong.txt)" = 0
 grep -qx 'Loft limits the rest, with 11\.2 kPa to spare\.' out/strong.txt
 
+# The bypass is open at the needed flows.
+grep -qx 'Its margin at the needed flows is 14\.8 kPa\.' out/strong.txt
+
 out/fitter 1 > out/feeble.txt
 grep -q '^Loft limits the rest' out/feeble.txt
+
+# The needed flows take too many times this pump's pressure to be solved.
+out/fitter 1e-15 > out/stopped.txt
+grep -qx "Its margin at the needed flows couldn't be found\." out/stopped.txt
 
 compile hosts/c/tests.c
 out/tests

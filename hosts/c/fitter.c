@@ -31,6 +31,8 @@ static void print_sheet(const radiators_Prediction *before, const radiators_Plan
   printf("%s limits the rest, ", house[limit->radiator].name);
   if (limit->spare_pressure < 0) puts("and can't get its flow even with its valve wide open.");
   else printf("with %.1f kPa to spare.\n", limit->spare_pressure / 1000);
+  if (limit->margin.is_some) printf("Its margin at the needed flows is %.1f kPa.\n", limit->margin.value / 1000);
+  else puts("Its margin at the needed flows couldn't be found.");
   for (size_t at = 0; at < limit->circuit.size; at++) {
     int64_t part = limit->circuit.data[at];
     printf("  %-14s %+5.1f kPa\n", house[part].name, -plan->prediction.drops.data[part] / 1000);

@@ -7,6 +7,7 @@ Back bedroom      70         94       4    85
 Loft             110         35       6   115
 
 Loft limits the rest, with 5.3 kPa to spare.
+Its margin at the needed flows is 9.3 kPa.
   pump           +32.3 kPa
   main flow       -0.6 kPa
   riser flow      -3.8 kPa
