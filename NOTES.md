@@ -7,20 +7,25 @@ None.
 1. Every recommended setting is one that the valve really has.
 2. Flows balance at every junction within tolerance, or the result is marked unsolved.
 3. A radiator that falls short is always named, along with its shortfall.
-4. The predicted flows are the ones that my curves give at the recommended settings.
+4. The predicted flows are the ones that my curves give at the recommended speeds and settings
+   together.
 5. On an ordinary two-pipe system (direct return, and one pump whose pressure doesn't rise with its
    flow), if some settings give every room its flow, I get such settings. The owner has decided that
    this covers neither radiators in series on one branch, nor a valve whose marks' curves cross, and
    only returns that branch as the flow pipes do. README.md has to keep all three limits.
-6. Balancing never shares the water less fairly than opening every valve would.
+6. Balancing never shares the water less fairly than opening every valve would, at the same speeds.
 7. A mistake in my system or my product data gets an explanation, and doesn't crash my program.
 8. The limiting circuit is a loop that the water really follows in the plan, through the named
    radiator.
-9. My curves are only asked about a part's own settings, and never about a negative flow.
+9. My curves are only asked about a part's own settings, and never about a negative flow. So
+   they're never asked about a pump that lists speeds without one of them.
 10. On a fresh copy, the commands in README.md build the library as a release and run its example,
     exactly as shown.
 11. Where a margin is given, it's the named radiator's own by my curves, and no radiator has less.
 12. Finding the limit never changes a plan's settings, flows or shortfalls.
+13. Every recommended speed is one that the pump really has.
+14. No other speeds would have served better, by the rules below, had I fixed the pumps there and
+    balanced.
 
 ## Other rules
 The owner has decided these:
@@ -42,8 +47,26 @@ The owner has decided these:
   returned. Its limit has the least pressure to spare, or if some radiators have too little, the
   smallest fraction of the pressure that it requires.
 - An impossible answer from the curves fails the call wherever it's met, even at the needed flows.
+- A pump may list its speeds, which are any finite numbers in any order, and say nothing of strength.
+  A repeat counts once. A choice is one speed for each pump that lists any, and each choice is balanced
+  as if the pumps were fixed there. A failure in any choice fails the call.
+- The power is each pump's flow times the pressure that it adds, or zero if that's negative, summed
+  over the pumps. README.md has to say that it's what reaches the water and not the electricity, and
+  that a boiler's minimum flow isn't considered.
+- The plan is the choice with the least power, of those that leave no room short. If there are none,
+  it's of those whose sum of squared shortfalls is within 0.000001 of the least. Powers within a
+  millionth of the least are equal, and then the lowest number for the first pump wins, and so on.
+- Balancing more than 100 choices is refused before the curves are asked anything. Predictions have no
+  such limit.
+- A program that lists no speeds needs only recompiling, gets the same answers, and is no slower.
 
 The rest are the library's own choices:
+- A pump that lists speeds is a kind of its own, so nothing new is read from an older program's parts,
+  even if it never cleared them. With an empty list, it's an ordinary pump.
+- Balancing a choice includes finding its limit. So an impossible answer at the needed flows fails the
+  call even at speeds that wouldn't have been taken.
+- A system that has a mistake and too many choices is refused for the mistake.
+- A power that's too large for a double is infinite, and equal to any other that is.
 - A radiator's flow counts in either direction, so its two ends can be entered either way round.
 - Any shortfall is named, even one that's smaller than the tolerance. It goes by the predicted flow, so
   a radiator whose true flow is all but equal to its need may be counted either way.
