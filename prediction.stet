@@ -25,6 +25,9 @@ pub data Prediction {
   drops: List<F64>,
   // Every radiator that's short, in the order of the parts.
   shortfalls: List<Shortfall>,
+  // Each pump's flow times the pressure that it adds, or zero if that's negative, summed over the
+  // pumps. It's what reaches the water, and not the electricity.
+  power: F64,
 }
 
 // The flows into a junction, less the flows out of it, among the first `count` parts.
@@ -132,6 +135,18 @@ pub spec fn names_the_short(parts: [Part], flows: [F64], shortfalls: [Shortfall]
     and every at in 1..shortfalls.size { shortfalls[at - 1].part < shortfalls[at].part }
 }
 
+// The power of the pumps among the first `count` parts. What a pump adds is the opposite of a drop.
+spec fn power_of_first(count: Int, parts: [Part], flows: [F64], drops: [F64]) -> F64 {
+  if count <= 0 or count > parts.size or count > flows.size or count > drops.size { return 0.0 }
+  at = count - 1
+  (before, its_power) = (power_of_first(at, parts, flows, drops), flows[at] * -drops[at])
+  if parts[at].kind is :pump and its_power > 0.0 { before + its_power } else { before }
+}
+
+pub spec fn has_true_power(parts: [Part], prediction: Prediction) -> Bool {
+  identical(prediction.power, power_of_first(parts.size, parts, prediction.flows, prediction.drops))
+}
+
 pub fn predict_with(
   edit solver: Solver,
   system: System,
@@ -145,6 +160,7 @@ pub fn predict_with(
     names_the_short(system.parts, result.flows, result.shortfalls)
   }
 
+  claim if succeeds { has_true_power(system.parts, result) }
   claim if succeeds { Curve.answer never failed }
   claim before Curve.consult(curve, flow, _) {
     is_fair_question(system.parts, curve, flow)
@@ -159,6 +175,7 @@ pub fn predict_with(
     flows: solver.flows,
     drops: solver.drops,
     shortfalls: find_shortfalls(system.parts, solver.flows),
+    power: pump_power(system.parts, solver.flows, solver.drops),
   }
 }
 
@@ -280,4 +297,19 @@ fn find_shortfalls(parts: [Part], flows: [F64]) -> List<Shortfall> {
   }
 
   shortfalls
+}
+
+fn pump_power(parts: [Part], flows: [F64], drops: [F64]) -> F64 {
+  require flows.size == parts.size, drops.size == parts.size
+  claim identical(result, power_of_first(parts.size, parts, flows, drops))
+  claim result >= 0.0
+
+  var total = 0.0
+  for at, part in parts {
+    if part.kind is not :pump { continue }
+    power = flows[at] * -drops[at]
+    if power > 0.0 { total += power }
+  }
+
+  total
 }

@@ -6,7 +6,9 @@ import ./curves { Curve, Curves, Unsolved, is_fair_question }
 import ./flows { Solver }
 import ./heating { Invalid, System, has_mistake, has_wrong_setting }
 import ./limit { Limit, find_limit, is_circuit, is_hardest }
-import ./prediction { Prediction, balances, follows_curves, names_the_short, predict_with }
+import ./prediction {
+  Prediction, balances, follows_curves, has_true_power, names_the_short, predict_with,
+}
 import ./valves { are_marked, choose_settings, is_marked }
 
 pub data Plan {
@@ -57,6 +59,7 @@ export fn balance(system: System, pressure: Curves) -> Plan fails Invalid | Unso
     names_the_short(system.parts, result.prediction.flows, result.prediction.shortfalls)
   }
 
+  claim if succeeds { has_true_power(system.parts, result.prediction) }
   claim if succeeds {
     is_hardest(result.limit, system, result.prediction, pressure)
   }
@@ -108,6 +111,8 @@ export fn predict(system: System, settings: [F64?], pressure: Curves) -> Predict
   claim if succeeds {
     names_the_short(system.parts, result.flows, result.shortfalls)
   }
+
+  claim if succeeds { has_true_power(system.parts, result) }
 
   system.validate()
   system.validate_settings(settings)

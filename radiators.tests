@@ -25,6 +25,31 @@ test "a prediction has the flows and pressures at the given settings" {
   expect prediction.shortfalls[0].missing.is_near(20.0, 0.01)
 }
 
+test "the power is summed over the pumps" {
+  var house = one_room(50.0)
+  house.pump(5, 6, 900.0)
+  house.pipe(6, 5, 1.0)
+  expect house.predicted([none, 1.0, none, none]).power.is_near(2_000_000.0 + 27_000.0, 1.0)
+}
+
+test "a pump that only resists its flow counts as no power" {
+  var house = House {}
+  house.pump(0, 1, 10_000.0)
+  house.pump(1, 2, 1_000.0, 0.4)
+  house.radiator(2, 0, 50.0, 0.7)
+  prediction = house.balanced().prediction
+  expect are_near(prediction.flows, [100.0, 100.0, 100.0])
+  expect prediction.power.is_near(1_000_000.0, 1.0)
+}
+
+test "a pump that's driven backward counts as no power" {
+  var house = one_room(50.0)
+  house.pump(0, 1, 17_500.0, 1.0)
+  prediction = house.predicted([none, 1.0, none])
+  expect are_near(prediction.flows, [150.0, 100.0, -50.0])
+  expect prediction.power.is_near(3_000_000.0, 1.0)
+}
+
 test "a loose tolerance doesn't blur whether a radiator is short" {
   (need, is_short) = each((100.0001, true), (99.9999, false))
   var house = one_room(need)

@@ -13,7 +13,7 @@ import ./curves { Curve, Curves, Unsolved, is_fair_question }
 import ./flows { Solver }
 import ./heating { Part, System }
 import ./prediction {
-  Prediction, Shortfall, balances, follows_curves, names_the_short, predict_with,
+  Prediction, Shortfall, balances, follows_curves, has_true_power, names_the_short, predict_with,
 }
 
 // Radiators whose shares of their needs are this close count as equally badly off, and open
@@ -54,6 +54,7 @@ spec fn is_sound(system: System, trial: Trial) -> Bool {
   are_marked(system.parts, trial.settings)
     and balances(system, trial.prediction.flows)
     and names_the_short(system.parts, trial.prediction.flows, trial.prediction.shortfalls)
+    and has_true_power(system.parts, trial.prediction)
 }
 
 // The system has to be valid. Tests lower `max_refined` to treat a small house as a large one.
