@@ -50,12 +50,12 @@ pub spec fn drop_by_data(curve: Curve, flow: F64, ask: Curves) -> F64 {
   if flow >= 0.0 { -answer } else { -(at_rest + (at_rest - answer).abs()) }
 }
 
-// The most that any pump among the first `count` parts adds at no flow.
-pub spec fn strongest_by_data(parts: [Part], count: Int, ask: Curves) -> F64 {
-  if count <= 0 or count > parts.size { return 0.0 }
+// The most that any pump among the first `count` parts adds at no flow, at its own setting.
+pub spec fn strongest_by_data(parts: [Part], settings: [F64?], count: Int, ask: Curves) -> F64 {
+  if count <= 0 or count > parts.size or count > settings.size { return 0.0 }
   at = count - 1
-  before = strongest_by_data(parts, at, ask)
-  if parts[at].kind is :pump { max(before, ask(at, none, 0.0).abs()) } else { before }
+  before = strongest_by_data(parts, settings, at, ask)
+  if parts[at].kind is :pump { max(before, ask(at, settings[at], 0.0).abs()) } else { before }
 }
 
 // The part is in the system, and the flow is finite, never negative, and only zero for a pump.
@@ -66,14 +66,17 @@ pub spec fn is_fair_question(parts: [Part], curve: Curve, flow: F64) -> Bool {
     and (flow > 0.0 or (flow == 0.0 and curve.is_pump))
 }
 
-// Returns the most that any pump adds at no flow.
-pub fn strongest_pump(parts: [Part], ask: Curves) -> F64 fails Unsolved {
-  claim if succeeds { identical(result, strongest_by_data(parts, parts.size, ask)) }
+// Returns the most that any pump adds at no flow. Only the pumps' settings are read.
+pub fn strongest_pump(parts: [Part], settings: [F64?], ask: Curves) -> F64 fails Unsolved {
+  require settings.size == parts.size
+  claim if succeeds {
+    identical(result, strongest_by_data(parts, settings, parts.size, ask))
+  }
 
   var strongest = 0.0
   for at, part in parts {
     if part.kind is not :pump { continue }
-    pump = Curve { part: at, setting: none, is_pump: true }
+    pump = Curve { part: at, setting: settings[at], is_pump: true }
     strongest = max(strongest, pump.answer(0.0, ask).abs())
   }
 

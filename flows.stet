@@ -48,16 +48,20 @@ pub type Solver {
   finest: F64,
 }
 
-// The system has to be valid. Pressures are found to a fraction of those that it works at, or of
-// `pressure_ceiling` if that's less.
-pub fn Solver.new(system: System, ask: Curves, pressure_ceiling: F64 = F64.infinity()) -> Solver
-    fails Unsolved {
+// The system has to be valid, and its pumps have to stay at these settings. Pressures are found to
+// a fraction of those that it works at, or of `pressure_ceiling` if that's less.
+pub fn Solver.new(
+  system: System,
+  settings: [F64?],
+  ask: Curves,
+  pressure_ceiling: F64 = F64.infinity(),
+) -> Solver fails Unsolved {
   network = Network.new(system.parts)
   Solver {
     flows: List.filled(system.parts.size, 0.0),
     drops: List.filled(system.parts.size, 0.0),
     pressures: List.filled(network.junction_count, 0.0),
-    pump_pressure: strongest_pump(system.parts, ask),
+    pump_pressure: strongest_pump(system.parts, settings, ask),
     pressure_ceiling,
     network,
     total_need: system.parts.filter_map(part => part.need()).sum(),

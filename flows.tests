@@ -2,7 +2,7 @@ import ./curves { curves_at }
 import ./houses { House, are_near }
 
 fn solved_with(house: House, ask: Curves) -> List<F64> {
-  var solver = Solver.new(house.system, ask)
+  var solver = Solver.new(house.system, house.wide_open(), ask)
   solver.solve(curves_at(house.system.parts, house.wide_open()), ask)
   solver.flows
 }
@@ -96,8 +96,11 @@ test "a part with no curve is held at its flow, and the others decide the pressu
   house.pipe(2, 1, 7.2)
   house.radiator(2, 0, 50.0, 1.0)
   curves = curves_at(house.system.parts, house.wide_open())[..3]
-  var solver =
-    Solver.new(house.system, (part, setting, flow) => house.pressure(part, setting, flow))
+  var solver = Solver.new(
+    house.system,
+    house.wide_open(),
+    (part, setting, flow) => house.pressure(part, setting, flow),
+  )
   solver.start_from([0.0, 0.0, 0.0, held], curves)
   solver.solve(curves, (part, setting, flow) => house.pressure(part, setting, flow))
   expect are_near(solver.flows, [held, held * 2.0 / 3.0, -held / 3.0, held])

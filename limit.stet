@@ -96,7 +96,13 @@ spec fn has_least_margin(
 
 // The limit is a radiator, and has the spare pressure that's reported. If it has a margin, that's
 // the least at the needed flows. Otherwise it has the least to spare in the plan.
-pub spec fn is_hardest(limit: Limit, system: System, prediction: Prediction, ask: Curves) -> Bool {
+pub spec fn is_hardest(
+  limit: Limit,
+  system: System,
+  settings: [F64?],
+  prediction: Prediction,
+  ask: Curves,
+) -> Bool {
   (parts, drops) = (system.parts, prediction.drops)
   required = required_by_data(parts, limit.radiator, ask)
   drops.size == parts.size
@@ -105,7 +111,7 @@ pub spec fn is_hardest(limit: Limit, system: System, prediction: Prediction, ask
     and identical(limit.spare_pressure, drops[limit.radiator].abs() - required)
     and if limit.margin is some(margin) {
       any state: AtNeeds {
-        meets_needs(state, system, prediction, ask)
+        meets_needs(state, system, settings, prediction, ask)
           and has_least_margin(limit.radiator, margin, parts, prediction, state, ask)
       }
     } else {
@@ -149,19 +155,20 @@ pub spec fn is_circuit(circuit: [Size], radiator: Size, parts: [Part], flows: [F
     and every step in 0..circuit.size { not circuit[..step].has(circuit[step]) }
 }
 
-// The system has to be valid.
-pub fn find_limit(system: System, prediction: Prediction, ask: Curves) -> Limit fails Unsolved {
+// The system has to be valid, and the prediction has to be for these settings.
+pub fn find_limit(system: System, settings: [F64?], prediction: Prediction, ask: Curves) -> Limit
+    fails Unsolved {
   require prediction.drops.size == system.parts.size, prediction.flows.size == system.parts.size
   claim if succeeds and not result.circuit.is_empty() {
     is_circuit(result.circuit, result.radiator, system.parts, prediction.flows)
   }
 
-  claim if succeeds { is_hardest(result, system, prediction, ask) }
+  claim if succeeds { is_hardest(result, system, settings, prediction, ask) }
   claim if succeeds { Curve.answer never failed }
 
   routes = Routes.new(system, prediction.flows)
   at_needs = if routes.drive_every_radiator(system, prediction) {
-    solve_at_needs(system, prediction, ask)
+    solve_at_needs(system, settings, prediction, ask)
   } else {
     none
   }

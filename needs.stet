@@ -27,17 +27,24 @@ spec fn are_needed(parts: [Part], flows: [F64], planned: [F64]) -> Bool {
   }
 }
 
-// The radiators carry their needs. Every other part follows its curve, the junctions balance, and
-// the drops add up to zero around every loop, all as closely as in the plan.
-pub spec fn meets_needs(state: AtNeeds, system: System, plan: Prediction, ask: Curves) -> Bool {
+// The radiators carry their needs. Every other part follows its curve at the plan's setting, the
+// junctions balance, and the drops add up to zero around every loop, all as closely as in the plan.
+pub spec fn meets_needs(
+  state: AtNeeds,
+  system: System,
+  settings: [F64?],
+  plan: Prediction,
+  ask: Curves,
+) -> Bool {
   parts = system.parts
-  slack = allowed_pressure_error(parts, plan.drops, ask)
-  are_needed(parts, state.flows, plan.flows)
+  slack = allowed_pressure_error(parts, settings, plan.drops, ask)
+  settings.size == parts.size
+    and are_needed(parts, state.flows, plan.flows)
     and balances(system, state.flows)
     and any pressures: Map<Int, F64> { fits_pressures(parts, state.drops, pressures, slack) }
     and every at in 0..parts.size {
       if parts[at].kind is not :radiator(_) {
-        curve = Curve { part: at, setting: none, is_pump: parts[at].kind is :pump }
+        curve = Curve { part: at, setting: settings[at], is_pump: parts[at].kind is :pump }
         fits_curve(curve, state.flows[at], state.drops[at], allowed_flow_error(system), slack, ask)
       }
     }
@@ -46,25 +53,27 @@ pub spec fn meets_needs(state: AtNeeds, system: System, plan: Prediction, ask: C
 // Returns none if some radiator has no flow in the plan to take its direction from, if the pumps
 // and pipes don't decide the pressure across one, or if the flows can't be solved. The system has
 // to be valid.
-pub fn solve_at_needs(system: System, plan: Prediction, ask: Curves) -> AtNeeds? fails Unsolved {
-  require plan.flows.size == system.parts.size
-  claim if succeeds and result is some(state) { meets_needs(state, system, plan, ask) }
+pub fn solve_at_needs(system: System, settings: [F64?], plan: Prediction, ask: Curves) -> AtNeeds?
+    fails Unsolved {
+  require settings.size == system.parts.size, plan.flows.size == system.parts.size
+  claim if succeeds and result is some(state) { meets_needs(state, system, settings, plan, ask) }
 
   // An impossible answer fails the call, and nothing else does.
   claim if succeeds { Curve.answer never failed }
   claim if fails reason { reason is :bad_answer(_) }
   claim before Curve.consult(curve, flow, _) {
-    is_fair_question(system.parts, curve, flow) and is_curve_of(system.parts[curve.part], curve)
+    is_fair_question(system.parts, curve, flow)
+      and is_curve_of(system.parts[curve.part], settings[curve.part], curve)
   }
 
   parts = system.parts
-  var solver = Solver.new(system, ask, pressure_ceiling: largest_drop(plan.drops))
+  var solver = Solver.new(system, settings, ask, pressure_ceiling: largest_drop(plan.drops))
   if not is_joined_without_radiators(parts, solver.network) { return none }
 
   // A pump that gives a fixed flow has a vast pressure at any other. A fraction of that would
   // excuse any error in the pipes, which are what set one radiator's margin apart from another's.
-  slack = pressure_slack(parts, plan.drops, ask)
-  curves = pumps_and_pipes(parts)
+  slack = pressure_slack(parts, settings, plan.drops, ask)
+  curves = pumps_and_pipes(parts, settings)
   needed = List.filled_by(parts.size, at => (parts[at].need() else 0.0).copysign(plan.flows[at]))
   solver.start_from(needed, curves)
   {
@@ -79,9 +88,10 @@ pub fn solve_at_needs(system: System, plan: Prediction, ask: Curves) -> AtNeeds?
   AtNeeds { flows: solver.flows, drops: solver.drops }
 }
 
-fn pumps_and_pipes(parts: [Part]) -> List<Curve> {
+fn pumps_and_pipes(parts: [Part], settings: [F64?]) -> List<Curve> {
+  require settings.size == parts.size
   claim every curve in result {
-    curve.part < parts.size and is_curve_of(parts[curve.part], curve)
+    curve.part < parts.size and is_curve_of(parts[curve.part], settings[curve.part], curve)
   }
 
   claim every at in 0..parts.size {
@@ -91,14 +101,16 @@ fn pumps_and_pipes(parts: [Part]) -> List<Curve> {
   var curves = List<Curve>()
   for at, part in parts {
     if part.kind is :radiator(_) { continue }
-    curves.push(Curve { part: at, setting: none, is_pump: part.kind is :pump })
+    curves.push(Curve { part: at, setting: settings[at], is_pump: part.kind is :pump })
   }
 
   curves
 }
 
-spec fn is_curve_of(part: Part, curve: Curve) -> Bool {
-  part.kind is not :radiator(_) and curve.setting is none and curve.is_pump == (part.kind is :pump)
+spec fn is_curve_of(part: Part, setting: F64?, curve: Curve) -> Bool {
+  part.kind is not :radiator(_)
+    and identical(curve.setting, setting)
+    and curve.is_pump == (part.kind is :pump)
 }
 
 // The solver isn't trusted to have held the radiators' flows.

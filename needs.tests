@@ -8,7 +8,12 @@ fn House.plan(self) -> Prediction {
 }
 
 fn House.at_needs(self) -> AtNeeds? {
-  solve_at_needs(@system, @plan(), (part, setting, flow) => @pressure(part, setting, flow))
+  solve_at_needs(
+    @system,
+    @wide_open(),
+    @plan(),
+    (part, setting, flow) => @pressure(part, setting, flow),
+  )
 }
 
 fn House.solved_at_needs(self) -> AtNeeds { @at_needs() else panic("it should be solved") }
@@ -73,13 +78,13 @@ test "needs that overflow when they're added up are unsolved, and the curves are
     if edit house.system.parts[at].kind is :radiator(radiator) { radiator.need = F64.max_value() }
   }
 
-  expect solve_at_needs(house.system, plan, (_, _, _) => 1_000.0) is none
+  expect solve_at_needs(house.system, house.wide_open(), plan, (_, _, _) => 1_000.0) is none
 }
 
 test "an impossible answer at the needed flows fails the call" {
   house = terrace(2, 20_000.0)
   spoiled = each(0, 1, 5)
-  expect solve_at_needs(house.system, house.plan(), (part, setting, flow) => {
+  expect solve_at_needs(house.system, house.wide_open(), house.plan(), (part, setting, flow) => {
     if part == spoiled and flow > 0.0 { F64.nan() } else { house.pressure(part, setting, flow) }
   }) fails Unsolved.bad_answer(BadAnswer { part: spoiled, .. })
 }

@@ -85,9 +85,14 @@ pub spec fn allowed_flow_error(system: System) -> F64 {
 }
 
 // A steep pump works far below its pressure at no flow, so that alone could excuse any answer.
-pub spec fn allowed_pressure_error(parts: [Part], drops: [F64], ask: Curves) -> F64 {
+pub spec fn allowed_pressure_error(
+  parts: [Part],
+  settings: [F64?],
+  drops: [F64],
+  ask: Curves,
+) -> F64 {
   largest = drops.map(drop => drop.abs()).max() else 0.0
-  min(strongest_by_data(parts, parts.size, ask), largest) * 1e-6
+  min(strongest_by_data(parts, settings, parts.size, ask), largest) * 1e-6
 }
 
 // With `balances`, this makes the flows the ones that the caller's curves give at these settings.
@@ -100,7 +105,7 @@ pub spec fn follows_curves(
 ) -> Bool {
   parts = system.parts
   (flows, drops) = (prediction.flows, prediction.drops)
-  slack = allowed_pressure_error(parts, drops, ask)
+  slack = allowed_pressure_error(parts, settings, drops, ask)
   settings.size == parts.size
     and flows.size == parts.size
     and drops.size == parts.size
@@ -163,14 +168,13 @@ pub fn predict_with(
   claim if succeeds { has_true_power(system.parts, result) }
   claim if succeeds { Curve.answer never failed }
   claim before Curve.consult(curve, flow, _) {
-    is_fair_question(system.parts, curve, flow)
-      and (identical(curve.setting, settings[curve.part])
-        or (system.parts[curve.part].kind is :pump and curve.setting is none))
+    is_fair_question(system.parts, curve, flow) and identical(curve.setting, settings[curve.part])
   }
 
   curves = curves_at(system.parts, settings)
   solver.solve(curves, ask)
-  check_solution(solver, system, curves, pressure_slack(system.parts, solver.drops, ask), ask)
+  slack = pressure_slack(system.parts, settings, solver.drops, ask)
+  check_solution(solver, system, curves, slack, ask)
   Prediction {
     flows: solver.flows,
     drops: solver.drops,
@@ -208,11 +212,14 @@ pub fn check_solution(solver: Solver, system: System, curves: [Curve], slack: F6
   }
 }
 
-// How far a pressure may be from its curve, in a system that has these drops.
-pub fn pressure_slack(parts: [Part], drops: [F64], ask: Curves) -> F64 fails Unsolved {
-  claim if succeeds { identical(result, allowed_pressure_error(parts, drops, ask)) }
+// How far a pressure may be from its curve, in a system that has these settings and drops.
+pub fn pressure_slack(parts: [Part], settings: [F64?], drops: [F64], ask: Curves) -> F64
+    fails Unsolved {
+  claim if succeeds {
+    identical(result, allowed_pressure_error(parts, settings, drops, ask))
+  }
 
-  min(strongest_pump(parts, ask), largest_drop(drops)) * pressure_tolerance
+  min(strongest_pump(parts, settings, ask), largest_drop(drops)) * pressure_tolerance
 }
 
 pub fn largest_drop(drops: [F64]) -> F64 { drops.map(drop => drop.abs()).max() else 0.0 }

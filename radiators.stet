@@ -61,7 +61,7 @@ export fn balance(system: System, pressure: Curves) -> Plan fails Invalid | Unso
 
   claim if succeeds { has_true_power(system.parts, result.prediction) }
   claim if succeeds {
-    is_hardest(result.limit, system, result.prediction, pressure)
+    is_hardest(result.limit, system, result.settings, result.prediction, pressure)
   }
 
   claim if succeeds and not result.limit.circuit.is_empty() {
@@ -77,8 +77,9 @@ export fn balance(system: System, pressure: Curves) -> Plan fails Invalid | Unso
   }
 
   system.validate()
-  trial = choose_settings(system, pressure)
-  limit = find_limit(system, trial.prediction, pressure)
+  speeds = List<F64?>.filled(system.parts.size, none)
+  trial = choose_settings(system, speeds, pressure)
+  limit = find_limit(system, trial.settings, trial.prediction, pressure)
   Plan { settings: trial.settings, prediction: trial.prediction, limit }
 }
 
@@ -116,7 +117,7 @@ export fn predict(system: System, settings: [F64?], pressure: Curves) -> Predict
 
   system.validate()
   system.validate_settings(settings)
-  var solver = Solver.new(system, pressure)
+  var solver = Solver.new(system, settings, pressure)
   predict_with(edit solver, system, settings, pressure)
 }
 

@@ -57,9 +57,14 @@ spec fn is_sound(system: System, trial: Trial) -> Bool {
     and has_true_power(system.parts, trial.prediction)
 }
 
-// The system has to be valid. Tests lower `max_refined` to treat a small house as a large one.
-pub fn choose_settings(system: System, ask: Curves, max_refined: Size = max_refined_valves) -> Trial
-    fails Unsolved {
+// The system has to be valid. `speeds` has each pump's setting, which is kept, and none for every
+// other part. Tests lower `max_refined` to treat a small house as a large one.
+pub fn choose_settings(
+  system: System,
+  speeds: [F64?],
+  ask: Curves,
+  max_refined: Size = max_refined_valves,
+) -> Trial fails Unsolved {
   claim if succeeds { is_sound(system, result) }
   claim if succeeds {
     follows_curves(system, result.settings, result.prediction, ask)
@@ -72,16 +77,16 @@ pub fn choose_settings(system: System, ask: Curves, max_refined: Size = max_refi
   }
 
   parts = system.parts
-  var solver = Solver.new(system, ask)
+  var solver = Solver.new(system, speeds, ask)
   var valves = List.filled_by(parts.size, at => {
     Valve { ranking: rank_marks(at, parts[at], solver.pump_pressure, ask) }
   })
 
-  var latest = run_trial(edit solver, system, valves, ask)
+  var latest = run_trial(edit solver, system, speeds, valves, ask)
   var best = copy latest, best_valves = copy valves, level = 0.0
   loop {
     if not open_worst(edit valves, edit level, parts, latest.prediction) { break }
-    latest = run_trial(edit solver, system, valves, ask)
+    latest = run_trial(edit solver, system, speeds, valves, ask)
     if is_fairer(parts, latest, best) { (best, best_valves) = (copy latest, copy valves) }
   }
 
@@ -90,12 +95,12 @@ pub fn choose_settings(system: System, ask: Curves, max_refined: Size = max_refi
       while valve.can_open() { valve.notch += 1 }
     }
 
-    wide_open = run_trial(edit solver, system, valves, ask)
+    wide_open = run_trial(edit solver, system, speeds, valves, ask)
     if is_fairer(parts, wide_open, best) { (best, best_valves) = (wide_open, copy valves) }
   }
 
   if valves.count(valve => valve.is_adjustable()) <= max_refined {
-    refine(edit solver, system, edit best_valves, edit best, ask)
+    refine(edit solver, system, speeds, edit best_valves, edit best, ask)
   }
 
   best
@@ -103,8 +108,14 @@ pub fn choose_settings(system: System, ask: Curves, max_refined: Size = max_refi
 
 // Moves each valve in turn by one mark, until no move is fairer, or is tighter and still suits
 // every room. `best` has to be the trial of these valves.
-fn refine(edit solver: Solver, system: System, edit valves: [Valve], edit best: Trial, ask: Curves)
-    fails Unsolved {
+fn refine(
+  edit solver: Solver,
+  system: System,
+  speeds: [F64?],
+  edit valves: [Valve],
+  edit best: Trial,
+  ask: Curves,
+) fails Unsolved {
   claim if succeeds { Curve.answer never failed and predict_with never failed }
 
   adjustable = List<Size>.filled_by(valves.size, at => at).filter(at => valves[at].is_adjustable())
@@ -118,7 +129,7 @@ fn refine(edit solver: Solver, system: System, edit valves: [Valve], edit best: 
       if not (0 <= notch < valves[at].ranking.size) { continue }
       if notch > start and best.suits_every_room() { continue }
       valves[at].notch = notch
-      trial = run_trial(edit solver, system, valves, ask)
+      trial = run_trial(edit solver, system, speeds, valves, ask)
       gain = squared_shortfalls(system.parts, best) - squared_shortfalls(system.parts, trial)
       if trial.suits_every_room() or gain > least_gain {
         best = trial
@@ -169,8 +180,13 @@ fn flow_passed(curve: Curve, pressure: F64, need: F64, ask: Curves) -> F64 fails
   low
 }
 
-fn run_trial(edit solver: Solver, system: System, valves: [Valve], ask: Curves) -> Trial
-    fails Unsolved {
+fn run_trial(
+  edit solver: Solver,
+  system: System,
+  speeds: [F64?],
+  valves: [Valve],
+  ask: Curves,
+) -> Trial fails Unsolved {
   claim if succeeds { is_sound(system, result) }
   claim if succeeds {
     follows_curves(system, result.settings, result.prediction, ask)
@@ -182,7 +198,8 @@ fn run_trial(edit solver: Solver, system: System, valves: [Valve], ask: Curves) 
       and is_marked(system.parts[curve.part], curve.setting)
   }
 
-  settings = List.filled_by(system.parts.size, at => valves[at].setting(system.parts[at]))
+  settings =
+    List.filled_by(system.parts.size, at => valves[at].setting(system.parts[at]) else speeds[at])
   prediction = predict_with(edit solver, system, settings, ask)
   Trial { settings, prediction }
 }

@@ -7,11 +7,18 @@ import ./houses {
 const with_and_without_moves: List<Size> = [max_refined_valves, 0]
 
 fn House.chosen(self, max_refined: Size = max_refined_valves) -> Trial {
-  choose_settings(@system, (part, setting, flow) => @pressure(part, setting, flow), max_refined)
+  speeds = List<F64?>.filled(@system.parts.size, none)
+  choose_settings(
+    @system,
+    speeds,
+    (part, setting, flow) => @pressure(part, setting, flow),
+    max_refined,
+  )
 }
 
 fn House.flows_at(self, settings: [F64?]) -> List<F64> {
-  var solver = Solver.new(@system, (part, setting, flow) => @pressure(part, setting, flow))
+  var solver =
+    Solver.new(@system, settings, (part, setting, flow) => @pressure(part, setting, flow))
   predict_with(
     edit solver,
     @system,
@@ -86,6 +93,17 @@ test "a flow limiter whose marks are listed out of order is still turned down fo
   trial = house.chosen()
   expect trial.prediction.shortfalls == []
   expect trial.settings[2] == 0.6 * direction
+}
+
+test "a pump is kept at the speed that it's given, and only asked about that" {
+  house = terrace(6, 20_000.0)
+  speeds = List<F64?>.filled_by(house.system.parts.size, at => if at == 0 { 7.0 } else { none })
+  trial = choose_settings(house.system, speeds, (part, setting, flow) => {
+    if part == 0 { expect setting == 7.0 }
+    house.pressure(part, if part == 0 { none } else { setting }, flow)
+  })
+
+  expect trial.settings[0] == 7.0 and trial.prediction == house.chosen().prediction
 }
 
 test "a radiator with no marks is left alone, and named if it's short" {
