@@ -320,3 +320,11 @@ fn pump_power(parts: [Part], flows: [F64], drops: [F64]) -> F64 {
 
   total
 }
+
+pub fn squared_shortfalls(parts: [Part], shortfalls: [Shortfall]) -> F64 {
+  shortfalls.sum(shortfall => fraction_missing(parts, shortfall).powi(2))
+}
+
+pub fn fraction_missing(parts: [Part], shortfall: Shortfall) -> F64 {
+  shortfall.missing / (parts[shortfall.part].need() else panic("only a radiator can be short"))
+}

@@ -9,6 +9,7 @@ import ./limit { Limit, find_limit, is_circuit, is_hardest }
 import ./prediction {
   Prediction, balances, follows_curves, has_true_power, names_the_short, predict_with,
 }
+import ./speeds { Choice, find_best }
 import ./valves { are_marked, choose_settings, is_marked }
 
 pub data Plan {
@@ -18,6 +19,11 @@ pub data Plan {
   prediction: Prediction,
   // The circuit that limits the rest.
   limit: Limit,
+  // Every choice of speeds, in order of the first pump's number, then the next pump's, and so on.
+  // If no pump lists speeds, there's one.
+  choices: List<Choice>,
+  // The position in `choices` of the one that this plan takes.
+  chosen: Size,
 }
 
 // Looks for tight settings that give every radiator its need, or else shares out the shortage.
@@ -80,7 +86,11 @@ export fn balance(system: System, pressure: Curves) -> Plan fails Invalid | Unso
   speeds = List<F64?>.filled(system.parts.size, none)
   trial = choose_settings(system, speeds, pressure)
   limit = find_limit(system, trial.settings, trial.prediction, pressure)
-  Plan { settings: trial.settings, prediction: trial.prediction, limit }
+  choices: List<Choice> = [
+    Choice { speeds, power: trial.prediction.power, shortfalls: trial.prediction.shortfalls },
+  ]
+  chosen = find_best(system.parts, choices)
+  Plan { settings: trial.settings, prediction: trial.prediction, limit, choices, chosen }
 }
 
 // Returns the flows at the given settings. There's one for each part: a mark for a radiator that

@@ -37,9 +37,12 @@ test "a pump that only resists its flow counts as no power" {
   house.pump(0, 1, 10_000.0)
   house.pump(1, 2, 1_000.0, 0.4)
   house.radiator(2, 0, 50.0, 0.7)
-  prediction = house.balanced().prediction
-  expect are_near(prediction.flows, [100.0, 100.0, 100.0])
-  expect prediction.power.is_near(1_000_000.0, 1.0)
+  plan = house.balanced()
+  expect are_near(plan.prediction.flows, [100.0, 100.0, 100.0])
+  expect plan.prediction.power.is_near(1_000_000.0, 1.0)
+  expect plan.chosen == 0
+  expect plan.choices
+    == [Choice { speeds: [none, none, none], power: plan.prediction.power, shortfalls: [] }]
 }
 
 test "a pump that's driven backward counts as no power" {

@@ -13,7 +13,8 @@ import ./curves { Curve, Curves, Unsolved, is_fair_question }
 import ./flows { Solver }
 import ./heating { Part, System }
 import ./prediction {
-  Prediction, Shortfall, balances, follows_curves, has_true_power, names_the_short, predict_with,
+  Prediction, balances, follows_curves, fraction_missing, has_true_power, names_the_short,
+  predict_with, squared_shortfalls,
 }
 
 // Radiators whose shares of their needs are this close count as equally badly off, and open
@@ -130,7 +131,7 @@ fn refine(
       if notch > start and best.suits_every_room() { continue }
       valves[at].notch = notch
       trial = run_trial(edit solver, system, speeds, valves, ask)
-      gain = squared_shortfalls(system.parts, best) - squared_shortfalls(system.parts, trial)
+      gain = best.shortage(system.parts) - trial.shortage(system.parts)
       if trial.suits_every_room() or gain > least_gain {
         best = trial
         unmoved = 0
@@ -238,13 +239,7 @@ fn open_worst(
 // Squaring makes one very cold room worse than two cool ones, but doesn't let a hopeless radiator
 // drag all the others down to its level.
 fn is_fairer(parts: [Part], trial: Trial, other: Trial) -> Bool {
-  squared_shortfalls(parts, trial) < squared_shortfalls(parts, other)
+  trial.shortage(parts) < other.shortage(parts)
 }
 
-fn squared_shortfalls(parts: [Part], trial: Trial) -> F64 {
-  trial.prediction.shortfalls.sum(shortfall => fraction_missing(parts, shortfall).powi(2))
-}
-
-fn fraction_missing(parts: [Part], shortfall: Shortfall) -> F64 {
-  shortfall.missing / (parts[shortfall.part].need() else panic("only a radiator can be short"))
-}
+fn Trial.shortage(self, parts: [Part]) -> F64 { squared_shortfalls(parts, @prediction.shortfalls) }
