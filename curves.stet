@@ -1,6 +1,6 @@
 // Reads the caller's product data, and extends each curve to flows in either direction.
 
-import ./heating { Part }
+import ./heating { Part, is_a_pump }
 
 // Given a part's position, its setting and a flow, returns the pressure that a pump adds, or that
 // any other part loses. The flow is never negative, and is only zero for a pump.
@@ -55,13 +55,13 @@ pub spec fn strongest_by_data(parts: [Part], settings: [F64?], count: Int, ask: 
   if count <= 0 or count > parts.size or count > settings.size { return 0.0 }
   at = count - 1
   before = strongest_by_data(parts, settings, at, ask)
-  if parts[at].kind is :pump { max(before, ask(at, settings[at], 0.0).abs()) } else { before }
+  if is_a_pump(parts[at]) { max(before, ask(at, settings[at], 0.0).abs()) } else { before }
 }
 
 // The part is in the system, and the flow is finite, never negative, and only zero for a pump.
 pub spec fn is_fair_question(parts: [Part], curve: Curve, flow: F64) -> Bool {
   curve.part < parts.size
-    and curve.is_pump == (parts[curve.part].kind is :pump)
+    and curve.is_pump == is_a_pump(parts[curve.part])
     and flow.is_finite()
     and (flow > 0.0 or (flow == 0.0 and curve.is_pump))
 }
@@ -75,7 +75,7 @@ pub fn strongest_pump(parts: [Part], settings: [F64?], ask: Curves) -> F64 fails
 
   var strongest = 0.0
   for at, part in parts {
-    if part.kind is not :pump { continue }
+    if not part.is_pump() { continue }
     pump = Curve { part: at, setting: settings[at], is_pump: true }
     strongest = max(strongest, pump.answer(0.0, ask).abs())
   }
@@ -85,7 +85,7 @@ pub fn strongest_pump(parts: [Part], settings: [F64?], ask: Curves) -> F64 fails
 
 pub fn curves_at(parts: [Part], settings: [F64?]) -> List<Curve> {
   List.filled_by(parts.size, at => {
-    Curve { part: at, setting: settings[at], is_pump: parts[at].kind is :pump }
+    Curve { part: at, setting: settings[at], is_pump: parts[at].is_pump() }
   })
 }
 

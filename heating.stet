@@ -51,6 +51,14 @@ pub Invalid is Shown {
   }
 }
 
+pub spec fn is_a_pump(part: Part) -> Bool { part.kind is :pump }
+
+pub fn Part.is_pump(self) -> Bool {
+  claim result == is_a_pump(self)
+
+  @kind is :pump
+}
+
 // Returns the flow that a radiator needs, or none for any other part.
 pub fn Part.need(self) -> F64? {
   if @kind is :radiator(radiator) { radiator.need } else { none }
@@ -67,7 +75,7 @@ pub spec fn has_mistake(system: System, mistake: Invalid) -> Bool {
   parts = system.parts
   match mistake {
     :bad_tolerance => not (system.tolerance.is_finite() and system.tolerance > 0.0)
-    :no_pump => every part in parts { part.kind is not :pump }
+    :no_pump => every part in parts { not is_a_pump(part) }
     :no_radiator => every part in parts { part.kind is not :radiator(_) }
     :joined_to_itself(at) => at < parts.size and parts[at].from == parts[at].to
     :bad_need(at) => at < parts.size
@@ -99,7 +107,7 @@ pub fn System.validate(self) fails Invalid {
   claim if fails mistake { has_mistake(self, mistake) }
 
   if not is_positive(@tolerance) { fail :bad_tolerance }
-  if not @parts.any(part => part.kind is :pump) { fail :no_pump }
+  if not @parts.any(part => part.is_pump()) { fail :no_pump }
   if not @parts.any(part => part.kind is :radiator(_)) { fail :no_radiator }
 
   for at, part in @parts {

@@ -3,7 +3,7 @@
 import graph
 import ./curves { Curve, Curves, Unsolved, drop_by_data }
 import ./flows { finest_flow }
-import ./heating { Part, Radiator, System }
+import ./heating { Part, Radiator, System, is_a_pump }
 import ./needs { AtNeeds, along, meets_needs, solve_at_needs }
 import ./network { Network }
 import ./prediction { Prediction, largest_drop }
@@ -150,7 +150,7 @@ spec fn feeds(parts: [Part], flows: [F64], at: Size, next: Size) -> Bool {
 pub spec fn is_circuit(circuit: [Size], radiator: Size, parts: [Part], flows: [F64]) -> Bool {
   circuit.has(radiator)
     and feeds(parts, flows, circuit[circuit.size - 1], circuit[0])
-    and parts[circuit[0]].kind is :pump
+    and is_a_pump(parts[circuit[0]])
     and every step in 1..circuit.size { feeds(parts, flows, circuit[step - 1], circuit[step]) }
     and every step in 0..circuit.size { not circuit[..step].has(circuit[step]) }
 }
@@ -337,7 +337,7 @@ fn Routes.circuit_through(
   way_back = @graph.shortest_path(outlet, inlet, @costs) else return []
 
   circuit = way_back.edges.map(edge => @flowing[edge]) + [radiator]
-  pumps = circuit.filter(at => parts[at].kind is :pump)
+  pumps = circuit.filter(at => parts[at].is_pump())
   driver = pumps.min_by(at => prediction.drops[at] * flows[at].sign()) else return []
   start = circuit.find(driver) else panic("the pump came from the circuit")
   circuit[start..] + circuit[..start]
@@ -348,7 +348,7 @@ fn follows_water(circuit: [Size], radiator: Size, parts: [Part], flows: [F64]) -
   require flows.size == parts.size
   claim if result { is_circuit(circuit, radiator, parts, flows) }
 
-  if not circuit.has(radiator) or parts[circuit[0]].kind is not :pump { return false }
+  if not circuit.has(radiator) or not parts[circuit[0]].is_pump() { return false }
 
   var seen = Set<Size>()
   for step, at in circuit {

@@ -3,7 +3,7 @@
 import graph
 import ./curves { Curve, Curves, Unsolved, is_fair_question }
 import ./flows { Solver }
-import ./heating { Part, System }
+import ./heating { Part, System, is_a_pump }
 import ./network { Network }
 import ./prediction {
   Prediction, allowed_flow_error, allowed_pressure_error, balances, check_solution, fits_curve,
@@ -44,7 +44,7 @@ pub spec fn meets_needs(
     and any pressures: Map<Int, F64> { fits_pressures(parts, state.drops, pressures, slack) }
     and every at in 0..parts.size {
       if parts[at].kind is not :radiator(_) {
-        curve = Curve { part: at, setting: settings[at], is_pump: parts[at].kind is :pump }
+        curve = Curve { part: at, setting: settings[at], is_pump: is_a_pump(parts[at]) }
         fits_curve(curve, state.flows[at], state.drops[at], allowed_flow_error(system), slack, ask)
       }
     }
@@ -101,7 +101,7 @@ fn pumps_and_pipes(parts: [Part], settings: [F64?]) -> List<Curve> {
   var curves = List<Curve>()
   for at, part in parts {
     if part.kind is :radiator(_) { continue }
-    curves.push(Curve { part: at, setting: settings[at], is_pump: part.kind is :pump })
+    curves.push(Curve { part: at, setting: settings[at], is_pump: part.is_pump() })
   }
 
   curves
@@ -110,7 +110,7 @@ fn pumps_and_pipes(parts: [Part], settings: [F64?]) -> List<Curve> {
 spec fn is_curve_of(part: Part, setting: F64?, curve: Curve) -> Bool {
   part.kind is not :radiator(_)
     and identical(curve.setting, setting)
-    and curve.is_pump == (part.kind is :pump)
+    and curve.is_pump == is_a_pump(part)
 }
 
 // The solver isn't trusted to have held the radiators' flows.

@@ -5,7 +5,7 @@ import ./curves {
   strongest_pump,
 }
 import ./flows { Solver }
-import ./heating { Part, System }
+import ./heating { Part, System, is_a_pump }
 
 // How far a part's pressure may be from its curve, as a fraction of the largest across any part, or
 // of the strongest pump's at no flow if that's less.
@@ -111,7 +111,7 @@ pub spec fn follows_curves(
     and drops.size == parts.size
     and any pressures: Map<Int, F64> { fits_pressures(parts, drops, pressures, slack) }
     and every at in 0..parts.size {
-      curve = Curve { part: at, setting: settings[at], is_pump: parts[at].kind is :pump }
+      curve = Curve { part: at, setting: settings[at], is_pump: is_a_pump(parts[at]) }
       fits_curve(curve, flows[at], drops[at], allowed_flow_error(system), slack, ask)
     }
 }
@@ -145,7 +145,7 @@ spec fn power_of_first(count: Int, parts: [Part], flows: [F64], drops: [F64]) ->
   if count <= 0 or count > parts.size or count > flows.size or count > drops.size { return 0.0 }
   at = count - 1
   (before, its_power) = (power_of_first(at, parts, flows, drops), flows[at] * -drops[at])
-  if parts[at].kind is :pump and its_power > 0.0 { before + its_power } else { before }
+  if is_a_pump(parts[at]) and its_power > 0.0 { before + its_power } else { before }
 }
 
 pub spec fn has_true_power(parts: [Part], prediction: Prediction) -> Bool {
@@ -313,7 +313,7 @@ fn pump_power(parts: [Part], flows: [F64], drops: [F64]) -> F64 {
 
   var total = 0.0
   for at, part in parts {
-    if part.kind is not :pump { continue }
+    if not part.is_pump() { continue }
     power = flows[at] * -drops[at]
     if power > 0.0 { total += power }
   }
