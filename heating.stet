@@ -3,6 +3,9 @@
 // Nothing here has a `where`, because a value that broke one would abort the C program. Mistakes
 // are reported by `Invalid` instead.
 
+// Each choice of speeds takes a whole search, so no more than this many are balanced.
+pub const max_choices = 100
+
 pub data Radiator {
   // The flow that the room needs, which has to be above zero.
   need: F64,
@@ -12,7 +15,13 @@ pub data Radiator {
 }
 
 // A `pipe` is anything with a fixed resistance, such as a boiler, a fitting or a bypass valve.
-pub type Kind = pipe | pump | radiator(Radiator)
+pub type Kind =
+  | pipe
+  | pump
+  | radiator(Radiator)
+  // A pump and its marked speeds, which are any finite numbers in any order, and say nothing of
+  // strength. A repeat counts once. With none, it's the same as a `pump`.
+  | pump_with_speeds(List<F64>)
 
 // Something that carries water between two junctions, which can have any numbers. A flow is
 // positive if it runs from `from` to `to`, and that's the way that a pump pushes.
@@ -35,6 +44,9 @@ pub type Invalid =
   | bad_mark(Size)
   | wrong_setting_count
   | no_such_setting(Size)
+  | bad_speed(Size)
+  // There are over 100 ways to choose the pumps' speeds. This only stops them from being balanced.
+  | too_many_choices
 
 pub Invalid is Shown {
   fn text(self) -> Text {
@@ -47,16 +59,18 @@ pub Invalid is Shown {
       :bad_mark(at) => "part {at} has a mark that isn't a finite number"
       :wrong_setting_count => "there has to be one setting for each part"
       :no_such_setting(at) => "part {at} doesn't have the setting that it was given"
+      :bad_speed(at) => "part {at} has a speed that isn't a finite number"
+      :too_many_choices => "can't balance more than {max_choices} choices of the pumps' speeds"
     }
   }
 }
 
-pub spec fn is_a_pump(part: Part) -> Bool { part.kind is :pump }
+pub spec fn is_a_pump(part: Part) -> Bool { part.kind is :pump | :pump_with_speeds(_) }
 
 pub fn Part.is_pump(self) -> Bool {
   claim result == is_a_pump(self)
 
-  @kind is :pump
+  @kind is :pump | :pump_with_speeds(_)
 }
 
 // Returns the flow that a radiator needs, or none for any other part.
@@ -64,10 +78,16 @@ pub fn Part.need(self) -> F64? {
   if @kind is :radiator(radiator) { radiator.need } else { none }
 }
 
-// Whether the part can be set this way. Only a part that has no marks has the setting none.
+// Whether the part can be set this way. Only a part that has no marks or speeds has the setting
+// none.
 pub fn Part.has_setting(self, setting: F64?) -> Bool {
-  :radiator(radiator) = @kind else return setting is none
-  if setting is some(mark) { radiator.marks.has(mark) } else { radiator.marks.is_empty() }
+  marked: [F64] = match @kind {
+    :radiator(radiator) => radiator.marks
+    :pump_with_speeds(speeds) => speeds
+    :pipe | :pump => []
+  }
+
+  if setting is some(mark) { marked.has(mark) } else { marked.is_empty() }
 }
 
 // The system has this mistake, at the part that it names.
@@ -84,7 +104,10 @@ pub spec fn has_mistake(system: System, mistake: Invalid) -> Bool {
     :bad_mark(at) => at < parts.size
       and parts[at].kind is :radiator(radiator)
       and any mark in radiator.marks { not mark.is_finite() }
-    :wrong_setting_count | :no_such_setting(_) => false
+    :bad_speed(at) => at < parts.size
+      and parts[at].kind is :pump_with_speeds(speeds)
+      and any speed in speeds { not speed.is_finite() }
+    :wrong_setting_count | :no_such_setting(_) | :too_many_choices => false
   }
 }
 
@@ -95,6 +118,8 @@ pub spec fn has_wrong_setting(parts: [Part], settings: [F64?], mistake: Invalid)
   at < parts.size and match (parts[at].kind, settings[at]) {
     (:radiator(radiator), some(chosen)) => every mark in radiator.marks { mark != chosen }
     (:radiator(radiator), none) => radiator.marks.size > 0
+    (:pump_with_speeds(speeds), some(chosen)) => every speed in speeds { speed != chosen }
+    (:pump_with_speeds(speeds), none) => speeds.size > 0
     else => settings[at] is not none
   }
 }
@@ -112,6 +137,10 @@ pub fn System.validate(self) fails Invalid {
 
   for at, part in @parts {
     if part.from == part.to { fail :joined_to_itself(at) }
+    if part.kind is :pump_with_speeds(speeds) and not speeds.all(speed => speed.is_finite()) {
+      fail :bad_speed(at)
+    }
+
     :radiator(radiator) = part.kind else continue
     if not is_positive(radiator.need) { fail :bad_need(at) }
     if not radiator.marks.all(mark => mark.is_finite()) { fail :bad_mark(at) }

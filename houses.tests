@@ -7,6 +7,9 @@ import ./heating { Kind, Part, Radiator, System }
 // A product's pressure is `at_rest + resistance * flow²`, plus the loss of any valve.
 pub data Product { at_rest: F64, resistance: F64 }
 
+// A pump's product at one of its speeds.
+pub data Speed { part: Size, number: F64, product: Product }
+
 // A limiter loses nothing up to 100 litres an hour for each unit of its mark, and passes little
 // more.
 pub type ValveKind = orifice | limiter
@@ -21,12 +24,24 @@ fn ValveKind.loss(self, mark: F64, flow: F64) -> F64 {
 pub data House {
   system: System = System { parts: [], tolerance: 0.01 },
   products: List<Product> = [],
+  speeds: List<Speed> = [],
   valves: ValveKind = :orifice,
 }
 
 pub fn House.pressure(self, part: Size, setting: F64?, flow: F64) -> F64 {
+  if @system.parts[part].kind is :pump_with_speeds(listed) and not listed.is_empty() {
+    product = @product_at(part, setting)
+    return product.at_rest + product.resistance * flow * flow
+  }
+
   valve = if setting is some(mark) { @valves.loss(mark, flow) } else { 0.0 }
   @products[part].at_rest + @products[part].resistance * flow * flow + valve
+}
+
+fn House.product_at(self, pump: Size, setting: F64?) -> Product {
+  speed = @speeds.first_where(speed => speed.part == pump and setting == speed.number)
+    else panic("a pump is only asked about its own speeds")
+  speed.product
 }
 
 fn House.add(edit self, from: Int, to: Int, kind: Kind, at_rest: F64, resistance: F64) {
@@ -36,6 +51,15 @@ fn House.add(edit self, from: Int, to: Int, kind: Kind, at_rest: F64, resistance
 
 pub fn House.pump(edit self, from: Int, to: Int, pressure: F64, droop: F64 = 0.0) {
   @add(from, to, :pump, pressure, -droop)
+}
+
+// Each speed is given as its number and what it adds at any flow.
+pub fn House.pump_with_speeds(edit self, from: Int, to: Int, speeds: [(F64, F64)]) {
+  part = @system.parts.size
+  @add(from, to, :pump_with_speeds(speeds.map(speed => speed.0)), 0.0, 0.0)
+  for (number, at_rest) in speeds {
+    @speeds.push(Speed { part, number, product: Product { at_rest, resistance: 0.0 } })
+  }
 }
 
 pub fn House.pipe(edit self, from: Int, to: Int, resistance: F64, opens_at: F64 = 0.0) {

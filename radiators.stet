@@ -9,11 +9,12 @@ import ./limit { Limit, find_limit, is_circuit, is_hardest }
 import ./prediction {
   Prediction, balances, follows_curves, has_true_power, names_the_short, predict_with,
 }
-import ./speeds { Choice, find_best }
+import ./speeds { Choice, find_best, list_choices }
 import ./valves { are_marked, choose_settings, is_marked }
 
 pub data Plan {
-  // For each part, the mark to set its valve to, or none if it has no marks.
+  // For each part, the mark to set its valve to or the speed to run it at, or none if it has
+  // neither.
   settings: List<F64?>,
   // What happens at those settings.
   prediction: Prediction,
@@ -26,7 +27,12 @@ pub data Plan {
   chosen: Size,
 }
 
-// Looks for tight settings that give every radiator its need, or else shares out the shortage.
+// What the plan would be at one choice of speeds.
+data Outcome { settings: List<F64?>, prediction: Prediction, limit: Limit }
+
+// Looks for tight settings that give every radiator its need, or else shares out the shortage. It
+// does so for every choice of the pumps' speeds, and takes the one with the least power, of those
+// that leave no room short, or else of those that share the shortage best.
 //
 // In an ordinary two-pipe system, it finds the tightest such settings if there are any. In others
 // it can miss them, and in any system it can miss the fairest way to share. README.md has the
@@ -34,8 +40,8 @@ pub data Plan {
 //
 // `pressure` is given a part's position, its setting and a flow. It returns the pressure that a
 // pump adds, or that any other part loses, which for a radiator includes its valve. The setting is
-// one of that part's marks, or none if it has none. The flow is finite and never negative, and is
-// only zero for a pump.
+// one of that part's marks or speeds, or none if it has none. The flow is finite and never
+// negative, and is only zero for a pump.
 export fn balance(system: System, pressure: Curves) -> Plan fails Invalid | Unsolved {
   // A system is refused if and only if it has a mistake, and the one that's named is real.
   claim every mistake: Invalid {
@@ -83,18 +89,29 @@ export fn balance(system: System, pressure: Curves) -> Plan fails Invalid | Unso
   }
 
   system.validate()
-  speeds = List<F64?>.filled(system.parts.size, none)
-  trial = choose_settings(system, speeds, pressure)
-  limit = find_limit(system, trial.settings, trial.prediction, pressure)
-  choices: List<Choice> = [
-    Choice { speeds, power: trial.prediction.power, shortfalls: trial.prediction.shortfalls },
-  ]
+  speeds = list_choices(system.parts)
+  outcomes = speeds.map(its_speeds => balance_at(system, its_speeds, pressure))
+  choices = List.filled_by(speeds.size, at => {
+    prediction = outcomes[at].prediction
+    Choice { speeds: speeds[at], power: prediction.power, shortfalls: prediction.shortfalls }
+  })
+
   chosen = find_best(system.parts, choices)
-  Plan { settings: trial.settings, prediction: trial.prediction, limit, choices, chosen }
+  Outcome { settings, prediction, limit } = outcomes[chosen]
+  Plan { settings, prediction, limit, choices, chosen }
+}
+
+// Balances a valid system with its pumps fixed at these speeds. It starts afresh, so that no choice
+// depends on those before it, and finds the limit, so that it meets any impossible answer there.
+fn balance_at(system: System, speeds: [F64?], ask: Curves) -> Outcome fails Unsolved {
+  trial = choose_settings(system, speeds, ask)
+  limit = find_limit(system, trial.settings, trial.prediction, ask)
+  Outcome { settings: trial.settings, prediction: trial.prediction, limit }
 }
 
 // Returns the flows at the given settings. There's one for each part: a mark for a radiator that
-// has marks, and none for anything else. `pressure` is as for `balance`.
+// has marks, a speed for a pump that lists any, and none for anything else. `pressure` is as for
+// `balance`.
 export fn predict(system: System, settings: [F64?], pressure: Curves) -> Prediction
     fails Invalid | Unsolved {
   claim every mistake: Invalid {

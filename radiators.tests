@@ -352,4 +352,6 @@ test explain_invalid {
   :bad_mark(3)         => "part 3 has a mark that isn't a finite number"
   :wrong_setting_count => "there has to be one setting for each part"
   :no_such_setting(4)  => "part 4 doesn't have the setting that it was given"
+  :bad_speed(5)        => "part 5 has a speed that isn't a finite number"
+  :too_many_choices    => "can't balance more than 100 choices of the pumps' speeds"
 }

@@ -1,6 +1,6 @@
-// Decides which choice of the pumps' speeds serves best.
+// Lists the ways to choose the pumps' speeds, and decides which serves best.
 
-import ./heating { Part }
+import ./heating { Invalid, Part, max_choices }
 import ./prediction { Shortfall, squared_shortfalls }
 
 // Sums of squared shortfalls count as equal within this much of the least, so that a room that no
@@ -17,6 +17,26 @@ pub data Choice {
   // As in a prediction.
   power: F64,
   shortfalls: List<Shortfall>,
+}
+
+// Returns the speeds of every choice, in the order that breaks ties. The system has to be valid.
+pub fn list_choices(parts: [Part]) -> List<List<F64?>> fails Invalid {
+  var choices: List<List<F64?>> = [List<F64?>.filled(parts.size, none)]
+  for at, part in parts {
+    :pump_with_speeds(listed) = part.kind else continue
+    if listed.is_empty() { continue }
+    var speeds = listed.sorted()
+    speeds.dedup()
+    if choices.size * speeds.size > max_choices { fail :too_many_choices }
+    choices = choices.flat_map(choice => speeds.map(speed => with_speed(choice, at, speed)))
+  }
+
+  choices
+}
+
+fn with_speed(take choice: List<F64?>, pump: Size, speed: F64) -> List<F64?> {
+  choice[pump] = speed
+  choice
 }
 
 // Returns the position of the first choice with the least power, of those that serve the rooms

@@ -1,4 +1,7 @@
-import ./houses { House }
+import ./curves { BadAnswer, Unsolved }
+import ./houses { House, are_near }
+import ./radiators { Plan, balance, predict }
+import ./prediction { Prediction }
 
 // Each choice is given as its power, and what's missing from rooms that need 100 and 1,000.
 fn best_of(figures: [(F64, F64, F64)]) -> Size {
@@ -45,4 +48,158 @@ test "equals are measured from the least, and not from each other" {
 test "powers of zero are equal, and so are those that overflow" {
   power = each(0.0, F64.infinity())
   expect best_of([(power, 1.0, 0.0), (power, 0.0, 0.0), (power, 0.0, 0.0)]) == 1
+}
+
+fn House.plan(self) -> Plan {
+  balance(@system, (part, setting, flow) => @pressure(part, setting, flow))
+}
+
+fn House.predicted(self, settings: [F64?]) -> Prediction {
+  predict(@system, settings, (part, setting, flow) => @pressure(part, setting, flow))
+}
+
+fn Choice.is_short_by(self, missing: [F64]) -> Bool {
+  are_near(@shortfalls.map(shortfall => shortfall.missing), missing)
+}
+
+const three_speeds: List<(F64, F64)> = [(1.0, 3_200.0), (2.0, 7_200.0), (3.0, 12_800.0)]
+
+// The three speeds give this room 80, 120 and 160.
+fn one_room(speeds: [(F64, F64)] = three_speeds, need: F64 = 100.0) -> House {
+  var house = House {}
+  house.pump_with_speeds(0, 1, speeds)
+  house.radiator(1, 0, need, 0.5)
+  house
+}
+
+test "the plan has the speed that's enough, and lists what each would do" {
+  plan = one_room().plan()
+  expect plan.settings == [2.0, none] and plan.chosen == 1
+  expect are_near(plan.prediction.flows, [120.0, 120.0]) and plan.limit.circuit == [0, 1]
+  expect plan.limit.margin is some(margin) and margin.is_near(2_200.0, 0.01)
+  expect plan.choices.map(choice => choice.speeds) == [[1.0, none], [2.0, none], [3.0, none]]
+  expect are_near(
+    plan.choices.map(choice => choice.power),
+    [256_000.0, 864_000.0, 2_048_000.0],
+    1.0,
+  )
+  expect plan.choices.map(choice => choice.shortfalls.size) == [1, 0, 0]
+  expect plan.choices[0].is_short_by([20.0])
+}
+
+test "the order of the speeds, and repeats among them, make no difference" {
+  expect one_room([2, 0, 1, 1].map(at => three_speeds[at])).plan() == one_room().plan()
+  expect one_room([(0.0, 7_200.0), (-0.0, 7_200.0)]).plan().choices.size == 1
+}
+
+test "a prediction is at the speed that it's given" {
+  prediction = one_room().predicted([3.0, none])
+  expect are_near(prediction.flows, [160.0, 160.0]) and prediction.power.is_near(2_048_000.0, 1.0)
+}
+
+test "if no speed is enough, the strongest is taken, whatever its number" {
+  plan = one_room([(1.0, 12_800.0), (2.0, 7_200.0), (3.0, 3_200.0)], 200.0).plan()
+  expect plan.settings == [1.0, none] and plan.choices[plan.chosen].is_short_by([40.0])
+  expect plan.prediction.shortfalls == plan.choices[plan.chosen].shortfalls
+  expect plan.limit.margin is some(margin) and margin.is_near(-7_200.0, 0.01)
+}
+
+test "a room that no speed can help doesn't turn the pump up" {
+  var house = one_room()
+  house.radiator(1, 7, 50.0, 0.1)
+  plan = house.plan()
+  expect plan.settings == [2.0, none, none]
+  expect plan.prediction.shortfalls == [Shortfall { part: 2, missing: 50.0 }]
+}
+
+test "a stronger speed is taken if it allows a tighter mark that saves power" {
+  var house = House {}
+  house.pump_with_speeds(0, 1, [(1.0, 8_000.0), (2.0, 10_000.0)])
+  house.radiator(1, 0, 95.0, 0.0, [1.0, 2.0])
+  plan = balance(house.system, (part, setting, flow) => {
+    if part == 0 { return house.pressure(part, setting, flow) }
+    flow * flow * if setting == 1.0 { 1.0 } else { 0.2 }
+  })
+
+  expect plan.settings == [2.0, 1.0] and are_near(plan.prediction.flows, [100.0, 100.0])
+  expect are_near(plan.choices.map(choice => choice.power), [1_600_000.0, 1_000_000.0], 1.0)
+}
+
+// Pumps in series, which are the first parts, and a room that needs 5,000 across it.
+fn pumps_in_series(count: Size, speeds: [(F64, F64)]) -> House {
+  var house = House {}
+  for at in 0..count { house.pump_with_speeds(at, at + 1, speeds) }
+  house.radiator(count, 0, 100.0, 0.5)
+  house
+}
+
+test "of equal choices, the one with the lowest number for the first pump is taken" {
+  plan = pumps_in_series(2, [(1.0, 2_000.0), (2.0, 4_000.0)]).plan()
+  expect plan.choices.map(choice => choice.speeds)
+    == [[1.0, 1.0, none], [1.0, 2.0, none], [2.0, 1.0, none], [2.0, 2.0, none]]
+  expect plan.choices[0].is_short_by([10.56])
+  expect plan.settings == [1.0, 2.0, none] and plan.chosen == 1
+  expect plan.prediction.flows[2].is_near(109.54, 0.01)
+  expect plan.prediction.power.is_near(657_267.0, 1.0)
+}
+
+test "a pump with an empty list of speeds is an ordinary pump" {
+  var house = House {}
+  house.pump(0, 1, 7_200.0)
+  house.radiator(1, 0, 100.0, 0.5)
+  expected = house.plan()
+  house.system.parts[0].kind = :pump_with_speeds([])
+  expect house.plan() == expected and house.predicted([none, none]) == expected.prediction
+  expect house.predicted([1.0, none]) fails Invalid.no_such_setting(0)
+}
+
+test "a prediction is refused unless the pump has one of its speeds" {
+  setting: F64? = each(none, 2.5, F64.nan())
+  expect one_room().predicted([setting, none]) fails Invalid.no_such_setting(0)
+}
+
+test "a speed that isn't finite is refused, naming the pump" {
+  var house = one_room()
+  bad = each(F64.infinity(), -F64.infinity(), F64.nan())
+  house.pump_with_speeds(0, 1, [(1.0, 100.0), (bad, 200.0)])
+  expect house.plan() fails Invalid.bad_speed(2)
+  expect house.predicted([1.0, none, 1.0]) fails Invalid.bad_speed(2)
+}
+
+test "an impossible answer at a speed that wouldn't be taken fails the call" {
+  // Speed 1 gives a flow of 80, so it's only asked about 100 at the needed flows.
+  (spoiled, above) = each((3.0, -1.0), (1.0, 99.0))
+  house = one_room()
+  expect balance(house.system, (part, setting, flow) => {
+    if setting == spoiled and flow > above {
+      F64.nan()
+    } else {
+      house.pressure(part, setting, flow)
+    }
+  }) fails Unsolved.bad_answer(BadAnswer { part: 0, setting: some(spoiled), .. })
+}
+
+test "a speed whose flows can't be solved fails the call" {
+  expect one_room(three_speeds + [(4.0, 1e300)]).plan() fails Unsolved.off_curve(_)
+}
+
+fn numbered_speeds(count: Size) -> List<(F64, F64)> {
+  List.filled_by(count, at => (F64(at + 1), 300.0 * F64(at + 1)))
+}
+
+test "a hundred choices are balanced, however often their speeds are repeated" {
+  (pumps, count) = each((2, 10), (1, 100))
+  speeds = numbered_speeds(count)
+  expect pumps_in_series(pumps, each(speeds, speeds + speeds)).plan().choices.size == 100
+}
+
+test "more choices are refused before the curves are asked anything, but can be predicted" {
+  (pumps, count) = each((1, 101), (70, 2), (2, 11))
+  house = pumps_in_series(pumps, numbered_speeds(count))
+  expect balance(
+    house.system,
+    (_, _, _) => panic("nothing should be asked"),
+  ) fails Invalid.too_many_choices
+  prediction = house.predicted(List<F64?>.filled(pumps, 2.0) + [none])
+  expect prediction.flows[pumps].is_near((1_200.0 * F64(pumps)).sqrt(), 0.01)
 }

@@ -47,6 +47,8 @@ pub spec fn is_marked(part: Part, setting: F64?) -> Bool {
   match (part.kind, setting) {
     (:radiator(radiator), some(chosen)) => any mark in radiator.marks { identical(mark, chosen) }
     (:radiator(radiator), none) => radiator.marks.size == 0
+    (:pump_with_speeds(speeds), some(chosen)) => any speed in speeds { identical(speed, chosen) }
+    (:pump_with_speeds(speeds), none) => speeds.size == 0
     else => setting is none
   }
 }
@@ -200,15 +202,15 @@ fn run_trial(
   }
 
   settings =
-    List.filled_by(system.parts.size, at => valves[at].setting(system.parts[at]) else speeds[at])
+    List.filled_by(system.parts.size, at => valves[at].setting(system.parts[at], speeds[at]))
   prediction = predict_with(edit solver, system, settings, ask)
   Trial { settings, prediction }
 }
 
-fn Valve.setting(self, part: Part) -> F64? {
-  claim is_marked(part, result)
+fn Valve.setting(self, part: Part, speed: F64?) -> F64? {
+  claim if part.kind is :radiator(_) { is_marked(part, result) } else { identical(result, speed) }
 
-  :radiator(radiator) = part.kind else return none
+  :radiator(radiator) = part.kind else return speed
   if radiator.marks.is_empty() { none } else { radiator.marks[@ranking[@notch]] }
 }
 
