@@ -1,5 +1,9 @@
+import random
 import ./curves { BadAnswer, Unsolved }
-import ./houses { House, are_near }
+import ./houses {
+  House, Product, Speed, ValveKind, are_near, cross_connected_house, small_house, tangle,
+  unfairness,
+}
 import ./radiators { Plan, balance, predict }
 import ./prediction { Prediction }
 
@@ -202,4 +206,107 @@ test "more choices are refused before the curves are asked anything, but can be 
   ) fails Invalid.too_many_choices
   prediction = house.predicted(List<F64?>.filled(pumps, 2.0) + [none])
   expect prediction.flows[pumps].is_near((1_200.0 * F64(pumps)).sqrt(), 0.01)
+}
+
+// Gives the first two pumps up to three speeds each, whose curves may cross or be the same.
+fn House.with_random_speeds(self, seed: Int) -> House {
+  var rng = random.new(seed +% 1), house = copy self
+  pumps = List<Size>.filled_by(@products.size, at => at).filter(at => @system.parts[at].is_pump())
+  for part in pumps.first_items(2) {
+    numbers = rng.sample([-4.0, 0.0, 1.0, 2.5, 10.0], 1 + rng.below(3))
+    house.system.parts[part].kind = :pump_with_speeds(numbers + [numbers[0]])
+    for number in numbers {
+      var product = @products[part]
+      if rng.below(3) > 0 {
+        product.at_rest *= 0.2 + 3.0 * rng.float()
+        product.resistance *= 0.2 + 3.0 * rng.float()
+      }
+
+      house.speeds.push(Speed { part, number, product })
+    }
+  }
+
+  house
+}
+
+// Every choice of speeds, each with the house that has ordinary pumps fixed at those.
+fn House.fixed_every_way(self) -> List<(List<F64?>, House)> {
+  pump = @system.parts.find_where(part => part.kind is :pump_with_speeds(_))
+    else return [(List<F64?>.filled(@products.size, none), copy self)]
+  var ways = List<(List<F64?>, House)>()
+  for speed in @speeds.filter(speed => speed.part == pump).sorted_by(speed => speed.number) {
+    var fixed = copy self
+    fixed.system.parts[pump].kind = :pump
+    fixed.products[pump] = speed.product
+    var rest = fixed.fixed_every_way()
+    for edit way in rest { way.0[pump] = speed.number }
+    ways.append(rest)
+  }
+
+  ways
+}
+
+fn House.power_of(self, prediction: Prediction) -> F64 {
+  var power = 0.0
+  for at, part in @system.parts {
+    if part.kind is :pump {
+      power += max(0.0, -prediction.drops[at] * prediction.flows[at])
+    }
+  }
+
+  power
+}
+
+// The plan that NOTES.md describes, found by fixing the pumps each way and comparing the sheets.
+fn House.plan_by_hand(self) -> Plan {
+  var plans = List<Plan>(), choices = List<Choice>()
+  for (speeds, fixed) in @fixed_every_way() {
+    var plan = fixed.plan()
+    plan.settings = List.filled_by(speeds.size, at => speeds[at] else plan.settings[at])
+    plan.chosen = plans.size
+    power = fixed.power_of(plan.prediction)
+    choices.push(Choice { speeds, power, shortfalls: plan.prediction.shortfalls })
+    plans.push(plan)
+  }
+
+  if plans.any(plan => plan.prediction.shortfalls.is_empty()) {
+    plans.retain(plan => plan.prediction.shortfalls.is_empty())
+  }
+
+  shortages = plans.map(plan => unfairness(@shares(plan.prediction.flows)))
+  plans.retain(plan => {
+    shortages.all(other => unfairness(@shares(plan.prediction.flows)) - other <= 0.000001)
+  })
+
+  powers = plans.map(plan => plan.prediction.power)
+  plans.retain(plan => powers.all(other => plan.prediction.power - other <= other / 1_000_000.0))
+  Plan { ..plans[0], choices }
+}
+
+// The houses' curves panic if they're asked about a speed that the pump doesn't have.
+test "in any layout, the plan is the one that balancing each choice by hand would give" (
+  seed: Int,
+) {
+  var house = each(small_house(seed, false), cross_connected_house(seed), tangle(seed))
+  house = house.with_random_speeds(seed)
+  expect house.plan() == house.plan_by_hand()
+}
+
+test "the same goes for flow limiters, and for a house with a room that nothing can help" (
+  seed: Int,
+) {
+  var house = small_house(seed, true).with_random_speeds(seed)
+  if each(true, false) {
+    house.valves = ValveKind.limiter
+  } else {
+    house.radiator(2, 99, 50.0, 1.0)
+  }
+
+  expect house.plan() == house.plan_by_hand()
+}
+
+test "a prediction at a plan's speeds and settings has the plan's flows" (seed: Int) {
+  house = cross_connected_house(seed).with_random_speeds(seed)
+  plan = house.plan()
+  expect are_near(house.predicted(plan.settings).flows, plan.prediction.flows, 0.02)
 }
