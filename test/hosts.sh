@@ -41,6 +41,10 @@ compile hosts/c/fitter.c
 out/fitter > out/sheet.txt
 diff hosts/c/sheet.txt out/sheet.txt
 
+# A pump that's fixed at speed 2's pressure gets the same sheet, with nothing about speeds.
+out/fitter 35 > out/fixed.txt
+sed -n '/^Radiator /,$p' hosts/c/sheet.txt | diff - out/fixed.txt
+
 out/fitter 12 > out/weak.txt
 test "$(sed -n 's/ is short by .*//p' out/weak.txt | paste -sd, -)" = \
   'Hall,Lounge,Front bedroom,Back bedroom,Loft'

@@ -13,11 +13,16 @@ typedef struct {
   double flow;          // The most that a pump delivers, or what a radiator needs.
   double bore, metres;  // A tube's inside diameter in millimetres, and its length.
   double kv;            // Cubic metres an hour at one bar.
+  bool has_speeds;      // Whether a pump has the speeds below, in place of its one pressure.
 } Product;
 
 enum { MARK_COUNT = 8 };
 static double valve_marks[MARK_COUNT] = {1, 2, 3, 4, 5, 6, 7, 8};
 static const double valve_kvs[MARK_COUNT] = {0.05, 0.09, 0.14, 0.21, 0.31, 0.44, 0.62, 0.90};
+
+enum { SPEED_COUNT = 3 };
+static double pump_speeds[SPEED_COUNT] = {1, 2, 3};
+static const double pump_pressures[SPEED_COUNT] = {20000, 35000, 60000};
 
 static double kv_loss(double kv, double flow) { return 1e5 * pow(flow / 1000 / kv, 2); }
 
@@ -34,7 +39,10 @@ static double tube_loss(const Product *tube, double flow) {
 static double product_pressure(void *context, int64_t part, radiators_F64OrNone setting, double flow) {
   const Product *product = (const Product *)context + part;
   switch (product->type) {
-    case PUMP: return product->pressure * (1 - pow(flow / product->flow, 2));
+    case PUMP: {
+      double at_rest = product->has_speeds ? pump_pressures[(int)setting.value - 1] : product->pressure;
+      return at_rest * (1 - pow(flow / product->flow, 2));
+    }
     case TUBE: return tube_loss(product, flow);
     case BOILER: return kv_loss(product->kv, flow);
     case BYPASS: return product->pressure + kv_loss(product->kv, flow);
@@ -49,6 +57,10 @@ static radiators_System describe(const Product *products, size_t count, radiator
   for (size_t at = 0; at < count; at++) {
     radiators_Kind kind = {.kind = radiators_Kind_pipe};
     if (products[at].type == PUMP) kind.kind = radiators_Kind_pump;
+    if (products[at].has_speeds) {
+      kind.kind = radiators_Kind_pump_with_speeds;
+      kind.pump_with_speeds = (radiators_F64List){pump_speeds, SPEED_COUNT, 0};
+    }
     if (products[at].type == RADIATOR) {
       kind.kind = radiators_Kind_radiator;
       kind.radiator = (radiators_Radiator){.need = products[at].flow, .marks = {valve_marks, MARK_COUNT, 0}};

@@ -6,7 +6,7 @@
 
 // Junctions 1 to 5 are along the flow pipe, and 11 to 15 are their partners on the return.
 static Product house[] = {
-  {"pump", PUMP, 0, 1, .pressure = 35000, .flow = 2000},
+  {"pump", PUMP, 0, 1, .has_speeds = true, .flow = 2000},
   {"boiler", BOILER, 11, 0, .kv = 2.5},
   {"bypass", BYPASS, 1, 11, .pressure = 30000, .kv = 2},
   {"main flow", TUBE, 1, 2, .bore = 20.2, .metres = 4},

@@ -1,3 +1,10 @@
+Set the pump to speed 2.
+
+Speed  Watts  Short rooms
+    1    2.6  Front bedroom by 2.09 l/h, Loft by 24.7 l/h
+    2    5.0  None
+    3   12.2  None
+
 Radiator       Needs  Wide open  Set to  Gets (l/h)
 Hall              45        272       2    46
 Lounge           150        272       5   157

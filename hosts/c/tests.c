@@ -91,7 +91,7 @@ static radiators_Plan checked_plan(const Building *building, radiators_balance_p
     double flow = prediction.flows.data[at];
     inflows[product->from] -= flow;
     inflows[product->to] += flow;
-    EXPECT(setting.is_some == (product->type == RADIATOR));
+    EXPECT(setting.is_some == (product->type == RADIATOR || product->has_speeds));
     if (product->type != RADIATOR) continue;
 
     EXPECT(setting.value >= 1 && setting.value <= MARK_COUNT && setting.value == floor(setting.value));
@@ -212,6 +212,7 @@ static void test_a_towel_rail_with_no_valve_is_not_the_limit(bool is_loft_backwa
     {"Towel rail", RADIATOR, 6, 16, .flow = 30, .kv = 2},
   };
   memcpy(products, house, sizeof house);
+  products[0].has_speeds = false;
   products[0].pressure = 45000;
   if (is_loft_backward) {
     products[LOFT].from = house[LOFT].to;
@@ -268,6 +269,37 @@ static void test_the_example_is_limited_by_its_far_room_and_short_a_mark_tighter
   EXPECT(prediction.shortfalls.size == 1 && prediction.shortfalls.data[0].part == 3);
   EXPECT(fabs(prediction.shortfalls.data[0].missing - 6.2) < 0.05);
   radiators_drop_Prediction(&prediction);
+}
+
+// A program from before there were speeds may have left anything in the rest of a pump's part.
+static void test_a_plain_pump_needs_no_new_fields(void) {
+  Building building = build(1, 2, 30000, false);
+  memset(&building.parts[0], 0xff, sizeof building.parts[0]);
+  building.parts[0].from = 1;
+  building.parts[0].to = 0;
+  building.parts[0].kind.kind = radiators_Kind_pump;
+  radiators_Plan plan = checked_plan(&building, product_pressure);
+  EXPECT(plan.choices.size == 1 && plan.chosen == 0 && !plan.choices.data[0].speeds.data[0].is_some);
+  radiators_drop_Plan(&plan);
+  demolish(&building);
+}
+
+static void test_speeds_are_read_in_place_and_left_alone(void) {
+  double speeds[] = {3, 1, 2, 2};
+  Building building = build(2, 8, 0, false);
+  building.products[0].has_speeds = true;
+  building.parts[0].kind = (radiators_Kind){.kind = radiators_Kind_pump_with_speeds, .pump_with_speeds = {speeds, 4, 0}};
+  radiators_Plan plan = checked_plan(&building, product_pressure);
+  EXPECT(plan.choices.size == 3 && plan.settings.data[0].value == plan.chosen + 1);
+  EXPECT(plan.prediction.power == plan.choices.data[plan.chosen].power);
+  EXPECT(speeds[0] == 3 && speeds[1] == 1 && speeds[2] == 2 && speeds[3] == 2);
+  radiators_drop_Plan(&plan);
+
+  speeds[3] = INFINITY;
+  Result result = radiators_balance(&building.system, product_pressure, building.products);
+  EXPECT(result.kind == radiators_PlanOrInvalidOrUnsolved_failed);
+  expect_text(radiators_explain_invalid(&result.failed.Invalid), "part 0 has a speed that isn't a finite number");
+  demolish(&building);
 }
 
 static void *balance_in_thread(void *building) {
@@ -327,6 +359,8 @@ int main(void) {
   test_a_towel_rail_with_no_valve_is_not_the_limit(false);
   test_a_towel_rail_with_no_valve_is_not_the_limit(true);
   test_the_example_is_limited_by_its_far_room_and_short_a_mark_tighter();
+  test_a_plain_pump_needs_no_new_fields();
+  test_speeds_are_read_in_place_and_left_alone();
   test_threads_can_share_a_system();
   for (int is_reverse_return = 0; is_reverse_return <= 1; is_reverse_return++) {
     test_size(2, 8, 30000, is_reverse_return, true);
