@@ -9,8 +9,8 @@ import ./limit { Limit, find_limit, is_circuit, is_hardest }
 import ./prediction {
   Prediction, balances, follows_curves, has_true_power, names_the_short, predict_with,
 }
-import ./speeds { Choice, find_best, list_choices }
-import ./valves { are_marked, choose_settings, is_marked }
+import ./speeds { Choice, find_best, has_too_many_choices, is_first_of_best, list_choices }
+import ./valves { are_marked, are_speeds, choose_settings, is_marked, keeps_speeds }
 
 pub data Plan {
   // For each part, the mark to set its valve to or the speed to run it at, or none if it has
@@ -30,6 +30,17 @@ pub data Plan {
 // What the plan would be at one choice of speeds.
 data Outcome { settings: List<F64?>, prediction: Prediction, limit: Limit }
 
+spec fn is_true_outcome(outcome: Outcome, system: System, speeds: [F64?]) -> Bool {
+  (parts, prediction, limit) = (system.parts, outcome.prediction, outcome.limit)
+  are_marked(parts, outcome.settings)
+    and keeps_speeds(parts, speeds, outcome.settings)
+    and balances(system, prediction.flows)
+    and names_the_short(parts, prediction.flows, prediction.shortfalls)
+    and has_true_power(parts, prediction)
+    and (limit.circuit.is_empty()
+      or is_circuit(limit.circuit, limit.radiator, parts, prediction.flows))
+}
+
 // Looks for tight settings that give every radiator its need, or else shares out the shortage. It
 // does so for every choice of the pumps' speeds, and takes the one with the least power, of those
 // that leave no room short, or else of those that share the shortage best.
@@ -43,12 +54,17 @@ data Outcome { settings: List<F64?>, prediction: Prediction, limit: Limit }
 // one of that part's marks or speeds, or none if it has none. The flow is finite and never
 // negative, and is only zero for a pump.
 export fn balance(system: System, pressure: Curves) -> Plan fails Invalid | Unsolved {
-  // A system is refused if and only if it has a mistake, and the one that's named is real.
+  // A system is refused if and only if it has a mistake or too many choices, and the reason that's
+  // given is real.
   claim every mistake: Invalid {
     if has_mistake(system, mistake) { fails Invalid }
   }
 
-  claim if fails Invalid(mistake) { has_mistake(system, mistake) }
+  claim if has_too_many_choices(system.parts) { fails Invalid }
+  claim if fails Invalid(mistake) {
+    has_mistake(system, mistake)
+      or (mistake is :too_many_choices and has_too_many_choices(system.parts))
+  }
 
   // The curves are only asked what they can look up, and nothing if the system is refused.
   claim if fails Invalid { Curve.consult never called }
@@ -80,11 +96,33 @@ export fn balance(system: System, pressure: Curves) -> Plan fails Invalid | Unso
     is_circuit(result.limit.circuit, result.limit.radiator, system.parts, result.prediction.flows)
   }
 
+  // The plan is the best of the choices that it lists.
+  claim if succeeds {
+    is_first_of_best(result.chosen, result.choices, system.parts)
+  }
+
+  claim if succeeds {
+    taken = result.choices[result.chosen]
+    keeps_speeds(system.parts, taken.speeds, result.settings)
+      and identical(taken.power, result.prediction.power)
+      and identical(taken.shortfalls, result.prediction.shortfalls)
+  }
+
+  // Each choice's figures are those of a search at its speeds.
+  claim if succeeds {
+    every choice in result.choices {
+      any choose_settings(_, searched) returned trial {
+        identical(choice.speeds, searched)
+          and identical(choice.power, trial.prediction.power)
+          and identical(choice.shortfalls, trial.prediction.shortfalls)
+      }
+    }
+  }
+
   // Finding the limit changes nothing that the search chose.
   claim if succeeds {
-    every choose_settings returned chosen {
-      identical(result.settings, chosen.settings)
-        and identical(result.prediction, chosen.prediction)
+    any choose_settings returned trial {
+      identical(result.settings, trial.settings) and identical(result.prediction, trial.prediction)
     }
   }
 
@@ -97,6 +135,7 @@ export fn balance(system: System, pressure: Curves) -> Plan fails Invalid | Unso
   })
 
   chosen = find_best(system.parts, choices)
+  prove is_true_outcome(outcomes[chosen], system, speeds[chosen])
   Outcome { settings, prediction, limit } = outcomes[chosen]
   Plan { settings, prediction, limit, choices, chosen }
 }
@@ -104,6 +143,9 @@ export fn balance(system: System, pressure: Curves) -> Plan fails Invalid | Unso
 // Balances a valid system with its pumps fixed at these speeds. It starts afresh, so that no choice
 // depends on those before it, and finds the limit, so that it meets any impossible answer there.
 fn balance_at(system: System, speeds: [F64?], ask: Curves) -> Outcome fails Unsolved {
+  proved require are_speeds(system.parts, speeds)
+  claim if succeeds { is_true_outcome(result, system, speeds) }
+
   trial = choose_settings(system, speeds, ask)
   limit = find_limit(system, trial.settings, trial.prediction, ask)
   Outcome { settings: trial.settings, prediction: trial.prediction, limit }

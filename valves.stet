@@ -53,8 +53,27 @@ pub spec fn is_marked(part: Part, setting: F64?) -> Bool {
   }
 }
 
-spec fn is_sound(system: System, trial: Trial) -> Bool {
+// Each pump that lists speeds has one of them, and every other part has none.
+pub spec fn are_speeds(parts: [Part], speeds: [F64?]) -> Bool {
+  speeds.size == parts.size and every at in 0..parts.size {
+    if parts[at].kind is :radiator(_) {
+      speeds[at] is none
+    } else {
+      is_marked(parts[at], speeds[at])
+    }
+  }
+}
+
+// The settings differ from the speeds only at the radiators.
+pub spec fn keeps_speeds(parts: [Part], speeds: [F64?], settings: [F64?]) -> Bool {
+  speeds.size == parts.size and settings.size == parts.size and every at in 0..parts.size {
+    if parts[at].kind is not :radiator(_) { identical(settings[at], speeds[at]) }
+  }
+}
+
+spec fn is_sound(system: System, speeds: [F64?], trial: Trial) -> Bool {
   are_marked(system.parts, trial.settings)
+    and keeps_speeds(system.parts, speeds, trial.settings)
     and balances(system, trial.prediction.flows)
     and names_the_short(system.parts, trial.prediction.flows, trial.prediction.shortfalls)
     and has_true_power(system.parts, trial.prediction)
@@ -68,7 +87,8 @@ pub fn choose_settings(
   ask: Curves,
   max_refined: Size = max_refined_valves,
 ) -> Trial fails Unsolved {
-  claim if succeeds { is_sound(system, result) }
+  proved require are_speeds(system.parts, speeds)
+  claim if succeeds { is_sound(system, speeds, result) }
   claim if succeeds {
     follows_curves(system, result.settings, result.prediction, ask)
   }
@@ -119,6 +139,7 @@ fn refine(
   edit best: Trial,
   ask: Curves,
 ) fails Unsolved {
+  proved require are_speeds(system.parts, speeds)
   claim if succeeds { Curve.answer never failed and predict_with never failed }
 
   adjustable = List<Size>.filled_by(valves.size, at => at).filter(at => valves[at].is_adjustable())
@@ -190,7 +211,8 @@ fn run_trial(
   valves: [Valve],
   ask: Curves,
 ) -> Trial fails Unsolved {
-  claim if succeeds { is_sound(system, result) }
+  proved require are_speeds(system.parts, speeds)
+  claim if succeeds { is_sound(system, speeds, result) }
   claim if succeeds {
     follows_curves(system, result.settings, result.prediction, ask)
   }
