@@ -321,8 +321,28 @@ fn pump_power(parts: [Part], flows: [F64], drops: [F64]) -> F64 {
   total
 }
 
+// The sum of the squared shortfalls, each a fraction of its need.
+pub spec fn shortage_of(parts: [Part], shortfalls: [Shortfall]) -> F64 {
+  last = shortfalls.last() else return 0.0
+  before = shortage_of(parts, shortfalls[..shortfalls.size - 1])
+  if last.part >= parts.size { return before }
+  :radiator(radiator) = parts[last.part].kind else return before
+  fraction = last.missing / radiator.need
+  before + fraction * fraction
+}
+
 pub fn squared_shortfalls(parts: [Part], shortfalls: [Shortfall]) -> F64 {
-  shortfalls.sum(shortfall => fraction_missing(parts, shortfall).powi(2))
+  claim identical(result, shortage_of(parts, shortfalls))
+
+  var total = 0.0
+  for at, shortfall in shortfalls {
+    invariant identical(total, shortage_of(parts, shortfalls[..at]))
+
+    fraction = fraction_missing(parts, shortfall)
+    total += fraction * fraction
+  }
+
+  total
 }
 
 pub fn fraction_missing(parts: [Part], shortfall: Shortfall) -> F64 {

@@ -9,7 +9,9 @@ import ./limit { Limit, find_limit, is_circuit, is_hardest }
 import ./prediction {
   Prediction, balances, follows_curves, has_true_power, names_the_short, predict_with,
 }
-import ./speeds { Choice, find_best, has_too_many_choices, is_first_of_best, list_choices }
+import ./speeds {
+  Choice, find_best, has_every_choice, has_too_many_choices, is_first_of_best, list_choices,
+}
 import ./valves { are_marked, are_speeds, choose_settings, is_marked, keeps_speeds }
 
 pub data Plan {
@@ -96,7 +98,15 @@ export fn balance(system: System, pressure: Curves) -> Plan fails Invalid | Unso
     is_circuit(result.limit.circuit, result.limit.radiator, system.parts, result.prediction.flows)
   }
 
-  // The plan is the best of the choices that it lists.
+  // The plan lists every choice of the pumps' own speeds, and is the best of them.
+  claim if succeeds {
+    has_every_choice(system.parts, result.choices.map(choice => choice.speeds))
+  }
+
+  claim if succeeds {
+    every choice in result.choices { are_speeds(system.parts, choice.speeds) }
+  }
+
   claim if succeeds {
     is_first_of_best(result.chosen, result.choices, system.parts)
   }

@@ -1,7 +1,7 @@
 // Lists the ways to choose the pumps' speeds, and decides which serves best.
 
 import ./heating { Invalid, Part, max_choices }
-import ./prediction { Shortfall, squared_shortfalls }
+import ./prediction { Shortfall, shortage_of, squared_shortfalls }
 import ./valves { are_speeds, is_marked }
 
 // Sums of squared shortfalls count as equal within this much of the least, so that a room that no
@@ -51,12 +51,26 @@ spec fn has_speeds_before(count: Int, parts: [Part], speeds: [F64?]) -> Bool {
   }
 }
 
+spec fn agree_before(count: Int, speeds: [F64?], others: [F64?]) -> Bool {
+  count <= speeds.size
+    and count <= others.size
+    and every at in 0..count { speeds[at] == others[at] }
+}
+
+// No way to choose the speeds is left out.
+pub spec fn has_every_choice(parts: [Part], listed: [List<F64?>]) -> Bool {
+  every speeds: List<F64?> {
+    if are_speeds(parts, speeds) {
+      any choice in listed { agree_before(parts.size, choice, speeds) }
+    }
+  }
+}
+
 // The choice leaves no room short. Or else none does, and it's within 0.000001 of the fairest.
 spec fn serves_best(choice: Choice, choices: [Choice], parts: [Part]) -> Bool {
   if any other in choices { other.shortfalls.size == 0 } { return choice.shortfalls.size == 0 }
   every other in choices {
-    squared_shortfalls(parts, choice.shortfalls)
-      <= squared_shortfalls(parts, other.shortfalls) + 1e-6
+    shortage_of(parts, choice.shortfalls) <= shortage_of(parts, other.shortfalls) + 1e-6
   }
 }
 
@@ -75,6 +89,13 @@ pub spec fn is_first_of_best(chosen: Size, choices: [Choice], parts: [Part]) -> 
 
 // Returns the speeds of every choice, in the order that breaks ties. The system has to be valid.
 pub fn list_choices(parts: [Part]) -> List<List<F64?>> fails Invalid {
+  proved require every part in parts {
+    if part.kind is :pump_with_speeds(speeds) {
+      every speed in speeds { speed.is_finite() }
+    }
+  }
+
+  claim if succeeds { has_every_choice(parts, result) }
   claim fails == has_too_many_choices(parts)
   claim if fails mistake { mistake is :too_many_choices }
   claim if succeeds { 1 <= result.size <= 100 }
@@ -86,6 +107,11 @@ pub fn list_choices(parts: [Part]) -> List<List<F64?>> fails Invalid {
   for at, part in parts {
     invariant choices.size == choice_count(parts, at) and choices.size <= 100
     invariant every choice in choices { has_speeds_before(at, parts, choice) }
+    invariant every wanted: List<F64?> {
+      if are_speeds(parts, wanted) {
+        any choice in choices { agree_before(at, choice, wanted) }
+      }
+    }
 
     proof later_parts_remove_no_choices(parts, at + 1)
     :pump_with_speeds(listed) = part.kind else continue
@@ -93,8 +119,22 @@ pub fn list_choices(parts: [Part]) -> List<List<F64?>> fails Invalid {
     var speeds = listed.sorted()
     speeds.dedup()
     if choices.size * speeds.size > max_choices { fail :too_many_choices }
+    prove every speed in listed { speeds.has(speed) }
     prove every speed in speeds { is_marked(part, speed) }
+    spec before = choices
     choices = at_each_speed(choices, at, speeds)
+    prove every wanted: List<F64?> {
+      if are_speeds(parts, wanted) {
+        any choice in choices { agree_before(at + 1, choice, wanted) }
+      }
+    } by {
+      if before.first_where(choice => agree_before(at, choice, wanted)) is some(start) {
+        prove is_marked(part, wanted[at])
+        if speeds.first_where(speed => wanted[at] == speed) is some(speed) {
+          prove agree_before(at + 1, start.with_item_at(at, some(speed)), wanted)
+        }
+      }
+    }
   }
 
   choices
