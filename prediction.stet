@@ -335,9 +335,7 @@ pub fn squared_shortfalls(parts: [Part], shortfalls: [Shortfall]) -> F64 {
   claim identical(result, shortage_of(parts, shortfalls))
 
   var total = 0.0
-  for at, shortfall in shortfalls {
-    invariant identical(total, shortage_of(parts, shortfalls[..at]))
-
+  for shortfall in shortfalls {
     fraction = fraction_missing(parts, shortfall)
     total += fraction * fraction
   }

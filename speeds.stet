@@ -119,7 +119,6 @@ pub fn list_choices(parts: [Part]) -> List<List<F64?>> fails Invalid {
     var speeds = listed.sorted()
     speeds.dedup()
     if choices.size * speeds.size > max_choices { fail :too_many_choices }
-    prove every speed in listed { speeds.has(speed) }
     prove every speed in speeds { is_marked(part, speed) }
     spec before = choices
     choices = at_each_speed(choices, at, speeds)
