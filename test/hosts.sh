@@ -13,7 +13,9 @@ for entry in *; do
 done
 cd "$copy"
 
-sed -n '/^```c$/,/^```$/p' README.md | sed '1d;$d' > example.c
+c_block() { awk -v n="$1" '/^```$/ { on = 0 } on; /^```c$/ { on = ++seen == n }' README.md; }
+c_block 1 > example.c
+c_block 2 > speeds.c
 sed -n '/^```/,/^```$/d; s/^    //p' README.md > commands.sh
 
 # It has to be a release. A plain build checks less, and passing `stet prove` doesn't mean that a
@@ -36,6 +38,11 @@ compile() {
 
 # The example has to compile without warnings too.
 compile example.c
+
+compile speeds.c
+out/speeds > out/speeds.txt
+echo 'speed 2, 0.24 W' | diff - out/speeds.txt
+sed -n 's|.*printf(.*// ||p' speeds.c | diff - out/speeds.txt
 
 compile hosts/c/fitter.c
 out/fitter > out/sheet.txt
