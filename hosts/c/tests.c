@@ -349,6 +349,34 @@ static void test_size(int floors, int rooms, double pump_pressure, bool is_rever
   demolish(&building);
 }
 
+// The pump's speed is its pressure at no flow, in kPa.
+static double in_kilopascals(void *context, int64_t part, radiators_F64OrNone setting, double flow) {
+  if (part != 0) return product_pressure(context, part, setting, flow);
+  return 1000 * setting.value * (1 - pow(flow / ((const Product *)context)->flow, 2));
+}
+
+// The pump lists a hundred speeds, each a thousand times. The lowest is off.
+static void test_the_most_choices(int floors, int rooms) {
+  enum { LISTED = 100000 };
+  static double speeds[LISTED];
+  for (int at = 0; at < LISTED; at++) speeds[at] = at * 37 % 100;
+  Building building = build(floors, rooms, 0, false);
+  building.products[0].has_speeds = true;
+  building.parts[0].kind = (radiators_Kind){.kind = radiators_Kind_pump_with_speeds, .pump_with_speeds = {speeds, LISTED, 0}};
+  clock_t start = clock();
+  radiators_Plan plan = checked_plan(&building, in_kilopascals);
+  printf("%d radiators, 100 choices: %.3f s\n", floors * rooms, (double)(clock() - start) / CLOCKS_PER_SEC);
+  EXPECT(plan.choices.size == 100 && plan.prediction.shortfalls.size == 0);
+  EXPECT(plan.choices.data[0].power == 0 && plan.choices.data[0].shortfalls.size == (size_t)(floors * rooms));
+  for (size_t at = 0; at < plan.choices.size; at++) {
+    const radiators_Choice *choice = &plan.choices.data[at];
+    EXPECT(choice->speeds.data[0].value == at);
+    EXPECT(choice->shortfalls.size > 0 || plan.prediction.power <= choice->power * 1.000001);
+  }
+  radiators_drop_Plan(&plan);
+  demolish(&building);
+}
+
 int main(void) {
   setbuf(stdout, NULL);
   test_a_mistake_is_explained();
@@ -370,6 +398,7 @@ int main(void) {
     test_size(25, 40, 120000, is_reverse_return, true);
     test_size(25, 40, 8000, is_reverse_return, false);
   }
+  test_the_most_choices(5, 10);
   test_rounded_product_data_is_solved();
   puts("passed");
 }
