@@ -1,7 +1,10 @@
 # Notes
 
 ## Open questions about the spec
-None.
+- How should the water be shared when the pump is too weak for the targets? Sharing by the targets
+  alone can leave a room short that could have had its need, against rules 5 and 6. So the needs come
+  first, and the targets get what's left. The price is that one room that's short, even a nearly blocked
+  one, can keep the others from having their reserve.
 
 ## Rules that must always hold
 1. Every recommended setting is one that the valve really has.
@@ -26,6 +29,11 @@ None.
 13. Every recommended speed is one that the pump really has.
 14. No other speeds would have served better, by the rules below, had I fixed the pumps there and
     balanced.
+15. On an ordinary two-pipe system, as in rule 5, if some speeds and settings give every radiator its
+    target, I get such speeds and settings.
+16. A radiator that's below its target is always listed, with the difference.
+17. A program that asks for no reserve, or for 0, needs only recompiling, gets the same answers, and is
+    no slower.
 
 ## Other rules
 The owner has decided these:
@@ -53,19 +61,35 @@ The owner has decided these:
 - The power is each pump's flow times the pressure that it adds, or zero if that's negative, summed
   over the pumps. README.md has to say that it's what reaches the water and not the electricity, and
   that a boiler's minimum flow isn't considered.
-- The plan is the choice with the least power, of those that leave no room short. If there are none,
-  it's of those whose sum of squared shortfalls is within 0.000001 of the least. Powers within a
-  millionth of the least are equal, and then the lowest number for the first pump wins, and so on.
+- The plan is the choice with the least power, of those that reach every target. Failing that, it's one
+  of those that leave no room short. If there are none, it's one of those whose sum of squared
+  shortfalls is within 0.000001 of the least. Powers within a millionth of the least are equal, and then
+  the lowest number for the first pump wins, and so on.
 - Balancing more than 100 choices is refused before the curves are asked anything. Predictions have no
   such limit.
 - A program that lists no speeds needs only recompiling, gets the same answers, and is no slower.
+- Balancing may be given a reserve, which is one fraction from 0 to 1. Any other is refused before the
+  curves are asked anything. A radiator's target is its need times one plus the reserve, and balancing
+  looks for the tightest settings that reach every target. A pump that's too weak for them is no failure.
+  README.md has to say that a reserve can cost a higher speed.
+- The plan and each choice list the radiators that are below target, in the order of the parts.
+  Shortfalls, the limit, its margin and its spare pressure are measured from the needs.
 
 The rest are the library's own choices:
+- A reserve is asked for by a function of its own, so nothing new is read from an older program's system,
+  even if it never cleared it.
+- At any one choice of speeds, a reserve never leaves more rooms short than no reserve would, or adds
+  over 0.000001 to the sum of squared shortfalls, which allows for rounding. Within that, the search looks
+  for the least sum of squared differences from the targets, each as a fraction of its target.
+- If no choice reaches every target, those that serve the needs best are narrowed to the nearest to the
+  targets, before their powers are compared. That's by the sum of squared differences, each as a fraction
+  of its need, to within 0.000001. So a reserve that's out of reach can still turn the pump up.
+- A target that's too large for a double is infinite, and may give an unsolved result.
 - A pump that lists speeds is a kind of its own, so nothing new is read from an older program's parts,
   even if it never cleared them. With an empty list, it's an ordinary pump.
 - Balancing a choice includes finding its limit. So an impossible answer at the needed flows fails the
   call even at speeds that wouldn't have been taken.
-- A system that has a mistake and too many choices is refused for the mistake.
+- A mistake in the system is reported before a bad reserve, and either before too many choices.
 - A power that's too large for a double is infinite, and equal to any other that is.
 - A radiator's flow counts in either direction, so its two ends can be entered either way round.
 - Any shortfall is named, even one that's smaller than the tolerance. It goes by the predicted flow, so
@@ -73,9 +97,9 @@ The rest are the library's own choices:
 - A loose tolerance only loosens the junctions. The flows are still found and checked to a
   five-thousandth of the largest need.
 - A strong pump's surplus is throttled away at every valve, and shows as the limit's spare pressure.
-- Which mark is tighter is decided by its loss at the radiator's needed flow, and not by its number.
-  Of two that lose the same there, as a flow limiter's do, it's the one that passes less at the pump's
-  full pressure. If that's the same too, it's the lower number.
+- Which mark is tighter is decided by its loss at the radiator's target, or at its need where the needs
+  have to come first, and not by its number. Of two that lose the same there, as a flow limiter's do, it's
+  the one that passes less at the pump's full pressure. If that's the same too, it's the lower number.
 - A dead end, or a loop with no pump, is accepted and carries no flow. A radiator there is short by
   its whole need.
 - A need of zero is refused. A radiator that's turned off is left out of the system.
