@@ -39,6 +39,9 @@ pub data Trial { settings: List<F64?>, prediction: Prediction }
 // none.
 type Valve { ranking: List<Size>, notch: Size = 0 }
 
+// The best trial so far, and the valves as they were set for it.
+type Search { solver: Solver, valves: List<Valve>, best: Trial }
+
 pub spec fn are_marked(parts: [Part], settings: [F64?]) -> Bool {
   settings.size == parts.size and every at in 0..parts.size { is_marked(parts[at], settings[at]) }
 }
@@ -99,34 +102,49 @@ pub fn choose_settings(
       and is_marked(system.parts[curve.part], curve.setting)
   }
 
-  parts = system.parts
+  var search = Search.new(system, speeds, ask)
+  search.improve(system, speeds, ask, max_refined)
+  search.best
+}
+
+// Starts with every valve at its tightest.
+fn Search.new(system: System, speeds: [F64?], ask: Curves) -> Search fails Unsolved {
+  proved require are_speeds(system.parts, speeds)
+
   var solver = Solver.new(system, speeds, ask)
-  var valves = List.filled_by(parts.size, at => {
-    Valve { ranking: rank_marks(at, parts[at], solver.pump_pressure, ask) }
+  valves = List.filled_by(system.parts.size, at => {
+    Valve { ranking: rank_marks(at, system.parts[at], solver.pump_pressure, ask) }
   })
 
-  var latest = run_trial(edit solver, system, speeds, valves, ask)
-  var best = copy latest, best_valves = copy valves, level = 0.0
+  best = run_trial(edit solver, system, speeds, valves, ask)
+  Search { solver, valves, best }
+}
+
+// Carries on from the best trial so far.
+fn Search.improve(edit self, system: System, speeds: [F64?], ask: Curves, max_refined: Size)
+    fails Unsolved {
+  proved require are_speeds(system.parts, speeds)
+
+  parts = system.parts
+  var valves = copy @valves, latest = copy @best, level = 0.0
   loop {
     if not open_worst(edit valves, edit level, parts, latest.prediction) { break }
-    latest = run_trial(edit solver, system, speeds, valves, ask)
-    if is_fairer(parts, latest, best) { (best, best_valves) = (copy latest, copy valves) }
+    latest = run_trial(edit @solver, system, speeds, valves, ask)
+    if is_fairer(parts, latest, @best) { (@best, @valves) = (copy latest, copy valves) }
   }
 
-  if not best.suits_every_room() {
+  if not @best.suits_every_room() {
     for edit valve in valves {
       while valve.can_open() { valve.notch += 1 }
     }
 
-    wide_open = run_trial(edit solver, system, speeds, valves, ask)
-    if is_fairer(parts, wide_open, best) { (best, best_valves) = (wide_open, copy valves) }
+    wide_open = run_trial(edit @solver, system, speeds, valves, ask)
+    if is_fairer(parts, wide_open, @best) { (@best, @valves) = (wide_open, copy valves) }
   }
 
   if valves.count(valve => valve.is_adjustable()) <= max_refined {
-    refine(edit solver, system, speeds, edit best_valves, edit best, ask)
+    refine(edit @solver, system, speeds, edit @valves, edit @best, ask)
   }
-
-  best
 }
 
 // Moves each valve in turn by one mark, until no move is fairer, or is tighter and still suits
