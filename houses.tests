@@ -86,6 +86,16 @@ pub fn House.wide_open(self) -> List<F64?> {
   })
 }
 
+// The same house, as its fitter would enter it to allow for a reserve by hand.
+pub fn House.with_needs_raised(self, reserve: F64) -> House {
+  var house = copy self
+  for edit part in house.system.parts {
+    if edit part.kind is :radiator(radiator) { radiator.need *= 1.0 + reserve }
+  }
+
+  house
+}
+
 pub fn are_near(actual: [F64], expected: [F64], tolerance: F64 = 0.01) -> Bool {
   actual.size == expected.size
     and every at in 0..actual.size { actual[at].is_near(expected[at], tolerance) }

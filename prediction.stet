@@ -11,10 +11,11 @@ import ./heating { Part, System, is_a_pump }
 // of the strongest pump's at no flow if that's less.
 const pressure_tolerance = 1e-6
 
-// A radiator that gets less than it needs.
+// A radiator that gets less than it needs, or in a list of those below target, less than its
+// target.
 pub data Shortfall {
   part: Size,
-  // Its need, less the flow through it in either direction.
+  // Its need or its target, less the flow through it in either direction.
   missing: F64,
 }
 
@@ -292,15 +293,17 @@ fn is_on_curve(
     <= max(at_flow, max(below, above)) + drop_slack
 }
 
-fn find_shortfalls(parts: [Part], flows: [F64]) -> List<Shortfall> {
+// Returns the radiators that are below their targets. With no reserve, those are the short ones.
+pub fn find_shortfalls(parts: [Part], flows: [F64], reserve: F64 = 0.0) -> List<Shortfall> {
   require flows.size == parts.size
-  claim names_the_short(parts, flows, result)
+  claim if reserve == 0.0 { names_the_short(parts, flows, result) }
 
   var shortfalls = List<Shortfall>()
   for at, part in parts {
-    need = part.need() else continue
-    if flows[at].abs() >= need { continue }
-    shortfalls.push(Shortfall { part: at, missing: need - flows[at].abs() })
+    :radiator(radiator) = part.kind else continue
+    target = radiator.target(reserve)
+    if flows[at].abs() >= target { continue }
+    shortfalls.push(Shortfall { part: at, missing: target - flows[at].abs() })
   }
 
   shortfalls

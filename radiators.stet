@@ -156,7 +156,7 @@ fn balance_at(system: System, speeds: [F64?], ask: Curves) -> Outcome fails Unso
   proved require are_speeds(system.parts, speeds)
   claim if succeeds { is_true_outcome(result, system, speeds) }
 
-  trial = choose_settings(system, speeds, ask)
+  trial = choose_settings(system, speeds, 0.0, ask)
   limit = find_limit(system, trial.settings, trial.prediction, ask)
   Outcome { settings: trial.settings, prediction: trial.prediction, limit }
 }

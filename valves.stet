@@ -8,16 +8,18 @@
 //
 // In other layouts, such as radiators in series, opening one valve can help another radiator. So
 // the search also tries every valve wide open, and then moves single valves while that helps.
+//
+// With a reserve, it does the same with each radiator's target in place of its need.
 
 import ./curves { Curve, Curves, Unsolved, is_fair_question }
 import ./flows { Solver }
 import ./heating { Part, System }
 import ./prediction {
-  Prediction, balances, follows_curves, fraction_missing, has_true_power, names_the_short,
-  predict_with, squared_shortfalls,
+  Prediction, Shortfall, balances, find_shortfalls, follows_curves, fraction_missing,
+  has_true_power, names_the_short, predict_with, squared_shortfalls,
 }
 
-// Radiators whose shares of their needs are this close count as equally badly off, and open
+// Radiators whose shares of their targets are this close count as equally badly off, and open
 // together. That keeps the number of trials from growing with the number of radiators.
 const share_step = 0.01
 
@@ -28,7 +30,7 @@ const max_refined_valves = 30
 // A move has to lower the sum of squared shortfalls by this much, so that rounding moves no valve.
 const least_gain = 1e-6
 
-// The flow that a mark passes is found to a billionth, up to about a million times the need.
+// The flow that a mark passes is found to a billionth, up to about a million times the target.
 const max_doublings = 20
 const bisections = 30
 
@@ -38,6 +40,9 @@ pub data Trial { settings: List<F64?>, prediction: Prediction }
 // `ranking` has the position of each of a part's marks, tightest first. It's empty if there are
 // none.
 type Valve { ranking: List<Size>, notch: Size = 0 }
+
+// What a search is after.
+data Aim { reserve: F64 }
 
 // The best trial so far, and the valves as they were set for it.
 type Search { solver: Solver, valves: List<Valve>, best: Trial }
@@ -87,6 +92,7 @@ spec fn is_sound(system: System, speeds: [F64?], trial: Trial) -> Bool {
 pub fn choose_settings(
   system: System,
   speeds: [F64?],
+  reserve: F64,
   ask: Curves,
   max_refined: Size = max_refined_valves,
 ) -> Trial fails Unsolved {
@@ -102,18 +108,18 @@ pub fn choose_settings(
       and is_marked(system.parts[curve.part], curve.setting)
   }
 
-  var search = Search.new(system, speeds, ask)
-  search.improve(system, speeds, ask, max_refined)
+  var search = Search.new(system, speeds, reserve, ask)
+  search.improve(system, speeds, Aim { reserve }, ask, max_refined)
   search.best
 }
 
 // Starts with every valve at its tightest.
-fn Search.new(system: System, speeds: [F64?], ask: Curves) -> Search fails Unsolved {
+fn Search.new(system: System, speeds: [F64?], reserve: F64, ask: Curves) -> Search fails Unsolved {
   proved require are_speeds(system.parts, speeds)
 
   var solver = Solver.new(system, speeds, ask)
   valves = List.filled_by(system.parts.size, at => {
-    Valve { ranking: rank_marks(at, system.parts[at], solver.pump_pressure, ask) }
+    Valve { ranking: rank_marks(at, system.parts[at], reserve, solver.pump_pressure, ask) }
   })
 
   best = run_trial(edit solver, system, speeds, valves, ask)
@@ -121,38 +127,45 @@ fn Search.new(system: System, speeds: [F64?], ask: Curves) -> Search fails Unsol
 }
 
 // Carries on from the best trial so far.
-fn Search.improve(edit self, system: System, speeds: [F64?], ask: Curves, max_refined: Size)
-    fails Unsolved {
+fn Search.improve(
+  edit self,
+  system: System,
+  speeds: [F64?],
+  aim: Aim,
+  ask: Curves,
+  max_refined: Size,
+) fails Unsolved {
   proved require are_speeds(system.parts, speeds)
 
   parts = system.parts
   var valves = copy @valves, latest = copy @best, level = 0.0
   loop {
-    if not open_worst(edit valves, edit level, parts, latest.prediction) { break }
+    if not open_worst(edit valves, edit level, parts, aim, latest) { break }
     latest = run_trial(edit @solver, system, speeds, valves, ask)
-    if is_fairer(parts, latest, @best) { (@best, @valves) = (copy latest, copy valves) }
+    if aim.is_fairer(parts, latest, @best) { (@best, @valves) = (copy latest, copy valves) }
   }
 
-  if not @best.suits_every_room() {
+  if not aim.is_reached(parts, @best) {
     for edit valve in valves {
       while valve.can_open() { valve.notch += 1 }
     }
 
     wide_open = run_trial(edit @solver, system, speeds, valves, ask)
-    if is_fairer(parts, wide_open, @best) { (@best, @valves) = (wide_open, copy valves) }
+    if aim.is_fairer(parts, wide_open, @best) { (@best, @valves) = (wide_open, copy valves) }
   }
 
   if valves.count(valve => valve.is_adjustable()) <= max_refined {
-    refine(edit @solver, system, speeds, edit @valves, edit @best, ask)
+    refine(edit @solver, system, speeds, aim, edit @valves, edit @best, ask)
   }
 }
 
-// Moves each valve in turn by one mark, until no move is fairer, or is tighter and still suits
-// every room. `best` has to be the trial of these valves.
+// Moves each valve in turn by one mark, until no move is fairer, or is tighter and still reaches
+// every target. `best` has to be the trial of these valves.
 fn refine(
   edit solver: Solver,
   system: System,
   speeds: [F64?],
+  aim: Aim,
   edit valves: [Valve],
   edit best: Trial,
   ask: Curves,
@@ -169,11 +182,11 @@ fn refine(
     start = valves[at].notch
     for notch in [start - 1, start + 1] {
       if not (0 <= notch < valves[at].ranking.size) { continue }
-      if notch > start and best.suits_every_room() { continue }
+      if notch > start and aim.is_reached(system.parts, best) { continue }
       valves[at].notch = notch
       trial = run_trial(edit solver, system, speeds, valves, ask)
-      gain = best.shortage(system.parts) - trial.shortage(system.parts)
-      if trial.suits_every_room() or gain > least_gain {
+      gain = aim.shortage(system.parts, best) - aim.shortage(system.parts, trial)
+      if aim.is_reached(system.parts, trial) or gain > least_gain {
         best = trial
         unmoved = 0
         break
@@ -184,13 +197,13 @@ fn refine(
   }
 }
 
-fn Trial.suits_every_room(self) -> Bool { @prediction.shortfalls.is_empty() }
-
 // Makers number their marks in either direction, so the curves decide which is tighter.
-fn rank_marks(at: Size, part: Part, pump_pressure: F64, ask: Curves) -> List<Size> fails Unsolved {
+fn rank_marks(at: Size, part: Part, reserve: F64, pump_pressure: F64, ask: Curves) -> List<Size>
+    fails Unsolved {
   :radiator(radiator) = part.kind else return []
   curves = radiator.marks.map(mark => Curve { part: at, setting: mark, is_pump: false })
-  losses = curves.map(curve => curve.drop(radiator.need, ask))
+  target = radiator.target(reserve)
+  losses = curves.map(curve => curve.drop(target, ask))
   var ranking = List<Size>.filled_by(curves.size, position => position)
   ranking.sort_by(position => (-losses[position], radiator.marks[position]))
   ranking.dedup_by(position => radiator.marks[position])
@@ -199,7 +212,7 @@ fn rank_marks(at: Size, part: Part, pump_pressure: F64, ask: Curves) -> List<Siz
   // much they let through.
   has_tie = any rank in 1..ranking.size { losses[ranking[rank - 1]] == losses[ranking[rank]] }
   if has_tie {
-    passed = curves.map(curve => flow_passed(curve, pump_pressure, radiator.need, ask))
+    passed = curves.map(curve => flow_passed(curve, pump_pressure, target, ask))
     ranking.sort_by(position => (-losses[position], passed[position]))
   }
 
@@ -207,8 +220,8 @@ fn rank_marks(at: Size, part: Part, pump_pressure: F64, ask: Curves) -> List<Siz
 }
 
 // Returns the flow at which a radiator loses this much pressure.
-fn flow_passed(curve: Curve, pressure: F64, need: F64, ask: Curves) -> F64 fails Unsolved {
-  var low = 0.0, high = need
+fn flow_passed(curve: Curve, pressure: F64, target: F64, ask: Curves) -> F64 fails Unsolved {
+  var low = 0.0, high = target
   for _ in 0..max_doublings {
     if curve.drop(high, ask) > pressure { break }
     (low, high) = (high, 2.0 * high)
@@ -258,17 +271,21 @@ fn Valve.is_adjustable(self) -> Bool { @ranking.size > 1 }
 
 fn Valve.can_open(self) -> Bool { @notch + 1 < @ranking.size }
 
-// Opens each short radiator whose share is under `level` by one mark, first raising the level if
-// there's none. Returns false if no short radiator can open any further.
+// Opens each radiator that's below target and whose share is under `level` by one mark, first
+// raising the level if there's none. Returns false if none that's below target can open any
+// further.
 fn open_worst(
   edit valves: [Valve],
   edit level: F64,
   parts: [Part],
-  prediction: Prediction,
+  aim: Aim,
+  latest: Trial,
 ) -> Bool {
-  shares = prediction.shortfalls
+  shares = aim.below_target(parts, latest)
     .filter(shortfall => valves[shortfall.part].can_open())
-    .map(shortfall => (shortfall.part, 1.0 - fraction_missing(parts, shortfall)))
+    .map(
+      shortfall => (shortfall.part, 1.0 - fraction_missing(parts, shortfall) / (1.0 + aim.reserve))
+    )
   lowest = shares.map(((_, share)) => share).min() else return false
   if lowest >= level { level = lowest + share_step }
   for (at, share) in shares {
@@ -278,10 +295,21 @@ fn open_worst(
   true
 }
 
-// Squaring makes one very cold room worse than two cool ones, but doesn't let a hopeless radiator
-// drag all the others down to its level.
-fn is_fairer(parts: [Part], trial: Trial, other: Trial) -> Bool {
-  trial.shortage(parts) < other.shortage(parts)
+fn Aim.below_target(self, parts: [Part], trial: Trial) -> List<Shortfall> {
+  find_shortfalls(parts, trial.prediction.flows, @reserve)
 }
 
-fn Trial.shortage(self, parts: [Part]) -> F64 { squared_shortfalls(parts, @prediction.shortfalls) }
+fn Aim.is_reached(self, parts: [Part], trial: Trial) -> Bool {
+  @below_target(parts, trial).is_empty()
+}
+
+// Squaring makes one very cold room worse than two cool ones, but doesn't let a hopeless radiator
+// drag all the others down to its level.
+fn Aim.is_fairer(self, parts: [Part], trial: Trial, other: Trial) -> Bool {
+  @shortage(parts, trial) < @shortage(parts, other)
+}
+
+// The sum of the squared differences from the targets, each a fraction of its target.
+fn Aim.shortage(self, parts: [Part], trial: Trial) -> F64 {
+  squared_shortfalls(parts, @below_target(parts, trial)) / (1.0 + @reserve).powi(2)
+}

@@ -6,11 +6,12 @@ import ./houses {
 // Moving single valves could hide a fault in the sweep, which is all that a large building gets.
 const with_and_without_moves: List<Size> = [max_refined_valves, 0]
 
-fn House.chosen(self, max_refined: Size = max_refined_valves) -> Trial {
+fn House.chosen(self, max_refined: Size = max_refined_valves, reserve: F64 = 0.0) -> Trial {
   speeds = List<F64?>.filled(@system.parts.size, none)
   choose_settings(
     @system,
     speeds,
+    reserve,
     (part, setting, flow) => @pressure(part, setting, flow),
     max_refined,
   )
@@ -78,6 +79,7 @@ test "marks whose curves cross are ranked by their loss at the needed flow" {
   expect rank_marks(
     0,
     part,
+    0.0,
     20_000.0,
     (_, mark, flow) => flow * if mark == 1.0 { 100.0 } else { flow },
   ) == ranking
@@ -98,7 +100,7 @@ test "a flow limiter whose marks are listed out of order is still turned down fo
 test "a pump is kept at the speed that it's given, and only asked about that" {
   house = terrace(6, 20_000.0)
   speeds = List<F64?>.filled_by(house.system.parts.size, at => if at == 0 { 7.0 } else { none })
-  trial = choose_settings(house.system, speeds, (part, setting, flow) => {
+  trial = choose_settings(house.system, speeds, 0.0, (part, setting, flow) => {
     if part == 0 { expect setting == 7.0 }
     house.pressure(part, if part == 0 { none } else { setting }, flow)
   })
@@ -239,4 +241,46 @@ test "a repeated mark doesn't stop a valve from being moved past it" {
   }
 
   expect doubled.chosen().settings == house.chosen().settings
+}
+
+test "with a reserve, marks whose curves cross are ranked by their loss at the target" {
+  (reserve, ranking): (F64, List<Size>) = each((0.2, [0, 1]), (0.3, [1, 0]))
+  part = Part { from: 0, to: 1, kind: :radiator(Radiator { need: 80.0, marks: [1.0, 2.0] }) }
+  expect rank_marks(
+    0,
+    part,
+    reserve,
+    20_000.0,
+    (_, mark, flow) => flow * if mark == 1.0 { 100.0 } else { flow },
+  ) == ranking
+}
+
+test "if any settings reach every target in a two-pipe system, it finds the tightest that do" (
+  seed: Int,
+) {
+  var house = House { ..small_house(seed, false), valves: each(ValveKind.all) }
+  has_bypass = each(false, true)
+  if has_bypass { house.pipe(2, -2, 0.5, 5_000.0) }
+  outcomes = house.every_choice().map(choice => (choice, house.shares(house.flows_at(choice))))
+  for reserve in [0.05, 0.3, 1.0] {
+    trials = with_and_without_moves.map(max_refined => house.chosen(max_refined, reserve))
+    for (choice, shares) in outcomes {
+      if shares.any(share => share < 1.0 + reserve) { continue }
+      for trial in trials {
+        expect house.shares(trial.prediction.flows).all(share => share >= 1.0 + reserve)
+        expect every at in 0..choice.size { (trial.settings[at] else 0.0) <= (choice[at] else 0.0) }
+      }
+    }
+  }
+}
+
+test "in any layout, a reserve gets the settings that raising the needs does, if those suit" (
+  seed: Int,
+) {
+  house = each(small_house(seed, true), cross_connected_house(seed), tangle(seed), series_house())
+  (max_refined, reserve) = (each(with_and_without_moves), each(0.1, 1.0))
+  by_hand = house.with_needs_raised(reserve).chosen(max_refined)
+  if by_hand.prediction.shortfalls.is_empty() {
+    expect house.chosen(max_refined, reserve).settings == by_hand.settings
+  }
 }
