@@ -9,7 +9,10 @@
 // In other layouts, such as radiators in series, opening one valve can help another radiator. So
 // the search also tries every valve wide open, and then moves single valves while that helps.
 //
-// With a reserve, it does the same with each radiator's target in place of its need.
+// With a reserve, it does the same with each radiator's target in place of its need. But the
+// fairest way to miss the targets can take one room below its need, to bring others nearer to
+// theirs. If it does, the search is made for the needs, and then goes on toward the targets with
+// what's left.
 
 import ./curves { Curve, Curves, Unsolved, is_fair_question }
 import ./flows { Solver }
@@ -41,8 +44,8 @@ pub data Trial { settings: List<F64?>, prediction: Prediction }
 // none.
 type Valve { ranking: List<Size>, notch: Size = 0 }
 
-// What a search is after.
-data Aim { reserve: F64 }
+// What a search is after. If it has `allowed` shortfalls, it takes no trial whose own are worse.
+data Aim { reserve: F64, allowed: List<Shortfall>? = none }
 
 // The best trial so far, and the valves as they were set for it.
 type Search { solver: Solver, valves: List<Valve>, best: Trial }
@@ -108,13 +111,25 @@ pub fn choose_settings(
       and is_marked(system.parts[curve.part], curve.setting)
   }
 
-  var search = Search.new(system, speeds, reserve, ask)
-  search.improve(system, speeds, Aim { reserve }, ask, max_refined)
-  search.best
+  for_targets = search_afresh(system, speeds, reserve, ask, max_refined).best
+  if reserve == 0.0 or for_targets.prediction.shortfalls.is_empty() { return for_targets }
+
+  var for_needs = search_afresh(system, speeds, 0.0, ask, max_refined)
+  aim = Aim { reserve, allowed: for_needs.best.prediction.shortfalls }
+  if aim.allows(system.parts, for_targets) { return for_targets }
+
+  for_needs.improve(system, speeds, aim, ask, max_refined)
+  for_needs.best
 }
 
-// Starts with every valve at its tightest.
-fn Search.new(system: System, speeds: [F64?], reserve: F64, ask: Curves) -> Search fails Unsolved {
+// Starts with every valve at its tightest, and with a solver that no other search has used.
+fn search_afresh(
+  system: System,
+  speeds: [F64?],
+  reserve: F64,
+  ask: Curves,
+  max_refined: Size,
+) -> Search fails Unsolved {
   proved require are_speeds(system.parts, speeds)
 
   var solver = Solver.new(system, speeds, ask)
@@ -123,7 +138,9 @@ fn Search.new(system: System, speeds: [F64?], reserve: F64, ask: Curves) -> Sear
   })
 
   best = run_trial(edit solver, system, speeds, valves, ask)
-  Search { solver, valves, best }
+  var search = Search { solver, valves, best }
+  search.improve(system, speeds, Aim { reserve }, ask, max_refined)
+  search
 }
 
 // Carries on from the best trial so far.
@@ -186,7 +203,8 @@ fn refine(
       valves[at].notch = notch
       trial = run_trial(edit solver, system, speeds, valves, ask)
       gain = aim.shortage(system.parts, best) - aim.shortage(system.parts, trial)
-      if aim.is_reached(system.parts, trial) or gain > least_gain {
+      is_better = aim.is_reached(system.parts, trial) or gain > least_gain
+      if is_better and aim.allows(system.parts, trial) {
         best = trial
         unmoved = 0
         break
@@ -303,10 +321,18 @@ fn Aim.is_reached(self, parts: [Part], trial: Trial) -> Bool {
   @below_target(parts, trial).is_empty()
 }
 
+// No more rooms are short than are allowed to be, and by no more in all, apart from rounding.
+fn Aim.allows(self, parts: [Part], trial: Trial) -> Bool {
+  allowed = @allowed else return true
+  shortfalls = trial.prediction.shortfalls
+  shortfalls.size <= allowed.size
+    and squared_shortfalls(parts, shortfalls) <= squared_shortfalls(parts, allowed) + least_gain
+}
+
 // Squaring makes one very cold room worse than two cool ones, but doesn't let a hopeless radiator
 // drag all the others down to its level.
 fn Aim.is_fairer(self, parts: [Part], trial: Trial, other: Trial) -> Bool {
-  @shortage(parts, trial) < @shortage(parts, other)
+  @shortage(parts, trial) < @shortage(parts, other) and @allows(parts, trial)
 }
 
 // The sum of the squared differences from the targets, each a fraction of its target.

@@ -284,3 +284,91 @@ test "in any layout, a reserve gets the settings that raising the needs does, if
     expect house.chosen(max_refined, reserve).settings == by_hand.settings
   }
 }
+
+// Each room needs 85. The first has a valve and the second hasn't, so they get 89.44 each at its
+// mark 1, or 160 and 80 at its mark 2. That's nearer to twice their needs.
+fn rival_rooms() -> House {
+  var house = House {}
+  house.pump(0, 1, 10_000.0)
+  house.pipe(1, 2, 0.0625)
+  house.radiator(2, 0, 85.0, 0.0, [1.0, 2.0])
+  house.radiator(2, 0, 85.0, 1.0)
+  house
+}
+
+test "one room isn't given its reserve out of another's need" {
+  trial = rival_rooms().chosen(each(with_and_without_moves), 1.0)
+  expect trial.settings[2] == 1.0 and trial.prediction.shortfalls == []
+}
+
+test "nor is it when some room is short anyway, even if the other would only just be short" {
+  var house = rival_rooms()
+  house.system.parts[3].kind = :radiator(Radiator { need: each(85.0, 80.01), marks: [] })
+  house.radiator(2, 99, 50.0, 1.0)
+  trial = house.chosen(each(with_and_without_moves), 1.0)
+  expect trial.settings[2] == 1.0
+  expect trial.prediction.shortfalls == [Shortfall { part: 4, missing: 50.0 }]
+}
+
+test "a room whose reserve costs the others nothing still gets it" {
+  var house = rival_rooms()
+  house.radiator(1, 0, 70.0, 0.0, [1.0, 2.0, 3.0])
+  expect house.chosen(reserve: 1.0).settings == [none, none, 1.0, none, 2.0]
+}
+
+test "a room that nothing can help doesn't cost the others their reserve" {
+  var house = terrace(6, 40_000.0)
+  max_refined = each(with_and_without_moves)
+  expected = house.chosen(max_refined, 0.2)
+  expect house.shares(expected.prediction.flows).all(share => share >= 1.2)
+  house.radiator(7, 99, 80.0, 0.02)
+  expect house.chosen(max_refined, 0.2).settings == expected.settings + [none]
+}
+
+test "if any settings suit every room in a two-pipe system, so do those for any reserve" (
+  seed: Int,
+) {
+  house = House { ..small_house(seed, false), valves: each(ValveKind.all) }
+  if house.every_choice().any(choice => unfairness(house.shares(house.flows_at(choice))) == 0.0) {
+    expect house.chosen(each(with_and_without_moves), each(0.2, 1.0)).prediction.shortfalls == []
+  }
+}
+
+test "in any layout, a reserve leaves the needs no worse met than none does, or every valve open" (
+  seed: Int,
+) {
+  house = each(small_house(seed, false), cross_connected_house(seed), tangle(seed))
+  max_refined = each(with_and_without_moves)
+  (plain, wide_open) = (house.chosen(max_refined).prediction, house.flows_at(house.wide_open()))
+  for reserve in [0.1, 1.0] {
+    prediction = house.chosen(max_refined, reserve).prediction
+    shortage = unfairness(house.shares(prediction.flows))
+    expect prediction.shortfalls.size <= plain.shortfalls.size
+    expect shortage <= unfairness(house.shares(plain.flows)) + 1e-6
+    expect shortage <= unfairness(house.shares(wide_open)) + 1e-4
+  }
+}
+
+test "where the needs have to come first, what's left still goes toward the targets" {
+  (house, max_refined) = (terrace(6, 20_000.0), each(with_and_without_moves))
+  raised = house.with_needs_raised(1.0)
+  expect house.shares(raised.chosen(max_refined).prediction.flows)[5] < 1.0
+
+  trial = house.chosen(max_refined, 1.0)
+  expect trial.prediction.shortfalls == []
+  expect unfairness(raised.shares(trial.prediction.flows))
+    < unfairness(raised.shares(house.chosen(max_refined).prediction.flows)) - 0.1
+}
+
+test "in a hundred small houses, it comes nearest to the targets of the settings that suit every room" {
+  house = small_house(each(0..100), false)
+  suiting = house.every_choice()
+    .map(choice => house.flows_at(choice))
+    .filter(flows => unfairness(house.shares(flows)) == 0.0)
+  for reserve in [0.3, 1.0] {
+    raised = house.with_needs_raised(reserve)
+    nearest = suiting.map(flows => unfairness(raised.shares(flows))).min() else return
+    flows = house.chosen(reserve: reserve).prediction.flows
+    expect unfairness(raised.shares(flows)) <= nearest + 1e-6
+  }
+}
