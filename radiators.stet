@@ -7,7 +7,8 @@ import ./flows { Solver }
 import ./heating { Invalid, System, has_mistake, has_wrong_setting }
 import ./limit { Limit, find_limit, is_circuit, is_hardest }
 import ./prediction {
-  Prediction, balances, follows_curves, has_true_power, names_the_short, predict_with,
+  Prediction, Shortfall, balances, find_shortfalls, follows_curves, has_true_power, names_the_short,
+  predict_with,
 }
 import ./speeds {
   Choice, find_best, has_every_choice, has_too_many_choices, is_first_of_best, list_choices,
@@ -27,6 +28,9 @@ pub data Plan {
   choices: List<Choice>,
   // The position in `choices` of the one that this plan takes.
   chosen: Size,
+  // Every radiator that's below its target, in the order of the parts. With no reserve, those are
+  // the short ones.
+  below_target: List<Shortfall>,
 }
 
 // What the plan would be at one choice of speeds.
@@ -141,13 +145,19 @@ export fn balance(system: System, pressure: Curves) -> Plan fails Invalid | Unso
   outcomes = speeds.map(its_speeds => balance_at(system, its_speeds, pressure))
   choices = List.filled_by(speeds.size, at => {
     prediction = outcomes[at].prediction
-    Choice { speeds: speeds[at], power: prediction.power, shortfalls: prediction.shortfalls }
+    Choice {
+      speeds: speeds[at],
+      power: prediction.power,
+      shortfalls: prediction.shortfalls,
+      below_target: find_shortfalls(system.parts, prediction.flows),
+    }
   })
 
   chosen = find_best(system.parts, choices)
   prove is_true_outcome(outcomes[chosen], system, speeds[chosen])
   Outcome { settings, prediction, limit } = outcomes[chosen]
-  Plan { settings, prediction, limit, choices, chosen }
+  below_target = choices[chosen].below_target
+  Plan { settings, prediction, limit, choices, chosen, below_target }
 }
 
 // Balances a valid system with its pumps fixed at these speeds. It starts afresh, so that no choice

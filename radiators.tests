@@ -41,8 +41,14 @@ test "a pump that only resists its flow counts as no power" {
   expect are_near(plan.prediction.flows, [100.0, 100.0, 100.0])
   expect plan.prediction.power.is_near(1_000_000.0, 1.0)
   expect plan.chosen == 0
-  expect plan.choices
-    == [Choice { speeds: [none, none, none], power: plan.prediction.power, shortfalls: [] }]
+  expect plan.choices == [
+    Choice {
+      speeds: [none, none, none],
+      power: plan.prediction.power,
+      shortfalls: [],
+      below_target: [],
+    },
+  ]
 }
 
 test "a pump that's driven backward counts as no power" {

@@ -18,6 +18,8 @@ pub data Choice {
   // As in a prediction.
   power: F64,
   shortfalls: List<Shortfall>,
+  // As in a plan.
+  below_target: List<Shortfall>,
 }
 
 // How many ways there are to choose the speeds of the first `count` parts.
@@ -67,10 +69,21 @@ pub spec fn has_every_choice(parts: [Part], listed: [List<F64?>]) -> Bool {
 }
 
 // The choice leaves no room short. Or else none does, and it's within 0.000001 of the fairest.
-spec fn serves_best(choice: Choice, choices: [Choice], parts: [Part]) -> Bool {
+spec fn serves_needs_best(choice: Choice, choices: [Choice], parts: [Part]) -> Bool {
   if any other in choices { other.shortfalls.size == 0 } { return choice.shortfalls.size == 0 }
   every other in choices {
     shortage_of(parts, choice.shortfalls) <= shortage_of(parts, other.shortfalls) + 1e-6
+  }
+}
+
+// The choice reaches every target. Or else none does, and of those that serve the needs best, it's
+// within 0.000001 of the nearest to the targets.
+spec fn serves_best(choice: Choice, choices: [Choice], parts: [Part]) -> Bool {
+  if any other in choices { other.below_target.size == 0 } { return choice.below_target.size == 0 }
+  serves_needs_best(choice, choices, parts) and every other in choices {
+    if serves_needs_best(other, choices, parts) {
+      shortage_of(parts, choice.below_target) <= shortage_of(parts, other.below_target) + 1e-6
+    }
   }
 }
 
@@ -179,7 +192,8 @@ pub fn find_best(parts: [Part], choices: [Choice]) -> Size {
     else panic("a power is never negative")
 }
 
-// Returns the positions of the choices that leave no room short, or else of the fairest.
+// Returns the positions of the choices that reach every target, or else of the nearest to them
+// among those that serve the needs best.
 fn find_contenders(parts: [Part], choices: [Choice]) -> List<Size> {
   claim every at in result { at < choices.size }
   claim every later in 0..result.size {
@@ -187,6 +201,27 @@ fn find_contenders(parts: [Part], choices: [Choice]) -> List<Size> {
   }
 
   claim every at in 0..choices.size { result.has(at) == serves_best(choices[at], choices, parts) }
+
+  positions = List<Size>.filled_by(choices.size, at => at)
+  on_target = positions.filter(at => choices[at].below_target.is_empty())
+  if not on_target.is_empty() { return on_target }
+
+  fairest = find_fairest(parts, choices)
+  shortages = choices.map(choice => squared_shortfalls(parts, choice.below_target))
+  least = fairest.map(at => shortages[at]).min() else panic("some choice is the fairest")
+  fairest.filter(at => shortages[at] <= least + equal_shortages)
+}
+
+// Returns the positions of the choices that leave no room short, or else of the fairest.
+fn find_fairest(parts: [Part], choices: [Choice]) -> List<Size> {
+  claim every at in result { at < choices.size }
+  claim every later in 0..result.size {
+    every earlier in 0..later { result[earlier] < result[later] }
+  }
+
+  claim every at in 0..choices.size {
+    result.has(at) == serves_needs_best(choices[at], choices, parts)
+  }
 
   positions = List<Size>.filled_by(choices.size, at => at)
   sufficient = positions.filter(at => choices[at].shortfalls.is_empty())

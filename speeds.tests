@@ -7,14 +7,25 @@ import ./houses {
 import ./radiators { Plan, balance, predict }
 import ./prediction { Prediction }
 
-// Each choice is given as its power, and what's missing from rooms that need 100 and 1,000.
-fn best_of(figures: [(F64, F64, F64)]) -> Size {
+fn listed(small: F64, large: F64) -> List<Shortfall> {
+  [Shortfall { part: 0, missing: small }, Shortfall { part: 1, missing: large }].filter(
+    room => room.missing > 0.0
+  )
+}
+
+// Each choice is given as its power, and what's missing from rooms that need 100 and 1,000. That's
+// negative for a room that gets more.
+fn best_of(figures: [(F64, F64, F64)], reserve: F64 = 0.0) -> Size {
   var house = House {}
   house.radiator(1, 0, 100.0, 1.0)
   house.radiator(1, 0, 1_000.0, 1.0)
   choices = figures.map(((power, small, large)) => {
-    shortfalls = [Shortfall { part: 0, missing: small }, Shortfall { part: 1, missing: large }]
-    Choice { speeds: [], power, shortfalls: shortfalls.filter(room => room.missing > 0.0) }
+    Choice {
+      speeds: [],
+      power,
+      shortfalls: listed(small, large),
+      below_target: listed(small + 100.0 * reserve, large + 1_000.0 * reserve),
+    }
   })
 
   find_best(house.system.parts, choices)
@@ -52,6 +63,24 @@ test "equals are measured from the least, and not from each other" {
 test "powers of zero are equal, and so are those that overflow" {
   power = each(0.0, F64.infinity())
   expect best_of([(power, 1.0, 0.0), (power, 0.0, 0.0), (power, 0.0, 0.0)]) == 1
+}
+
+test "of the choices that reach every target, the one with the least power is taken" {
+  expect best_of([(9.0, -60.0, -600.0), (1.0, -49.9999, -500.0), (5.0, -50.0, -500.0)], 0.5) == 2
+}
+
+test "if none reaches every target, the nearest is taken, to within a millionth" {
+  (large, best) = each((-499.01, 0), (-498.99, 1))
+  expect best_of([(1.0, 0.0, large), (2.0, 0.0, -500.0)], 0.5) == best
+}
+
+test "a choice that's nearer to the targets isn't taken if it serves the needs worse" {
+  expect best_of([(1.0, each(1e-9, 5.0), -500.0), (2.0, 0.0, 0.0)], 0.5) == 1
+  expect best_of([(1.0, 11.0, -500.0), (2.0, 10.0, 0.0)], 0.5) == 1
+}
+
+test "a room that no speed can help doesn't cost the other its reserve, or turn the pump up" {
+  expect best_of([(1.0, 100.0, 0.0), (3.0, 100.0, -900.0), (2.0, 100.0, -500.0)], 0.5) == 2
 }
 
 fn House.plan(self) -> Plan {
@@ -265,7 +294,8 @@ fn House.plan_by_hand(self) -> Plan {
     plan.settings = List.filled_by(speeds.size, at => speeds[at] else plan.settings[at])
     plan.chosen = plans.size
     power = fixed.power_of(plan.prediction)
-    choices.push(Choice { speeds, power, shortfalls: plan.prediction.shortfalls })
+    shortfalls = plan.prediction.shortfalls
+    choices.push(Choice { speeds, power, shortfalls, below_target: shortfalls })
     plans.push(plan)
   }
 
