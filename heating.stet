@@ -50,6 +50,8 @@ pub type Invalid =
   | bad_speed(Size)
   // There are over 100 ways to choose the pumps' speeds. This only stops them from being balanced.
   | too_many_choices
+  // The reserve is below 0, above 1 or not a number.
+  | bad_reserve
 
 pub Invalid is Shown {
   fn text(self) -> Text {
@@ -64,6 +66,7 @@ pub Invalid is Shown {
       :no_such_setting(at) => "part {at} doesn't have the setting that it was given"
       :bad_speed(at) => "part {at} has a speed that isn't a finite number"
       :too_many_choices => "can't balance more than {max_choices} choices of the pumps' speeds"
+      :bad_reserve => "the reserve has to be a number from 0 to 1"
     }
   }
 }
@@ -110,7 +113,7 @@ pub spec fn has_mistake(system: System, mistake: Invalid) -> Bool {
     :bad_speed(at) => at < parts.size
       and parts[at].kind is :pump_with_speeds(speeds)
       and any speed in speeds { not speed.is_finite() }
-    :wrong_setting_count | :no_such_setting(_) | :too_many_choices => false
+    :wrong_setting_count | :no_such_setting(_) | :too_many_choices | :bad_reserve => false
   }
 }
 

@@ -60,19 +60,33 @@ spec fn is_true_outcome(outcome: Outcome, system: System, speeds: [F64?]) -> Boo
 // one of that part's marks or speeds, or none if it has none. The flow is finite and never
 // negative, and is only zero for a pump.
 export fn balance(system: System, pressure: Curves) -> Plan fails Invalid | Unsolved {
-  // A system is refused if and only if it has a mistake or too many choices, and the reason that's
-  // given is real.
+  balance_with_reserve(system, 0.0, pressure)
+}
+
+// Balances as `balance` does, but aims to give each radiator a target, which is its need times one
+// plus `reserve`. That has to be from 0 to 1. It takes the choice of speeds with the least power,
+// of those that reach every target, so a reserve can cost a higher speed.
+//
+// If the targets can't be reached, the needs come first, and what's left is shared toward the
+// targets. Shortfalls and the limit are still measured from the needs.
+export fn balance_with_reserve(system: System, reserve: F64, pressure: Curves) -> Plan
+    fails Invalid | Unsolved {
+  // A call is refused if and only if it has a mistake, a bad reserve or too many choices, and the
+  // reason that's given is real.
+  spec is_bad_reserve = reserve < 0.0 or reserve > 1.0 or reserve.is_nan()
+
   claim every mistake: Invalid {
     if has_mistake(system, mistake) { fails Invalid }
   }
 
-  claim if has_too_many_choices(system.parts) { fails Invalid }
+  claim if has_too_many_choices(system.parts) or is_bad_reserve { fails Invalid }
   claim if fails Invalid(mistake) {
     has_mistake(system, mistake)
       or (mistake is :too_many_choices and has_too_many_choices(system.parts))
+      or (mistake is :bad_reserve and is_bad_reserve)
   }
 
-  // The curves are only asked what they can look up, and nothing if the system is refused.
+  // The curves are only asked what they can look up, and nothing if the call is refused.
   claim if fails Invalid { Curve.consult never called }
   claim before Curve.consult(curve, flow, _) {
     is_fair_question(system.parts, curve, flow)
@@ -141,15 +155,16 @@ export fn balance(system: System, pressure: Curves) -> Plan fails Invalid | Unso
   }
 
   system.validate()
+  if not (0.0 <= reserve <= 1.0) { fail Invalid.bad_reserve }
   speeds = list_choices(system.parts)
-  outcomes = speeds.map(its_speeds => balance_at(system, its_speeds, pressure))
+  outcomes = speeds.map(its_speeds => balance_at(system, its_speeds, reserve, pressure))
   choices = List.filled_by(speeds.size, at => {
     prediction = outcomes[at].prediction
     Choice {
       speeds: speeds[at],
       power: prediction.power,
       shortfalls: prediction.shortfalls,
-      below_target: find_shortfalls(system.parts, prediction.flows),
+      below_target: find_shortfalls(system.parts, prediction.flows, reserve),
     }
   })
 
@@ -162,11 +177,11 @@ export fn balance(system: System, pressure: Curves) -> Plan fails Invalid | Unso
 
 // Balances a valid system with its pumps fixed at these speeds. It starts afresh, so that no choice
 // depends on those before it, and finds the limit, so that it meets any impossible answer there.
-fn balance_at(system: System, speeds: [F64?], ask: Curves) -> Outcome fails Unsolved {
+fn balance_at(system: System, speeds: [F64?], reserve: F64, ask: Curves) -> Outcome fails Unsolved {
   proved require are_speeds(system.parts, speeds)
   claim if succeeds { is_true_outcome(result, system, speeds) }
 
-  trial = choose_settings(system, speeds, 0.0, ask)
+  trial = choose_settings(system, speeds, reserve, ask)
   limit = find_limit(system, trial.settings, trial.prediction, ask)
   Outcome { settings: trial.settings, prediction: trial.prediction, limit }
 }

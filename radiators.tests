@@ -17,6 +17,66 @@ fn one_room(need: F64) -> House {
   house
 }
 
+fn House.with_reserve(self, reserve: F64) -> Plan {
+  balance_with_reserve(@system, reserve, (part, setting, flow) => @pressure(part, setting, flow))
+}
+
+fn Plan.has_margin(self, expected: F64) -> Bool {
+  @limit.margin is some(margin) and margin.is_near(expected, 0.01)
+}
+
+// The marks give this room 100, 125 and 200.
+fn room_with_three_marks() -> House {
+  var house = House {}
+  house.pump(0, 1, 10_000.0)
+  house.radiator(1, 0, 95.0, 0.0, [1.0, 1.25, 2.0])
+  house
+}
+
+test "a reserve opens the valve as far as the target takes, and leaves the margin alone" {
+  (reserve, mark) = each((0.0, 1.0), (-0.0, 1.0), (0.05, 1.0), (0.1, 1.25), (1.0, 2.0))
+  plan = room_with_three_marks().with_reserve(reserve)
+  expect plan.settings == [none, mark] and plan.prediction.flows[1].is_near(100.0 * mark, 0.01)
+  expect plan.below_target == [] and plan.has_margin(7_743.75)
+  expect plan.limit.spare_pressure.is_near(7_743.75, 0.01)
+}
+
+test "one room's reserve can take the other's valve wider too" {
+  (reserve, marks, flows) = each(
+    (0.0, [1.0, 1.0], [89.44, 89.44]),
+    (0.06, [2.0, 1.0], [160.0, 80.0]),
+    (0.1, [2.0, 2.0], [141.42, 141.42]),
+  )
+  var house = House {}
+  house.pump(0, 1, 10_000.0)
+  house.pipe(1, 2, 0.0625)
+  for need in [85.0, 75.0] { house.radiator(2, 0, need, 0.0, [1.0, 2.0]) }
+  plan = house.with_reserve(reserve)
+  expect plan.settings == [none, none, marks[0], marks[1]]
+  expect are_near(plan.prediction.flows[2..], flows) and plan.below_target == []
+  expect plan.limit.radiator == 2 and plan.has_margin(6_593.75)
+}
+
+test "a pump that's too weak for the target gets a plan, whose shortfall and margin go by the need" {
+  (added, flow, short, margin): (F64, F64, List<F64>, F64) =
+    each((7_200.0, 120.0, [], 2_200.0), (3_200.0, 80.0, [20.0], -1_800.0))
+  var house = House {}
+  house.pump(0, 1, added)
+  house.radiator(1, 0, 100.0, 0.5)
+  plan = house.with_reserve(0.25)
+  expect plan.prediction.flows[1].is_near(flow, 0.01) and plan.has_margin(margin)
+  expect are_near(plan.below_target.map(room => room.missing), [125.0 - flow])
+  expect are_near(plan.prediction.shortfalls.map(room => room.missing), short)
+}
+
+test "a reserve that isn't from 0 to 1 is refused before the curves are asked anything" {
+  expect balance_with_reserve(
+    room_with_three_marks().system,
+    each(-0.1, 1.5, F64.infinity(), F64.nan(), -5e-324, 1.0 + F64.epsilon()),
+    (_, _, _) => panic("nothing should be asked"),
+  ) fails Invalid.bad_reserve
+}
+
 test "a prediction has the flows and pressures at the given settings" {
   prediction = one_room(120.0).predicted([none, 1.0])
   expect are_near(prediction.flows, [100.0, 100.0])
@@ -308,6 +368,24 @@ test "if one of the settings that are tried can't be solved, the whole result is
 
 const extremes: List<F64> = [5e-324, 1e-300, 1e-9, 1.0, 1e9, 1e300, F64.max_value()]
 
+fn vast_room_with_reserve(marks: [F64], reserve: F64) -> Plan {
+  var house = House {}
+  house.pump(0, 1, 10_000.0)
+  house.radiator(1, 0, 1e308, 1.0, marks)
+  house.system.tolerance = F64.max_value()
+  balance_with_reserve(house.system, reserve, (part, _, flow) => {
+    expect flow.is_finite()
+    if part == 0 { 10_000.0 - flow * 1e-300 } else { flow * 1e-300 }
+  })
+}
+
+test "a target that's too large for a double is infinite, and no valve can be set for it" {
+  expect vast_room_with_reserve([], 1.0).below_target
+    == [Shortfall { part: 1, missing: F64.infinity() }]
+  expect vast_room_with_reserve([1.0, 2.0], 0.5) succeeds
+  expect vast_room_with_reserve([1.0, 2.0], 1.0) fails Unsolved.off_curve(1)
+}
+
 test "extreme numbers get an answer or an explanation, and the curves get only sane questions" {
   // At a tolerance that can't be met, each of hundreds of passes takes all of its steps.
   set_time_limit(120s)
@@ -360,4 +438,5 @@ test explain_invalid {
   :no_such_setting(4)  => "part 4 doesn't have the setting that it was given"
   :bad_speed(5)        => "part 5 has a speed that isn't a finite number"
   :too_many_choices    => "can't balance more than 100 choices of the pumps' speeds"
+  :bad_reserve         => "the reserve has to be a number from 0 to 1"
 }

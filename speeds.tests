@@ -4,7 +4,7 @@ import ./houses {
   House, Product, Speed, ValveKind, are_near, cross_connected_house, small_house, tangle,
   unfairness,
 }
-import ./radiators { Plan, balance, predict }
+import ./radiators { Plan, balance, balance_with_reserve, predict }
 import ./prediction { Prediction }
 
 fn listed(small: F64, large: F64) -> List<Shortfall> {
@@ -87,6 +87,10 @@ fn House.plan(self) -> Plan {
   balance(@system, (part, setting, flow) => @pressure(part, setting, flow))
 }
 
+fn House.with_reserve(self, reserve: F64) -> Plan {
+  balance_with_reserve(@system, reserve, (part, setting, flow) => @pressure(part, setting, flow))
+}
+
 fn House.predicted(self, settings: [F64?]) -> Prediction {
   predict(@system, settings, (part, setting, flow) => @pressure(part, setting, flow))
 }
@@ -118,6 +122,26 @@ test "the plan has the speed that's enough, and lists what each would do" {
   )
   expect plan.choices.map(choice => choice.shortfalls.size) == [1, 0, 0]
   expect plan.choices[0].is_short_by([20.0])
+}
+
+test "a reserve can cost a higher speed, and each choice lists what's below target" {
+  expect one_room().with_reserve(0.1).settings == [2.0, none]
+
+  plan = one_room().with_reserve(0.25)
+  expect plan.settings == [3.0, none] and plan.below_target == []
+  expect are_near(plan.prediction.flows, [160.0, 160.0])
+  expect plan.prediction.power.is_near(2_048_000.0, 1.0)
+  expect plan.limit.margin is some(margin) and margin.is_near(7_800.0, 0.01)
+  expect plan.choices.map(choice => choice.below_target.size) == [1, 1, 0]
+  expect are_near(plan.choices[..2].map(choice => choice.below_target[0].missing), [45.0, 5.0])
+  expect plan.choices.map(choice => choice.shortfalls.size) == [1, 0, 0]
+  expect plan.choices[0].is_short_by([20.0])
+}
+
+test "a reserve that no speed reaches takes the speed that comes nearest" {
+  plan = one_room().with_reserve(1.0)
+  expect plan.settings == [3.0, none] and plan.prediction.shortfalls == []
+  expect are_near(plan.below_target.map(room => room.missing), [40.0])
 }
 
 test "the order of the speeds, and repeats among them, make no difference" {
@@ -339,4 +363,36 @@ test "a prediction at a plan's speeds and settings has the plan's flows" (seed: 
   house = cross_connected_house(seed).with_random_speeds(seed)
   plan = house.plan()
   expect are_near(house.predicted(plan.settings).flows, plan.prediction.flows, 0.02)
+}
+
+test "where raising the needs by hand suits every room, a reserve gets those speeds and settings" (
+  seed: Int,
+) {
+  house = each(small_house(seed, false), cross_connected_house(seed)).with_random_speeds(seed)
+  reserve = each(0.1, 0.6)
+  (plan, by_hand) = (house.with_reserve(reserve), house.with_needs_raised(reserve).plan())
+  if by_hand.prediction.shortfalls.is_empty() {
+    expect plan.settings == by_hand.settings and plan.below_target == []
+  }
+}
+
+test "at any speeds, a reserve leaves the needs no worse met, and lists what's below target" (
+  seed: Int,
+) {
+  house = each(small_house(seed, false), cross_connected_house(seed)).with_random_speeds(seed)
+  reserve = each(0.1, 1.0)
+  (plan, plain) = (house.with_reserve(reserve), house.plan().prediction)
+  if plain.shortfalls.is_empty() { expect plan.prediction.shortfalls == [] }
+
+  // The valves and the speeds are each allowed a millionth.
+  expect unfairness(house.shares(plan.prediction.flows))
+    <= unfairness(house.shares(plain.flows)) + 2e-6
+
+  var below = List<Shortfall>()
+  for at, part in house.with_needs_raised(reserve).system.parts {
+    missing = (part.need() else continue) - plan.prediction.flows[at].abs()
+    if missing > 0.0 { below.push(Shortfall { part: at, missing }) }
+  }
+
+  expect plan.below_target == below and plan.choices[plan.chosen].below_target == below
 }
