@@ -75,9 +75,23 @@ static void check_limit(const Building *building, const radiators_Plan *plan) {
   EXPECT(junction == building->products[0].from && visits == 1);
 }
 
-// Checks the spec's three promises and the limiting circuit, and returns the plan.
-static radiators_Plan checked_plan(const Building *building, radiators_balance_pressure pressure) {
-  Result result = radiators_balance(&building->system, pressure, building->products);
+static void check_below_target(const Building *building, const radiators_Plan *plan, double reserve) {
+  size_t named = 0;
+  for (size_t at = 0; at < building->system.parts.size; at++) {
+    if (building->products[at].type != RADIATOR) continue;
+    // This is volatile so that it's rounded before the flow is taken from it.
+    volatile double target = building->products[at].flow * (1 + reserve);
+    double missing = target - fabs(plan->prediction.flows.data[at]);
+    if (missing <= 0) continue;
+    EXPECT(named < plan->below_target.size);
+    radiators_Shortfall below = plan->below_target.data[named++];
+    EXPECT(below.part == (int64_t)at && below.missing == missing);
+  }
+  EXPECT(named == plan->below_target.size);
+}
+
+// Checks the spec's three promises, the limiting circuit and what's below target, and returns the plan.
+static radiators_Plan checked_result(const Building *building, Result result, double reserve) {
   EXPECT(result.kind == radiators_PlanOrInvalidOrUnsolved_ok);
   radiators_Prediction prediction = result.ok.prediction;
   size_t count = building->system.parts.size, named = 0;
@@ -104,7 +118,17 @@ static radiators_Plan checked_plan(const Building *building, radiators_balance_p
   for (int at = 0; at < building->junction_count; at++) EXPECT(fabs(inflows[at]) <= building->system.tolerance);
   free(inflows);
   check_limit(building, &result.ok);
+  check_below_target(building, &result.ok, reserve);
   return result.ok;
+}
+
+static radiators_Plan checked_plan(const Building *building, radiators_balance_pressure pressure) {
+  return checked_result(building, radiators_balance(&building->system, pressure, building->products), 0);
+}
+
+static radiators_Plan checked_plan_with_reserve(const Building *building, double reserve, radiators_balance_pressure pressure) {
+  Result result = radiators_balance_with_reserve(&building->system, reserve, pressure, building->products);
+  return checked_result(building, result, reserve);
 }
 
 static size_t count_short(const Building *building, radiators_balance_pressure pressure) {
@@ -349,6 +373,39 @@ static void test_size(int floors, int rooms, double pump_pressure, bool is_rever
   demolish(&building);
 }
 
+static void test_the_sample_keeps_a_twentieth_in_reserve(void) {
+  enum { HALL = 5, LOUNGE, BATHROOM = 9, FRONT_BEDROOM, BACK_BEDROOM = 13, LOFT = 16 };
+  radiators_Part parts[PART_COUNT];
+  Building building = {house, parts, describe(house, PART_COUNT, parts), 16};
+  radiators_Plan plan = checked_plan_with_reserve(&building, 0.05, product_pressure);
+  const radiators_F64OrNone *settings = plan.settings.data;
+  EXPECT(settings[0].value == 2 && fabs(plan.prediction.power / 3.6e6 - 5.6) < 0.05);
+  EXPECT(settings[HALL].value == 3 && settings[LOUNGE].value == 6 && settings[BATHROOM].value == 3);
+  EXPECT(settings[FRONT_BEDROOM].value == 5 && settings[BACK_BEDROOM].value == 4 && settings[LOFT].value == 8);
+  EXPECT(plan.below_target.size == 0 && plan.limit.radiator == LOFT);
+  EXPECT(plan.limit.margin.is_some && fabs(plan.limit.margin.value - 9300) < 50);
+  radiators_drop_Plan(&plan);
+
+  question_count = 0;
+  Result result = radiators_balance_with_reserve(&building.system, NAN, counted, house);
+  EXPECT(result.kind == radiators_PlanOrInvalidOrUnsolved_failed && question_count == 0);
+  EXPECT(result.failed.kind == radiators_InvalidOrUnsolved_Invalid);
+  expect_text(radiators_explain_invalid(&result.failed.Invalid), "the reserve has to be a number from 0 to 1");
+}
+
+// Whatever the pump, a reserve leaves no more rooms short than none does.
+static void test_size_with_reserve(double pump_pressure, double reserve, bool reaches_targets) {
+  Building building = build(25, 40, pump_pressure, false);
+  clock_t start = clock();
+  radiators_Plan plan = checked_plan_with_reserve(&building, reserve, product_pressure);
+  printf("1000 radiators, %zu short and %zu below target: %.3f s\n", plan.prediction.shortfalls.size,
+         plan.below_target.size, (double)(clock() - start) / CLOCKS_PER_SEC);
+  EXPECT((plan.below_target.size == 0) == reaches_targets);
+  EXPECT(plan.prediction.shortfalls.size <= count_short(&building, product_pressure));
+  radiators_drop_Plan(&plan);
+  demolish(&building);
+}
+
 // The pump's speed is its pressure at no flow, in kPa.
 static double in_kilopascals(void *context, int64_t part, radiators_F64OrNone setting, double flow) {
   if (part != 0) return product_pressure(context, part, setting, flow);
@@ -390,6 +447,7 @@ int main(void) {
   test_a_plain_pump_needs_no_new_fields();
   test_speeds_are_read_in_place_and_left_alone();
   test_threads_can_share_a_system();
+  test_the_sample_keeps_a_twentieth_in_reserve();
   for (int is_reverse_return = 0; is_reverse_return <= 1; is_reverse_return++) {
     test_size(2, 8, 30000, is_reverse_return, true);
     test_size(2, 8, 3000, is_reverse_return, false);
@@ -398,6 +456,8 @@ int main(void) {
     test_size(25, 40, 120000, is_reverse_return, true);
     test_size(25, 40, 8000, is_reverse_return, false);
   }
+  test_size_with_reserve(120000, 0.1, true);
+  test_size_with_reserve(92000, 1, false);
   test_the_most_choices(5, 10);
   test_rounded_product_data_is_solved();
   puts("passed");
