@@ -314,6 +314,8 @@ fn open_worst(
 }
 
 fn Aim.below_target(self, parts: [Part], trial: Trial) -> List<Shortfall> {
+  // This is asked several times for each trial, and a call with no reserve shouldn't pay for that.
+  if @reserve == 0.0 { return trial.prediction.shortfalls }
   find_shortfalls(parts, trial.prediction.flows, @reserve)
 }
 
