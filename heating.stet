@@ -14,8 +14,10 @@ pub data Radiator {
   marks: List<F64>,
 }
 
-// The flow that balancing aims for. With no reserve, that's the need.
-pub fn Radiator.target(self, reserve: F64) -> F64 { @need * (1.0 + reserve) }
+// The flow that balancing aims for. With no reserve, that's the need, to the bit.
+pub fn Radiator.target(self, reserve: F64) -> F64 {
+  if reserve == 0.0 { @need } else { @need * (1.0 + reserve) }
+}
 
 // A `pipe` is anything with a fixed resistance, such as a boiler, a fitting or a bypass valve.
 pub type Kind =

@@ -141,6 +141,35 @@ pub spec fn names_the_short(parts: [Part], flows: [F64], shortfalls: [Shortfall]
     and every at in 1..shortfalls.size { shortfalls[at - 1].part < shortfalls[at].part }
 }
 
+// How far a radiator's flow is below its need times one plus the reserve, or none if it isn't.
+spec fn missing_from_target(part: Part, reserve: F64, flow: F64) -> F64? {
+  :radiator(radiator) = part.kind else return none
+  target = if reserve == 0.0 { radiator.need } else { radiator.need * (1.0 + reserve) }
+  if flow.abs() >= target { none } else { target - flow.abs() }
+}
+
+// Each radiator that's below target is listed once, in the order of the parts, with the difference,
+// and nothing else is.
+pub spec fn lists_below_target(
+  parts: [Part],
+  reserve: F64,
+  flows: [F64],
+  listed: [Shortfall],
+) -> Bool {
+  flows.size == parts.size
+    and every below in listed {
+      below.part < parts.size
+        and missing_from_target(parts[below.part], reserve, flows[below.part]) is some(missing)
+        and identical(below.missing, missing)
+    }
+    and every at in 0..parts.size {
+      if missing_from_target(parts[at], reserve, flows[at]) is not none {
+        listed.any(below => below.part == at)
+      }
+    }
+    and every at in 1..listed.size { listed[at - 1].part < listed[at].part }
+}
+
 // The power of the pumps among the first `count` parts. What a pump adds is the opposite of a drop.
 spec fn power_of_first(count: Int, parts: [Part], flows: [F64], drops: [F64]) -> F64 {
   if count <= 0 or count > parts.size or count > flows.size or count > drops.size { return 0.0 }
@@ -296,6 +325,7 @@ fn is_on_curve(
 // Returns the radiators that are below their targets. With no reserve, those are the short ones.
 pub fn find_shortfalls(parts: [Part], flows: [F64], reserve: F64 = 0.0) -> List<Shortfall> {
   require flows.size == parts.size
+  claim lists_below_target(parts, reserve, flows, result)
   claim if reserve == 0.0 { names_the_short(parts, flows, result) }
 
   var shortfalls = List<Shortfall>()

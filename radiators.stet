@@ -7,8 +7,8 @@ import ./flows { Solver }
 import ./heating { Invalid, System, has_mistake, has_wrong_setting }
 import ./limit { Limit, find_limit, is_circuit, is_hardest }
 import ./prediction {
-  Prediction, Shortfall, balances, find_shortfalls, follows_curves, has_true_power, names_the_short,
-  predict_with,
+  Prediction, Shortfall, balances, find_shortfalls, follows_curves, has_true_power,
+  lists_below_target, names_the_short, predict_with,
 }
 import ./speeds {
   Choice, find_best, has_every_choice, has_too_many_choices, is_first_of_best, list_choices,
@@ -34,14 +34,21 @@ pub data Plan {
 }
 
 // What the plan would be at one choice of speeds.
-data Outcome { settings: List<F64?>, prediction: Prediction, limit: Limit }
+data Outcome {
+  settings: List<F64?>,
+  prediction: Prediction,
+  limit: Limit,
+  below_target: List<Shortfall>,
+}
 
-spec fn is_true_outcome(outcome: Outcome, system: System, speeds: [F64?]) -> Bool {
+spec fn is_true_outcome(outcome: Outcome, system: System, speeds: [F64?], reserve: F64) -> Bool {
   (parts, prediction, limit) = (system.parts, outcome.prediction, outcome.limit)
   are_marked(parts, outcome.settings)
     and keeps_speeds(parts, speeds, outcome.settings)
     and balances(system, prediction.flows)
     and names_the_short(parts, prediction.flows, prediction.shortfalls)
+    and lists_below_target(parts, reserve, prediction.flows, outcome.below_target)
+    and (reserve != 0.0 or names_the_short(parts, prediction.flows, outcome.below_target))
     and has_true_power(parts, prediction)
     and (limit.circuit.is_empty()
       or is_circuit(limit.circuit, limit.radiator, parts, prediction.flows))
@@ -60,6 +67,20 @@ spec fn is_true_outcome(outcome: Outcome, system: System, speeds: [F64?]) -> Boo
 // one of that part's marks or speeds, or none if it has none. The flow is finite and never
 // negative, and is only zero for a pump.
 export fn balance(system: System, pressure: Curves) -> Plan fails Invalid | Unsolved {
+  // It does just what `balance_with_reserve` does with a reserve of 0, so it has all of those
+  // claims.
+  claim balance_with_reserve.calls.size == 1
+  claim before balance_with_reserve(given, reserve, _) {
+    identical(given, system) and reserve == 0.0
+  }
+
+  claim every balance_with_reserve returned plan { succeeds and identical(result, plan) }
+  claim every balance_with_reserve failed reason { fails failure and identical(failure, reason) }
+  claim never uses Curve.consult except [balance_with_reserve]
+  claim if succeeds {
+    follows_curves(system, result.settings, result.prediction, pressure)
+  }
+
   balance_with_reserve(system, 0.0, pressure)
 }
 
@@ -107,6 +128,14 @@ export fn balance_with_reserve(system: System, reserve: F64, pressure: Curves) -
     names_the_short(system.parts, result.prediction.flows, result.prediction.shortfalls)
   }
 
+  claim if succeeds {
+    lists_below_target(system.parts, reserve, result.prediction.flows, result.below_target)
+  }
+
+  claim if succeeds and reserve == 0.0 {
+    names_the_short(system.parts, result.prediction.flows, result.below_target)
+  }
+
   claim if succeeds { has_true_power(system.parts, result.prediction) }
   claim if succeeds {
     is_hardest(result.limit, system, result.settings, result.prediction, pressure)
@@ -134,13 +163,16 @@ export fn balance_with_reserve(system: System, reserve: F64, pressure: Curves) -
     keeps_speeds(system.parts, taken.speeds, result.settings)
       and identical(taken.power, result.prediction.power)
       and identical(taken.shortfalls, result.prediction.shortfalls)
+      and identical(taken.below_target, result.below_target)
   }
 
-  // Each choice's figures are those of a search at its speeds.
+  // Each choice's figures are those of a search at its speeds, and with this reserve.
   claim if succeeds {
     every choice in result.choices {
-      any choose_settings(_, searched) returned trial {
+      any choose_settings(_, searched, its_reserve) returned trial {
         identical(choice.speeds, searched)
+          and identical(its_reserve, reserve)
+          and lists_below_target(system.parts, reserve, trial.prediction.flows, choice.below_target)
           and identical(choice.power, trial.prediction.power)
           and identical(choice.shortfalls, trial.prediction.shortfalls)
       }
@@ -164,14 +196,13 @@ export fn balance_with_reserve(system: System, reserve: F64, pressure: Curves) -
       speeds: speeds[at],
       power: prediction.power,
       shortfalls: prediction.shortfalls,
-      below_target: find_shortfalls(system.parts, prediction.flows, reserve),
+      below_target: outcomes[at].below_target,
     }
   })
 
   chosen = find_best(system.parts, choices)
-  prove is_true_outcome(outcomes[chosen], system, speeds[chosen])
-  Outcome { settings, prediction, limit } = outcomes[chosen]
-  below_target = choices[chosen].below_target
+  prove is_true_outcome(outcomes[chosen], system, speeds[chosen], reserve)
+  Outcome { settings, prediction, limit, below_target } = outcomes[chosen]
   Plan { settings, prediction, limit, choices, chosen, below_target }
 }
 
@@ -179,11 +210,12 @@ export fn balance_with_reserve(system: System, reserve: F64, pressure: Curves) -
 // depends on those before it, and finds the limit, so that it meets any impossible answer there.
 fn balance_at(system: System, speeds: [F64?], reserve: F64, ask: Curves) -> Outcome fails Unsolved {
   proved require are_speeds(system.parts, speeds)
-  claim if succeeds { is_true_outcome(result, system, speeds) }
+  claim if succeeds { is_true_outcome(result, system, speeds, reserve) }
 
   trial = choose_settings(system, speeds, reserve, ask)
   limit = find_limit(system, trial.settings, trial.prediction, ask)
-  Outcome { settings: trial.settings, prediction: trial.prediction, limit }
+  below_target = find_shortfalls(system.parts, trial.prediction.flows, reserve)
+  Outcome { settings: trial.settings, prediction: trial.prediction, limit, below_target }
 }
 
 // Returns the flows at the given settings. There's one for each part: a mark for a radiator that

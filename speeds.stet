@@ -206,10 +206,8 @@ fn find_contenders(parts: [Part], choices: [Choice]) -> List<Size> {
   on_target = positions.filter(at => choices[at].below_target.is_empty())
   if not on_target.is_empty() { return on_target }
 
-  fairest = find_fairest(parts, choices)
   shortages = choices.map(choice => squared_shortfalls(parts, choice.below_target))
-  least = fairest.map(at => shortages[at]).min() else panic("some choice is the fairest")
-  fairest.filter(at => shortages[at] <= least + equal_shortages)
+  with_least_shortage(find_fairest(parts, choices), shortages)
 }
 
 // Returns the positions of the choices that leave no room short, or else of the fairest.
@@ -228,6 +226,17 @@ fn find_fairest(parts: [Part], choices: [Choice]) -> List<Size> {
   if not sufficient.is_empty() { return sufficient }
 
   shortages = choices.map(choice => squared_shortfalls(parts, choice.shortfalls))
-  least = shortages.min() else panic("there's always a choice")
+  with_least_shortage(positions, shortages)
+}
+
+// Returns those of the positions whose shortages count as equal to the least of theirs.
+fn with_least_shortage(positions: [Size], shortages: [F64]) -> List<Size> {
+  require positions.all(at => at < shortages.size)
+  claim every at in result { positions.has(at) }
+  claim every at in positions {
+    result.has(at) == every other in positions { shortages[at] <= shortages[other] + 1e-6 }
+  }
+
+  least = positions.map(at => shortages[at]).min() else panic("there's always a choice")
   positions.filter(at => shortages[at] <= least + equal_shortages)
 }

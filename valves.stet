@@ -19,7 +19,7 @@ import ./flows { Solver }
 import ./heating { Part, System }
 import ./prediction {
   Prediction, Shortfall, balances, find_shortfalls, follows_curves, fraction_missing,
-  has_true_power, names_the_short, predict_with, squared_shortfalls,
+  has_true_power, names_the_short, predict_with, shortage_of, squared_shortfalls,
 }
 
 // Radiators whose shares of their targets are this close count as equally badly off, and open
@@ -90,6 +90,14 @@ spec fn is_sound(system: System, speeds: [F64?], trial: Trial) -> Bool {
     and has_true_power(system.parts, trial.prediction)
 }
 
+// They're the same, or there are no more of them, and their squares add up to at most 0.000001
+// more.
+spec fn is_no_worse(parts: [Part], shortfalls: [Shortfall], others: [Shortfall]) -> Bool {
+  identical(shortfalls, others)
+    or (shortfalls.size <= others.size
+      and shortage_of(parts, shortfalls) <= shortage_of(parts, others) + 1e-6)
+}
+
 // The system has to be valid. `speeds` has each pump's setting, which is kept, and none for every
 // other part. Tests lower `max_refined` to treat a small house as a large one.
 pub fn choose_settings(
@@ -109,6 +117,18 @@ pub fn choose_settings(
   claim before Curve.consult(curve, flow, _) {
     is_fair_question(system.parts, curve, flow)
       and is_marked(system.parts[curve.part], curve.setting)
+  }
+
+  // A reserve does no harm. If it leaves rooms short, a search with none left as many, and by as
+  // much.
+  claim if succeeds and result.prediction.shortfalls.size > 0 {
+    any search_afresh(_, searched, its_reserve) returned plain {
+      its_reserve == 0.0
+        and identical(searched, speeds)
+        and is_no_worse(
+          system.parts, result.prediction.shortfalls, plain.best.prediction.shortfalls,
+        )
+    }
   }
 
   for_targets = search_afresh(system, speeds, reserve, ask, max_refined).best
@@ -131,6 +151,12 @@ fn search_afresh(
   max_refined: Size,
 ) -> Search fails Unsolved {
   proved require are_speeds(system.parts, speeds)
+  claim if succeeds { is_sound(system, speeds, result.best) }
+  claim if succeeds {
+    follows_curves(system, result.best.settings, result.best.prediction, ask)
+  }
+
+  claim if succeeds { Curve.answer never failed and predict_with never failed }
 
   var solver = Solver.new(system, speeds, ask)
   valves = List.filled_by(system.parts.size, at => {
@@ -152,7 +178,19 @@ fn Search.improve(
   ask: Curves,
   max_refined: Size,
 ) fails Unsolved {
-  proved require are_speeds(system.parts, speeds)
+  proved require are_speeds(system.parts, speeds), is_sound(system, speeds, @best)
+  claim if succeeds { is_sound(system, speeds, @best) }
+  claim if succeeds and follows_curves(system, old @best.settings, old @best.prediction, ask) {
+    follows_curves(system, @best.settings, @best.prediction, ask)
+  }
+
+  claim if succeeds
+      and aim.allowed is some(allowed)
+      and is_no_worse(system.parts, old @best.prediction.shortfalls, allowed) {
+    is_no_worse(system.parts, @best.prediction.shortfalls, allowed)
+  }
+
+  claim if succeeds { Curve.answer never failed and predict_with never failed }
 
   parts = system.parts
   var valves = copy @valves, latest = copy @best, level = 0.0
@@ -325,6 +363,10 @@ fn Aim.is_reached(self, parts: [Part], trial: Trial) -> Bool {
 
 // No more rooms are short than are allowed to be, and by no more in all, apart from rounding.
 fn Aim.allows(self, parts: [Part], trial: Trial) -> Bool {
+  claim if result and @allowed is some(allowed) {
+    is_no_worse(parts, trial.prediction.shortfalls, allowed)
+  }
+
   allowed = @allowed else return true
   shortfalls = trial.prediction.shortfalls
   shortfalls.size <= allowed.size
@@ -339,5 +381,5 @@ fn Aim.is_fairer(self, parts: [Part], trial: Trial, other: Trial) -> Bool {
 
 // The sum of the squared differences from the targets, each a fraction of its target.
 fn Aim.shortage(self, parts: [Part], trial: Trial) -> F64 {
-  squared_shortfalls(parts, @below_target(parts, trial)) / (1.0 + @reserve).powi(2)
+  squared_shortfalls(parts, @below_target(parts, trial)) / ((1.0 + @reserve) * (1.0 + @reserve))
 }
