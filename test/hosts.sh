@@ -16,6 +16,7 @@ cd "$copy"
 c_block() { awk -v n="$1" '/^```$/ { on = 0 } on; /^```c$/ { on = ++seen == n }' README.md; }
 c_block 1 > example.c
 c_block 2 > speeds.c
+c_block 3 > reserve.c
 sed -n '/^```/,/^```$/d; s/^    //p' README.md > commands.sh
 
 # It has to be a release. A plain build checks less, and passing `stet prove` doesn't mean that a
@@ -43,6 +44,11 @@ compile speeds.c
 out/speeds > out/speeds.txt
 echo 'speed 2, 0.24 W' | diff - out/speeds.txt
 sed -n 's|.*printf(.*// ||p' speeds.c | diff - out/speeds.txt
+
+compile reserve.c
+out/reserve > out/reserve.txt
+echo 'speed 3, 0 below target' | diff - out/reserve.txt
+sed -n 's|.*printf(.*// ||p' reserve.c | diff - out/reserve.txt
 
 compile hosts/c/fitter.c
 out/fitter > out/sheet.txt
