@@ -77,8 +77,14 @@ export fn balance(system: System, pressure: Curves) -> Plan fails Invalid | Unso
   claim every balance_with_reserve returned plan { succeeds and identical(result, plan) }
   claim every balance_with_reserve failed reason { fails failure and identical(failure, reason) }
   claim never uses Curve.consult except [balance_with_reserve]
+
+  // Those can't say which curves were passed on, so the claims that read them are made again.
   claim if succeeds {
     follows_curves(system, result.settings, result.prediction, pressure)
+  }
+
+  claim if succeeds {
+    is_hardest(result.limit, system, result.settings, result.prediction, pressure)
   }
 
   balance_with_reserve(system, 0.0, pressure)
