@@ -1,0 +1,102 @@
+// Balances whole buildings, with the valves and the product data that real ones have. Flows are in
+// litres an hour, and pressures in pascals.
+
+import ./houses { House }
+import ./prediction { Prediction }
+import ./radiators { Plan, balance_with_reserve, predict }
+
+// An ordinary valve is the one in hosts/c/products.h. A limiter's marks are flows.
+type Valves = ordinary | sharp_limiter
+
+const ordinary_kvs = [0.05, 0.09, 0.14, 0.21, 0.31, 0.44, 0.62, 0.90]
+
+fn Valves.marks(self) -> List<F64> {
+  List.filled_by(8, at => F64(at + 1) * if self is :ordinary { 1.0 } else { 20.0 })
+}
+
+// What a radiator and its valve lose together.
+fn Valves.loss(self, mark: F64, flow: F64) -> F64 {
+  match self {
+    :ordinary => (0.025 + 0.1 / ordinary_kvs[mark.to_int_clamped(1, 8) - 1].powi(2)) * flow * flow
+    :sharp_limiter => 0.25 * flow * flow + if flow > mark { 1e6 } else { 0.0 }
+  }
+}
+
+// If there's a `flow_step`, every curve is looked up at the nearest multiple of it.
+data Building { house: House = House {}, valves: Valves = :ordinary, flow_step: F64? = none }
+
+fn Building.room(edit self, from: Int, to: Int, need: F64) {
+  @house.radiator(from, to, need, 0.0, @valves.marks())
+}
+
+fn Building.pressure(self, part: Size, setting: F64?, asked: F64) -> F64 {
+  flow = if @flow_step is some(step) { (asked / step).round() * step } else { asked }
+  if @house.system.parts[part].kind is :radiator(_) and setting is some(mark) {
+    return @valves.loss(mark, flow)
+  }
+
+  @house.pressure(part, setting, flow)
+}
+
+fn Building.plan(self, reserve: F64 = 0.0) -> Plan {
+  balance_with_reserve(@house.system, reserve, (part, mark, flow) => @pressure(part, mark, flow))
+}
+
+fn Building.predicted(self, settings: [F64?]) -> Prediction {
+  predict(@house.system, settings, (part, mark, flow) => @pressure(part, mark, flow))
+}
+
+// Ten radiators along a branch on each floor, with a direct return.
+fn block(floors: Int, valves: Valves, pump_pressure: F64) -> Building {
+  var building = Building { valves }
+  building.house.pump(-1, 1, pump_pressure)
+  for floor in 0..floors {
+    (below, landing) = (max(1, 11 * floor - 9), 11 * floor + 2)
+    riser = 5_000.0 / F64(floors) / (1_000.0 * F64(floors - floor)).powi(2)
+    building.house.pipe(below, landing, riser)
+    building.house.pipe(-landing, -below, riser)
+    for room in 0..10 {
+      (here, branch) = (landing + room + 1, 200.0 / (100.0 * F64(10 - room)).powi(2))
+      building.house.pipe(here - 1, here, branch)
+      building.house.pipe(-here, 1 - here, branch)
+      building.room(here, -here, F64(45 + 37 * (10 * floor + room) % 100))
+    }
+  }
+
+  building
+}
+
+// Each limiter at the first mark that's above its need.
+fn Building.marks_above_needs(self) -> List<F64?> {
+  @house.system.parts.map(part => part.need().map(need => 20.0 * ((need / 20.0).floor() + 1.0)))
+}
+
+test "a line of sharp limiters gets the marks just above the needs" {
+  var line = Building { valves: :sharp_limiter }
+  line.house.pump(0, 1, 60_000.0)
+  for room in 0..each(56, 57, 58) {
+    line.house.pipe(room + 1, room + 2, 0.00001)
+    line.room(room + 2, 0, F64(50 + 20 * (room % 5)))
+  }
+
+  plan = line.plan()
+  expect plan.settings == line.marks_above_needs() and plan.prediction.shortfalls == []
+}
+
+test "a block with sharp limiters leaves no room short" {
+  expect block(each(5, 30), :sharp_limiter, 50_000.0).plan().prediction.shortfalls == []
+}
+
+test "in a block, each sharp limiter is predicted to pass its mark's flow" {
+  building = block(each(5, 30), :sharp_limiter, 50_000.0)
+  settings = building.marks_above_needs()
+  for at, flow in building.predicted(settings).flows {
+    if settings[at] is some(mark) { expect flow.is_near(mark, 0.01) }
+  }
+}
+
+test "a block whose curves are looked up at whole litres an hour leaves no room short" {
+  set_time_limit(120s)
+  building = Building { ..block(each(35, 40, 50), :ordinary, 30_000.0), flow_step: 1.0 }
+  expect building.plan().prediction.shortfalls == []
+}
