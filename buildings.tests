@@ -1,6 +1,7 @@
 // Balances whole buildings, with the valves and the product data that real ones have. Flows are in
 // litres an hour, and pressures in pascals.
 
+import random
 import ./houses { House }
 import ./prediction { Prediction }
 import ./radiators { Plan, balance_with_reserve, predict }
@@ -99,4 +100,75 @@ test "a block whose curves are looked up at whole litres an hour leaves no room 
   set_time_limit(120s)
   building = Building { ..block(each(35, 40, 50), :ordinary, 30_000.0), flow_step: 1.0 }
   expect building.plan().prediction.shortfalls == []
+}
+
+// A direct return whose pipes branch at random, each sized for the rooms that it feeds. Part 0 is
+// the pump. Some have a bypass valve.
+fn two_pipe(seed: Int, rooms: Int, valves: Valves) -> Building {
+  var rng = random.new(seed), building = Building { valves }
+  pressure = 10_000.0 + 40_000.0 * rng.float()
+  droop = F64(rng.below(2)) * 0.2 * pressure / (100.0 * F64(rooms)).powi(2)
+  building.house.pump(-1, 1, pressure, droop)
+
+  // Junction 1 is the pump's, and each room has one of the rest.
+  parents = List<Int>.filled_by(rooms + 2, at => max(1, at - 1 - rng.below(2) * rng.below(at + 1)))
+  var fed = List.filled(rooms + 2, 1.0)
+  for here in reverse 2..rooms + 2 { fed[parents[here]] += fed[here] }
+  for here in 2..rooms + 2 {
+    building.house.pipe(parents[here], here, 500.0 * rng.float() / (100.0 * fed[here]).powi(2))
+    building.house.pipe(-here, -parents[here], 500.0 * rng.float() / (100.0 * fed[here]).powi(2))
+    building.room(here, -here, 30.0 + 110.0 * rng.float())
+  }
+
+  if rng.below(4) == 0 {
+    building.house.pipe(2, -2, 0.05, pressure * (0.5 + rng.float()))
+  }
+
+  building
+}
+
+// Draws some marks, and gives each room a need that they only just meet. The plan has to meet those
+// needs too, and with no wider a mark.
+fn Building.expect_drawn_marks_are_matched(self, seed: Int) {
+  var rng = random.new(~seed), building = copy self
+  known = List<F64?>.filled_by(@house.system.parts.size, at => {
+    if @house.system.parts[at].kind is :radiator(room) { room.marks[rng.below(6)] } else { none }
+  })
+
+  flows = @predicted(known).flows
+  for at, edit part in building.house.system.parts {
+    if edit part.kind is :radiator(room) { room.need = flows[at] * (0.995 - 0.1 * rng.float()) }
+  }
+
+  plan = building.plan()
+  expect plan.prediction.shortfalls == []
+  expect every at in 0..known.size { (plan.settings[at] else 0.0) <= (known[at] else 0.0) }
+}
+
+test "if some marks suit a two-pipe building, so does the plan, however its curves jump or step" {
+  set_time_limit(120s)
+  (rooms, flow_step): (Int, F64?) = (each(4, 12, 30, 60, 100, 300), each(none, 0.1, 1.0, 10.0))
+  building = Building { ..two_pipe(rooms, rooms, each(Valves.all)), flow_step }
+  building.expect_drawn_marks_are_matched(rooms)
+}
+
+// The number of questions stands in for the time, since it's the same on a slow machine.
+test "however the curves jump or step, a larger building takes no more questions for each part" {
+  (seed, flow_step): (Int, F64?) = (each(0..3), each(none, 0.1, 1.0, 10.0))
+  building = Building { ..two_pipe(seed, each(10, 100, 1_000), each(Valves.all)), flow_step }
+  var asked = 0
+  _ = predict(building.house.system, building.marks_at(4), (part, mark, flow) => {
+    asked += 1
+    building.pressure(part, mark, flow)
+  })
+
+  expect asked / building.house.system.parts.size <= 2_500
+}
+
+fn Building.marks_at(self, notch: Size) -> List<F64?> {
+  @house.system.parts.map(part => if part.kind is :radiator(room) {
+    room.marks[notch]
+  } else {
+    none
+  })
 }
