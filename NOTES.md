@@ -13,9 +13,10 @@
 4. The predicted flows are the ones that my curves give at the recommended speeds and settings
    together.
 5. On an ordinary two-pipe system (direct return, and one pump whose pressure doesn't rise with its
-   flow), if some settings give every room its flow, I get such settings. The owner has decided that
-   this covers neither radiators in series on one branch, nor a valve whose marks' curves cross, and
-   only returns that branch as the flow pipes do. README.md has to keep all three limits.
+   flow), if some settings give every room its flow, I get such settings, also where my curves jump,
+   go up in steps or are read from a table. The owner has decided that this covers neither radiators in
+   series on one branch, nor a valve whose marks' curves cross, and only returns that branch as the
+   flow pipes do. README.md has to keep all three limits.
 6. Balancing never shares the water less fairly than opening every valve would, at the same speeds.
 7. A mistake in my system or my product data gets an explanation, and doesn't crash my program.
 8. The limiting circuit is a loop that the water really follows in the plan, through the named
@@ -34,6 +35,7 @@
 16. A radiator that's below its target is always listed, with the difference.
 17. A program that asks for no reserve, or for 0, needs only recompiling, gets the same answers, and is
     no slower.
+18. No result comes back as solved on looser terms than those under "What's proved" in README.md.
 
 ## Other rules
 The owner has decided these:

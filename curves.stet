@@ -120,6 +120,37 @@ pub fn Curve.tangent(self, flow: F64, spacing: F64, ask: Curves) -> Tangent fail
   Tangent { drop: low + slope * (flow - cell * spacing), slope }
 }
 
+// Returns the line from the curve at `flow` to the point where it has this drop, so unlike a
+// tangent, it sees any jumps that lie between. The curve is drawn as for `tangent`. If there's no
+// such point within about `reach`, it's supposed to be that far off.
+pub fn Curve.chord(self, flow: F64, drop: F64, spacing: F64, reach: F64, ask: Curves) -> Tangent
+    fails Unsolved {
+  claim if not fails :bad_answer(_) { Curve.answer never failed }
+
+  start = @tangent(flow, spacing, ask)
+  rise = drop - start.drop
+  direction = rise.sign()
+
+  // `near` and `far` count multiples of `spacing`, and close in on the point from each side.
+  var far = (flow / spacing).floor() + if rise > 0.0 { 1.0 } else { 0.0 }, near = far, stride = 1.0
+  while (drop - @drop(far * spacing, ask)) * direction > 0.0 {
+    if stride * spacing > reach { return Tangent { ..start, slope: rise.abs() / reach } }
+    (near, far, stride) = (far, far + direction * stride, 4.0 * stride)
+  }
+
+  if near == far { return start }
+  loop {
+    middle = ((near + far) / 2.0).floor()
+    if middle == near or middle == far { break }
+    is_before = (drop - @drop(middle * spacing, ask)) * direction > 0.0
+    if is_before { near = middle } else { far = middle }
+  }
+
+  (near_drop, far_drop) = (@drop(near * spacing, ask), @drop(far * spacing, ask))
+  run = (near * spacing - flow).abs() + spacing * (drop - near_drop) / (far_drop - near_drop)
+  Tangent { ..start, slope: rise.abs() / run }
+}
+
 fn Curve.answer(self, flow: F64, ask: Curves) -> F64 fails Unsolved {
   // An answer is refused if and only if it's impossible, and is reported as it was given.
   claim every Curve.consult(curve, asked, _) returned given {

@@ -23,6 +23,21 @@ test "a jump becomes a ramp" {
   expect pipe.tangent(0.75, 0.5, (_, _, _) => 100.0) == Tangent { drop: 100.0, slope: 0.0 }
 }
 
+test "a chord runs to where the curve has the drop, past any jump between" {
+  // The curve is flat, apart from a jump at 10 that's drawn as a ramp from 10 to 11.
+  (flow, drop, slope) = each(
+    (2.25, 25.0, 25.0 / 8.0),
+    (-2.25, -25.0, 25.0 / 8.0),
+    (20.5, 50.0, 5.0),
+    (10.25, 75.0, 100.0),
+    (20.5, 100.0, 0.0),
+    (20.5, 300.0, 200.0 / 1_000.0),
+  )
+  chord =
+    pipe.chord(flow, drop, 1.0, 1_000.0, (_, _, asked) => if asked > 10.0 { 100.0 } else { 0.0 })
+  expect chord.slope == slope
+}
+
 test "an impossible answer is reported with its part" {
   answer = each(F64.nan(), F64.infinity(), -1.0)
   expect pipe.drop(-2.0, (_, _, _) => answer) fails :bad_answer(BadAnswer { part: 3, .. })

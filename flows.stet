@@ -3,6 +3,10 @@
 // Each step replaces every curve by its tangent, and solves that linear network. The steady flows
 // are the ones that minimize the sum of the areas under the curves, so a step that overshoots is
 // shortened to near the least sum along it.
+//
+// A tangent can't see a jump ahead, so the first jump that a step meets cuts it short for every
+// part. Where many curves jump, that would take a step for each. So then each curve is replaced by
+// its chord instead, from its present flow to the one that its present pressure would give.
 
 import ./curves { Curve, Curves, Tangent, Unsolved, strongest_pump }
 import ./heating { System }
@@ -12,9 +16,13 @@ import ./network { Network }
 // more finely in each pass.
 const refinement = 16.0
 
-// A pass usually takes two or three steps. These only end a search that's getting nowhere.
+// A pass usually takes two or three steps, or a few dozen if the curves go up in steps. These only
+// end a search that's getting nowhere.
 const max_steps = 200
 const max_halvings = 60
+
+// Smooth curves settle in fewer steps than this, and chords would only cost them more questions.
+const max_tangent_steps = 16
 
 // A part with a flat curve would have an infinite conductance. So a step supposes a slope of at
 // least its damping, times the working pressure over the total need. That doesn't alter the
@@ -46,6 +54,8 @@ pub type Solver {
   total_need: F64,
   coarsest: F64,
   finest: F64,
+  // Once tangents have been too slow for a system's curves, they aren't tried again.
+  uses_chords: Bool = false,
 }
 
 // The system has to be valid, and its pumps have to stay at these settings. Pressures are found to
@@ -94,13 +104,16 @@ pub fn Solver.start_from(edit self, flows: [F64], curves: [Curve]) {
 pub fn Solver.solve(edit self, curves: [Curve], ask: Curves) fails Unsolved {
   claim if not fails :bad_answer(_) { Curve.answer never failed }
 
-  var spacing = @coarsest
-  while spacing > @finest {
-    @settle(curves, spacing, ask)
-    spacing /= refinement
-  }
+  // Chords can usually go straight from the latest solution, which a coarse pass would blur.
+  if not (@uses_chords and @settle(curves, @finest, ask)) {
+    var spacing = @coarsest
+    while spacing > @finest {
+      _ = @settle(curves, spacing, ask)
+      spacing /= refinement
+    }
 
-  @settle(curves, @finest, ask)
+    _ = @settle(curves, @finest, ask)
+  }
 
   // Rounding leaves a trace of flow in a dead end, so small that a friction formula can underflow.
   for curve in curves {
@@ -114,12 +127,17 @@ fn Solver.set_pressures(edit self, take pressures: List<F64>) {
   @pressures = pressures
 }
 
-fn Solver.settle(edit self, curves: [Curve], spacing: F64, ask: Curves) fails Unsolved {
+// Returns false if it gave up.
+fn Solver.settle(edit self, curves: [Curve], spacing: F64, ask: Curves) -> Bool fails Unsolved {
+  claim if not fails :bad_answer(_) { Curve.answer never failed }
+
   var tangents = tangents_at(curves, @flows, spacing, ask), damping = least_damping
-  for _ in 0..max_steps {
-    if @is_settled(tangents, spacing) { return }
+  for step in 0..max_steps {
+    if @is_settled(tangents, spacing) { return true }
+    if step == max_tangent_steps { @uses_chords = true }
+    if @uses_chords { @aim_at_drops(edit tangents, curves, spacing, ask) }
     (changes, pressures) = @newton_step(tangents, damping)
-    if not changes.all(change => change.is_finite()) { return }
+    if not changes.all(change => change.is_finite()) { return false }
     @set_pressures(pressures)
     (reached, fraction) = @advance(curves, tangents, changes, spacing, ask)
     tangents = reached
@@ -128,6 +146,8 @@ fn Solver.settle(edit self, curves: [Curve], spacing: F64, ask: Curves) fails Un
     // loop would cut every step so short that nothing else moved.
     damping = (damping / (relaxation * fraction)).clamp(least_damping, most_damping)
   }
+
+  false
 }
 
 fn tangents_at(curves: [Curve], flows: [F64], spacing: F64, ask: Curves) -> List<Tangent>
@@ -140,6 +160,19 @@ fn tangents_at(curves: [Curve], flows: [F64], spacing: F64, ask: Curves) -> List
 
   tangents
 }
+
+// Replaces each of these curves' tangents by its chord.
+fn Solver.aim_at_drops(self, edit tangents: [Tangent], curves: [Curve], spacing: F64, ask: Curves)
+    fails Unsolved {
+  reach = @reach()
+  for curve in curves {
+    at = curve.part
+    tangents[at] = curve.chord(@flows[at], @drops[at], spacing, reach, ask)
+  }
+}
+
+// No flow changes by more than this in one step, so the curves aren't asked about absurd ones.
+fn Solver.reach(self) -> F64 { max(@total_need, largest(@flows)) }
 
 // The scale of the system's pressures. A steep pump, such as one that gives a fixed flow, works far
 // below its pressure at no flow, but that's all there is to go by before the first step.
@@ -188,10 +221,7 @@ fn Solver.advance(
 ) -> (List<Tangent>, F64) fails Unsolved {
   start = copy @flows
   near_level = @gradient(tangents, changes).abs() / 4.0
-
-  // No flow grows much in one step, so the curves aren't asked about absurd ones.
-  reach = max(@total_need, largest(start))
-  var low = 0.0, high = min(1.0, reach / largest(changes)), fraction = high, halvings = 0
+  var low = 0.0, high = min(1.0, @reach() / largest(changes)), fraction = high, halvings = 0
   loop {
     @flows = List.filled_by(start.size, at => start[at] + fraction * changes[at])
     reached = tangents_at(curves, @flows, spacing, ask)

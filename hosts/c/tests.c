@@ -373,6 +373,28 @@ static void test_size(int floors, int rooms, double pump_pressure, bool is_rever
   demolish(&building);
 }
 
+// The tubes' formula divides by the flow, so the lookup starts at 1.
+static double at_whole_litres(void *context, int64_t part, radiators_F64OrNone setting, double flow) {
+  return counted(context, part, setting, fmax(1, round(flow)));
+}
+
+// Each mark lets 20 l/h more through, and no more than that.
+static double with_sharp_limiters(void *context, int64_t part, radiators_F64OrNone setting, double flow) {
+  double open = counted(context, part, (radiators_F64OrNone){0}, flow);
+  return setting.is_some && flow > 20 * setting.value ? open + 1e6 : open;
+}
+
+static void test_size_with_jumps(const char *name, radiators_balance_pressure pressure, long most_questions) {
+  Building building = build(25, 40, 120000, false);
+  clock_t start = clock();
+  question_count = 0;
+  EXPECT(count_short(&building, pressure) == 0);
+  long questions = question_count / (long)building.system.parts.size;
+  printf("1000 radiators %s, %ld questions a part: %.3f s\n", name, questions, (double)(clock() - start) / CLOCKS_PER_SEC);
+  EXPECT(questions <= most_questions);
+  demolish(&building);
+}
+
 static void test_the_sample_keeps_a_twentieth_in_reserve(void) {
   enum { HALL = 5, LOUNGE, BATHROOM = 9, FRONT_BEDROOM, BACK_BEDROOM = 13, LOFT = 16 };
   radiators_Part parts[PART_COUNT];
@@ -456,6 +478,8 @@ int main(void) {
     test_size(25, 40, 120000, is_reverse_return, true);
     test_size(25, 40, 8000, is_reverse_return, false);
   }
+  test_size_with_jumps("at whole litres", at_whole_litres, 100000);
+  test_size_with_jumps("with sharp limiters", with_sharp_limiters, 5000);
   test_size_with_reserve(120000, 0.1, true);
   test_size_with_reserve(92000, 1, false);
   test_the_most_choices(5, 10);
