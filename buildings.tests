@@ -2,12 +2,12 @@
 // litres an hour, and pressures in pascals.
 
 import random
-import ./houses { House }
+import ./houses { House, are_near }
 import ./prediction { Prediction }
 import ./radiators { Plan, balance_with_reserve, predict }
 
 // An ordinary valve is the one in hosts/c/products.h. A limiter's marks are flows.
-type Valves = ordinary | sharp_limiter
+type Valves = ordinary | sharp_limiter | table_limiter
 
 const ordinary_kvs = [0.05, 0.09, 0.14, 0.21, 0.31, 0.44, 0.62, 0.90]
 
@@ -20,6 +20,11 @@ fn Valves.loss(self, mark: F64, flow: F64) -> F64 {
   match self {
     :ordinary => (0.025 + 0.1 / ordinary_kvs[mark.to_int_clamped(1, 8) - 1].powi(2)) * flow * flow
     :sharp_limiter => 0.25 * flow * flow + if flow > mark { 1e6 } else { 0.0 }
+    :table_limiter => if flow <= mark {
+      30.0 * mark * (flow / mark)
+    } else {
+      30.0 * mark + 6_000.0 * (flow - mark)
+    }
   }
 }
 
@@ -171,4 +176,22 @@ fn Building.marks_at(self, notch: Size) -> List<F64?> {
   } else {
     none
   })
+}
+
+test "limiters that are read from a table get the marks that suit both rooms, at the lower speed" {
+  var building = Building { valves: :table_limiter }
+  speeds: List<(F64, F64)> = each([(1.0, 10_000.0)], [(1.0, 10_000.0), (2.0, 20_000.0)])
+  building.house.pump_with_speeds(0, 1, speeds)
+  building.house.pipe(1, 2, 0.5)
+  for need in [33.0, 78.0] { building.room(2, 0, need) }
+  plan = building.plan()
+  expect plan.settings == [1.0, none, 40.0, 80.0]
+  expect are_near(plan.prediction.flows[2..], [40.26, 80.06])
+}
+
+test "one limiter that's read from a table gets the first mark above its need" {
+  var building = Building { valves: :table_limiter }
+  building.house.pump(0, 1, 10_000.0)
+  building.room(1, 0, 55.0)
+  expect building.plan().settings == [none, 60.0]
 }
