@@ -6,8 +6,9 @@ import ./houses { House, are_near }
 import ./prediction { Prediction }
 import ./radiators { Plan, balance_with_reserve, predict }
 
-// An ordinary valve is the one in hosts/c/products.h. A limiter's marks are flows.
-type Valves = ordinary | sharp_limiter | table_limiter
+// An ordinary valve is the one in hosts/c/products.h. A limiter's marks are flows, and a
+// shallow one's curve jumps by less than a pump adds.
+type Valves = ordinary | sharp_limiter | shallow_limiter | table_limiter
 
 const ordinary_kvs = [0.05, 0.09, 0.14, 0.21, 0.31, 0.44, 0.62, 0.90]
 
@@ -20,6 +21,7 @@ fn Valves.loss(self, mark: F64, flow: F64) -> F64 {
   match self {
     :ordinary => (0.025 + 0.1 / ordinary_kvs[mark.to_int_clamped(1, 8) - 1].powi(2)) * flow * flow
     :sharp_limiter => 0.25 * flow * flow + if flow > mark { 1e6 } else { 0.0 }
+    :shallow_limiter => 0.25 * flow * flow + if flow > mark { 3_000.0 } else { 0.0 }
     :table_limiter => if flow <= mark {
       30.0 * mark * (flow / mark)
     } else {
@@ -194,4 +196,30 @@ test "one limiter that's read from a table gets the first mark above its need" {
   building.house.pump(0, 1, 10_000.0)
   building.room(1, 0, 55.0)
   expect building.plan().settings == [none, 60.0]
+}
+
+test "neither errors of under a millionth nor the marks' numbers change which marks are chosen" (
+  seed: Int,
+) {
+  building = two_pipe(seed, 4, each(Valves.all))
+  expected = building.plan()
+  if expected.prediction.shortfalls.size > 0 { return }
+
+  // Each mark is given a new number, which is its position in `marks`, and an error of its own.
+  var rng = random.new(~seed), marks = building.valves.marks(), system = copy building.house.system
+  rng.shuffle(edit marks)
+  errors = marks.map(_ => 1.0 + 9e-7 * rng.float())
+  for edit part in system.parts {
+    if edit part.kind is :radiator(room) { room.marks = List.filled_by(8, at => F64(at)) }
+  }
+
+  plan = balance_with_reserve(system, 0.0, (part, setting, flow) => {
+    number = setting else return building.pressure(part, none, flow)
+    at = number.to_int_clamped(0, 7)
+    building.pressure(part, marks[at], flow) * errors[at]
+  })
+
+  // Marks that a room's flow can't tell apart are as good as each other.
+  expect plan.prediction.shortfalls == []
+  expect are_near(plan.prediction.flows, expected.prediction.flows, 0.05)
 }
