@@ -2,6 +2,10 @@
 
 import ./heating { Part, is_a_pump }
 
+// The flow that a part passes is found to a billionth, up to about a million times a first guess.
+const max_doublings = 20
+const bisections = 30
+
 // Given a part's position, its setting and a flow, returns the pressure that a pump adds, or that
 // any other part loses. The flow is never negative, and is only zero for a pump.
 pub type Curves = fn(Size, F64?, F64) -> F64
@@ -149,6 +153,24 @@ pub fn Curve.chord(self, flow: F64, drop: F64, spacing: F64, reach: F64, ask: Cu
   (near_drop, far_drop) = (@drop(near * spacing, ask), @drop(far * spacing, ask))
   run = (near * spacing - flow).abs() + spacing * (drop - near_drop) / (far_drop - near_drop)
   Tangent { ..start, slope: rise.abs() / run }
+}
+
+// Returns the flow at which a radiator loses this much pressure.
+pub fn Curve.flow_passed(self, pressure: F64, guess: F64, ask: Curves) -> F64 fails Unsolved {
+  claim if succeeds { Curve.answer never failed }
+
+  var low = 0.0, high = guess
+  for _ in 0..max_doublings {
+    if @drop(high, ask) > pressure { break }
+    (low, high) = (high, 2.0 * high)
+  }
+
+  for _ in 0..bisections {
+    middle = (low + high) / 2.0
+    if @drop(middle, ask) > pressure { high = middle } else { low = middle }
+  }
+
+  low
 }
 
 fn Curve.answer(self, flow: F64, ask: Curves) -> F64 fails Unsolved {

@@ -17,6 +17,7 @@
 import ./curves { Curve, Curves, Unsolved, is_fair_question }
 import ./flows { Solver }
 import ./heating { Part, System }
+import ./marks { rank_marks }
 import ./prediction {
   Prediction, Shortfall, balances, find_shortfalls, follows_curves, fraction_missing,
   has_true_power, names_the_short, predict_with, shortage_of, squared_shortfalls,
@@ -32,10 +33,6 @@ const max_refined_valves = 30
 
 // A move has to lower the sum of squared shortfalls by this much, so that rounding moves no valve.
 const least_gain = 1e-6
-
-// The flow that a mark passes is found to a billionth, up to about a million times the target.
-const max_doublings = 20
-const bisections = 30
 
 // Some settings, and what they would do.
 pub data Trial { settings: List<F64?>, prediction: Prediction }
@@ -251,44 +248,6 @@ fn refine(
       valves[at].notch = start
     }
   }
-}
-
-// Makers number their marks in either direction, so the curves decide which is tighter.
-fn rank_marks(at: Size, part: Part, reserve: F64, pump_pressure: F64, ask: Curves) -> List<Size>
-    fails Unsolved {
-  :radiator(radiator) = part.kind else return []
-  curves = radiator.marks.map(mark => Curve { part: at, setting: mark, is_pump: false })
-  target = radiator.target(reserve)
-  losses = curves.map(curve => curve.drop(target, ask))
-  var ranking = List<Size>.filled_by(curves.size, position => position)
-  ranking.sort_by(position => (-losses[position], radiator.marks[position]))
-  ranking.dedup_by(position => radiator.marks[position])
-
-  // A flow limiter loses the same at every mark that's wide enough, so those differ only in how
-  // much they let through.
-  has_tie = any rank in 1..ranking.size { losses[ranking[rank - 1]] == losses[ranking[rank]] }
-  if has_tie {
-    passed = curves.map(curve => flow_passed(curve, pump_pressure, target, ask))
-    ranking.sort_by(position => (-losses[position], passed[position]))
-  }
-
-  ranking
-}
-
-// Returns the flow at which a radiator loses this much pressure.
-fn flow_passed(curve: Curve, pressure: F64, target: F64, ask: Curves) -> F64 fails Unsolved {
-  var low = 0.0, high = target
-  for _ in 0..max_doublings {
-    if curve.drop(high, ask) > pressure { break }
-    (low, high) = (high, 2.0 * high)
-  }
-
-  for _ in 0..bisections {
-    middle = (low + high) / 2.0
-    if curve.drop(middle, ask) > pressure { high = middle } else { low = middle }
-  }
-
-  low
 }
 
 fn run_trial(
