@@ -16,7 +16,8 @@
    flow), if some settings give every room its flow, I get such settings, also where my curves jump,
    go up in steps or are read from a table. The owner has decided that this covers neither radiators in
    series on one branch, nor a valve whose marks' curves cross, and only returns that branch as the
-   flow pipes do. README.md has to keep all three limits.
+   flow pipes do. README.md has to keep all three limits. Two marks whose losses differ by under a
+   millionth of the loss don't count as crossing.
 6. Balancing never shares the water less fairly than opening every valve would, at the same speeds.
 7. A mistake in my system or my product data gets an explanation, and doesn't crash my program.
 8. The limiting circuit is a loop that the water really follows in the plan, through the named
@@ -100,8 +101,9 @@ The rest are the library's own choices:
   five-thousandth of the largest need.
 - A strong pump's surplus is throttled away at every valve, and shows as the limit's spare pressure.
 - Which mark is tighter is decided by its loss at the radiator's target, or at its need where the needs
-  have to come first, and not by its number. Of two that lose the same there, as a flow limiter's do, it's
-  the one that passes less at the pump's full pressure. If that's the same too, it's the lower number.
+  have to come first, and not by its number. Of two that lose the same there to within a millionth,
+  as a flow limiter's do, it's the one that passes less at the pump's full pressure. If that's the same
+  too, it's the one that loses more at some lesser flow, and failing that, the lower number.
 - A dead end, or a loop with no pump, is accepted and carries no flow. A radiator there is short by
   its whole need.
 - A need of zero is refused. A radiator that's turned off is left out of the system.

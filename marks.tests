@@ -23,3 +23,35 @@ test "with a reserve, marks whose curves cross are ranked by their loss at the t
     (_, mark, flow) => flow * if mark == 1.0 { 100.0 } else { flow },
   ) == ranking
 }
+
+fn ranked(ask: Curves) -> List<Size> {
+  part = Part { from: 0, to: 1, kind: :radiator(Radiator { need: 50.0, marks: [1.0, 2.0] }) }
+  rank_marks(0, part, 0.0, 20_000.0, ask)
+}
+
+test "losses at the need that are within a millionth don't decide which mark is tighter" {
+  // The first mark loses a little more at the need, but the second lets far less through.
+  (extra, ranking): (F64, List<Size>) = each((0.0, [1, 0]), (9e-7, [1, 0]), (2e-6, [0, 1]))
+  expect ranked((_, mark, flow) => {
+    if mark == 1.0 { flow * (1.0 + extra) } else { flow + 1_000.0 * max(0.0, flow - 60.0) }
+  }) == ranking
+}
+
+test "marks that only differ over a narrow range of flows are told apart there" {
+  jumps_at = each(5.0, 40.0, 60.0, 140.0)
+  expect ranked((_, mark, flow) => {
+    flow * flow / 2.0
+      + if flow > jumps_at * if mark == 1.0 { 1.02 } else { 1.0 } { 100.0 } else { 0.0 }
+  }) == [1, 0]
+}
+
+test "behind a blockage, the mark that loses a trace more throughout is the tighter" {
+  expect ranked((_, mark, flow) => flow * flow * if mark == 1.0 { 1e9 } else { 1e9 + 1.0 })
+    == [1, 0]
+}
+
+test "marks that only differ by rounding are in the order of their numbers" {
+  error = each(1e-9, -1e-9)
+  expect ranked((_, mark, flow) => flow * if mark == 1.0 { 1.0 + error * flow.sin() } else { 1.0 })
+    == [0, 1]
+}
