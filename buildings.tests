@@ -223,3 +223,76 @@ test "neither errors of under a millionth nor the marks' numbers change which ma
   expect plan.prediction.shortfalls == []
   expect are_near(plan.prediction.flows, expected.prediction.flows, 0.05)
 }
+
+// Adds rooms side by side, and returns the position of the first.
+fn Building.rooms(edit self, count: Int, from: Int, need: F64) -> Size {
+  first = @house.system.parts.size
+  for _ in 0..count { @room(from, 0, need) }
+  first
+}
+
+// Adds a line of rooms from junction 1, which return to junction 0.
+fn Building.wing(edit self, rooms: Int, resistance: F64) {
+  for room in 0..rooms {
+    @house.pipe(room + 1, room + 2, resistance)
+    @room(room + 2, 0, 100.0)
+  }
+}
+
+// Whether these parts all have the fifth mark, and a flow from `least` to `most`.
+fn Plan.has_fifth_marks(self, first: Size, count: Size, least: F64, most: F64) -> Bool {
+  every at in first..first + count {
+    @settings[at] == 5.0 and least <= @prediction.flows[at] <= most
+  }
+}
+
+test "a weak wing doesn't get the rooms that are straight across the pump throttled" {
+  (rooms, resistance) = each((10, 0.02), (300, 0.000002))
+  var building = Building {}
+  building.house.pump(0, 1, 20_000.0)
+  first = building.rooms(21, 1, 100.0)
+  building.wing(rooms, resistance)
+  expect building.plan().has_fifth_marks(first, 21, 136.95, 137.05)
+}
+
+test "nor does it if they share a wide pipe with it" {
+  (rooms, resistance, shared) = each((10, 0.02, 0.0001), (300, 0.000002, 0.000001))
+  var building = Building {}
+  building.house.pump(0, -1, 20_000.0)
+  building.house.pipe(-1, 1, shared)
+  first = building.rooms(21, 1, 100.0)
+  building.wing(rooms, resistance)
+  expect building.plan().has_fifth_marks(first, 21, 100.0, 137.0)
+}
+
+test "a weak wing doesn't turn another zone's pump up" {
+  var building = Building {}
+  building.house.pump(0, 1, 20_000.0)
+  building.house.pump_with_speeds(0, -1, [(1.0, 20_000.0), (2.0, 35_000.0), (3.0, 60_000.0)])
+  first = building.rooms(21, -1, 100.0)
+  building.wing(10, 0.02)
+  plan = building.plan()
+  expect plan.settings[1] == 1.0 and plan.has_fifth_marks(first, 21, 136.95, 137.05)
+}
+
+test "a weak wing doesn't cost other rooms a reserve that takes nothing from it" {
+  var building = Building {}
+  building.house.pump(0, 1, 20_000.0)
+  count = each(21, 300)
+  first = building.rooms(count, 1, 93.0)
+  building.wing(10, 0.004)
+  plan = building.plan(0.1)
+  expect plan.has_fifth_marks(first, count, 136.95, 137.05) and plan.prediction.shortfalls == []
+}
+
+test "one pair in series doesn't leave the other valves wide open" {
+  (count, resistance) = each((29, 0.0002), (300, 0.000002))
+  var building = Building {}
+  building.house.pump(0, 1, 20_000.0)
+  building.house.pipe(1, 2, resistance)
+  first = building.rooms(count, 2, 100.0)
+  building.room(2, 3, 120.0)
+  building.room(3, 0, 40.0)
+  plan = building.plan()
+  expect plan.has_fifth_marks(first, count, 126.0, 127.0) and plan.prediction.shortfalls == []
+}
