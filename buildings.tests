@@ -2,7 +2,7 @@
 // litres an hour, and pressures in pascals.
 
 import random
-import ./houses { House, are_near }
+import ./houses { House, Product, are_near, unfairness }
 import ./prediction { Prediction }
 import ./radiators { Plan, balance_with_reserve, predict }
 
@@ -295,4 +295,87 @@ test "one pair in series doesn't leave the other valves wide open" {
   building.room(3, 0, 40.0)
   plan = building.plan()
   expect plan.has_fifth_marks(first, count, 126.0, 127.0) and plan.prediction.shortfalls == []
+}
+
+// What a building has that keeps opening the worst rooms' valves from suiting every room.
+type Awkwardness = weak_wing | pair_in_series | both
+
+// A two-pipe building with this many valves in all. What's awkward is straight across the pump.
+fn awkward(seed: Int, valve_count: Int, awkwardness: Awkwardness) -> Building {
+  wing = if awkwardness is :pair_in_series { 0 } else { 8 }
+  pair = if awkwardness is :weak_wing { 0 } else { 2 }
+  var rng = random.new(~seed), building = two_pipe(seed, valve_count - wing - pair, :ordinary)
+  for room in 0..wing {
+    building.house.pipe(if room == 0 { 1 } else { 999 + room }, 1_000 + room, 0.2 * rng.float())
+    building.room(1_000 + room, -1, 100.0)
+  }
+
+  if pair > 0 {
+    building.room(1, 2_000, 100.0 + 40.0 * rng.float())
+    building.room(2_000, -1, 30.0 + 20.0 * rng.float())
+  }
+
+  building
+}
+
+// Each radiator's flow over its target, if one valve is moved by a mark. It's none if there's no
+// such mark.
+fn Building.shares_after_move(self, plan: Plan, at: Size, step: Int, reserve: F64) -> List<F64>? {
+  marks = @valves.marks()
+  notch = try marks.find(try plan.settings[at])
+  var settings = copy plan.settings
+  settings[at] = try marks.get(notch + step)
+  @house.shares(@predicted(settings).flows).map(share => share / (1.0 + reserve))
+}
+
+test "with up to 200 valves, moving one by a mark is no fairer, and tightening it chills a room" {
+  set_time_limit(120s)
+  (seed, valve_count) = each((0, 31), (1, 31), (2, 45), (3, 60), (4, 90), (5, 200))
+  building = awkward(seed, valve_count, each(Awkwardness.all))
+  plan = building.plan()
+  planned = unfairness(building.house.shares(plan.prediction.flows))
+  for at in 0..plan.settings.size {
+    for step in [-1, 1] {
+      moved = unfairness(building.shares_after_move(plan, at, step, 0.0) else continue)
+      expect moved >= planned - 1e-4
+      if step < 0 { expect moved > 0.0 }
+    }
+  }
+}
+
+test "in 36 buildings of up to 250 valves, what's awkward barely upsets rooms that it can't affect" {
+  set_time_limit(120s)
+  (seed, rooms, reserve) = (each(0..3), each(40, 250), each(0.0, 0.1))
+  var building = awkward(seed, rooms, each(Awkwardness.all))
+  building.house.products[0] = Product { at_rest: 50_000.0, resistance: 0.0 }
+
+  // The pump holds its pressure, so the rest should do about as well as they would by themselves.
+  var rest = copy building
+  rest.house.system.parts.retain(part => part.from < 1_000 and part.to < 1_000)
+  alone = rest.house.shares(rest.plan(reserve).prediction.flows)
+  shares = rest.house.shares(building.plan(reserve).prediction.flows)
+  expect alone.all(share => share >= 1.0 + reserve)
+  expect unfairness(shares.map(share => share / (1.0 + reserve))).sqrt() <= 0.03
+  expect shares.sum() <= 1.03 * alone.sum()
+}
+
+test "however many valves there are, no room goes without water that would cost no other any" {
+  set_time_limit(120s)
+  (seed, valve_count, reserve) = (each(0..3), each(16, 60, 220), each(0.0, 0.1))
+  var rng = random.new(seed), building = awkward(seed, valve_count - 4, :both)
+  building.house.products[0] = Product { at_rest: 20_000.0, resistance: 0.0 }
+
+  // The fourth mark leaves these rooms below target, by anything from a twentieth to 0.00002.
+  at_fourth = (20_000.0 / building.valves.loss(4.0, 1.0)).sqrt()
+  for below in [0.05, 1e-3, 1e-4, 2e-5] {
+    building.room(1, -1, at_fourth * (1.0 + below * (1.0 + rng.float())) / (1.0 + reserve))
+  }
+
+  plan = building.plan(reserve)
+  planned = building.house.shares(plan.prediction.flows).map(share => share / (1.0 + reserve))
+  for room in plan.below_target {
+    shares = building.shares_after_move(plan, room.part, 1, reserve) else continue
+    gains = List.filled_by(shares.size, at => shares[at] - planned[at])
+    expect gains.all(gain => gain < 1e-4) or gains.any(gain => gain < -1e-7)
+  }
 }
