@@ -43,6 +43,8 @@ The owner has decided these:
 - When the pump can't supply everyone, the shortage is shared by the least sum of squared shortfalls,
   each as a fraction of its radiator's need. Close to the least is good enough, and README.md has to
   keep that limit.
+- With up to 200 adjustable valves, moving one by a mark is no fairer, and saves no water if every room
+  has its flow. README.md has to give that limit.
 - Where the curves allow several sets of flows, any one of them may be returned, and README.md has to
   say so.
 - Only a radiator's own valve is adjusted. A valve on a branch that feeds several radiators is

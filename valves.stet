@@ -29,7 +29,7 @@ const share_step = 0.01
 
 // Moving single valves takes a few trials for each, so its time grows with the square of their
 // number. It's left out of a system that has more adjustable valves than this.
-const max_refined_valves = 30
+const max_refined_valves = 200
 
 // A move has to lower the sum of squared shortfalls by this much, so that rounding moves no valve.
 const least_gain = 1e-6
