@@ -44,7 +44,8 @@ The owner has decided these:
   each as a fraction of its radiator's need. Close to the least is good enough, and README.md has to
   keep that limit.
 - With up to 200 adjustable valves, moving one by a mark is no fairer, and saves no water if every room
-  has its flow. README.md has to give that limit.
+  has its flow. README.md has to give that limit. Beyond it, radiators in series may stay wide open, but
+  the other rooms are still balanced.
 - Where the curves allow several sets of flows, any one of them may be returned, and README.md has to
   say so.
 - Only a radiator's own valve is adjusted. A valve on a branch that feeds several radiators is
@@ -101,6 +102,9 @@ The rest are the library's own choices:
   a radiator whose true flow is all but equal to its need may be counted either way.
 - A loose tolerance only loosens the junctions. The flows are still found and checked to a
   five-thousandth of the largest need.
+- With over 30 adjustable valves, a room that's above target may be throttled toward it wherever that
+  costs no other room anything, even if some room is short. With 30 or fewer, that's only done if it's
+  fairer, or every room reaches its target.
 - A strong pump's surplus is throttled away at every valve, and shows as the limit's spare pressure.
 - Which mark is tighter is decided by its loss at the radiator's target, or at its need where the needs
   have to come first, and not by its number. Of two that lose the same there to within a millionth,

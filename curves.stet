@@ -155,19 +155,21 @@ pub fn Curve.chord(self, flow: F64, drop: F64, spacing: F64, reach: F64, ask: Cu
   Tangent { ..start, slope: rise.abs() / run }
 }
 
-// Returns the flow at which a radiator loses this much pressure.
-pub fn Curve.flow_passed(self, pressure: F64, guess: F64, ask: Curves) -> F64 fails Unsolved {
+// Returns the flow at which a radiator loses this much pressure, together with something in series
+// that loses `resistance` for each unit of flow.
+pub fn Curve.flow_passed(self, pressure: F64, guess: F64, ask: Curves, resistance: F64 = 0.0) -> F64
+    fails Unsolved {
   claim if succeeds { Curve.answer never failed }
 
   var low = 0.0, high = guess
   for _ in 0..max_doublings {
-    if @drop(high, ask) > pressure { break }
+    if @drop(high, ask) + resistance * high > pressure { break }
     (low, high) = (high, 2.0 * high)
   }
 
   for _ in 0..bisections {
     middle = (low + high) / 2.0
-    if @drop(middle, ask) > pressure { high = middle } else { low = middle }
+    if @drop(middle, ask) + resistance * middle > pressure { high = middle } else { low = middle }
   }
 
   low

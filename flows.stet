@@ -52,7 +52,7 @@ pub type Solver {
   pub readonly pump_pressure: F64,
   pressure_ceiling: F64,
   total_need: F64,
-  coarsest: F64,
+  pub readonly coarsest: F64,
   finest: F64,
   // Once tangents have been too slow for a system's curves, they aren't tried again.
   uses_chords: Bool = false,
@@ -194,11 +194,15 @@ fn Solver.is_settled(self, tangents: [Tangent], spacing: F64) -> Bool {
   largest(@network.net_inflows(@flows)) <= spacing
 }
 
+pub fn Solver.conductances(self, tangents: [Tangent], damping: F64 = least_damping) -> List<F64> {
+  floor = damping * @working_pressure() / @total_need
+  tangents.map(tangent => 1.0 / max(tangent.slope, floor))
+}
+
 // Returns the change in each flow, and the new pressures, that would solve the system if every
 // curve were its tangent. It solves for corrections, so that rounding shrinks along with them.
 fn Solver.newton_step(self, tangents: [Tangent], damping: F64) -> (List<F64>, List<F64>) {
-  floor = damping * @working_pressure() / @total_need
-  conductances = tangents.map(tangent => 1.0 / max(tangent.slope, floor))
+  conductances = @conductances(tangents, damping)
   count = tangents.size
   pushes = List.filled_by(count, at => conductances[at] * (@drops[at] - tangents[at].drop))
   pushed = List.filled_by(count, at => @flows[at] + pushes[at])

@@ -8,13 +8,17 @@
 //
 // In other layouts, such as radiators in series, opening one valve can help another radiator. So
 // the search also tries every valve wide open, and then moves single valves while that helps.
+// That also mends a shortage in one wing, where the fairest trial can come before the rest of the
+// building has opened far enough. A trial for each move is slow in a large building, so there the
+// moves are first estimated, and tried in batches.
 //
 // With a reserve, it does the same with each radiator's target in place of its need. But the
 // fairest way to miss the targets can take one room below its need, to bring others nearer to
 // theirs. If it does, the search is made for the needs, and then goes on toward the targets with
 // what's left.
 
-import ./curves { Curve, Curves, Unsolved, is_fair_question }
+import ./curves { Curve, Curves, Unsolved, curves_at, is_fair_question }
+import ./estimates { Estimate }
 import ./flows { Solver }
 import ./heating { Part, System }
 import ./marks { rank_marks }
@@ -31,8 +35,17 @@ const share_step = 0.01
 // number. It's left out of a system that has more adjustable valves than this.
 const max_refined_valves = 200
 
+// A system with no more adjustable valves than this is quick enough without estimates.
+const max_unestimated_valves = 30
+
+// Each round of estimates goes over every valve, and finds far less than the one before.
+const max_rounds = 8
+
 // A move has to lower the sum of squared shortfalls by this much, so that rounding moves no valve.
 const least_gain = 1e-6
+
+// A move that costs no room anything may seem to raise that sum by this much, through rounding.
+const trace_of_loss = 1e-9
 
 // Some settings, and what they would do.
 pub data Trial { settings: List<F64?>, prediction: Prediction }
@@ -40,6 +53,8 @@ pub data Trial { settings: List<F64?>, prediction: Prediction }
 // `ranking` has the position of each of a part's marks, tightest first. It's empty if there are
 // none.
 type Valve { ranking: List<Size>, notch: Size = 0 }
+
+data Move { part: Size, notch: Size }
 
 // What a search is after. If it has `allowed` shortfalls, it takes no trial whose own are worse.
 data Aim { reserve: F64, allowed: List<Shortfall>? = none }
@@ -133,7 +148,7 @@ pub fn choose_settings(
 
   var for_needs = search_afresh(system, speeds, 0.0, ask, max_refined)
   aim = Aim { reserve, allowed: for_needs.best.prediction.shortfalls }
-  if aim.allows(system.parts, for_targets) { return for_targets }
+  if aim.allows(system.parts, for_targets.prediction.shortfalls) { return for_targets }
 
   for_needs.improve(system, speeds, aim, ask, max_refined)
   for_needs.best
@@ -197,18 +212,133 @@ fn Search.improve(
     if aim.is_fairer(parts, latest, @best) { (@best, @valves) = (copy latest, copy valves) }
   }
 
+  adjustable = valves.count(valve => valve.is_adjustable())
+  is_large = adjustable > min(max_unestimated_valves, max_refined)
+  if is_large and not aim.is_reached(parts, @best) {
+    // The last trial suits every wing that can be suited, which single moves might not get back to.
+    (fairest, its_valves) = (copy @best, copy @valves)
+    if aim.allows(parts, latest.prediction.shortfalls) { (@best, @valves) = (latest, copy valves) }
+    @move_by_estimates(system, speeds, aim, ask)
+    if aim.is_fairer(parts, fairest, @best) {
+      (@best, @valves) = (fairest, its_valves)
+      @move_by_estimates(system, speeds, aim, ask)
+    }
+  }
+
   if not aim.is_reached(parts, @best) {
     for edit valve in valves {
       while valve.can_open() { valve.notch += 1 }
     }
 
     wide_open = run_trial(edit @solver, system, speeds, valves, ask)
-    if aim.is_fairer(parts, wide_open, @best) { (@best, @valves) = (wide_open, copy valves) }
+    if aim.is_fairer(parts, wide_open, @best) {
+      (@best, @valves) = (wide_open, copy valves)
+      if is_large { @move_by_estimates(system, speeds, aim, ask) }
+    }
   }
 
-  if valves.count(valve => valve.is_adjustable()) <= max_refined {
+  if adjustable <= max_refined {
     refine(edit @solver, system, speeds, aim, edit @valves, edit @best, ask)
   }
+}
+
+fn Search.move_by_estimates(edit self, system: System, speeds: [F64?], aim: Aim, ask: Curves)
+    fails Unsolved {
+  proved require are_speeds(system.parts, speeds), is_sound(system, speeds, @best)
+  claim if succeeds { is_sound(system, speeds, @best) }
+  claim if succeeds and follows_curves(system, old @best.settings, old @best.prediction, ask) {
+    follows_curves(system, @best.settings, @best.prediction, ask)
+  }
+
+  claim if succeeds
+      and aim.allowed is some(allowed)
+      and is_no_worse(system.parts, old @best.prediction.shortfalls, allowed) {
+    is_no_worse(system.parts, @best.prediction.shortfalls, allowed)
+  }
+
+  claim if succeeds { Curve.answer never failed and predict_with never failed }
+
+  for _ in 0..max_rounds {
+    invariant is_sound(system, speeds, @best)
+
+    moves = @suggest_moves(system.parts, aim, ask)
+    if not @try_in_batches(system, speeds, aim, moves, ask) { return }
+  }
+}
+
+// Returns a move for each valve whose estimate is an improvement, given the moves before it.
+fn Search.suggest_moves(self, parts: [Part], aim: Aim, ask: Curves) -> List<Move> fails Unsolved {
+  proved require are_marked(parts, @best.settings)
+  claim if succeeds { Curve.answer never failed }
+  claim before Curve.consult(curve, flow, _) {
+    is_fair_question(parts, curve, flow) and is_marked(parts[curve.part], curve.setting)
+  }
+
+  curves = curves_at(parts, @best.settings)
+  var estimate = Estimate.new(@solver, curves, @best.prediction, @solver.coarsest, ask)
+
+  // The worst off go first. A room that only just has its need would stop any other from opening.
+  var order = List<Size>.filled_by(parts.size, at => at), moves = List<Move>()
+  order.sort_by(at => parts[at].need().map(need => estimate.flows[at].abs() / need) else 0.0)
+  for at in order {
+    :radiator(radiator) = parts[at].kind else continue
+    valve = @valves[at]
+    if not valve.is_adjustable() { continue }
+    response = estimate.response(@solver.network, at) else continue
+    var notch = valve.notch
+    for step in [-1, 1] {
+      while 0 <= notch + step < valve.ranking.size {
+        mark = radiator.marks[valve.ranking[notch + step]]
+        curve = Curve { part: at, setting: mark, is_pump: false }
+        moved = estimate.with_curve(curve, response, radiator.need, ask)
+        saves_water = step < 0 and moved.flows[at].abs() >= radiator.target(aim.reserve)
+        if not aim.is_improved(parts, estimate.flows, moved.flows, saves_water) { break }
+        if not aim.allows(parts, find_shortfalls(parts, moved.flows)) { break }
+        (estimate, notch) = (moved, notch + step)
+      }
+
+      if notch != valve.notch {
+        moves.push(Move { part: at, notch })
+        break
+      }
+    }
+  }
+
+  moves
+}
+
+// Tries all the moves at once, and then fewer at a time wherever that's no improvement. Returns
+// whether it made any.
+fn Search.try_in_batches(
+  edit self,
+  system: System,
+  speeds: [F64?],
+  aim: Aim,
+  moves: [Move],
+  ask: Curves,
+) -> Bool fails Unsolved {
+  proved require are_speeds(system.parts, speeds)
+  claim if succeeds { Curve.answer never failed and predict_with never failed }
+
+  var done = 0, batch_size = moves.size, has_moved = false
+  while done < moves.size {
+    batch = moves[done..].first_items(batch_size)
+    var valves = copy @valves
+    for move in batch { valves[move.part].notch = move.notch }
+    trial = run_trial(edit @solver, system, speeds, valves, ask)
+    saves_water = batch.all(move => move.notch < @valves[move.part].notch)
+    if aim.is_improved(system.parts, @best.prediction.flows, trial.prediction.flows, saves_water)
+        and aim.allows(system.parts, trial.prediction.shortfalls) {
+      (@best, @valves, has_moved) = (trial, valves, true)
+      (done, batch_size) = (done + batch.size, 2 * batch.size)
+    } else if batch.size > 1 {
+      batch_size = batch.size / 2
+    } else {
+      done += 1
+    }
+  }
+
+  has_moved
 }
 
 // Moves each valve in turn by one mark, until no move is fairer, or is tighter and still reaches
@@ -239,7 +369,7 @@ fn refine(
       trial = run_trial(edit solver, system, speeds, valves, ask)
       gain = aim.shortage(system.parts, best) - aim.shortage(system.parts, trial)
       is_better = aim.is_reached(system.parts, trial) or gain > least_gain
-      if is_better and aim.allows(system.parts, trial) {
+      if is_better and aim.allows(system.parts, trial.prediction.shortfalls) {
         best = trial
         unmoved = 0
         break
@@ -321,13 +451,10 @@ fn Aim.is_reached(self, parts: [Part], trial: Trial) -> Bool {
 }
 
 // No more rooms are short than are allowed to be, and by no more in all, apart from rounding.
-fn Aim.allows(self, parts: [Part], trial: Trial) -> Bool {
-  claim if result and @allowed is some(allowed) {
-    is_no_worse(parts, trial.prediction.shortfalls, allowed)
-  }
+fn Aim.allows(self, parts: [Part], shortfalls: [Shortfall]) -> Bool {
+  claim if result and @allowed is some(allowed) { is_no_worse(parts, shortfalls, allowed) }
 
   allowed = @allowed else return true
-  shortfalls = trial.prediction.shortfalls
   shortfalls.size <= allowed.size
     and squared_shortfalls(parts, shortfalls) <= squared_shortfalls(parts, allowed) + least_gain
 }
@@ -335,10 +462,23 @@ fn Aim.allows(self, parts: [Part], trial: Trial) -> Bool {
 // Squaring makes one very cold room worse than two cool ones, but doesn't let a hopeless radiator
 // drag all the others down to its level.
 fn Aim.is_fairer(self, parts: [Part], trial: Trial, other: Trial) -> Bool {
-  @shortage(parts, trial) < @shortage(parts, other) and @allows(parts, trial)
+  @shortage(parts, trial) < @shortage(parts, other) and @allows(parts, trial.prediction.shortfalls)
+}
+
+// The flows `after` are fairer than those `before`. Or else they're as fair, and either bring a
+// room up to its target or save water.
+fn Aim.is_improved(self, parts: [Part], before: [F64], after: [F64], saves_water: Bool) -> Bool {
+  (was, now) = (find_shortfalls(parts, before, @reserve), find_shortfalls(parts, after, @reserve))
+  gain = @sum_of_squares(parts, was) - @sum_of_squares(parts, now)
+  is_worthwhile = now.size < was.size or (saves_water and now.size == was.size)
+  gain > least_gain or (is_worthwhile and gain > -trace_of_loss)
+}
+
+fn Aim.shortage(self, parts: [Part], trial: Trial) -> F64 {
+  @sum_of_squares(parts, @below_target(parts, trial))
 }
 
 // The sum of the squared differences from the targets, each a fraction of its target.
-fn Aim.shortage(self, parts: [Part], trial: Trial) -> F64 {
-  squared_shortfalls(parts, @below_target(parts, trial)) / ((1.0 + @reserve) * (1.0 + @reserve))
+fn Aim.sum_of_squares(self, parts: [Part], below_target: [Shortfall]) -> F64 {
+  squared_shortfalls(parts, below_target) / ((1.0 + @reserve) * (1.0 + @reserve))
 }

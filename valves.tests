@@ -3,7 +3,8 @@ import ./houses {
   House, ValveKind, cross_connected_house, small_house, tangle, terrace, unfairness, valve_marks,
 }
 
-// Moving single valves could hide a fault in the sweep, which is all that a large building gets.
+// Moving single valves could hide a fault in the sweep or the estimates, which are all that a large
+// building gets.
 const with_and_without_moves: List<Size> = [max_refined_valves, 0]
 
 fn House.chosen(self, max_refined: Size = max_refined_valves, reserve: F64 = 0.0) -> Trial {
@@ -129,10 +130,9 @@ test "if any settings suit every room in a two-pipe system, it finds the tightes
   }
 }
 
-test "without single moves, radiators in series still get their flow with their valves wide open" {
-  house = series_house()
-  trial = house.chosen(0)
-  expect trial.settings == house.wide_open() and trial.prediction.shortfalls.is_empty()
+test "without single moves, estimates still give radiators in series their flow, and throttle them" {
+  trial = series_house().chosen(0)
+  expect trial.prediction.shortfalls.is_empty() and trial.prediction.flows[1] < 100.0
 }
 
 test "without single moves, it's still never less fair than opening every valve" (seed: Int) {
