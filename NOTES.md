@@ -37,6 +37,8 @@
 17. A program that asks for no reserve, or for 0, needs only recompiling, gets the same answers, and is
     no slower.
 18. No result comes back as solved on looser terms than those under "What's proved" in README.md.
+19. However many valves there are, no room is left short or below target if opening its own valve by a
+    mark would give it more water and take none from any other.
 
 ## Other rules
 The owner has decided these:
@@ -105,6 +107,8 @@ The rest are the library's own choices:
 - With over 30 adjustable valves, a room that's above target may be throttled toward it wherever that
   costs no other room anything, even if some room is short. With 30 or fewer, that's only done if it's
   fairer, or every room reaches its target.
+- In rule 19, more water means over a hundred-thousandth of the room's need, and none means under a
+  millionth of the other's. In rule 6, rounding can add about 0.000001 to the sum of squared shortfalls.
 - A strong pump's surplus is throttled away at every valve, and shows as the limit's spare pressure.
 - Which mark is tighter is decided by its loss at the radiator's target, or at its need where the needs
   have to come first, and not by its number. Of two that lose the same there to within a millionth,

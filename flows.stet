@@ -53,7 +53,7 @@ pub type Solver {
   pressure_ceiling: F64,
   total_need: F64,
   pub readonly coarsest: F64,
-  finest: F64,
+  pub readonly finest: F64,
   // Once tangents have been too slow for a system's curves, they aren't tried again.
   uses_chords: Bool = false,
 }

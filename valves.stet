@@ -12,6 +12,9 @@
 // building has opened far enough. A trial for each move is slow in a large building, so there the
 // moves are first estimated, and tried in batches.
 //
+// However large the building is, the search doesn't end while a room that's below target could have
+// more water at no cost to any other.
+//
 // With a reserve, it does the same with each radiator's target in place of its need. But the
 // fairest way to miss the targets can take one room below its need, to bring others nearer to
 // theirs. If it does, the search is made for the needs, and then goes on toward the targets with
@@ -46,6 +49,15 @@ const least_gain = 1e-6
 
 // A move that costs no room anything may seem to raise that sum by this much, through rounding.
 const trace_of_loss = 1e-9
+
+// As fractions of its need, a room has lost no water if it's less than the first of these, and has
+// gained some if it's more than the second.
+const trace_of_water = 1e-6
+const some_water = 1e-5
+
+// If an estimate has this much of a room's gain coming from the others, it isn't put down to
+// rounding.
+const least_share_taken = 1e-3
 
 // Some settings, and what they would do.
 pub data Trial { settings: List<F64?>, prediction: Prediction }
@@ -239,6 +251,8 @@ fn Search.improve(
 
   if adjustable <= max_refined {
     refine(edit @solver, system, speeds, aim, edit @valves, edit @best, ask)
+  } else {
+    @open_where_free(system, speeds, aim, ask)
   }
 }
 
@@ -341,8 +355,68 @@ fn Search.try_in_batches(
   has_moved
 }
 
-// Moves each valve in turn by one mark, until no move is fairer, or is tighter and still reaches
-// every target. `best` has to be the trial of these valves.
+// Opens single valves by one mark, until no such move is a free gain.
+fn Search.open_where_free(edit self, system: System, speeds: [F64?], aim: Aim, ask: Curves)
+    fails Unsolved {
+  proved require are_speeds(system.parts, speeds), is_sound(system, speeds, @best)
+  claim if succeeds { is_sound(system, speeds, @best) }
+  claim if succeeds and follows_curves(system, old @best.settings, old @best.prediction, ask) {
+    follows_curves(system, @best.settings, @best.prediction, ask)
+  }
+
+  claim if succeeds
+      and aim.allowed is some(allowed)
+      and is_no_worse(system.parts, old @best.prediction.shortfalls, allowed) {
+    is_no_worse(system.parts, @best.prediction.shortfalls, allowed)
+  }
+
+  claim if succeeds { Curve.answer never failed and predict_with never failed }
+
+  var has_moved = true
+  while has_moved {
+    invariant is_sound(system, speeds, @best)
+
+    has_moved = false
+    candidates = @find_unrivaled(system.parts, aim, ask)
+    for at in candidates {
+      var valves = copy @valves
+      valves[at].notch += 1
+      trial = run_trial(edit @solver, system, speeds, valves, ask)
+      if aim.is_free_gain(system.parts, at, @best, trial)
+          and aim.allows(system.parts, trial.prediction.shortfalls) {
+        (@best, @valves, has_moved) = (trial, valves, true)
+      }
+    }
+  }
+}
+
+// Returns the radiators that are below target and can open, apart from those whose first drop of
+// extra water would come from another. The curves aren't smoothed, so that much isn't a guess.
+fn Search.find_unrivaled(self, parts: [Part], aim: Aim, ask: Curves) -> List<Size> fails Unsolved {
+  proved require are_marked(parts, @best.settings)
+  claim if succeeds { Curve.answer never failed }
+  claim before Curve.consult(curve, flow, _) {
+    is_fair_question(parts, curve, flow) and is_marked(parts[curve.part], curve.setting)
+  }
+
+  rooms = aim.below_target(parts, @best).map(room => room.part).filter(at => @valves[at].can_open())
+  if rooms.is_empty() { return [] }
+  curves = curves_at(parts, @best.settings)
+  estimate = Estimate.new(@solver, curves, @best.prediction, @solver.finest, ask)
+  rooms.filter(room => {
+    response = estimate.response(@solver.network, room) else return false
+    var taken = 0.0
+    for at, part in parts {
+      gained = response.flows[at] * estimate.flows[room].sign() * estimate.flows[at].sign()
+      if part.kind is :radiator(_) and gained < 0.0 { taken -= gained }
+    }
+
+    taken < least_share_taken
+  })
+}
+
+// Moves each valve in turn by one mark, until no move is fairer, is a free gain, or is tighter and
+// still reaches every target. `best` has to be the trial of these valves.
 fn refine(
   edit solver: Solver,
   system: System,
@@ -368,7 +442,9 @@ fn refine(
       valves[at].notch = notch
       trial = run_trial(edit solver, system, speeds, valves, ask)
       gain = aim.shortage(system.parts, best) - aim.shortage(system.parts, trial)
-      is_better = aim.is_reached(system.parts, trial) or gain > least_gain
+      is_better = aim.is_reached(system.parts, trial)
+        or gain > least_gain
+        or (notch > start and aim.is_free_gain(system.parts, at, best, trial))
       if is_better and aim.allows(system.parts, trial.prediction.shortfalls) {
         best = trial
         unmoved = 0
@@ -472,6 +548,20 @@ fn Aim.is_improved(self, parts: [Part], before: [F64], after: [F64], saves_water
   gain = @sum_of_squares(parts, was) - @sum_of_squares(parts, now)
   is_worthwhile = now.size < was.size or (saves_water and now.size == was.size)
   gain > least_gain or (is_worthwhile and gain > -trace_of_loss)
+}
+
+// The room was below target and now has more water, and no other has less. That's worth having even
+// if the room was so nearly on target that the gain in fairness is lost in rounding.
+fn Aim.is_free_gain(self, parts: [Part], room: Size, before: Trial, after: Trial) -> Bool {
+  for at, part in parts {
+    need = part.need() else continue
+    gained = (after.prediction.flows[at].abs() - before.prediction.flows[at].abs()) / need
+    if not (gained > if at == room { some_water } else { -trace_of_water }) { return false }
+  }
+
+  // The traces mustn't add up to so much that closing the valve again would count as a gain.
+  @below_target(parts, before).any(below => below.part == room)
+    and @shortage(parts, after) < @shortage(parts, before) + least_gain / 2.0
 }
 
 fn Aim.shortage(self, parts: [Part], trial: Trial) -> F64 {

@@ -292,6 +292,12 @@ test "a room whose reserve costs the others nothing still gets it" {
   expect house.chosen(reserve: 1.0).settings == [none, none, 1.0, none, 2.0]
 }
 
+test "so does one that's a trace below its target, even if the next mark only brings it nearer" {
+  var house = rival_rooms()
+  house.radiator(1, 0, 50.045, 0.0, [1.0, 1.0005])
+  expect house.chosen(each(with_and_without_moves), 1.0).settings == [none, none, 1.0, none, 1.0005]
+}
+
 test "a room that nothing can help doesn't cost the others their reserve" {
   var house = terrace(6, 40_000.0)
   max_refined = each(with_and_without_moves)
