@@ -301,10 +301,15 @@ test "one pair in series doesn't leave the other valves wide open" {
 type Awkwardness = weak_wing | pair_in_series | both
 
 // A two-pipe building with this many valves in all. What's awkward is straight across the pump.
-fn awkward(seed: Int, valve_count: Int, awkwardness: Awkwardness) -> Building {
+fn awkward(
+  seed: Int,
+  valve_count: Int,
+  awkwardness: Awkwardness,
+  valves: Valves = :ordinary,
+) -> Building {
   wing = if awkwardness is :pair_in_series { 0 } else { 8 }
   pair = if awkwardness is :weak_wing { 0 } else { 2 }
-  var rng = random.new(~seed), building = two_pipe(seed, valve_count - wing - pair, :ordinary)
+  var rng = random.new(~seed), building = two_pipe(seed, valve_count - wing - pair, valves)
   for room in 0..wing {
     building.house.pipe(if room == 0 { 1 } else { 999 + room }, 1_000 + room, 0.2 * rng.float())
     building.room(1_000 + room, -1, 100.0)
@@ -377,5 +382,19 @@ test "however many valves there are, no room goes without water that would cost 
     shares = building.shares_after_move(plan, room.part, 1, reserve) else continue
     gains = List.filled_by(shares.size, at => shares[at] - planned[at])
     expect gains.all(gain => gain < 1e-4) or gains.any(gain => gain < -1e-7)
+  }
+}
+
+test "where the curves go up in steps, a loss that's too small for the flows to show costs no mark" {
+  set_time_limit(120s)
+  seed = each(0..8)
+  var building = awkward(seed, 210, :weak_wing, :sharp_limiter)
+  building.flow_step = 1.0
+  plan = building.plan()
+  planned = building.house.shares(plan.prediction.flows)
+  for room in plan.below_target {
+    shares = building.shares_after_move(plan, room.part, 1, 0.0) else continue
+    is_free = every at in 0..shares.size { shares[at] > planned[at] - 5e-5 }
+    if is_free { expect unfairness(shares) > unfairness(planned) - 1e-5 }
   }
 }

@@ -55,9 +55,9 @@ const trace_of_loss = 1e-9
 const trace_of_water = 1e-6
 const some_water = 1e-5
 
-// If an estimate has this much of a room's gain coming from the others, it isn't put down to
-// rounding.
-const least_share_taken = 1e-3
+// A room plainly takes from the others if this much of its gain would come from them. Where they
+// rest on jumps, the ramps that those are drawn as can seem to give up less than that.
+const least_share_taken = 0.1
 
 // Some settings, and what they would do.
 pub data Trial { settings: List<F64?>, prediction: Prediction }
@@ -355,7 +355,8 @@ fn Search.try_in_batches(
   has_moved
 }
 
-// Opens single valves by one mark, until no such move is a free gain.
+// Opens single valves by one mark, until no such move is a free gain. One that turns out to be
+// fairer is made too, since what it seems to take may only be the ramps' leakage.
 fn Search.open_where_free(edit self, system: System, speeds: [F64?], aim: Aim, ask: Curves)
     fails Unsolved {
   proved require are_speeds(system.parts, speeds), is_sound(system, speeds, @best)
@@ -382,8 +383,9 @@ fn Search.open_where_free(edit self, system: System, speeds: [F64?], aim: Aim, a
       var valves = copy @valves
       valves[at].notch += 1
       trial = run_trial(edit @solver, system, speeds, valves, ask)
-      if aim.is_free_gain(system.parts, at, @best, trial)
-          and aim.allows(system.parts, trial.prediction.shortfalls) {
+      is_better = aim.is_free_gain(system.parts, at, @best, trial)
+        or aim.shortage(system.parts, @best) - aim.shortage(system.parts, trial) > least_gain
+      if is_better and aim.allows(system.parts, trial.prediction.shortfalls) {
         (@best, @valves, has_moved) = (trial, valves, true)
       }
     }
@@ -391,7 +393,8 @@ fn Search.open_where_free(edit self, system: System, speeds: [F64?], aim: Aim, a
 }
 
 // Returns the radiators that are below target and can open, apart from those whose first drop of
-// extra water would come from another. The curves aren't smoothed, so that much isn't a guess.
+// extra water would plainly come from the others. The curves aren't smoothed, so that isn't a
+// guess.
 fn Search.find_unrivaled(self, parts: [Part], aim: Aim, ask: Curves) -> List<Size> fails Unsolved {
   proved require are_marked(parts, @best.settings)
   claim if succeeds { Curve.answer never failed }
