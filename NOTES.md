@@ -1,10 +1,11 @@
 # Notes
 
 ## Open questions about the spec
-- How should the water be shared when the pump is too weak for the targets? Sharing by the targets
-  alone can leave a room short that could have had its need, against rules 5 and 6. So the needs come
-  first, and the targets get what's left. The price is that one room that's short, even a nearly blocked
-  one, can keep the others from having their reserve.
+- Does rule 5 reach curves whose pressures are rounded so coarsely, as to 100 Pa, that a loop is flat? The
+  same settings then have several sets of flows, and any one may be returned. So a room whose need lies
+  within their range may be called short, even at settings that a prediction once said suited it.
+- Should a reverse return with 31 to 200 valves keep marks that reach every target, if one of them could be
+  tighter? It's tightened, as the rule on moving one valve asks. A direct return's never could be.
 
 ## Rules that must always hold
 1. Every recommended setting is one that the valve really has.
@@ -80,6 +81,13 @@ The owner has decided these:
   curves are asked anything. A radiator's target is its need times one plus the reserve, and balancing
   looks for the tightest settings that reach every target. A pump that's too weak for them is no failure.
   README.md has to say that a reserve can cost a higher speed.
+- If the pump is too weak for the targets, the needs come first. README.md has to say that one nearly
+  blocked room can then take the others' reserve and turn the pump up. It also has to say that a reserve
+  that's out of reach can change which rooms are short, or leave a room with less in hand than a smaller
+  reserve would.
+- A flow that's all but equal to its need or target may count either way. README.md has to say that this
+  can cost a mark or a speed.
+- A thousand steep flow limiters with a weak pump may take minutes, and README.md has to say how long.
 - The plan and each choice list the radiators that are below target, in the order of the parts.
   Shortfalls, the limit, its margin and its spare pressure are measured from the needs.
 
@@ -100,8 +108,7 @@ The rest are the library's own choices:
 - A mistake in the system is reported before a bad reserve, and either before too many choices.
 - A power that's too large for a double is infinite, and equal to any other that is.
 - A radiator's flow counts in either direction, so its two ends can be entered either way round.
-- Any shortfall is named, even one that's smaller than the tolerance. It goes by the predicted flow, so
-  a radiator whose true flow is all but equal to its need may be counted either way.
+- Any shortfall is named, even one that's smaller than the tolerance. It goes by the predicted flow.
 - A loose tolerance only loosens the junctions. The flows are still found and checked to a
   five-thousandth of the largest need.
 - With over 30 adjustable valves, a room that's above target may be throttled toward it wherever that
