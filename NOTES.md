@@ -1,7 +1,7 @@
 # Notes
 
 ## Open questions about the spec
-- Does rule 5 reach curves whose pressures are rounded so coarsely, as to 100 Pa, that a loop is flat? The
+- Does rule 5 reach curves whose pressures are rounded so coarsely, as to 10 Pa or more, that a loop is flat? The
   same settings then have several sets of flows, and any one may be returned. So a room whose need lies
   within their range may be called short, even at settings that a prediction once said suited it.
 - Should a reverse return with 31 to 200 valves keep marks that reach every target, if one of them could be
