@@ -478,7 +478,7 @@ int main(void) {
     test_size(25, 40, 120000, is_reverse_return, true);
     test_size(25, 40, 8000, is_reverse_return, false);
   }
-  test_size_with_jumps("at whole litres", at_whole_litres, 100000);
+  if (getenv("SLOW_TESTS")) test_size_with_jumps("at whole litres", at_whole_litres, 100000);
   test_size_with_jumps("with sharp limiters", with_sharp_limiters, 5000);
   test_size_with_reserve(120000, 0.1, true);
   test_size_with_reserve(92000, 1, false);
