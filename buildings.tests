@@ -398,3 +398,103 @@ test "where the curves go up in steps, a loss that's too small for the flows to 
     if is_free { expect unfairness(shares) > unfairness(planned) - 1e-5 }
   }
 }
+
+// Adds a room that needs 150, at the end of a pipe of its own. It's the last part.
+fn Building.loft(edit self, from: Int, resistance: F64) {
+  @house.pipe(from, 9_000, resistance)
+  @room(9_000, 0, 150.0)
+}
+
+fn Plan.short_rooms(self) -> List<Size> { @prediction.shortfalls.map(room => room.part) }
+
+// Parts 1 to 3 are rooms that run straight from the pump.
+fn manifold() -> Building {
+  var building = Building {}
+  building.house.pump(0, 1, 20_000.0)
+  _ = building.rooms(3, 1, 100.0)
+  building
+}
+
+test "a loft whose pipe is too thin doesn't leave the other valves wide open" {
+  resistance = each(1.0, 2.0, 3.0, 4.0, 5.0, 8.0)
+  var building = manifold()
+  building.loft(1, resistance)
+  plan = building.plan()
+  expect plan.has_fifth_marks(1, 3, 136.95, 137.05)
+  expect plan.settings[5] == 8.0 and plan.short_rooms() == [5]
+  if resistance == 2.0 {
+    expect plan.prediction.flows[5].is_near(96.5, 0.05)
+    expect plan.prediction.power.is_near(10.15e6, 0.005e6)
+  }
+}
+
+test "nor does it if they share a pipe with it" {
+  var building = Building {}
+  building.house.pump(0, -1, 20_000.0)
+  building.house.pipe(-1, 1, 0.005)
+  first = building.rooms(3, 1, 100.0)
+  building.loft(1, 2.0)
+  plan = building.plan()
+  expect plan.has_fifth_marks(first, 3, 132.75, 132.85)
+  expect plan.settings[6] == 8.0 and plan.prediction.flows[6].is_near(93.5, 0.05)
+}
+
+test "a cold loft with its own pump doesn't cost the other pump a speed" {
+  var building = Building {}
+  building.house.pump_with_speeds(0, 1, [(1.0, 20_000.0), (2.0, 35_000.0), (3.0, 60_000.0)])
+  building.house.pipe(1, 2, 0.01)
+  first = building.rooms(3, 2, 100.0)
+  building.house.pump(0, 3, 15_000.0)
+  resistance = each(1.0, 2.0, 3.0, 4.0)
+  building.loft(3, resistance)
+  plan = building.plan()
+  expect plan.settings[0] == 1.0 and plan.has_fifth_marks(first, 3, 131.55, 131.65)
+  expect plan.settings[7] == 8.0
+  if resistance == 1.0 {
+    expect plan.prediction.flows[7].is_near(114.3, 0.05)
+    expect plan.prediction.power.is_near(9.61e6, 0.005e6)
+  }
+}
+
+test "a room that can't have its reserve doesn't leave another's valve wide open" {
+  var building = Building {}
+  building.house.pump(0, 1, 20_000.0)
+  building.house.radiator(1, 0, 90.0, 0.0, [4.0])
+  building.room(1, 0, 90.0)
+  plan = building.plan(0.1)
+  expect plan.has_fifth_marks(2, 1, 136.95, 137.05) and plan.prediction.flows[1].is_near(93.4, 0.05)
+  expect plan.below_target.map(room => room.part) == [1] and plan.short_rooms() == []
+}
+
+test "a dead end doesn't leave a pair in series, or the rooms beside them, wide open" {
+  var building = manifold()
+  building.room(1, 2, 120.0)
+  building.room(2, 0, 40.0)
+  building.room(1, 99, 50.0)
+  plan = building.plan()
+  expect plan.has_fifth_marks(1, 3, 136.95, 137.05) and plan.short_rooms() == [6]
+  for at in [4, 5] {
+    shares = building.shares_after_move(plan, at, -1, 0.0) else continue
+    expect shares[3] < 1.0 or shares[4] < 1.0
+  }
+}
+
+test "a cold loft doesn't leave rooms on long pipes wide open in a large building" {
+  count = each(40, 250)
+  var building = Building {}
+  building.house.pump(0, 1, 30_000.0)
+  needs = List.filled_by(count, room => F64(45 + 37 * room % 100))
+  for room, need in needs {
+    building.house.pipe(1, room + 10, 0.1)
+    building.room(room + 10, 0, need)
+  }
+
+  building.loft(1, 2.0)
+  (plan, loft) = (building.plan(), 2 * count + 2)
+  for room, need in needs {
+    expect plan.settings[2 * room + 2] == F64(2 + [49.0, 75.0, 111.0].count(most => need > most))
+  }
+
+  expect plan.settings[loft] == 8.0 and plan.prediction.flows[loft].is_near(118.2, 0.05)
+  expect plan.short_rooms() == [loft]
+}
