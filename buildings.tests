@@ -498,3 +498,84 @@ test "a cold loft doesn't leave rooms on long pipes wide open in a large buildin
   expect plan.settings[loft] == 8.0 and plan.prediction.flows[loft].is_near(118.2, 0.05)
   expect plan.short_rooms() == [loft]
 }
+
+// Why one room stays below target, however the others' valves are set.
+type Chill = thin_pipe | own_pump | dead_end | one_mark
+
+// Rooms that run from a pump at constant pressure, by themselves, on long pipes or in pairs. The
+// last of the valves is a cold room's.
+fn with_cold_room(
+  seed: Int,
+  valve_count: Int,
+  chill: Chill,
+  valves: Valves = :ordinary,
+) -> Building {
+  var rng = random.new(seed), building = Building { valves }, left = valve_count - 1
+  building.house.pump(0, 1, 15_000.0 + 25_000.0 * rng.float())
+  while left > 0 {
+    (junction, need, layout) = (10 + left, 30.0 + 110.0 * rng.float(), rng.below(min(3, left + 1)))
+    if layout == 1 { building.house.pipe(1, junction, 0.3 * rng.float()) }
+    if layout == 2 { building.room(1, junction, 30.0 + 110.0 * rng.float()) }
+    building.room(if layout == 0 { 1 } else { junction }, 0, need)
+    left -= max(1, layout)
+  }
+
+  match chill {
+    :thin_pipe => building.loft(1, 2.0 + 8.0 * rng.float())
+    :own_pump => {
+      building.house.pump(0, 2, 15_000.0)
+      building.loft(2, 1.0 + 8.0 * rng.float())
+    }
+    :dead_end => building.room(1, 2, 50.0)
+    :one_mark => building.house.radiator(1, 0, 150.0, 0.0, valves.marks()[..1])
+  }
+
+  building
+}
+
+// Closing the valve of any room that's on target has to put some room below target, or take water
+// from one that is.
+fn Building.expect_no_valve_could_close(self, reserve: F64) {
+  plan = @plan(reserve)
+  planned = @house.shares(plan.prediction.flows).map(share => share / (1.0 + reserve))
+  expect plan.below_target != []
+  for at in 0..plan.settings.size {
+    if plan.below_target.any(room => room.part == at) { continue }
+    shares = @shares_after_move(plan, at, -1, reserve) else continue
+    expect any room in 0..shares.size { shares[room] < min(1.0, planned[room] - 1e-8) }
+  }
+}
+
+test "whatever keeps one room cold, no other's valve could close for nothing" (seed: Int) {
+  building = with_cold_room(seed, 2 + seed.floor_mod(9), each(Chill.all))
+  building.expect_no_valve_could_close(each(0.0, 0.2))
+}
+
+test "nor could a flow limiter" {
+  seed = each(0..6)
+  building = with_cold_room(seed, 3 + seed, each(Chill.all), each(:sharp_limiter, :table_limiter))
+  building.expect_no_valve_could_close(each(0.0, 0.2))
+}
+
+test "nor could any of up to 200 valves" {
+  set_time_limit(120s)
+  (valve_count, reserve) = each((30, 0.0), (30, 0.2), (31, 0.0), (60, 0.2), (200, 0.0))
+  with_cold_room(valve_count, valve_count, each(Chill.all)).expect_no_valve_could_close(reserve)
+}
+
+// The loft's own pump draws on a header, so the more that the rooms pass into it, the more the loft
+// gets. With the least resistance, closing one valve takes far less than rounding could.
+test "closing valves takes no water from a cold room, even a trace at a time" {
+  set_time_limit(120s)
+  (count, header) = (each(4, 30, 210), F64(10).powi(each(-12..-2)))
+  var building = Building {}
+  building.house.pump(0, 1, 20_000.0)
+  for _ in 0..count { building.room(1, 2, 50.0) }
+  building.house.pipe(2, 0, header / F64(count * count))
+  building.house.pump(2, 3, 15_000.0)
+  building.loft(3, 2.0)
+  loft = building.house.system.parts.size - 1
+  (plan, wide_open) = (building.plan(), building.predicted(building.marks_at(7)))
+  expect plan.short_rooms() == [loft]
+  expect plan.prediction.flows[loft] >= wide_open.flows[loft] - 150.0 * 2e-6
+}

@@ -221,6 +221,24 @@ test "in any layout, moving one valve by one mark is no fairer, and tightening i
   }
 }
 
+test "in any layout, closing a valve whose room is on target puts or leaves some room further below" (
+  seed: Int,
+) {
+  var house = each(small_house(seed, true), cross_connected_house(seed), tangle(seed))
+  has_dead_end = each(false, true)
+  if has_dead_end { house.radiator(1, 99, 50.0, 1.0) }
+  reserve = each(0.0, 0.3)
+  (trial, raised) = (house.chosen(reserve: reserve), house.with_needs_raised(reserve))
+  below_target = find_shortfalls(house.system.parts, trial.prediction.flows, reserve)
+  chosen = raised.shares(trial.prediction.flows)
+  for (settings, is_tighter) in house.neighbors_of(trial.settings) {
+    is_below = below_target.any(room => settings[room.part] != trial.settings[room.part])
+    if is_below or not is_tighter { continue }
+    moved = raised.shares(house.flows_at(settings))
+    expect any room in 0..moved.size { moved[room] < min(1.0, chosen[room] - 1e-10) }
+  }
+}
+
 test "a repeated mark doesn't stop a valve from being moved past it" {
   house = cross_connected_house(each(1252, 3312, 3421, 5044))
   var doubled = copy house
