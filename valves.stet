@@ -15,6 +15,9 @@
 // However large the building is, the search doesn't end while a room that's below target could have
 // more water at no cost to any other.
 //
+// A room that stays below target can leave the fairest trial with valves that are needlessly wide,
+// since how far they're open makes no difference to it. So last, those are closed.
+//
 // With a reserve, it does the same with each radiator's target in place of its need. But the
 // fairest way to miss the targets can take one room below its need, to bring others nearer to
 // theirs. If it does, the search is made for the needs, and then goes on toward the targets with
@@ -23,6 +26,7 @@
 import ./curves { Curve, Curves, Unsolved, curves_at, is_fair_question }
 import ./estimates { Estimate }
 import ./flows { Solver }
+import ./harm { find_harmed, keeps_its_water, trace_of_water }
 import ./heating { Part, System }
 import ./marks { rank_marks }
 import ./prediction {
@@ -50,9 +54,7 @@ const least_gain = 1e-6
 // A move that costs no room anything may seem to raise that sum by this much, through rounding.
 const trace_of_loss = 1e-9
 
-// As fractions of its need, a room has lost no water if it's less than the first of these, and has
-// gained some if it's more than the second.
-const trace_of_water = 1e-6
+// As a fraction of its need, a room has gained some water if it's more than this.
 const some_water = 1e-5
 
 // A room plainly takes from the others if this much of its gain would come from them. Where they
@@ -72,7 +74,16 @@ data Move { part: Size, notch: Size }
 data Aim { reserve: F64, allowed: List<Shortfall>? = none }
 
 // The best trial so far, and the valves as they were set for it.
-type Search { solver: Solver, valves: List<Valve>, best: Trial }
+type Search {
+  solver: Solver,
+  valves: List<Valve>,
+  best: Trial,
+  // The rooms on target whose valves looked as if they could close, when single moves last ended.
+  closable: List<Size> = [],
+}
+
+// A whole search, before and after its valves were closed to save water.
+data Searched { unclosed: Search, closed: Search }
 
 pub spec fn are_marked(parts: [Part], settings: [F64?]) -> Bool {
   settings.size == parts.size and every at in 0..parts.size { is_marked(parts[at], settings[at]) }
@@ -150,20 +161,24 @@ pub fn choose_settings(
       its_reserve == 0.0
         and identical(searched, speeds)
         and is_no_worse(
-          system.parts, result.prediction.shortfalls, plain.best.prediction.shortfalls,
+          system.parts, result.prediction.shortfalls, plain.closed.best.prediction.shortfalls,
         )
     }
   }
 
-  for_targets = search_afresh(system, speeds, reserve, ask, max_refined).best
+  for_targets = search_afresh(system, speeds, reserve, ask, max_refined).closed.best
   if reserve == 0.0 or for_targets.prediction.shortfalls.is_empty() { return for_targets }
 
-  var for_needs = search_afresh(system, speeds, 0.0, ask, max_refined)
-  aim = Aim { reserve, allowed: for_needs.best.prediction.shortfalls }
+  for_needs = search_afresh(system, speeds, 0.0, ask, max_refined)
+  aim = Aim { reserve, allowed: for_needs.closed.best.prediction.shortfalls }
   if aim.allows(system.parts, for_targets.prediction.shortfalls) { return for_targets }
 
-  for_needs.improve(system, speeds, aim, ask, max_refined)
-  for_needs.best
+  // Closing a valve as far as the need may have given up a reserve, so it's undone if it can be.
+  can_undo = aim.allows(system.parts, for_needs.unclosed.best.prediction.shortfalls)
+  var search = if can_undo { for_needs.unclosed } else { for_needs.closed }
+  search.improve(system, speeds, aim, ask, max_refined)
+  search.save_water(system, speeds, aim, ask, max_refined)
+  search.best
 }
 
 // Starts with every valve at its tightest, and with a solver that no other search has used.
@@ -173,11 +188,16 @@ fn search_afresh(
   reserve: F64,
   ask: Curves,
   max_refined: Size,
-) -> Search fails Unsolved {
+) -> Searched fails Unsolved {
   proved require are_speeds(system.parts, speeds)
-  claim if succeeds { is_sound(system, speeds, result.best) }
   claim if succeeds {
-    follows_curves(system, result.best.settings, result.best.prediction, ask)
+    is_sound(system, speeds, result.unclosed.best) and is_sound(system, speeds, result.closed.best)
+  }
+
+  claim if succeeds {
+    (unclosed, closed) = (result.unclosed.best, result.closed.best)
+    follows_curves(system, unclosed.settings, unclosed.prediction, ask)
+      and follows_curves(system, closed.settings, closed.prediction, ask)
   }
 
   claim if succeeds { Curve.answer never failed and predict_with never failed }
@@ -190,7 +210,9 @@ fn search_afresh(
   best = run_trial(edit solver, system, speeds, valves, ask)
   var search = Search { solver, valves, best }
   search.improve(system, speeds, Aim { reserve }, ask, max_refined)
-  search
+  unclosed = copy search
+  search.save_water(system, speeds, Aim { reserve }, ask, max_refined)
+  Searched { unclosed, closed: search }
 }
 
 // Carries on from the best trial so far.
@@ -249,11 +271,172 @@ fn Search.improve(
     }
   }
 
-  if adjustable <= max_refined {
-    refine(edit @solver, system, speeds, aim, edit @valves, edit @best, ask)
+  @move_singly(system, speeds, aim, ask, max_refined)
+}
+
+// Makes the single moves that a system of this size gets, and notes which valves could then close.
+fn Search.move_singly(
+  edit self,
+  system: System,
+  speeds: [F64?],
+  aim: Aim,
+  ask: Curves,
+  max_refined: Size,
+) fails Unsolved {
+  proved require are_speeds(system.parts, speeds), is_sound(system, speeds, @best)
+  claim if succeeds { is_sound(system, speeds, @best) }
+  claim if succeeds and follows_curves(system, old @best.settings, old @best.prediction, ask) {
+    follows_curves(system, @best.settings, @best.prediction, ask)
+  }
+
+  claim if succeeds
+      and aim.allowed is some(allowed)
+      and is_no_worse(system.parts, old @best.prediction.shortfalls, allowed) {
+    is_no_worse(system.parts, @best.prediction.shortfalls, allowed)
+  }
+
+  claim if succeeds { Curve.answer never failed and predict_with never failed }
+
+  if @valves.count(valve => valve.is_adjustable()) <= max_refined {
+    @closable = refine(edit @solver, system, speeds, aim, edit @valves, edit @best, ask)
   } else {
     @open_where_free(system, speeds, aim, ask)
+    @closable = @suggest_closable(system.parts, aim, ask)
   }
+}
+
+// Closes the valves that can be. That can make way for more single moves, and those for more
+// closing, so they take turns.
+fn Search.save_water(
+  edit self,
+  system: System,
+  speeds: [F64?],
+  aim: Aim,
+  ask: Curves,
+  max_refined: Size,
+) fails Unsolved {
+  proved require are_speeds(system.parts, speeds), is_sound(system, speeds, @best)
+  claim if succeeds { is_sound(system, speeds, @best) }
+  claim if succeeds and follows_curves(system, old @best.settings, old @best.prediction, ask) {
+    follows_curves(system, @best.settings, @best.prediction, ask)
+  }
+
+  claim if succeeds
+      and aim.allowed is some(allowed)
+      and is_no_worse(system.parts, old @best.prediction.shortfalls, allowed) {
+    is_no_worse(system.parts, @best.prediction.shortfalls, allowed)
+  }
+
+  claim if succeeds { Curve.answer never failed and predict_with never failed }
+
+  var before_closing = copy @best.prediction.flows, seen = List<List<F64?>>()
+  loop {
+    invariant is_sound(system, speeds, @best)
+
+    if not @close_where_free(system, speeds, aim, before_closing, ask) { return }
+
+    // Rounding can make it seem worth opening a valve that then closes again.
+    if seen.has(@best.settings) { return }
+    seen.push(@best.settings)
+    @move_singly(system, speeds, aim, ask, max_refined)
+    if seen.last() != @best.settings { before_closing = @best.prediction.flows }
+  }
+}
+
+// Closes the closable valves a mark at a time, for as long as that's harmless, and returns whether
+// it closed any. Each trial is also compared with `before_closing`, so that traces can't add up.
+fn Search.close_where_free(
+  edit self,
+  system: System,
+  speeds: [F64?],
+  aim: Aim,
+  before_closing: [F64],
+  ask: Curves,
+) -> Bool fails Unsolved {
+  proved require are_speeds(system.parts, speeds), is_sound(system, speeds, @best)
+  claim if succeeds { is_sound(system, speeds, @best) }
+  claim if succeeds and follows_curves(system, old @best.settings, old @best.prediction, ask) {
+    follows_curves(system, @best.settings, @best.prediction, ask)
+  }
+
+  claim if succeeds
+      and aim.allowed is some(allowed)
+      and is_no_worse(system.parts, old @best.prediction.shortfalls, allowed) {
+    is_no_worse(system.parts, @best.prediction.shortfalls, allowed)
+  }
+
+  claim if succeeds { Curve.answer never failed and predict_with never failed }
+
+  // Saving water leaves no room short or below target, and takes none from one that is.
+  claim if succeeds {
+    identical(@best, old @best) or every at in 0..system.parts.size {
+      keeps_its_water(system.parts[at], aim.reserve, before_closing[at], @best.prediction.flows[at])
+    }
+  }
+
+  parts = system.parts
+  var batches: List<List<Size>> = [copy @closable], closed = Set<Size>()
+  while batches.pop() is some(batch) {
+    invariant is_sound(system, speeds, @best)
+
+    if batch.is_empty() { continue }
+    var valves = copy @valves
+    for at in batch { valves[at].notch -= 1 }
+    trial = run_trial(edit @solver, system, speeds, valves, ask)
+    flows = trial.prediction.flows
+    if aim.is_harmless(parts, @best.prediction.flows, flows)
+        and aim.is_harmless(parts, before_closing, flows)
+        and aim.allows(parts, trial.prediction.shortfalls) {
+      (@best, @valves) = (trial, valves)
+      closed.extend(batch)
+      batches.push(batch.filter(at => @valves[at].notch > 0))
+    } else if batch.size > 1 {
+      batches.append(
+        split_batch(batch, batch.filter(at => not aim.is_on_target(parts, flows, at)), closed)
+      )
+    }
+  }
+
+  not closed.is_empty()
+}
+
+// Returns the smaller batches to try in place of one that did harm, with the next one last. A room
+// that it `chilled` has usually gone as far as it can. But another valve in series may be to blame,
+// so one that hasn't been `closed` at all gets a trial of its own.
+fn split_batch(batch: [Size], chilled: [Size], closed: Set<Size>) -> List<List<Size>> {
+  if chilled.is_empty() { return [batch[batch.size / 2..], batch[..batch.size / 2]] }
+  var batches = chilled.filter(at => not closed.has(at)).map(at => List.filled(1, at))
+  batches.push(batch.filter(at => not chilled.has(at)))
+  batches
+}
+
+// Returns the rooms on target whose valves are estimated to close by a mark without harm, given
+// those before them. A trial that reaches every target is left as it is.
+fn Search.suggest_closable(self, parts: [Part], aim: Aim, ask: Curves) -> List<Size>
+    fails Unsolved {
+  proved require are_marked(parts, @best.settings)
+  claim if succeeds { Curve.answer never failed }
+  claim before Curve.consult(curve, flow, _) {
+    is_fair_question(parts, curve, flow) and is_marked(parts[curve.part], curve.setting)
+  }
+
+  if aim.is_reached(parts, @best) { return [] }
+  (curves, flows) = (curves_at(parts, @best.settings), @best.prediction.flows)
+  var estimate = Estimate.new(@solver, curves, @best.prediction, @solver.coarsest, ask)
+  var closable = List<Size>()
+  for at, valve in @valves {
+    :radiator(radiator) = parts[at].kind else continue
+    if valve.notch == 0 or not aim.is_on_target(parts, flows, at) { continue }
+    response = estimate.response(@solver.network, at) else continue
+    mark = radiator.marks[valve.ranking[valve.notch - 1]]
+    curve = Curve { part: at, setting: mark, is_pump: false }
+    moved = estimate.with_curve(curve, response, radiator.need, ask)
+    if not aim.is_harmless(parts, flows, moved.flows) { continue }
+    estimate = moved
+    closable.push(at)
+  }
+
+  closable
 }
 
 fn Search.move_by_estimates(edit self, system: System, speeds: [F64?], aim: Aim, ask: Curves)
@@ -420,6 +603,9 @@ fn Search.find_unrivaled(self, parts: [Part], aim: Aim, ask: Curves) -> List<Siz
 
 // Moves each valve in turn by one mark, until no move is fairer, is a free gain, or is tighter and
 // still reaches every target. `best` has to be the trial of these valves.
+//
+// Returns the rooms on target whose valves could each still close by a mark without harm. Closing
+// them on the way could lead the search away from settings that reach every target.
 fn refine(
   edit solver: Solver,
   system: System,
@@ -428,12 +614,12 @@ fn refine(
   edit valves: [Valve],
   edit best: Trial,
   ask: Curves,
-) fails Unsolved {
+) -> List<Size> fails Unsolved {
   proved require are_speeds(system.parts, speeds)
   claim if succeeds { Curve.answer never failed and predict_with never failed }
 
   adjustable = List<Size>.filled_by(valves.size, at => at).filter(at => valves[at].is_adjustable())
-  var turn = 0, unmoved = 0
+  var turn = 0, unmoved = 0, closable = List<Size>()
   while unmoved < adjustable.size {
     at = adjustable[turn]
     turn = (turn + 1) % adjustable.size
@@ -451,12 +637,16 @@ fn refine(
       if is_better and aim.allows(system.parts, trial.prediction.shortfalls) {
         best = trial
         unmoved = 0
+        closable.clear()
         break
       }
 
+      if notch < start and aim.could_close(system.parts, at, best, trial) { closable.push(at) }
       valves[at].notch = start
     }
   }
+
+  closable
 }
 
 fn run_trial(
@@ -525,6 +715,10 @@ fn Aim.below_target(self, parts: [Part], trial: Trial) -> List<Shortfall> {
   find_shortfalls(parts, trial.prediction.flows, @reserve)
 }
 
+fn Aim.is_on_target(self, parts: [Part], flows: [F64], room: Size) -> Bool {
+  parts[room].kind is :radiator(radiator) and flows[room].abs() >= radiator.target(@reserve)
+}
+
 fn Aim.is_reached(self, parts: [Part], trial: Trial) -> Bool {
   @below_target(parts, trial).is_empty()
 }
@@ -565,6 +759,22 @@ fn Aim.is_free_gain(self, parts: [Part], room: Size, before: Trial, after: Trial
   // The traces mustn't add up to so much that closing the valve again would count as a gain.
   @below_target(parts, before).any(below => below.part == room)
     and @shortage(parts, after) < @shortage(parts, before) + least_gain / 2.0
+}
+
+// `after` has to differ from `before` only in that this room's valve is tighter.
+fn Aim.could_close(self, parts: [Part], room: Size, before: Trial, after: Trial) -> Bool {
+  had = before.prediction.flows
+  @is_on_target(parts, had, room)
+    and @is_on_target(parts, after.prediction.flows, room)
+    and @is_harmless(parts, had, after.prediction.flows)
+}
+
+// No room is harmed, and the traces don't add up to so much that opening again would count as a
+// gain.
+fn Aim.is_harmless(self, parts: [Part], before: [F64], after: [F64]) -> Bool {
+  if not find_harmed(parts, @reserve, before, after).is_empty() { return false }
+  (was, now) = (find_shortfalls(parts, before, @reserve), find_shortfalls(parts, after, @reserve))
+  @sum_of_squares(parts, now) < @sum_of_squares(parts, was) + least_gain / 2.0
 }
 
 fn Aim.shortage(self, parts: [Part], trial: Trial) -> F64 {

@@ -239,6 +239,31 @@ test "in any layout, closing a valve whose room is on target puts or leaves some
   }
 }
 
+test "closing valves puts no room below target, and leaves a search that reached them all alone" (
+  seed: Int,
+) {
+  var house = each(small_house(seed, true), cross_connected_house(seed), series_house())
+  has_dead_end = each(false, true)
+  if has_dead_end { house.radiator(1, 99, 50.0, 1.0) }
+  (max_refined, reserve) = (each(with_and_without_moves), each(0.0, 0.3))
+  speeds = List<F64?>.filled(house.system.parts.size, none)
+  searched = search_afresh(
+    house.system,
+    speeds,
+    reserve,
+    (part, setting, flow) => house.pressure(part, setting, flow),
+    max_refined,
+  )
+  raised = house.with_needs_raised(reserve)
+  before = raised.shares(searched.unclosed.best.prediction.flows)
+  after = raised.shares(searched.closed.best.prediction.flows)
+  if unfairness(before) == 0.0 { expect searched.closed.best == searched.unclosed.best }
+
+  // Closing can make way for a move that shares the shortage more fairly.
+  if unfairness(after) < unfairness(before) - 1e-7 { return }
+  expect every room in 0..after.size { after[room] >= min(1.0, before[room] - 2e-6) }
+}
+
 test "a repeated mark doesn't stop a valve from being moved past it" {
   house = cross_connected_house(each(1252, 3312, 3421, 5044))
   var doubled = copy house
