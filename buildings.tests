@@ -30,8 +30,14 @@ fn Valves.loss(self, mark: F64, flow: F64) -> F64 {
   }
 }
 
-// If there's a `flow_step`, every curve is looked up at the nearest multiple of it.
-data Building { house: House = House {}, valves: Valves = :ordinary, flow_step: F64? = none }
+// If there's a `flow_step`, every curve is looked up at the nearest multiple of it. If there's a
+// `pressure_step`, every answer is rounded to one.
+data Building {
+  house: House = House {},
+  valves: Valves = :ordinary,
+  flow_step: F64? = none,
+  pressure_step: F64? = none,
+}
 
 fn Building.room(edit self, from: Int, to: Int, need: F64) {
   @house.radiator(from, to, need, 0.0, @valves.marks())
@@ -39,11 +45,13 @@ fn Building.room(edit self, from: Int, to: Int, need: F64) {
 
 fn Building.pressure(self, part: Size, setting: F64?, asked: F64) -> F64 {
   flow = if @flow_step is some(step) { (asked / step).round() * step } else { asked }
-  if @house.system.parts[part].kind is :radiator(_) and setting is some(mark) {
-    return @valves.loss(mark, flow)
+  exact = if @house.system.parts[part].kind is :radiator(_) and setting is some(mark) {
+    @valves.loss(mark, flow)
+  } else {
+    @house.pressure(part, setting, flow)
   }
 
-  @house.pressure(part, setting, flow)
+  if @pressure_step is some(step) { (exact / step).round() * step } else { exact }
 }
 
 fn Building.plan(self, reserve: F64 = 0.0) -> Plan {
@@ -578,4 +586,28 @@ test "closing valves takes no water from a cold room, even a trace at a time" {
   (plan, wide_open) = (building.plan(), building.predicted(building.marks_at(7)))
   expect plan.short_rooms() == [loft]
   expect plan.prediction.flows[loft] >= wide_open.flows[loft] - 150.0 * 2e-6
+}
+
+test "where rounded pressures leave the loft's loop flat, the other valves still aren't left open" {
+  var building = Building { ..manifold(), pressure_step: each(1.0, 10.0, 100.0) }
+  building.loft(1, F64(each(1..=20)) / 2.0 + 0.5)
+  plan = building.plan()
+  expect plan.has_fifth_marks(1, 3, 136.5, 137.5) and plan.short_rooms() == [5]
+}
+
+test "whatever keeps one room cold, rounded pressures leave no other's valve needlessly open" {
+  set_time_limit(120s)
+  (seed, valve_count) = each((0, 4), (1, 6), (2, 9), (3, 12), (4, 16), (5, 40))
+  building = Building {
+    ..with_cold_room(seed, valve_count, each(Chill.all)),
+    pressure_step: each(10.0, 100.0),
+  }
+
+  // No valve affects the cold room, which is last. The rest are only as sure as a flat loop's flow.
+  (plan, cold) = (building.plan(), building.house.system.parts.size - 1)
+  expect plan.short_rooms() == [cold]
+  for at in 0..cold {
+    shares = building.shares_after_move(plan, at, -1, 0.0) else continue
+    expect shares[..valve_count - 1].any(share => share < 1.005)
+  }
 }
