@@ -99,6 +99,9 @@ pub fn Solver.start_from(edit self, flows: [F64], curves: [Curve]) {
   @flows = List.filled_by(flows.size, at => flows[at] + conductances[at] * drops[at])
 }
 
+// Replaces the latest solution's flows by others that fit the same pressures.
+pub fn Solver.set_flows(edit self, flows: [F64]) { @flows = flows }
+
 // A part that has none of these curves is held at the flow that it has, whatever pressure that
 // takes. Its ends have to be joined by parts that aren't held.
 pub fn Solver.solve(edit self, curves: [Curve], ask: Curves) fails Unsolved {

@@ -201,10 +201,28 @@ pub fn predict_with(
     is_fair_question(system.parts, curve, flow) and identical(curve.setting, settings[curve.part])
   }
 
-  curves = curves_at(system.parts, settings)
-  solver.solve(curves, ask)
+  solver.solve(curves_at(system.parts, settings), ask)
+  read_solution(solver, system, settings, ask)
+}
+
+// Checks the solver's latest solution against the curves at these settings.
+pub fn read_solution(solver: Solver, system: System, settings: [F64?], ask: Curves) -> Prediction
+    fails Unsolved {
+  require settings.size == system.parts.size
+  claim if succeeds { balances(system, result.flows) }
+  claim if succeeds { follows_curves(system, settings, result, ask) }
+  claim if succeeds {
+    names_the_short(system.parts, result.flows, result.shortfalls)
+  }
+
+  claim if succeeds { has_true_power(system.parts, result) }
+  claim if succeeds { Curve.answer never failed }
+  claim before Curve.consult(curve, flow, _) {
+    is_fair_question(system.parts, curve, flow) and identical(curve.setting, settings[curve.part])
+  }
+
   slack = pressure_slack(system.parts, settings, solver.drops, ask)
-  check_solution(solver, system, curves, slack, ask)
+  check_solution(solver, system, curves_at(system.parts, settings), slack, ask)
   Prediction {
     flows: solver.flows,
     drops: solver.drops,

@@ -25,13 +25,15 @@
 
 import ./curves { Curve, Curves, Unsolved, curves_at, is_fair_question }
 import ./estimates { Estimate }
+import ./flat { find_flat, restore_flat_flows }
 import ./flows { Solver }
 import ./harm { find_harmed, keeps_its_water, trace_of_water }
 import ./heating { Part, System }
 import ./marks { rank_marks }
+import ./network { Network }
 import ./prediction {
   Prediction, Shortfall, balances, find_shortfalls, follows_curves, fraction_missing,
-  has_true_power, names_the_short, predict_with, shortage_of, squared_shortfalls,
+  has_true_power, names_the_short, predict_with, read_solution, shortage_of, squared_shortfalls,
 }
 
 // Radiators whose shares of their targets are this close count as equally badly off, and open
@@ -282,6 +284,7 @@ fn Search.move_singly(
   aim: Aim,
   ask: Curves,
   max_refined: Size,
+  has_closed: Bool = false,
 ) fails Unsolved {
   proved require are_speeds(system.parts, speeds), is_sound(system, speeds, @best)
   claim if succeeds { is_sound(system, speeds, @best) }
@@ -298,7 +301,7 @@ fn Search.move_singly(
   claim if succeeds { Curve.answer never failed and predict_with never failed }
 
   if @valves.count(valve => valve.is_adjustable()) <= max_refined {
-    @closable = refine(edit @solver, system, speeds, aim, edit @valves, edit @best, ask)
+    @closable = refine(edit @solver, system, speeds, aim, edit @valves, edit @best, ask, has_closed)
   } else {
     @open_where_free(system, speeds, aim, ask)
     @closable = @suggest_closable(system.parts, aim, ask)
@@ -338,7 +341,7 @@ fn Search.save_water(
     // Rounding can make it seem worth opening a valve that then closes again.
     if seen.has(@best.settings) { return }
     seen.push(@best.settings)
-    @move_singly(system, speeds, aim, ask, max_refined)
+    @move_singly(system, speeds, aim, ask, max_refined, has_closed: true)
     if seen.last() != @best.settings { before_closing = @best.prediction.flows }
   }
 }
@@ -382,8 +385,13 @@ fn Search.close_where_free(
     if batch.is_empty() { continue }
     var valves = copy @valves
     for at in batch { valves[at].notch -= 1 }
-    trial = run_trial(edit @solver, system, speeds, valves, ask)
-    flows = trial.prediction.flows
+    var trial = run_trial(edit @solver, system, speeds, valves, ask)
+    flows = aim.flows_after_closing(@solver.network, parts, batch, @best, trial)
+    if flows != trial.prediction.flows {
+      @solver.set_flows(flows)
+      trial.prediction = read_solution(@solver, system, trial.settings, ask)
+    }
+
     if aim.is_harmless(parts, @best.prediction.flows, flows)
         and aim.is_harmless(parts, before_closing, flows)
         and aim.allows(parts, trial.prediction.shortfalls) {
@@ -614,6 +622,7 @@ fn refine(
   edit valves: [Valve],
   edit best: Trial,
   ask: Curves,
+  has_closed: Bool,
 ) -> List<Size> fails Unsolved {
   proved require are_speeds(system.parts, speeds)
   claim if succeeds { Curve.answer never failed and predict_with never failed }
@@ -632,7 +641,8 @@ fn refine(
       trial = run_trial(edit solver, system, speeds, valves, ask)
       gain = aim.shortage(system.parts, best) - aim.shortage(system.parts, trial)
       is_better = aim.is_reached(system.parts, trial)
-        or gain > least_gain
+        or (gain > least_gain
+          and (not has_closed or aim.is_sure_gain(system.parts, at, best, trial)))
         or (notch > start and aim.is_free_gain(system.parts, at, best, trial))
       if is_better and aim.allows(system.parts, trial.prediction.shortfalls) {
         best = trial
@@ -641,7 +651,10 @@ fn refine(
         break
       }
 
-      if notch < start and aim.could_close(system.parts, at, best, trial) { closable.push(at) }
+      if notch < start and aim.could_close(solver.network, system.parts, at, best, trial) {
+        closable.push(at)
+      }
+
       valves[at].notch = start
     }
   }
@@ -762,11 +775,47 @@ fn Aim.is_free_gain(self, parts: [Part], room: Size, before: Trial, after: Trial
 }
 
 // `after` has to differ from `before` only in that this room's valve is tighter.
-fn Aim.could_close(self, parts: [Part], room: Size, before: Trial, after: Trial) -> Bool {
+fn Aim.could_close(
+  self,
+  network: Network,
+  parts: [Part],
+  room: Size,
+  before: Trial,
+  after: Trial,
+) -> Bool {
   had = before.prediction.flows
   @is_on_target(parts, had, room)
     and @is_on_target(parts, after.prediction.flows, room)
-    and @is_harmless(parts, had, after.prediction.flows)
+    and @is_harmless(parts, had, @flows_after_closing(network, parts, [room], before, after))
+}
+
+// Returns the flows `after` these valves were closed, without any harm that's only due to where a
+// flat loop's flow landed.
+fn Aim.flows_after_closing(
+  self,
+  network: Network,
+  parts: [Part],
+  closed: [Size],
+  before: Trial,
+  after: Trial,
+) -> List<F64> {
+  harmed = find_harmed(parts, @reserve, before.prediction.flows, after.prediction.flows)
+  restore_flat_flows(network, before.prediction, after.prediction, closed, harmed)
+}
+
+// Moving this valve is fairer even without the rooms whose pressure it leaves alone. Those can only
+// have gained by where a flat loop's flow landed.
+fn Aim.is_sure_gain(self, parts: [Part], valve: Size, before: Trial, after: Trial) -> Bool {
+  is_flat = find_flat(before.prediction, after.prediction, [valve])
+  (had, has) = (before.prediction.flows, after.prediction.flows)
+  flows = List.filled_by(parts.size, at => if is_flat[at] {
+    min(had[at].abs(), has[at].abs())
+  } else {
+    has[at]
+  })
+
+  @shortage(parts, before) - @sum_of_squares(parts, find_shortfalls(parts, flows, @reserve))
+    > least_gain
 }
 
 // No room is harmed, and the traces don't add up to so much that opening again would count as a
