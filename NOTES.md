@@ -1,11 +1,9 @@
 # Notes
 
 ## Open questions about the spec
-- Does rule 5 reach curves whose pressures are rounded so coarsely, as to 10 Pa or more, that a loop is flat? The
-  same settings then have several sets of flows, and any one may be returned. So a room whose need lies
-  within their range may be called short, even at settings that a prediction once said suited it.
-- Should a reverse return with 31 to 200 valves keep marks that reach every target, if one of them could be
-  tighter? It's tightened, as the rule on moving one valve asks. A direct return's never could be.
+- Does rule 21 forbid a fairer move that closing makes way for? With flow limiters, closing one valve can
+  let a single move share the shortage more fairly, and like any such move, that can leave another room
+  short. It's made, since the rule on moving one valve asks for it, and it isn't made to save water.
 
 ## Rules that must always hold
 1. Every recommended setting is one that the valve really has.
@@ -40,17 +38,25 @@
 18. No result comes back as solved on looser terms than those under "What's proved" in README.md.
 19. However many valves there are, no room is left short or below target if opening its own valve by a
     mark would give it more water and take none from any other.
+20. With up to 200 adjustable valves, no room that reaches its target could close its valve by a mark
+    without putting some room below target, or taking water from one that is already.
+21. Apart from rounding, closing valves to save water never leaves a room short or below target, or takes
+    water from one that is.
 
 ## Other rules
 The owner has decided these:
 - When the pump can't supply everyone, the shortage is shared by the least sum of squared shortfalls,
   each as a fraction of its radiator's need. Close to the least is good enough, and README.md has to
   keep that limit.
-- With up to 200 adjustable valves, moving one by a mark is no fairer, and saves no water if every room
-  has its flow. README.md has to give that limit. Beyond it, radiators in series may stay wide open, but
-  the other rooms are still balanced.
-- Where the curves allow several sets of flows, any one of them may be returned, and README.md has to
-  say so.
+- A valve is closed as far as its room allows, whether or not some other room is short.
+- With up to 200 adjustable valves, moving one by a mark is no fairer. README.md has to give that limit,
+  for rule 20 too. Beyond it, there's no promise about each valve, and radiators in series may stay wide
+  open, but the other rooms are still balanced.
+- Where the curves allow several sets of flows, any one of them may be returned. So where rounded
+  pressures leave a loop flat, a room that only some of the possible flows suit may be called short, in
+  spite of rule 5. README.md has to say both.
+- Outside an ordinary two-pipe system, a mark that reaches every target may give way to a tighter one
+  that does too, and README.md has to say so.
 - Only a radiator's own valve is adjusted. A valve on a branch that feeds several radiators is
   described as a pipe, at whatever setting the fitter has left it.
 - The circuit that limits the rest is the trade's index circuit, which is found at the needed flows.
@@ -111,9 +117,11 @@ The rest are the library's own choices:
 - Any shortfall is named, even one that's smaller than the tolerance. It goes by the predicted flow.
 - A loose tolerance only loosens the junctions. The flows are still found and checked to a
   five-thousandth of the largest need.
-- With over 30 adjustable valves, a room that's above target may be throttled toward it wherever that
-  costs no other room anything, even if some room is short. With 30 or fewer, that's only done if it's
-  fairer, or every room reaches its target.
+- In rule 21, rounding is a millionth of a room's need for all the closing together, and half a millionth
+  in the sum of squared differences from the targets. Once that's used up, any loss counts in rule 20.
+- Rule 21 doesn't cover a move that shares a shortage at least as fairly, by giving one room what it takes
+  from another.
+- The valve of a room that's below target isn't closed to save water, even if that would cost it nothing.
 - In rule 19, more water means over a hundred-thousandth of the room's need, and none means under a
   millionth of the other's. In rule 6, rounding can add about 0.000001 to the sum of squared shortfalls.
 - A strong pump's surplus is throttled away at every valve, and shows as the limit's spare pressure.
