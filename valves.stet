@@ -27,7 +27,7 @@ import ./curves { Curve, Curves, Unsolved, curves_at, is_fair_question }
 import ./estimates { Estimate }
 import ./flat { find_flat, restore_flat_flows }
 import ./flows { Solver }
-import ./harm { find_harmed, keeps_its_water, trace_of_water }
+import ./harm { find_harmed, harms_no_room, trace_of_water }
 import ./heating { Part, System }
 import ./marks { rank_marks }
 import ./network { Network }
@@ -372,26 +372,28 @@ fn Search.close_where_free(
 
   // Saving water leaves no room short or below target, and takes none from one that is.
   claim if succeeds {
-    identical(@best, old @best) or every at in 0..system.parts.size {
-      keeps_its_water(system.parts[at], aim.reserve, before_closing[at], @best.prediction.flows[at])
-    }
+    identical(@best, old @best)
+      or harms_no_room(system.parts, aim.reserve, before_closing, @best.prediction.flows)
   }
 
   parts = system.parts
   var batches: List<List<Size>> = [copy @closable], closed = Set<Size>()
   while batches.pop() is some(batch) {
     invariant is_sound(system, speeds, @best)
+    invariant identical(@best, old @best)
+      or harms_no_room(system.parts, aim.reserve, before_closing, @best.prediction.flows)
 
     if batch.is_empty() { continue }
     var valves = copy @valves
     for at in batch { valves[at].notch -= 1 }
     var trial = run_trial(edit @solver, system, speeds, valves, ask)
-    flows = aim.flows_after_closing(@solver.network, parts, batch, @best, trial)
-    if flows != trial.prediction.flows {
-      @solver.set_flows(flows)
+    restored = aim.flows_after_closing(@solver.network, parts, batch, @best, trial)
+    if restored != trial.prediction.flows {
+      @solver.set_flows(restored)
       trial.prediction = read_solution(@solver, system, trial.settings, ask)
     }
 
+    flows = trial.prediction.flows
     if aim.is_harmless(parts, @best.prediction.flows, flows)
         and aim.is_harmless(parts, before_closing, flows)
         and aim.allows(parts, trial.prediction.shortfalls) {
@@ -821,6 +823,8 @@ fn Aim.is_sure_gain(self, parts: [Part], valve: Size, before: Trial, after: Tria
 // No room is harmed, and the traces don't add up to so much that opening again would count as a
 // gain.
 fn Aim.is_harmless(self, parts: [Part], before: [F64], after: [F64]) -> Bool {
+  claim if result { harms_no_room(parts, @reserve, before, after) }
+
   if not find_harmed(parts, @reserve, before, after).is_empty() { return false }
   (was, now) = (find_shortfalls(parts, before, @reserve), find_shortfalls(parts, after, @reserve))
   @sum_of_squares(parts, now) < @sum_of_squares(parts, was) + least_gain / 2.0
