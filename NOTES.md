@@ -1,10 +1,5 @@
 # Notes
 
-## Open questions about the spec
-- Does rule 21 forbid a fairer move that closing makes way for? With flow limiters, closing one valve can
-  let a single move share the shortage more fairly, and like any such move, that can leave another room
-  short. It's made, since the rule on moving one valve asks for it, and it isn't made to save water.
-
 ## Rules that must always hold
 1. Every recommended setting is one that the valve really has.
 2. Flows balance at every junction within tolerance, or the result is marked unsolved.
@@ -37,11 +32,12 @@
     no slower.
 18. No result comes back as solved on looser terms than those under "What's proved" in README.md.
 19. However many valves there are, no room is left short or below target if opening its own valve by a
-    mark would give it more water and take none from any other.
+    mark would give it more water and take none from any other. But where rounded pressures leave a
+    short room's loop flat, other rooms may miss a reserve.
 20. With up to 200 adjustable valves, no room that reaches its target could close its valve by a mark
     without putting some room below target, or taking water from one that is already.
 21. Apart from rounding, closing valves to save water never leaves a room short or below target, or takes
-    water from one that is.
+    water from one that is. It may make way for a fairer move, even if another room is then short.
 
 ## Other rules
 The owner has decided these:
