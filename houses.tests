@@ -1,8 +1,11 @@
-// Builds heating systems for the other tests. Flows are in litres an hour, and pressures in
-// pascals.
+// Builds and balances heating systems for the other tests. Flows are in litres an hour, and
+// pressures in pascals.
 
 import random
 import ./heating { Kind, Part, Radiator, System }
+import ./limit { Limit }
+import ./prediction { Prediction }
+import ./radiators { Plan, balance, balance_with_reserve, predict }
 
 // A product's pressure is `at_rest + resistance * flow²`, plus the loss of any valve.
 pub data Product { at_rest: F64, resistance: F64 }
@@ -94,6 +97,22 @@ pub fn House.with_needs_raised(self, reserve: F64) -> House {
   }
 
   house
+}
+
+pub fn House.plan(self) -> Plan {
+  balance(@system, (part, setting, flow) => @pressure(part, setting, flow))
+}
+
+pub fn House.plan_with_reserve(self, reserve: F64) -> Plan {
+  balance_with_reserve(@system, reserve, (part, setting, flow) => @pressure(part, setting, flow))
+}
+
+pub fn House.predicted(self, settings: [F64?]) -> Prediction {
+  predict(@system, settings, (part, setting, flow) => @pressure(part, setting, flow))
+}
+
+pub fn has_margin(limit: Limit, expected: F64, error: F64 = 0.01) -> Bool {
+  limit.margin is some(margin) and margin.is_near(expected, error)
 }
 
 pub fn are_near(actual: [F64], expected: [F64], tolerance: F64 = 0.01) -> Bool {

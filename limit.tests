@@ -1,17 +1,11 @@
 import random
 import ./curves { BadAnswer }
-import ./houses { House, Product, cross_connected_house, small_house, tangle, terrace, valve_marks }
+import ./houses {
+  House, Product, cross_connected_house, has_margin, small_house, tangle, terrace, valve_marks,
+}
 import ./radiators { Plan, balance, predict }
 
-fn House.plan(self) -> Plan {
-  balance(@system, (part, setting, flow) => @pressure(part, setting, flow))
-}
-
 fn House.limit(self) -> Limit { @plan().limit }
-
-fn Limit.has_margin(self, expected: F64, error: F64 = 0.05) -> Bool {
-  @margin is some(margin) and margin.is_near(expected, error)
-}
 
 test "the farthest of equal radiators limits the rest, however strong the pump is" {
   (pump_pressure, has_spare) = each((3_000.0, false), (40_000.0, true))
@@ -39,7 +33,7 @@ fn oversupplied_house() -> House {
 test "a radiator isn't the limit because its surplus flow wastes pressure in its own pipe" {
   limit = oversupplied_house().limit()
   expect limit.radiator == 1 and limit.circuit == [0, 1]
-  expect limit.spare_pressure.is_near(5_000.0, 0.01) and limit.has_margin(5_000.0)
+  expect limit.spare_pressure.is_near(5_000.0, 0.01) and has_margin(limit, 5_000.0)
 }
 
 test "with a radiator in a dead end there's no margin, and that radiator is the limit" {
@@ -64,14 +58,15 @@ test "a radiator on a one-pipe loop has a margin" {
   house.pipe(1, 2, 0.03)
   house.pipe(2, 0, 0.01)
   house.radiator(2, 0, 100.0, 0.09)
-  expect house.limit().has_margin(890.3) and house.limit().spare_pressure.is_near(678.9, 0.05)
+  expect has_margin(house.limit(), 890.3, 0.05)
+    and house.limit().spare_pressure.is_near(678.9, 0.05)
 }
 
 test "the pressure left counts as negative if it's against the radiator's flow" {
   var house = oversupplied_house()
   (from, to) = each((2, 0), (0, 2))
   house.radiator(from, to, 170.0, 0.1)
-  expect house.limit().radiator == 4 and house.limit().has_margin(10_000.0 - 36_000.0 - 2_890.0)
+  expect house.limit().radiator == 4 and has_margin(house.limit(), 10_000.0 - 36_000.0 - 2_890.0)
 }
 
 test "a room can be short while the margin is above zero" {
@@ -82,7 +77,7 @@ test "a room can be short while the margin is above zero" {
   house.radiator(1, 0, 30.0, 0.1)
   plan = house.plan()
   expect plan.prediction.shortfalls.map(shortfall => shortfall.part) == [1]
-  expect plan.limit.radiator == 1 and plan.limit.has_margin(1_620.0)
+  expect plan.limit.radiator == 1 and has_margin(plan.limit, 1_620.0)
 }
 
 test "there's no margin if no pump drives a radiator, though rounding leaves it a flow" {
@@ -377,7 +372,7 @@ fn House.expect_hardest_is_named(self, plan: Plan) {
   expect plan.limit.spare_pressure == spares[named]
   if @margins(plan) is some(margins) {
     error = 0.01 + 1e-8 * margins[named].abs()
-    expect plan.limit.has_margin(margins[named], error) and not plan.limit.circuit.is_empty()
+    expect has_margin(plan.limit, margins[named], error) and not plan.limit.circuit.is_empty()
     expect margins.all((_, margin) => margin >= margins[named] - error)
     return
   }
@@ -458,7 +453,7 @@ test "the limit is the same however much of their surplus the valves throttle" (
 
   limit = house.limit()
   expect limit.radiator == expected.radiator
-  expect expected.margin is some(margin) and limit.has_margin(margin)
+  expect expected.margin is some(margin) and has_margin(limit, margin, 0.05)
 }
 
 test "in any layout, a limit that lacks pressure is also named as short" (seed: Int) {

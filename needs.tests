@@ -1,17 +1,14 @@
 import ./curves { BadAnswer }
 import ./houses { House, Product, are_near, terrace }
-import ./radiators { predict }
 
-// Any prediction will do as the plan, which only gives the directions and the precision.
-fn House.plan(self) -> Prediction {
-  predict(@system, @wide_open(), (part, setting, flow) => @pressure(part, setting, flow))
-}
+// Any prediction will do in place of a plan's, which only gives the directions and the precision.
+fn House.unbalanced(self) -> Prediction { @predicted(@wide_open()) }
 
 fn House.at_needs(self) -> AtNeeds? {
   solve_at_needs(
     @system,
     @wide_open(),
-    @plan(),
+    @unbalanced(),
     (part, setting, flow) => @pressure(part, setting, flow),
   )
 }
@@ -73,18 +70,23 @@ test "a pump's vast pressure away from its fixed flow excuses no error in a ring
 
 test "needs that overflow when they're added up are unsolved, and the curves aren't blamed" {
   var house = terrace(2, 20_000.0)
-  plan = house.plan()
+  unbalanced = house.unbalanced()
   for at in [3, 6] {
     if edit house.system.parts[at].kind is :radiator(radiator) { radiator.need = F64.max_value() }
   }
 
-  expect solve_at_needs(house.system, house.wide_open(), plan, (_, _, _) => 1_000.0) is none
+  expect solve_at_needs(house.system, house.wide_open(), unbalanced, (_, _, _) => 1_000.0) is none
 }
 
 test "an impossible answer at the needed flows fails the call" {
   house = terrace(2, 20_000.0)
   spoiled = each(0, 1, 5)
-  expect solve_at_needs(house.system, house.wide_open(), house.plan(), (part, setting, flow) => {
-    if part == spoiled and flow > 0.0 { F64.nan() } else { house.pressure(part, setting, flow) }
-  }) fails Unsolved.bad_answer(BadAnswer { part: spoiled, .. })
+  expect solve_at_needs(
+    house.system,
+    house.wide_open(),
+    house.unbalanced(),
+    (part, setting, flow) => {
+      if part == spoiled and flow > 0.0 { F64.nan() } else { house.pressure(part, setting, flow) }
+    },
+  ) fails Unsolved.bad_answer(BadAnswer { part: spoiled, .. })
 }

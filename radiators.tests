@@ -1,28 +1,12 @@
 import random
 import ./curves { BadAnswer }
-import ./houses { House, Product, are_near, small_house, tangle, terrace, unfairness }
-
-fn House.predicted(self, settings: [F64?]) -> Prediction {
-  predict(@system, settings, (part, setting, flow) => @pressure(part, setting, flow))
-}
-
-fn House.balanced(self) -> Plan {
-  balance(@system, (part, setting, flow) => @pressure(part, setting, flow))
-}
+import ./houses { House, Product, are_near, has_margin, small_house, tangle, terrace, unfairness }
 
 fn one_room(need: F64) -> House {
   var house = House {}
   house.pump(0, 1, 20_000.0)
   house.radiator(1, 0, need, 1.0, [0.5, 1.0])
   house
-}
-
-fn House.with_reserve(self, reserve: F64) -> Plan {
-  balance_with_reserve(@system, reserve, (part, setting, flow) => @pressure(part, setting, flow))
-}
-
-fn Plan.has_margin(self, expected: F64) -> Bool {
-  @limit.margin is some(margin) and margin.is_near(expected, 0.01)
 }
 
 // The marks give this room 100, 125 and 200.
@@ -35,9 +19,9 @@ fn room_with_three_marks() -> House {
 
 test "a reserve opens the valve as far as the target takes, and leaves the margin alone" {
   (reserve, mark) = each((0.0, 1.0), (-0.0, 1.0), (0.05, 1.0), (0.1, 1.25), (1.0, 2.0))
-  plan = room_with_three_marks().with_reserve(reserve)
+  plan = room_with_three_marks().plan_with_reserve(reserve)
   expect plan.settings == [none, mark] and plan.prediction.flows[1].is_near(100.0 * mark, 0.01)
-  expect plan.below_target == [] and plan.has_margin(7_743.75)
+  expect plan.below_target == [] and has_margin(plan.limit, 7_743.75)
   expect plan.limit.spare_pressure.is_near(7_743.75, 0.01)
 }
 
@@ -51,10 +35,10 @@ test "one room's reserve can take the other's valve wider too" {
   house.pump(0, 1, 10_000.0)
   house.pipe(1, 2, 0.0625)
   for need in [85.0, 75.0] { house.radiator(2, 0, need, 0.0, [1.0, 2.0]) }
-  plan = house.with_reserve(reserve)
+  plan = house.plan_with_reserve(reserve)
   expect plan.settings == [none, none, marks[0], marks[1]]
   expect are_near(plan.prediction.flows[2..], flows) and plan.below_target == []
-  expect plan.limit.radiator == 2 and plan.has_margin(6_593.75)
+  expect plan.limit.radiator == 2 and has_margin(plan.limit, 6_593.75)
 }
 
 test "a pump that's too weak for the target gets a plan, whose shortfall and margin go by the need" {
@@ -63,8 +47,8 @@ test "a pump that's too weak for the target gets a plan, whose shortfall and mar
   var house = House {}
   house.pump(0, 1, added)
   house.radiator(1, 0, 100.0, 0.5)
-  plan = house.with_reserve(0.25)
-  expect plan.prediction.flows[1].is_near(flow, 0.01) and plan.has_margin(margin)
+  plan = house.plan_with_reserve(0.25)
+  expect plan.prediction.flows[1].is_near(flow, 0.01) and has_margin(plan.limit, margin)
   expect are_near(plan.below_target.map(room => room.missing), [125.0 - flow])
   expect are_near(plan.prediction.shortfalls.map(room => room.missing), short)
 }
@@ -97,7 +81,7 @@ test "a pump that only resists its flow counts as no power" {
   house.pump(0, 1, 10_000.0)
   house.pump(1, 2, 1_000.0, 0.4)
   house.radiator(2, 0, 50.0, 0.7)
-  plan = house.balanced()
+  plan = house.plan()
   expect are_near(plan.prediction.flows, [100.0, 100.0, 100.0])
   expect plan.prediction.power.is_near(1_000_000.0, 1.0)
   expect plan.chosen == 0
@@ -143,22 +127,22 @@ test "the loosest tolerance doesn't get a shut bypass blamed for an impossible a
 test "however loose the tolerance is, the plan is the same" (seed: Int) {
   var house = each(steady_house(seed), tangle(seed))
   house.system.tolerance = 1.0
-  expected = house.balanced()
+  expected = house.plan()
   house.system.tolerance = each(1e3, 1e150, F64.max_value())
-  expect house.balanced() == expected
+  expect house.plan() == expected
 }
 
 test "a radiator in a dead end, or in a loop with no pump, is short by its whole need" {
   var house = one_room(50.0)
   for (from, to) in [(1, 7), (8, 9), (9, 8)] { house.radiator(from, to, 60.0, 1.0, [0.5, 1.0]) }
-  shortfalls = house.balanced().prediction.shortfalls
+  shortfalls = house.plan().prediction.shortfalls
   expect shortfalls.map(shortfall => (shortfall.part, shortfall.missing))
     == [(2, 60.0), (3, 60.0), (4, 60.0)]
 }
 
 test "a mistake in the input is refused" {
   expect one_room(0.0).predicted([none, 1.0]) fails Invalid.bad_need(1)
-  expect one_room(0.0).balanced() fails Invalid.bad_need(1)
+  expect one_room(0.0).plan() fails Invalid.bad_need(1)
   expect one_room(50.0).predicted([none, 0.7]) fails Invalid.no_such_setting(1)
 }
 
@@ -219,7 +203,7 @@ test "any tangle of pipes is solved" (seed: Int) {
 
 test "a plan's flows are the ones that its settings give" (seed: Int) {
   house = tangle(seed)
-  plan = house.balanced()
+  plan = house.plan()
   house.expect_laws_hold(plan.settings, plan.prediction)
   expect are_near(plan.prediction.flows, house.predicted(plan.settings).flows, 0.02)
 }
@@ -227,7 +211,7 @@ test "a plan's flows are the ones that its settings give" (seed: Int) {
 test "a plan is never less fair than opening every valve" (seed: Int) {
   house = tangle(seed)
   wide_open = house.predicted(house.wide_open())
-  expect unfairness(house.shares(house.balanced().prediction.flows))
+  expect unfairness(house.shares(house.plan().prediction.flows))
     <= unfairness(house.shares(wide_open.flows)) + 1e-4
 }
 
@@ -242,7 +226,7 @@ fn steady_house(seed: Int) -> House {
 test "a constant-pressure pump and a bypass are solved to a ten-millionth of a litre an hour" {
   var house = steady_house(each(2, 21, 28))
   house.system.tolerance = 1e-7
-  plan = house.balanced()
+  plan = house.plan()
   house.expect_laws_hold(plan.settings, plan.prediction)
 }
 
@@ -251,7 +235,7 @@ test "any tolerance that the arithmetic can meet is met" (seed: Int) {
   total = house.predicted(house.wide_open()).flows.sum(flow => flow.abs())
   house.system.tolerance = max(total, 1.0) * each(1e-6, 1e-9, 1e-11)
   house.expect_laws_hold(house.wide_open(), house.predicted(house.wide_open()))
-  plan = house.balanced()
+  plan = house.plan()
   house.expect_laws_hold(plan.settings, plan.prediction)
 }
 
@@ -294,7 +278,7 @@ test "a short-circuited pump runs at its full flow, and leaves every room short"
   house.products[0].resistance -= 0.001
   house.pipe(1, 99, 0.0)
   house.pipe(99, -1, each(0.0, 1e-20, 1e-16, 1e-13))
-  prediction = house.balanced().prediction
+  prediction = house.plan().prediction
   pump = house.products[0]
   expect prediction.flows[0].is_near((-pump.at_rest / pump.resistance).sqrt(), 0.01)
   expect prediction.shortfalls.size == 4
@@ -313,7 +297,7 @@ test "a steeper pump through the same working point gives the same flows" (seed:
 test "a room that needs next to nothing doesn't upset the others" {
   var house = terrace(3, 20_000.0)
   house.radiator(2, -1, each(1e-6, 1e-12, 1e-300), 0.02, [0.16, 2.8])
-  plan = house.balanced()
+  plan = house.plan()
   house.expect_laws_hold(plan.settings, plan.prediction)
   expect plan.settings[10] == 0.16 and plan.prediction.shortfalls.is_empty()
 }

@@ -1,10 +1,10 @@
 import random
 import ./curves { BadAnswer, Unsolved }
 import ./houses {
-  House, Product, Speed, ValveKind, are_near, cross_connected_house, small_house, tangle,
-  unfairness,
+  House, Product, Speed, ValveKind, are_near, cross_connected_house, has_margin, small_house,
+  tangle, unfairness,
 }
-import ./radiators { Plan, balance, balance_with_reserve, predict }
+import ./radiators { Plan, balance }
 import ./prediction { Prediction }
 
 fn listed(small: F64, large: F64) -> List<Shortfall> {
@@ -83,18 +83,6 @@ test "a room that no speed can help doesn't cost the other its reserve, or turn 
   expect best_of([(1.0, 100.0, 0.0), (3.0, 100.0, -900.0), (2.0, 100.0, -500.0)], 0.5) == 2
 }
 
-fn House.plan(self) -> Plan {
-  balance(@system, (part, setting, flow) => @pressure(part, setting, flow))
-}
-
-fn House.with_reserve(self, reserve: F64) -> Plan {
-  balance_with_reserve(@system, reserve, (part, setting, flow) => @pressure(part, setting, flow))
-}
-
-fn House.predicted(self, settings: [F64?]) -> Prediction {
-  predict(@system, settings, (part, setting, flow) => @pressure(part, setting, flow))
-}
-
 fn Choice.is_short_by(self, missing: [F64]) -> Bool {
   are_near(@shortfalls.map(shortfall => shortfall.missing), missing)
 }
@@ -113,7 +101,7 @@ test "the plan has the speed that's enough, and lists what each would do" {
   plan = one_room().plan()
   expect plan.settings == [2.0, none] and plan.chosen == 1
   expect are_near(plan.prediction.flows, [120.0, 120.0]) and plan.limit.circuit == [0, 1]
-  expect plan.limit.margin is some(margin) and margin.is_near(2_200.0, 0.01)
+  expect has_margin(plan.limit, 2_200.0)
   expect plan.choices.map(choice => choice.speeds) == [[1.0, none], [2.0, none], [3.0, none]]
   expect are_near(
     plan.choices.map(choice => choice.power),
@@ -125,13 +113,13 @@ test "the plan has the speed that's enough, and lists what each would do" {
 }
 
 test "a reserve can cost a higher speed, and each choice lists what's below target" {
-  expect one_room().with_reserve(0.1).settings == [2.0, none]
+  expect one_room().plan_with_reserve(0.1).settings == [2.0, none]
 
-  plan = one_room().with_reserve(0.25)
+  plan = one_room().plan_with_reserve(0.25)
   expect plan.settings == [3.0, none] and plan.below_target == []
   expect are_near(plan.prediction.flows, [160.0, 160.0])
   expect plan.prediction.power.is_near(2_048_000.0, 1.0)
-  expect plan.limit.margin is some(margin) and margin.is_near(7_800.0, 0.01)
+  expect has_margin(plan.limit, 7_800.0)
   expect plan.choices.map(choice => choice.below_target.size) == [1, 1, 0]
   expect are_near(plan.choices[..2].map(choice => choice.below_target[0].missing), [45.0, 5.0])
   expect plan.choices.map(choice => choice.shortfalls.size) == [1, 0, 0]
@@ -139,7 +127,7 @@ test "a reserve can cost a higher speed, and each choice lists what's below targ
 }
 
 test "a reserve that no speed reaches takes the speed that comes nearest" {
-  plan = one_room().with_reserve(1.0)
+  plan = one_room().plan_with_reserve(1.0)
   expect plan.settings == [3.0, none] and plan.prediction.shortfalls == []
   expect are_near(plan.below_target.map(room => room.missing), [40.0])
 }
@@ -158,7 +146,7 @@ test "if no speed is enough, the strongest is taken, whatever its number" {
   plan = one_room([(1.0, 12_800.0), (2.0, 7_200.0), (3.0, 3_200.0)], 200.0).plan()
   expect plan.settings == [1.0, none] and plan.choices[plan.chosen].is_short_by([40.0])
   expect plan.prediction.shortfalls == plan.choices[plan.chosen].shortfalls
-  expect plan.limit.margin is some(margin) and margin.is_near(-7_200.0, 0.01)
+  expect has_margin(plan.limit, -7_200.0)
 }
 
 test "a room that no speed can help doesn't turn the pump up" {
@@ -370,7 +358,7 @@ test "where raising the needs by hand suits every room, a reserve gets those spe
 ) {
   house = each(small_house(seed, false), cross_connected_house(seed)).with_random_speeds(seed)
   reserve = each(0.1, 0.6)
-  (plan, by_hand) = (house.with_reserve(reserve), house.with_needs_raised(reserve).plan())
+  (plan, by_hand) = (house.plan_with_reserve(reserve), house.with_needs_raised(reserve).plan())
   if by_hand.prediction.shortfalls.is_empty() {
     expect plan.settings == by_hand.settings and plan.below_target == []
   }
@@ -381,7 +369,7 @@ test "at any speeds, a reserve leaves the needs no worse met, and lists what's b
 ) {
   house = each(small_house(seed, false), cross_connected_house(seed)).with_random_speeds(seed)
   reserve = each(0.1, 1.0)
-  (plan, plain) = (house.with_reserve(reserve), house.plan().prediction)
+  (plan, plain) = (house.plan_with_reserve(reserve), house.plan().prediction)
   if plain.shortfalls.is_empty() { expect plan.prediction.shortfalls == [] }
 
   // The valves and the speeds are each allowed a millionth.

@@ -18,16 +18,7 @@ fn House.chosen(self, max_refined: Size = max_refined_valves, reserve: F64 = 0.0
   )
 }
 
-fn House.flows_at(self, settings: [F64?]) -> List<F64> {
-  var solver =
-    Solver.new(@system, settings, (part, setting, flow) => @pressure(part, setting, flow))
-  predict_with(
-    edit solver,
-    @system,
-    settings,
-    (part, setting, flow) => @pressure(part, setting, flow),
-  ).flows
-}
+fn House.flows_at(self, settings: [F64?]) -> List<F64> { @predicted(settings).flows }
 
 test "the near radiator is held back until the far one gets its flow" {
   house = terrace(6, 20_000.0)
