@@ -2,79 +2,22 @@
 // litres an hour, and pressures in pascals.
 
 import random
-import ./houses { House, Product, are_near, unfairness }
-import ./prediction { Prediction }
+import ./houses { House, Product, ValveKind, are_near, kinds_with_own_marks, unfairness }
 import ./radiators { Plan, balance_with_reserve, predict }
 
-// An ordinary valve is the one in hosts/c/products.h. A limiter's marks are flows, and a
-// shallow one's curve jumps by less than a pump adds.
-type Valves = ordinary | sharp_limiter | shallow_limiter | table_limiter
-
-const ordinary_kvs = [0.05, 0.09, 0.14, 0.21, 0.31, 0.44, 0.62, 0.90]
-
-fn Valves.marks(self) -> List<F64> {
-  List.filled_by(8, at => F64(at + 1) * if self is :ordinary { 1.0 } else { 20.0 })
-}
-
-// What a radiator and its valve lose together.
-fn Valves.loss(self, mark: F64, flow: F64) -> F64 {
-  match self {
-    :ordinary => (0.025 + 0.1 / ordinary_kvs[mark.to_int_clamped(1, 8) - 1].powi(2)) * flow * flow
-    :sharp_limiter => 0.25 * flow * flow + if flow > mark { 1e6 } else { 0.0 }
-    :shallow_limiter => 0.25 * flow * flow + if flow > mark { 3_000.0 } else { 0.0 }
-    :table_limiter => if flow <= mark {
-      30.0 * mark * (flow / mark)
-    } else {
-      30.0 * mark + 6_000.0 * (flow - mark)
-    }
-  }
-}
-
-// If there's a `flow_step`, every curve is looked up at the nearest multiple of it. If there's a
-// `pressure_step`, every answer is rounded to one.
-data Building {
-  house: House = House {},
-  valves: Valves = :ordinary,
-  flow_step: F64? = none,
-  pressure_step: F64? = none,
-}
-
-fn Building.room(edit self, from: Int, to: Int, need: F64) {
-  @house.radiator(from, to, need, 0.0, @valves.marks())
-}
-
-fn Building.pressure(self, part: Size, setting: F64?, asked: F64) -> F64 {
-  flow = if @flow_step is some(step) { (asked / step).round() * step } else { asked }
-  exact = if @house.system.parts[part].kind is :radiator(_) and setting is some(mark) {
-    @valves.loss(mark, flow)
-  } else {
-    @house.pressure(part, setting, flow)
-  }
-
-  if @pressure_step is some(step) { (exact / step).round() * step } else { exact }
-}
-
-fn Building.plan(self, reserve: F64 = 0.0) -> Plan {
-  balance_with_reserve(@house.system, reserve, (part, mark, flow) => @pressure(part, mark, flow))
-}
-
-fn Building.predicted(self, settings: [F64?]) -> Prediction {
-  predict(@house.system, settings, (part, mark, flow) => @pressure(part, mark, flow))
-}
-
 // Ten radiators along a branch on each floor, with a direct return.
-fn block(floors: Int, valves: Valves, pump_pressure: F64) -> Building {
-  var building = Building { valves }
-  building.house.pump(-1, 1, pump_pressure)
+fn block(floors: Int, valves: ValveKind, pump_pressure: F64) -> House {
+  var building = House { valves }
+  building.pump(-1, 1, pump_pressure)
   for floor in 0..floors {
     (below, landing) = (max(1, 11 * floor - 9), 11 * floor + 2)
     riser = 5_000.0 / F64(floors) / (1_000.0 * F64(floors - floor)).powi(2)
-    building.house.pipe(below, landing, riser)
-    building.house.pipe(-landing, -below, riser)
+    building.pipe(below, landing, riser)
+    building.pipe(-landing, -below, riser)
     for room in 0..10 {
       (here, branch) = (landing + room + 1, 200.0 / (100.0 * F64(10 - room)).powi(2))
-      building.house.pipe(here - 1, here, branch)
-      building.house.pipe(-here, 1 - here, branch)
+      building.pipe(here - 1, here, branch)
+      building.pipe(-here, 1 - here, branch)
       building.room(here, -here, F64(45 + 37 * (10 * floor + room) % 100))
     }
   }
@@ -83,15 +26,15 @@ fn block(floors: Int, valves: Valves, pump_pressure: F64) -> Building {
 }
 
 // Each limiter at the first mark that's above its need.
-fn Building.marks_above_needs(self) -> List<F64?> {
-  @house.system.parts.map(part => part.need().map(need => 20.0 * ((need / 20.0).floor() + 1.0)))
+fn House.marks_above_needs(self) -> List<F64?> {
+  @system.parts.map(part => part.need().map(need => 20.0 * ((need / 20.0).floor() + 1.0)))
 }
 
 test "a line of sharp limiters gets the marks just above the needs" {
-  var line = Building { valves: :sharp_limiter }
-  line.house.pump(0, 1, 60_000.0)
+  var line = House { valves: :sharp_limiter }
+  line.pump(0, 1, 60_000.0)
   for room in 0..each(56, 57, 58) {
-    line.house.pipe(room + 1, room + 2, 0.00001)
+    line.pipe(room + 1, room + 2, 0.00001)
     line.room(room + 2, 0, F64(50 + 20 * (room % 5)))
   }
 
@@ -113,45 +56,43 @@ test "in a block, each sharp limiter is predicted to pass its mark's flow" {
 
 test "a block whose curves are looked up at whole litres an hour leaves no room short" {
   set_time_limit(120s)
-  building = Building { ..block(each(35, 40, 50), :ordinary, 30_000.0), flow_step: 1.0 }
+  building = House { ..block(each(35, 40, 50), :sample, 30_000.0), flow_step: 1.0 }
   expect building.plan().prediction.shortfalls == []
 }
 
 // A direct return whose pipes branch at random, each sized for the rooms that it feeds. Part 0 is
 // the pump. Some have a bypass valve.
-fn two_pipe(seed: Int, rooms: Int, valves: Valves) -> Building {
-  var rng = random.new(seed), building = Building { valves }
+fn two_pipe(seed: Int, rooms: Int, valves: ValveKind) -> House {
+  var rng = random.new(seed), building = House { valves }
   pressure = 10_000.0 + 40_000.0 * rng.float()
   droop = F64(rng.below(2)) * 0.2 * pressure / (100.0 * F64(rooms)).powi(2)
-  building.house.pump(-1, 1, pressure, droop)
+  building.pump(-1, 1, pressure, droop)
 
   // Junction 1 is the pump's, and each room has one of the rest.
   parents = List<Int>.filled_by(rooms + 2, at => max(1, at - 1 - rng.below(2) * rng.below(at + 1)))
   var fed = List.filled(rooms + 2, 1.0)
   for here in reverse 2..rooms + 2 { fed[parents[here]] += fed[here] }
   for here in 2..rooms + 2 {
-    building.house.pipe(parents[here], here, 500.0 * rng.float() / (100.0 * fed[here]).powi(2))
-    building.house.pipe(-here, -parents[here], 500.0 * rng.float() / (100.0 * fed[here]).powi(2))
+    building.pipe(parents[here], here, 500.0 * rng.float() / (100.0 * fed[here]).powi(2))
+    building.pipe(-here, -parents[here], 500.0 * rng.float() / (100.0 * fed[here]).powi(2))
     building.room(here, -here, 30.0 + 110.0 * rng.float())
   }
 
-  if rng.below(4) == 0 {
-    building.house.pipe(2, -2, 0.05, pressure * (0.5 + rng.float()))
-  }
+  if rng.below(4) == 0 { building.pipe(2, -2, 0.05, pressure * (0.5 + rng.float())) }
 
   building
 }
 
 // Draws some marks, and gives each room a need that they only just meet. The plan has to meet those
 // needs too, and with no wider a mark.
-fn Building.expect_drawn_marks_are_matched(self, seed: Int) {
+fn House.expect_drawn_marks_are_matched(self, seed: Int) {
   var rng = random.new(~seed), building = copy self
-  known = List<F64?>.filled_by(@house.system.parts.size, at => {
-    if @house.system.parts[at].kind is :radiator(room) { room.marks[rng.below(6)] } else { none }
+  known = List<F64?>.filled_by(@system.parts.size, at => {
+    if @system.parts[at].kind is :radiator(room) { room.marks[rng.below(6)] } else { none }
   })
 
   flows = @predicted(known).flows
-  for at, edit part in building.house.system.parts {
+  for at, edit part in building.system.parts {
     if edit part.kind is :radiator(room) { room.need = flows[at] * (0.995 - 0.1 * rng.float()) }
   }
 
@@ -163,36 +104,32 @@ fn Building.expect_drawn_marks_are_matched(self, seed: Int) {
 test "if some marks suit a two-pipe building, so does the plan, however its curves jump or step" {
   set_time_limit(120s)
   (rooms, flow_step): (Int, F64?) = (each(4, 12, 30, 60, 100, 300), each(none, 0.1, 1.0, 10.0))
-  building = Building { ..two_pipe(rooms, rooms, each(Valves.all)), flow_step }
+  building = House { ..two_pipe(rooms, rooms, each(kinds_with_own_marks)), flow_step }
   building.expect_drawn_marks_are_matched(rooms)
 }
 
 // The number of questions stands in for the time, since it's the same on a slow machine.
 test "however the curves jump or step, a larger building takes no more questions for each part" {
   (seed, flow_step): (Int, F64?) = (each(0..3), each(none, 0.1, 1.0, 10.0))
-  building = Building { ..two_pipe(seed, each(10, 100, 1_000), each(Valves.all)), flow_step }
+  building = House { ..two_pipe(seed, each(10, 100, 1_000), each(kinds_with_own_marks)), flow_step }
   var asked = 0
-  _ = predict(building.house.system, building.marks_at(4), (part, mark, flow) => {
+  _ = predict(building.system, building.marks_at(4), (part, mark, flow) => {
     asked += 1
     building.pressure(part, mark, flow)
   })
 
-  expect asked / building.house.system.parts.size <= 2_500
+  expect asked / building.system.parts.size <= 2_500
 }
 
-fn Building.marks_at(self, notch: Size) -> List<F64?> {
-  @house.system.parts.map(part => if part.kind is :radiator(room) {
-    room.marks[notch]
-  } else {
-    none
-  })
+fn House.marks_at(self, notch: Size) -> List<F64?> {
+  @system.parts.map(part => if part.kind is :radiator(room) { room.marks[notch] } else { none })
 }
 
 test "limiters that are read from a table get the marks that suit both rooms, at the lower speed" {
-  var building = Building { valves: :table_limiter }
+  var building = House { valves: :table_limiter }
   speeds: List<(F64, F64)> = each([(1.0, 10_000.0)], [(1.0, 10_000.0), (2.0, 20_000.0)])
-  building.house.pump_with_speeds(0, 1, speeds)
-  building.house.pipe(1, 2, 0.5)
+  building.pump_with_speeds(0, 1, speeds)
+  building.pipe(1, 2, 0.5)
   for need in [33.0, 78.0] { building.room(2, 0, need) }
   plan = building.plan()
   expect plan.settings == [1.0, none, 40.0, 80.0]
@@ -200,8 +137,8 @@ test "limiters that are read from a table get the marks that suit both rooms, at
 }
 
 test "one limiter that's read from a table gets the first mark above its need" {
-  var building = Building { valves: :table_limiter }
-  building.house.pump(0, 1, 10_000.0)
+  var building = House { valves: :table_limiter }
+  building.pump(0, 1, 10_000.0)
   building.room(1, 0, 55.0)
   expect building.plan().settings == [none, 60.0]
 }
@@ -209,12 +146,12 @@ test "one limiter that's read from a table gets the first mark above its need" {
 test "neither errors of under a millionth nor the marks' numbers change which marks are chosen" (
   seed: Int,
 ) {
-  building = two_pipe(seed, 4, each(Valves.all))
+  building = two_pipe(seed, 4, each(kinds_with_own_marks))
   expected = building.plan()
   if expected.prediction.shortfalls.size > 0 { return }
 
   // Each mark is given a new number, which is its position in `marks`, and an error of its own.
-  var rng = random.new(~seed), marks = building.valves.marks(), system = copy building.house.system
+  var rng = random.new(~seed), marks = building.valves.marks(), system = copy building.system
   rng.shuffle(edit marks)
   errors = marks.map(_ => 1.0 + 9e-7 * rng.float())
   for edit part in system.parts {
@@ -233,16 +170,16 @@ test "neither errors of under a millionth nor the marks' numbers change which ma
 }
 
 // Adds rooms side by side, and returns the position of the first.
-fn Building.rooms(edit self, count: Int, from: Int, need: F64) -> Size {
-  first = @house.system.parts.size
+fn House.rooms(edit self, count: Int, from: Int, need: F64) -> Size {
+  first = @system.parts.size
   for _ in 0..count { @room(from, 0, need) }
   first
 }
 
 // Adds a line of rooms from junction 1, which return to junction 0.
-fn Building.wing(edit self, rooms: Int, resistance: F64) {
+fn House.wing(edit self, rooms: Int, resistance: F64) {
   for room in 0..rooms {
-    @house.pipe(room + 1, room + 2, resistance)
+    @pipe(room + 1, room + 2, resistance)
     @room(room + 2, 0, 100.0)
   }
 }
@@ -256,8 +193,8 @@ fn Plan.has_fifth_marks(self, first: Size, count: Size, least: F64, most: F64) -
 
 test "a weak wing doesn't get the rooms that are straight across the pump throttled" {
   (rooms, resistance) = each((10, 0.02), (300, 0.000002))
-  var building = Building {}
-  building.house.pump(0, 1, 20_000.0)
+  var building = House { valves: :sample }
+  building.pump(0, 1, 20_000.0)
   first = building.rooms(21, 1, 100.0)
   building.wing(rooms, resistance)
   expect building.plan().has_fifth_marks(first, 21, 136.95, 137.05)
@@ -265,18 +202,18 @@ test "a weak wing doesn't get the rooms that are straight across the pump thrott
 
 test "nor does it if they share a wide pipe with it" {
   (rooms, resistance, shared) = each((10, 0.02, 0.0001), (300, 0.000002, 0.000001))
-  var building = Building {}
-  building.house.pump(0, -1, 20_000.0)
-  building.house.pipe(-1, 1, shared)
+  var building = House { valves: :sample }
+  building.pump(0, -1, 20_000.0)
+  building.pipe(-1, 1, shared)
   first = building.rooms(21, 1, 100.0)
   building.wing(rooms, resistance)
   expect building.plan().has_fifth_marks(first, 21, 100.0, 137.0)
 }
 
 test "a weak wing doesn't turn another zone's pump up" {
-  var building = Building {}
-  building.house.pump(0, 1, 20_000.0)
-  building.house.pump_with_speeds(0, -1, [(1.0, 20_000.0), (2.0, 35_000.0), (3.0, 60_000.0)])
+  var building = House { valves: :sample }
+  building.pump(0, 1, 20_000.0)
+  building.pump_with_speeds(0, -1, [(1.0, 20_000.0), (2.0, 35_000.0), (3.0, 60_000.0)])
   first = building.rooms(21, -1, 100.0)
   building.wing(10, 0.02)
   plan = building.plan()
@@ -284,20 +221,20 @@ test "a weak wing doesn't turn another zone's pump up" {
 }
 
 test "a weak wing doesn't cost other rooms a reserve that takes nothing from it" {
-  var building = Building {}
-  building.house.pump(0, 1, 20_000.0)
+  var building = House { valves: :sample }
+  building.pump(0, 1, 20_000.0)
   count = each(21, 300)
   first = building.rooms(count, 1, 93.0)
   building.wing(10, 0.004)
-  plan = building.plan(0.1)
+  plan = building.plan_with_reserve(0.1)
   expect plan.has_fifth_marks(first, count, 136.95, 137.05) and plan.prediction.shortfalls == []
 }
 
 test "one pair in series doesn't leave the other valves wide open" {
   (count, resistance) = each((29, 0.0002), (300, 0.000002))
-  var building = Building {}
-  building.house.pump(0, 1, 20_000.0)
-  building.house.pipe(1, 2, resistance)
+  var building = House { valves: :sample }
+  building.pump(0, 1, 20_000.0)
+  building.pipe(1, 2, resistance)
   first = building.rooms(count, 2, 100.0)
   building.room(2, 3, 120.0)
   building.room(3, 0, 40.0)
@@ -313,13 +250,13 @@ fn awkward(
   seed: Int,
   valve_count: Int,
   awkwardness: Awkwardness,
-  valves: Valves = :ordinary,
-) -> Building {
+  valves: ValveKind = :sample,
+) -> House {
   wing = if awkwardness is :pair_in_series { 0 } else { 8 }
   pair = if awkwardness is :weak_wing { 0 } else { 2 }
   var rng = random.new(~seed), building = two_pipe(seed, valve_count - wing - pair, valves)
   for room in 0..wing {
-    building.house.pipe(if room == 0 { 1 } else { 999 + room }, 1_000 + room, 0.2 * rng.float())
+    building.pipe(if room == 0 { 1 } else { 999 + room }, 1_000 + room, 0.2 * rng.float())
     building.room(1_000 + room, -1, 100.0)
   }
 
@@ -333,12 +270,12 @@ fn awkward(
 
 // Each radiator's flow over its target, if one valve is moved by a mark. It's none if there's no
 // such mark.
-fn Building.shares_after_move(self, plan: Plan, at: Size, step: Int, reserve: F64) -> List<F64>? {
+fn House.shares_after_move(self, plan: Plan, at: Size, step: Int, reserve: F64) -> List<F64>? {
   marks = @valves.marks()
   notch = try marks.find(try plan.settings[at])
   var settings = copy plan.settings
   settings[at] = try marks.get(notch + step)
-  @house.shares(@predicted(settings).flows).map(share => share / (1.0 + reserve))
+  @shares(@predicted(settings).flows).map(share => share / (1.0 + reserve))
 }
 
 test "with up to 200 valves, moving one by a mark is no fairer, and tightening it chills a room" {
@@ -346,7 +283,7 @@ test "with up to 200 valves, moving one by a mark is no fairer, and tightening i
   (seed, valve_count) = each((0, 31), (1, 31), (2, 45), (3, 60), (4, 90), (5, 200))
   building = awkward(seed, valve_count, each(Awkwardness.all))
   plan = building.plan()
-  planned = unfairness(building.house.shares(plan.prediction.flows))
+  planned = unfairness(building.shares(plan.prediction.flows))
   for at in 0..plan.settings.size {
     for step in [-1, 1] {
       moved = unfairness(building.shares_after_move(plan, at, step, 0.0) else continue)
@@ -360,13 +297,13 @@ test "in 36 buildings of up to 250 valves, what's awkward barely upsets rooms th
   set_time_limit(120s)
   (seed, rooms, reserve) = (each(0..3), each(40, 250), each(0.0, 0.1))
   var building = awkward(seed, rooms, each(Awkwardness.all))
-  building.house.products[0] = Product { at_rest: 50_000.0, resistance: 0.0 }
+  building.products[0] = Product { at_rest: 50_000.0, resistance: 0.0 }
 
   // The pump holds its pressure, so the rest should do about as well as they would by themselves.
   var rest = copy building
-  rest.house.system.parts.retain(part => part.from < 1_000 and part.to < 1_000)
-  alone = rest.house.shares(rest.plan(reserve).prediction.flows)
-  shares = rest.house.shares(building.plan(reserve).prediction.flows)
+  rest.system.parts.retain(part => part.from < 1_000 and part.to < 1_000)
+  alone = rest.shares(rest.plan_with_reserve(reserve).prediction.flows)
+  shares = rest.shares(building.plan_with_reserve(reserve).prediction.flows)
   expect alone.all(share => share >= 1.0 + reserve)
   expect unfairness(shares.map(share => share / (1.0 + reserve))).sqrt() <= 0.03
   expect shares.sum() <= 1.03 * alone.sum()
@@ -376,16 +313,16 @@ test "however many valves there are, no room goes without water that would cost 
   set_time_limit(120s)
   (seed, valve_count, reserve) = (each(0..3), each(16, 60, 220), each(0.0, 0.1))
   var rng = random.new(seed), building = awkward(seed, valve_count - 4, :both)
-  building.house.products[0] = Product { at_rest: 20_000.0, resistance: 0.0 }
+  building.products[0] = Product { at_rest: 20_000.0, resistance: 0.0 }
 
   // The fourth mark leaves these rooms below target, by anything from a twentieth to 0.00002.
-  at_fourth = (20_000.0 / building.valves.loss(4.0, 1.0)).sqrt()
+  at_fourth = (20_000.0 / (0.025 + building.valves.loss(4.0, 1.0))).sqrt()
   for below in [0.05, 1e-3, 1e-4, 2e-5] {
     building.room(1, -1, at_fourth * (1.0 + below * (1.0 + rng.float())) / (1.0 + reserve))
   }
 
-  plan = building.plan(reserve)
-  planned = building.house.shares(plan.prediction.flows).map(share => share / (1.0 + reserve))
+  plan = building.plan_with_reserve(reserve)
+  planned = building.shares(plan.prediction.flows).map(share => share / (1.0 + reserve))
   for room in plan.below_target {
     shares = building.shares_after_move(plan, room.part, 1, reserve) else continue
     gains = List.filled_by(shares.size, at => shares[at] - planned[at])
@@ -399,7 +336,7 @@ test "where the curves go up in steps, a loss that's too small for the flows to 
   var building = awkward(seed, 210, :weak_wing, :sharp_limiter)
   building.flow_step = 1.0
   plan = building.plan()
-  planned = building.house.shares(plan.prediction.flows)
+  planned = building.shares(plan.prediction.flows)
   for room in plan.below_target {
     shares = building.shares_after_move(plan, room.part, 1, 0.0) else continue
     is_free = every at in 0..shares.size { shares[at] > planned[at] - 5e-5 }
@@ -408,17 +345,17 @@ test "where the curves go up in steps, a loss that's too small for the flows to 
 }
 
 // Adds a room that needs 150, at the end of a pipe of its own. It's the last part.
-fn Building.loft(edit self, from: Int, resistance: F64) {
-  @house.pipe(from, 9_000, resistance)
+fn House.loft(edit self, from: Int, resistance: F64) {
+  @pipe(from, 9_000, resistance)
   @room(9_000, 0, 150.0)
 }
 
 fn Plan.short_rooms(self) -> List<Size> { @prediction.shortfalls.map(room => room.part) }
 
 // Parts 1 to 3 are rooms that run straight from the pump.
-fn manifold() -> Building {
-  var building = Building {}
-  building.house.pump(0, 1, 20_000.0)
+fn manifold() -> House {
+  var building = House { valves: :sample }
+  building.pump(0, 1, 20_000.0)
   _ = building.rooms(3, 1, 100.0)
   building
 }
@@ -437,9 +374,9 @@ test "a loft whose pipe is too thin doesn't leave the other valves wide open" {
 }
 
 test "nor does it if they share a pipe with it" {
-  var building = Building {}
-  building.house.pump(0, -1, 20_000.0)
-  building.house.pipe(-1, 1, 0.005)
+  var building = House { valves: :sample }
+  building.pump(0, -1, 20_000.0)
+  building.pipe(-1, 1, 0.005)
   first = building.rooms(3, 1, 100.0)
   building.loft(1, 2.0)
   plan = building.plan()
@@ -448,11 +385,11 @@ test "nor does it if they share a pipe with it" {
 }
 
 test "a cold loft with its own pump doesn't cost the other pump a speed" {
-  var building = Building {}
-  building.house.pump_with_speeds(0, 1, [(1.0, 20_000.0), (2.0, 35_000.0), (3.0, 60_000.0)])
-  building.house.pipe(1, 2, 0.01)
+  var building = House { valves: :sample }
+  building.pump_with_speeds(0, 1, [(1.0, 20_000.0), (2.0, 35_000.0), (3.0, 60_000.0)])
+  building.pipe(1, 2, 0.01)
   first = building.rooms(3, 2, 100.0)
-  building.house.pump(0, 3, 15_000.0)
+  building.pump(0, 3, 15_000.0)
   resistance = each(1.0, 2.0, 3.0, 4.0)
   building.loft(3, resistance)
   plan = building.plan()
@@ -465,11 +402,11 @@ test "a cold loft with its own pump doesn't cost the other pump a speed" {
 }
 
 test "a room that can't have its reserve doesn't leave another's valve wide open" {
-  var building = Building {}
-  building.house.pump(0, 1, 20_000.0)
-  building.house.radiator(1, 0, 90.0, 0.0, [4.0])
+  var building = House { valves: :sample }
+  building.pump(0, 1, 20_000.0)
+  building.radiator(1, 0, 90.0, 0.025, [4.0])
   building.room(1, 0, 90.0)
-  plan = building.plan(0.1)
+  plan = building.plan_with_reserve(0.1)
   expect plan.has_fifth_marks(2, 1, 136.95, 137.05) and plan.prediction.flows[1].is_near(93.4, 0.05)
   expect plan.below_target.map(room => room.part) == [1] and plan.short_rooms() == []
 }
@@ -489,11 +426,11 @@ test "a dead end doesn't leave a pair in series, or the rooms beside them, wide 
 
 test "a cold loft doesn't leave rooms on long pipes wide open in a large building" {
   count = each(40, 250)
-  var building = Building {}
-  building.house.pump(0, 1, 30_000.0)
+  var building = House { valves: :sample }
+  building.pump(0, 1, 30_000.0)
   needs = List.filled_by(count, room => F64(45 + 37 * room % 100))
   for room, need in needs {
-    building.house.pipe(1, room + 10, 0.1)
+    building.pipe(1, room + 10, 0.1)
     building.room(room + 10, 0, need)
   }
 
@@ -512,17 +449,12 @@ type Chill = thin_pipe | own_pump | dead_end | one_mark
 
 // Rooms that run from a pump at constant pressure, by themselves, on long pipes or in pairs. The
 // last of the valves is a cold room's.
-fn with_cold_room(
-  seed: Int,
-  valve_count: Int,
-  chill: Chill,
-  valves: Valves = :ordinary,
-) -> Building {
-  var rng = random.new(seed), building = Building { valves }, left = valve_count - 1
-  building.house.pump(0, 1, 15_000.0 + 25_000.0 * rng.float())
+fn with_cold_room(seed: Int, valve_count: Int, chill: Chill, valves: ValveKind = :sample) -> House {
+  var rng = random.new(seed), building = House { valves }, left = valve_count - 1
+  building.pump(0, 1, 15_000.0 + 25_000.0 * rng.float())
   while left > 0 {
     (junction, need, layout) = (10 + left, 30.0 + 110.0 * rng.float(), rng.below(min(3, left + 1)))
-    if layout == 1 { building.house.pipe(1, junction, 0.3 * rng.float()) }
+    if layout == 1 { building.pipe(1, junction, 0.3 * rng.float()) }
     if layout == 2 { building.room(1, junction, 30.0 + 110.0 * rng.float()) }
     building.room(if layout == 0 { 1 } else { junction }, 0, need)
     left -= max(1, layout)
@@ -531,11 +463,11 @@ fn with_cold_room(
   match chill {
     :thin_pipe => building.loft(1, 2.0 + 8.0 * rng.float())
     :own_pump => {
-      building.house.pump(0, 2, 15_000.0)
+      building.pump(0, 2, 15_000.0)
       building.loft(2, 1.0 + 8.0 * rng.float())
     }
     :dead_end => building.room(1, 2, 50.0)
-    :one_mark => building.house.radiator(1, 0, 150.0, 0.0, valves.marks()[..1])
+    :one_mark => building.radiator(1, 0, 150.0, valves.usual_resistance(), valves.marks()[..1])
   }
 
   building
@@ -543,9 +475,9 @@ fn with_cold_room(
 
 // Closing the valve of any room that's on target has to put some room below target, or take water
 // from one that is.
-fn Building.expect_no_valve_could_close(self, reserve: F64) {
-  plan = @plan(reserve)
-  planned = @house.shares(plan.prediction.flows).map(share => share / (1.0 + reserve))
+fn House.expect_no_valve_could_close(self, reserve: F64) {
+  plan = @plan_with_reserve(reserve)
+  planned = @shares(plan.prediction.flows).map(share => share / (1.0 + reserve))
   expect plan.below_target != []
   for at in 0..plan.settings.size {
     if plan.below_target.any(room => room.part == at) { continue }
@@ -576,20 +508,20 @@ test "nor could any of up to 200 valves" {
 test "closing valves takes no water from a cold room, even a trace at a time" {
   set_time_limit(120s)
   (count, header) = (each(4, 30, 210), F64(10).powi(each(-12..-2)))
-  var building = Building {}
-  building.house.pump(0, 1, 20_000.0)
+  var building = House { valves: :sample }
+  building.pump(0, 1, 20_000.0)
   for _ in 0..count { building.room(1, 2, 50.0) }
-  building.house.pipe(2, 0, header / F64(count * count))
-  building.house.pump(2, 3, 15_000.0)
+  building.pipe(2, 0, header / F64(count * count))
+  building.pump(2, 3, 15_000.0)
   building.loft(3, 2.0)
-  loft = building.house.system.parts.size - 1
+  loft = building.system.parts.size - 1
   (plan, wide_open) = (building.plan(), building.predicted(building.marks_at(7)))
   expect plan.short_rooms() == [loft]
   expect plan.prediction.flows[loft] >= wide_open.flows[loft] - 150.0 * 2e-6
 }
 
 test "where rounded pressures leave the loft's loop flat, the other valves still aren't left open" {
-  var building = Building { ..manifold(), pressure_step: each(1.0, 10.0, 100.0) }
+  var building = House { ..manifold(), pressure_step: each(1.0, 10.0, 100.0) }
   building.loft(1, F64(each(1..=20)) / 2.0 + 0.5)
   plan = building.plan()
   expect plan.has_fifth_marks(1, 3, 136.5, 137.5) and plan.short_rooms() == [5]
@@ -598,13 +530,13 @@ test "where rounded pressures leave the loft's loop flat, the other valves still
 test "whatever keeps one room cold, rounded pressures leave no other's valve needlessly open" {
   set_time_limit(120s)
   (seed, valve_count) = each((0, 4), (1, 6), (2, 9), (3, 12), (4, 16), (5, 40))
-  building = Building {
+  building = House {
     ..with_cold_room(seed, valve_count, each(Chill.all)),
     pressure_step: each(10.0, 100.0),
   }
 
   // No valve affects the cold room, which is last. The rest are only as sure as a flat loop's flow.
-  (plan, cold) = (building.plan(), building.house.system.parts.size - 1)
+  (plan, cold) = (building.plan(), building.system.parts.size - 1)
   expect plan.short_rooms() == [cold]
   for at in 0..cold {
     shares = building.shares_after_move(plan, at, -1, 0.0) else continue

@@ -13,14 +13,54 @@ pub data Product { at_rest: F64, resistance: F64 }
 // A pump's product at one of its speeds.
 pub data Speed { part: Size, number: F64, product: Product }
 
-// A limiter loses nothing up to 100 litres an hour for each unit of its mark, and passes little
-// more.
-pub type ValveKind = orifice | limiter
+// An orifice and a limiter can have any marks. The limiter loses nothing up to 100 litres an hour
+// for each unit of its mark, and passes little more. The sample's valve is the one in
+// hosts/c/products.h. The other limiters' marks are flows, and a shallow one's curve jumps by less
+// than a pump adds.
+pub type ValveKind = orifice | limiter | sample | sharp_limiter | shallow_limiter | table_limiter
 
-fn ValveKind.loss(self, mark: F64, flow: F64) -> F64 {
+pub const kinds_with_any_marks: List<ValveKind> = [:orifice, :limiter]
+
+pub const kinds_with_own_marks: List<ValveKind> = [
+  :sample,
+  :sharp_limiter,
+  :shallow_limiter,
+  :table_limiter,
+]
+
+const sample_kvs = [0.05, 0.09, 0.14, 0.21, 0.31, 0.44, 0.62, 0.90]
+
+// Like a presettable valve's Kv of 0.05 to 0.9.
+pub const valve_marks: List<F64> = [0.16, 0.24, 0.36, 0.54, 0.8, 1.2, 1.9, 2.8]
+
+pub fn ValveKind.marks(self) -> List<F64> {
+  match self {
+    :orifice | :limiter => valve_marks
+    :sample => List.filled_by(8, at => F64(at + 1))
+    :sharp_limiter | :shallow_limiter | :table_limiter =>
+      List.filled_by(8, at => 20.0 * F64(at + 1))
+  }
+}
+
+// The resistance of the radiator that a valve of this kind is usually fitted to.
+pub table ValveKind.usual_resistance(self) -> F64 {
+  :orifice or :limiter or :sample    => 0.025
+  :sharp_limiter or :shallow_limiter => 0.25
+  :table_limiter                     => 0.0
+}
+
+pub fn ValveKind.loss(self, mark: F64, flow: F64) -> F64 {
   match self {
     :orifice => (flow / mark).powi(2)
     :limiter => 10_000.0 * max(0.0, flow - 100.0 * mark.abs())
+    :sample => 0.1 * (flow / sample_kvs[mark.to_int_clamped(1, 8) - 1]).powi(2)
+    :sharp_limiter => if flow > mark { 1e6 } else { 0.0 }
+    :shallow_limiter => if flow > mark { 3_000.0 } else { 0.0 }
+    :table_limiter => if flow <= mark {
+      30.0 * mark * (flow / mark)
+    } else {
+      30.0 * mark + 6_000.0 * (flow - mark)
+    }
   }
 }
 
@@ -29,9 +69,21 @@ pub data House {
   products: List<Product> = [],
   speeds: List<Speed> = [],
   valves: ValveKind = :orifice,
+  // Every curve is looked up at the nearest multiple of this.
+  flow_step: F64? = none,
+  // Every answer is rounded to a multiple of this.
+  pressure_step: F64? = none,
 }
 
 pub fn House.pressure(self, part: Size, setting: F64?, flow: F64) -> F64 {
+  rounded(@exact_pressure(part, setting, rounded(flow, @flow_step)), @pressure_step)
+}
+
+fn rounded(number: F64, step: F64?) -> F64 {
+  if step is some(size) { (number / size).round() * size } else { number }
+}
+
+fn House.exact_pressure(self, part: Size, setting: F64?, flow: F64) -> F64 {
   if @system.parts[part].kind is :pump_with_speeds(listed) and not listed.is_empty() {
     product = @product_at(part, setting)
     return product.at_rest + product.resistance * flow * flow
@@ -80,6 +132,11 @@ pub fn House.radiator(
   @add(from, to, :radiator(Radiator { need, marks }), 0.0, resistance)
 }
 
+// Adds the usual radiator for this house's valves, with all of their marks.
+pub fn House.room(edit self, from: Int, to: Int, need: F64) {
+  @radiator(from, to, need, @valves.usual_resistance(), @valves.marks())
+}
+
 // Every valve at its largest mark.
 pub fn House.wide_open(self) -> List<F64?> {
   @system.parts.map(part => if part.kind is :radiator(radiator) {
@@ -119,9 +176,6 @@ pub fn are_near(actual: [F64], expected: [F64], tolerance: F64 = 0.01) -> Bool {
   actual.size == expected.size
     and every at in 0..actual.size { actual[at].is_near(expected[at], tolerance) }
 }
-
-// Like a presettable valve's Kv of 0.05 to 0.9.
-pub const valve_marks: List<F64> = [0.16, 0.24, 0.36, 0.54, 0.8, 1.2, 1.9, 2.8]
 
 // A row of radiators along one pair of pipes. Part 0 is the pump, and room n's radiator is part 3n.
 pub fn terrace(rooms: Int, pump_pressure: F64, marks: [F64] = valve_marks) -> House {

@@ -240,9 +240,7 @@ test "any tolerance that the arithmetic can meet is met" (seed: Int) {
 }
 
 // Rounding makes each curve a staircase, which is flat almost everywhere.
-fn House.balanced_in_steps(self, step: F64) -> Plan {
-  balance(@system, (part, setting, flow) => (@pressure(part, setting, flow) / step).round() * step)
-}
+fn House.balanced_in_steps(self, step: F64) -> Plan { House { ..self, pressure_step: step }.plan() }
 
 test "product data in whole pascals is solved, though every part of a loop is on a flat step" {
   expect tangle(each(17, 88, 112)).balanced_in_steps(1.0) succeeds

@@ -1,6 +1,7 @@
 import ./heating { Radiator }
 import ./houses {
-  House, ValveKind, cross_connected_house, small_house, tangle, terrace, unfairness, valve_marks,
+  House, cross_connected_house, kinds_with_any_marks, small_house, tangle, terrace, unfairness,
+  valve_marks,
 }
 
 // Moving single valves could hide a fault in the sweep or the estimates, which are all that a large
@@ -50,7 +51,7 @@ test "the order of the marks, and repeats among them, make no difference" {
 
 test "in any layout and with any valves, listing the marks backward changes nothing" (seed: Int) {
   var house = each(small_house(seed, false), small_house(seed, true), cross_connected_house(seed))
-  house.valves = each(ValveKind.all)
+  house.valves = each(kinds_with_any_marks)
   expected = house.chosen().settings
   for edit part in house.system.parts {
     if edit part.kind is :radiator(radiator) { radiator.marks.reverse() }
@@ -108,7 +109,7 @@ fn House.every_choice(self) -> List<List<F64?>> {
 test "if any settings suit every room in a two-pipe system, it finds the tightest that do" (
   seed: Int,
 ) {
-  var house = House { ..small_house(seed, false), valves: each(ValveKind.all) }
+  var house = House { ..small_house(seed, false), valves: each(kinds_with_any_marks) }
   has_bypass = each(false, true)
   if has_bypass { house.pipe(2, -2, 0.5, 5_000.0) }
   trials = with_and_without_moves.map(max_refined => house.chosen(max_refined))
@@ -144,21 +145,17 @@ test "in sixty small houses, it comes close to the fairest of all settings" {
   expect house.unfairness_over_fairest(each(with_and_without_moves)) <= 0.03
 }
 
-// Two radiators in series, with the Kv of 2 and the valves that hosts/c/products.h has.
 fn series_house() -> House {
-  var house = House {}
-  marks = [0.05, 0.09, 0.14, 0.21, 0.31, 0.44, 0.62, 0.90].map(kv => kv * F64(10).sqrt())
+  var house = House { valves: :sample }
   house.pump(0, 1, 20_000.0, 0.005)
-  house.radiator(1, 2, 80.0, 0.025, marks)
-  house.radiator(2, 0, 60.0, 0.025, marks)
+  house.room(1, 2, 80.0)
+  house.room(2, 0, 60.0)
   house
 }
 
 test "two radiators in series are both set to their fifth mark, and aren't left wide open" {
-  house = series_house()
-  trial = house.chosen()
-  fifth = 0.31 * F64(10).sqrt()
-  expect trial.settings == [none, fifth, fifth]
+  trial = series_house().chosen()
+  expect trial.settings == [none, 5.0, 5.0]
   expect trial.prediction.flows[1].is_near(96.7, 0.1)
 }
 
@@ -166,9 +163,8 @@ test "thirty valves are still moved singly, however many radiators have none" {
   var house = series_house()
   for _ in 0..28 { house.radiator(1, 0, 1.0, 2_000.0, [1.0, 2.0]) }
   house.radiator(1, 0, 1.0, 2_000.0)
-  fifth = 0.31 * F64(10).sqrt()
   expect house.chosen().settings
-    == [none, some(fifth), some(fifth)] + List.filled(28, some(1.0)) + [none]
+    == [none, some(5.0), some(5.0)] + List.filled(28, some(1.0)) + [none]
 }
 
 test "cross-connected houses that once missed the fairest settings by 0.17 to 0.31 now get them" {
@@ -268,7 +264,7 @@ test "a repeated mark doesn't stop a valve from being moved past it" {
 test "if any settings reach every target in a two-pipe system, it finds the tightest that do" (
   seed: Int,
 ) {
-  var house = House { ..small_house(seed, false), valves: each(ValveKind.all) }
+  var house = House { ..small_house(seed, false), valves: each(kinds_with_any_marks) }
   has_bypass = each(false, true)
   if has_bypass { house.pipe(2, -2, 0.5, 5_000.0) }
   outcomes = house.every_choice().map(choice => (choice, house.shares(house.flows_at(choice))))
@@ -344,7 +340,7 @@ test "a room that nothing can help doesn't cost the others their reserve" {
 test "if any settings suit every room in a two-pipe system, so do those for any reserve" (
   seed: Int,
 ) {
-  house = House { ..small_house(seed, false), valves: each(ValveKind.all) }
+  house = House { ..small_house(seed, false), valves: each(kinds_with_any_marks) }
   if house.every_choice().any(choice => unfairness(house.shares(house.flows_at(choice))) == 0.0) {
     expect house.chosen(each(with_and_without_moves), each(0.2, 1.0)).prediction.shortfalls == []
   }
