@@ -268,29 +268,11 @@ fn awkward(
   building
 }
 
-// Each radiator's flow over its target, if one valve is moved by a mark. It's none if there's no
-// such mark.
-fn House.shares_after_move(self, plan: Plan, at: Size, step: Int, reserve: F64) -> List<F64>? {
-  marks = @valves.marks()
-  notch = try marks.find(try plan.settings[at])
-  var settings = copy plan.settings
-  settings[at] = try marks.get(notch + step)
-  @shares(@predicted(settings).flows).map(share => share / (1.0 + reserve))
-}
-
 test "with up to 200 valves, moving one by a mark is no fairer, and tightening it chills a room" {
   set_time_limit(120s)
   (seed, valve_count) = each((0, 31), (1, 31), (2, 45), (3, 60), (4, 90), (5, 200))
   building = awkward(seed, valve_count, each(Awkwardness.all))
-  plan = building.plan()
-  planned = unfairness(building.shares(plan.prediction.flows))
-  for at in 0..plan.settings.size {
-    for step in [-1, 1] {
-      moved = unfairness(building.shares_after_move(plan, at, step, 0.0) else continue)
-      expect moved >= planned - 1e-4
-      if step < 0 { expect moved > 0.0 }
-    }
-  }
+  building.expect_no_move_is_fairer(building.plan())
 }
 
 test "in 36 buildings of up to 250 valves, what's awkward barely upsets rooms that it can't affect" {
@@ -322,9 +304,9 @@ test "however many valves there are, no room goes without water that would cost 
   }
 
   plan = building.plan_with_reserve(reserve)
-  planned = building.shares(plan.prediction.flows).map(share => share / (1.0 + reserve))
+  planned = building.shares(plan.prediction.flows, reserve)
   for room in plan.below_target {
-    shares = building.shares_after_move(plan, room.part, 1, reserve) else continue
+    shares = building.shares_after_move(plan.settings, room.part, 1, reserve) else continue
     gains = List.filled_by(shares.size, at => shares[at] - planned[at])
     expect gains.all(gain => gain < 1e-4) or gains.any(gain => gain < -1e-7)
   }
@@ -338,7 +320,7 @@ test "where the curves go up in steps, a loss that's too small for the flows to 
   plan = building.plan()
   planned = building.shares(plan.prediction.flows)
   for room in plan.below_target {
-    shares = building.shares_after_move(plan, room.part, 1, 0.0) else continue
+    shares = building.shares_after_move(plan.settings, room.part, 1) else continue
     is_free = every at in 0..shares.size { shares[at] > planned[at] - 5e-5 }
     if is_free { expect unfairness(shares) > unfairness(planned) - 1e-5 }
   }
@@ -419,7 +401,7 @@ test "a dead end doesn't leave a pair in series, or the rooms beside them, wide 
   plan = building.plan()
   expect plan.has_fifth_marks(1, 3, 136.95, 137.05) and plan.short_rooms() == [6]
   for at in [4, 5] {
-    shares = building.shares_after_move(plan, at, -1, 0.0) else continue
+    shares = building.shares_after_move(plan.settings, at, -1) else continue
     expect shares[3] < 1.0 or shares[4] < 1.0
   }
 }
@@ -473,34 +455,28 @@ fn with_cold_room(seed: Int, valve_count: Int, chill: Chill, valves: ValveKind =
   building
 }
 
-// Closing the valve of any room that's on target has to put some room below target, or take water
-// from one that is.
-fn House.expect_no_valve_could_close(self, reserve: F64) {
+fn House.expect_valves_close_beside_cold_room(self, reserve: F64) {
   plan = @plan_with_reserve(reserve)
-  planned = @shares(plan.prediction.flows).map(share => share / (1.0 + reserve))
   expect plan.below_target != []
-  for at in 0..plan.settings.size {
-    if plan.below_target.any(room => room.part == at) { continue }
-    shares = @shares_after_move(plan, at, -1, reserve) else continue
-    expect any room in 0..shares.size { shares[room] < min(1.0, planned[room] - 1e-8) }
-  }
+  @expect_no_valve_could_close(plan, reserve, 1e-8)
 }
 
 test "whatever keeps one room cold, no other's valve could close for nothing" (seed: Int) {
   building = with_cold_room(seed, 2 + seed.floor_mod(9), each(Chill.all))
-  building.expect_no_valve_could_close(each(0.0, 0.2))
+  building.expect_valves_close_beside_cold_room(each(0.0, 0.2))
 }
 
 test "nor could a flow limiter" {
   seed = each(0..6)
   building = with_cold_room(seed, 3 + seed, each(Chill.all), each(:sharp_limiter, :table_limiter))
-  building.expect_no_valve_could_close(each(0.0, 0.2))
+  building.expect_valves_close_beside_cold_room(each(0.0, 0.2))
 }
 
 test "nor could any of up to 200 valves" {
   set_time_limit(120s)
   (valve_count, reserve) = each((30, 0.0), (30, 0.2), (31, 0.0), (60, 0.2), (200, 0.0))
-  with_cold_room(valve_count, valve_count, each(Chill.all)).expect_no_valve_could_close(reserve)
+  with_cold_room(valve_count, valve_count, each(Chill.all))
+    .expect_valves_close_beside_cold_room(reserve)
 }
 
 // The loft's own pump draws on a header, so the more that the rooms pass into it, the more the loft
@@ -539,7 +515,7 @@ test "whatever keeps one room cold, rounded pressures leave no other's valve nee
   (plan, cold) = (building.plan(), building.system.parts.size - 1)
   expect plan.short_rooms() == [cold]
   for at in 0..cold {
-    shares = building.shares_after_move(plan, at, -1, 0.0) else continue
+    shares = building.shares_after_move(plan.settings, at, -1) else continue
     expect shares[..valve_count - 1].any(share => share < 1.005)
   }
 }

@@ -246,14 +246,53 @@ pub fn tangle(seed: Int) -> House {
   house
 }
 
-// Each radiator's flow over its need.
-pub fn House.shares(self, flows: [F64]) -> List<F64> {
+// Each radiator's flow over its target, which is its need if there's no reserve.
+pub fn House.shares(self, flows: [F64], reserve: F64 = 0.0) -> List<F64> {
   var shares = List<F64>()
   for at, part in @system.parts {
-    if part.kind is :radiator(radiator) { shares.push(flows[at].abs() / radiator.need) }
+    if part.need() is some(need) { shares.push(flows[at].abs() / (need * (1.0 + reserve))) }
   }
 
   shares
+}
+
+// The shares if one valve is moved a `step` up or down its marks, or none if there's no such mark.
+pub fn House.shares_after_move(
+  self,
+  settings: [F64?],
+  part: Size,
+  step: Int,
+  reserve: F64 = 0.0,
+) -> List<F64>? {
+  :radiator(radiator) = @system.parts[part].kind else return none
+  var marks = radiator.marks.sorted(), moved = copy settings
+  marks.dedup()
+  notch = try marks.find(try settings[part])
+  moved[part] = try marks.get(notch + step)
+  @shares(@predicted(moved).flows, reserve)
+}
+
+// Moving one valve by a mark shares the water no more fairly, and closing it leaves a room short.
+pub fn House.expect_no_move_is_fairer(self, plan: Plan) {
+  planned = unfairness(@shares(plan.prediction.flows))
+  for at in 0..plan.settings.size {
+    for step in [-1, 1] {
+      moved = unfairness(@shares_after_move(plan.settings, at, step) else continue)
+      expect moved >= planned - 1e-4
+      if step < 0 { expect moved > 0.0 }
+    }
+  }
+}
+
+// Closing the valve of any room that's on target leaves some room below target, and with a share
+// that's less by over `least_loss`.
+pub fn House.expect_no_valve_could_close(self, plan: Plan, reserve: F64, least_loss: F64) {
+  planned = @shares(plan.prediction.flows, reserve)
+  for at in 0..plan.settings.size {
+    if plan.below_target.any(room => room.part == at) { continue }
+    shares = @shares_after_move(plan.settings, at, -1, reserve) else continue
+    expect any room in 0..shares.size { shares[room] < min(1.0, planned[room] - least_loss) }
+  }
 }
 
 pub fn unfairness(shares: [F64]) -> F64 { shares.sum(share => max(0.0, 1.0 - share).powi(2)) }

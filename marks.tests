@@ -1,32 +1,17 @@
 import ./heating { Radiator }
 
-test "marks whose curves cross are ranked by their loss at the needed flow" {
-  (need, ranking): (F64, List<Size>) = each((50.0, [0, 1]), (200.0, [1, 0]))
+// Ranks marks 1 and 2 of a valve.
+fn ranked(ask: Curves, need: F64 = 50.0, reserve: F64 = 0.0) -> List<Size> {
   part = Part { from: 0, to: 1, kind: :radiator(Radiator { need, marks: [1.0, 2.0] }) }
-  expect rank_marks(
-    0,
-    part,
-    0.0,
-    20_000.0,
-    (_, mark, flow) => flow * if mark == 1.0 { 100.0 } else { flow },
-  ) == ranking
+  rank_marks(0, part, reserve, 20_000.0, ask)
 }
 
-test "with a reserve, marks whose curves cross are ranked by their loss at the target" {
-  (reserve, ranking): (F64, List<Size>) = each((0.2, [0, 1]), (0.3, [1, 0]))
-  part = Part { from: 0, to: 1, kind: :radiator(Radiator { need: 80.0, marks: [1.0, 2.0] }) }
-  expect rank_marks(
-    0,
-    part,
-    reserve,
-    20_000.0,
-    (_, mark, flow) => flow * if mark == 1.0 { 100.0 } else { flow },
-  ) == ranking
-}
-
-fn ranked(ask: Curves) -> List<Size> {
-  part = Part { from: 0, to: 1, kind: :radiator(Radiator { need: 50.0, marks: [1.0, 2.0] }) }
-  rank_marks(0, part, 0.0, 20_000.0, ask)
+test "marks whose curves cross are ranked by their loss at the target" {
+  // The curves cross at a flow of 100.
+  (need, reserve, ranking): (F64, F64, List<Size>) =
+    each((50.0, 0.0, [0, 1]), (200.0, 0.0, [1, 0]), (80.0, 0.2, [0, 1]), (80.0, 0.3, [1, 0]))
+  expect ranked((_, mark, flow) => flow * if mark == 1.0 { 100.0 } else { flow }, need, reserve)
+    == ranking
 }
 
 test "losses at the need that are within a millionth don't decide which mark is tighter" {

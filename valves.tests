@@ -176,36 +176,11 @@ test "in sixty cross-connected houses, it comes close to the fairest of all sett
   expect cross_connected_house(each(0..60)).unfairness_over_fairest() <= 0.03
 }
 
-// Every choice that differs from these settings by one mark on one valve, and whether it's tighter.
-fn House.neighbors_of(self, settings: [F64?]) -> List<(List<F64?>, Bool)> {
-  var neighbors = List<(List<F64?>, Bool)>()
-  for at, part in @system.parts {
-    :radiator(radiator) = part.kind else continue
-    setting = settings[at] else continue
-    tighter = radiator.marks.filter(mark => mark < setting).max()
-    wider = radiator.marks.filter(mark => mark > setting).min()
-    for mark in [tighter, wider] {
-      if mark is none { continue }
-      var moved = copy settings
-      moved[at] = mark
-      neighbors.push((moved, mark == tighter))
-    }
-  }
-
-  neighbors
-}
-
 test "in any layout, moving one valve by one mark is no fairer, and tightening it chills a room" (
   seed: Int,
 ) {
   house = each(small_house(seed, true), cross_connected_house(seed), tangle(seed))
-  trial = house.chosen()
-  chosen = unfairness(house.shares(trial.prediction.flows))
-  for (settings, is_tighter) in house.neighbors_of(trial.settings) {
-    moved = unfairness(house.shares(house.flows_at(settings)))
-    expect moved >= chosen - 1e-4
-    if is_tighter { expect moved > 0.0 }
-  }
+  house.expect_no_move_is_fairer(house.plan())
 }
 
 test "in any layout, closing a valve whose room is on target puts or leaves some room further below" (
@@ -215,15 +190,7 @@ test "in any layout, closing a valve whose room is on target puts or leaves some
   has_dead_end = each(false, true)
   if has_dead_end { house.radiator(1, 99, 50.0, 1.0) }
   reserve = each(0.0, 0.3)
-  (trial, raised) = (house.chosen(reserve: reserve), house.with_needs_raised(reserve))
-  below_target = find_shortfalls(house.system.parts, trial.prediction.flows, reserve)
-  chosen = raised.shares(trial.prediction.flows)
-  for (settings, is_tighter) in house.neighbors_of(trial.settings) {
-    is_below = below_target.any(room => settings[room.part] != trial.settings[room.part])
-    if is_below or not is_tighter { continue }
-    moved = raised.shares(house.flows_at(settings))
-    expect any room in 0..moved.size { moved[room] < min(1.0, chosen[room] - 1e-10) }
-  }
+  house.expect_no_valve_could_close(house.plan_with_reserve(reserve), reserve, 1e-10)
 }
 
 test "closing valves puts no room below target, and leaves a search that reached them all alone" (
@@ -241,9 +208,8 @@ test "closing valves puts no room below target, and leaves a search that reached
     (part, setting, flow) => house.pressure(part, setting, flow),
     max_refined,
   )
-  raised = house.with_needs_raised(reserve)
-  before = raised.shares(searched.unclosed.best.prediction.flows)
-  after = raised.shares(searched.closed.best.prediction.flows)
+  before = house.shares(searched.unclosed.best.prediction.flows, reserve)
+  after = house.shares(searched.closed.best.prediction.flows, reserve)
   if unfairness(before) == 0.0 { expect searched.closed.best == searched.unclosed.best }
 
   // Closing can make way for a move that shares the shortage more fairly.
@@ -378,9 +344,8 @@ test "in a hundred small houses, it comes nearest to the targets of the settings
     .map(choice => house.flows_at(choice))
     .filter(flows => unfairness(house.shares(flows)) == 0.0)
   for reserve in [0.3, 1.0] {
-    raised = house.with_needs_raised(reserve)
-    nearest = suiting.map(flows => unfairness(raised.shares(flows))).min() else return
+    nearest = suiting.map(flows => unfairness(house.shares(flows, reserve))).min() else return
     flows = house.chosen(reserve: reserve).prediction.flows
-    expect unfairness(raised.shares(flows)) <= nearest + 1e-6
+    expect unfairness(house.shares(flows, reserve)) <= nearest + 1e-6
   }
 }
