@@ -519,3 +519,55 @@ test "whatever keeps one room cold, rounded pressures leave no other's valve nee
     expect shares[..valve_count - 1].any(share => share < 1.005)
   }
 }
+
+// A pump and a pipe that rooms from junction 2 to 0 all share. The first room will be part 2.
+fn shared_pipe() -> House {
+  var building = House { valves: :sample }
+  building.pump(0, 1, 20_000.0)
+  building.pipe(1, 2, 0.05)
+  building
+}
+
+fn Plan.rooms_below_target(self) -> List<Size> { @below_target.map(room => room.part) }
+
+test "two rooms get their reserve, unless a nearly blocked one shares their pipe" {
+  var building = shared_pipe()
+  for need in [90.0, 60.0] { building.room(2, 0, need) }
+  plan = building.plan_with_reserve(0.1)
+  expect plan.settings == [none, none, 5.0, 4.0] and plan.rooms_below_target() == []
+  expect are_near(plan.prediction.flows[2..], [128.7, 87.8], 0.05)
+
+  building.radiator(2, 0, 50.0, 100.0, building.valves.marks())
+  blocked = building.plan_with_reserve(0.1)
+  expect blocked.settings == [none, none, 4.0, 3.0, 8.0]
+  expect are_near(blocked.prediction.flows[2..4], [90.2, 60.3], 0.05)
+  expect blocked.prediction.flows[4].is_near(13.65, 0.005)
+  expect blocked.short_rooms() == [4] and blocked.rooms_below_target() == [2, 3, 4]
+}
+
+test "an ordinary valve and a flow limiter side by side each get the mark for their target" {
+  (reserve, marks, flows) =
+    each((0.0, [5.0, 60.0], [130.6, 60.0]), (0.35, [6.0, 80.0], [175.8, 80.0]))
+  var building = shared_pipe()
+  building.room(2, 0, 100.0)
+  var limited = House { ..building, valves: :sharp_limiter }
+  limited.room(2, 0, 50.0)
+  plan = balance_with_reserve(limited.system, reserve, (part, mark, flow) => {
+    if part == 3 { limited.pressure(part, mark, flow) } else { building.pressure(part, mark, flow) }
+  })
+
+  expect plan.settings == [none, none, marks[0], marks[1]]
+  expect are_near(plan.prediction.flows[2..], flows, 0.05)
+}
+
+test "a cold loft on its own pipe doesn't cost the other rooms their reserve" {
+  (reserve, marks, flows) = each((0.0, [4.0, 3.0], [93.4, 62.5]), (0.1, [5.0, 4.0], [137.0, 93.4]))
+  var building = House { valves: :sample }
+  building.pump(0, 1, 20_000.0)
+  for need in [90.0, 60.0] { building.room(1, 0, need) }
+  building.loft(1, 2.0)
+  plan = building.plan_with_reserve(reserve)
+  expect plan.settings == [none, marks[0], marks[1], none, 8.0]
+  expect are_near(plan.prediction.flows[1..], [flows[0], flows[1], 96.5, 96.5], 0.05)
+  expect plan.short_rooms() == [4] and plan.rooms_below_target() == [4]
+}

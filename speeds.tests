@@ -4,7 +4,7 @@ import ./houses {
   House, Product, Speed, ValveKind, are_near, cross_connected_house, has_margin, small_house,
   tangle, unfairness,
 }
-import ./radiators { Plan, balance }
+import ./radiators { Plan, balance, balance_with_reserve }
 import ./prediction { Prediction }
 
 fn listed(small: F64, large: F64) -> List<Shortfall> {
@@ -247,6 +247,19 @@ test "more choices are refused before the curves are asked anything, but can be 
   ) fails Invalid.too_many_choices
   prediction = house.predicted(List<F64?>.filled(pumps, 2.0) + [none])
   expect prediction.flows[pumps].is_near((1_200.0 * F64(pumps)).sqrt(), 0.01)
+}
+
+test "a mistake in the system is reported before a bad reserve, and that before too many choices" {
+  (need, reserve, mistake): (F64, F64, Invalid) =
+    each((0.0, 2.0, :bad_need(1)), (100.0, 2.0, :bad_reserve), (100.0, 0.1, :too_many_choices))
+  var house = House { valves: :sample }
+  house.pump_with_speeds(0, 1, numbered_speeds(101))
+  house.room(1, 0, need)
+  expect balance_with_reserve(
+    house.system,
+    reserve,
+    (_, _, _) => panic("nothing should be asked"),
+  ) fails Invalid(mistake)
 }
 
 // Gives the first two pumps up to three speeds each, whose curves may cross or be the same.

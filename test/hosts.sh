@@ -83,5 +83,14 @@ grep -q '^Loft limits the rest' out/feeble.txt
 out/fitter 1e-15 > out/stopped.txt
 grep -qx "Its margin at the needed flows couldn't be found\." out/stopped.txt
 
+# The last of these is two arguments, so none is quoted.
+for arguments in 0 -5 abc 12kPa '12 30'; do
+  status=0
+  out/fitter $arguments > out/refused.txt 2> out/usage.txt || status=$?
+  test "$status" = 2
+  test ! -s out/refused.txt
+  echo 'Usage: fitter [PUMP_KPA]' | diff - out/usage.txt
+done
+
 compile hosts/c/tests.c
 out/tests

@@ -257,27 +257,28 @@ static void test_a_towel_rail_with_no_valve_is_not_the_limit(bool is_loft_backwa
   radiators_drop_Plan(&plan);
 }
 
-// The curves of README.md's example.
-static double example_pressure(void *context, int64_t part, radiators_F64OrNone setting, double flow) {
-  (void)context;
+// The curves of README.md's first example. The context is how many litres an hour make one unit of flow.
+static double example_pressure(void *unit, int64_t part, radiators_F64OrNone setting, double asked) {
+  double flow = asked * *(const double *)unit;
   if (part == 0) return 8000 - 0.01 * flow * flow;
   if (part == 2) return 0.8 * flow * flow;
   double kv = setting.value / 10;
   return 0.1 * flow * flow / (kv * kv);
 }
 
-static void test_the_example_is_limited_by_its_far_room_and_short_a_mark_tighter(void) {
+static void test_the_example_is_limited_by_its_far_room_and_short_a_mark_tighter(double unit) {
   double marks[] = {1, 2, 3, 4, 5, 6};
-  radiators_Kind room = {.kind = radiators_Kind_radiator, .radiator = {.need = 80, .marks = {marks, 6, 0}}};
+  radiators_Kind room = {.kind = radiators_Kind_radiator, .radiator = {.need = 80 / unit, .marks = {marks, 6, 0}}};
   radiators_Part parts[] = {
     {.from = 0, .to = 1, .kind = {.kind = radiators_Kind_pump}},
     {.from = 1, .to = 0, .kind = room},
     {.from = 1, .to = 2, .kind = {.kind = radiators_Kind_pipe}},
     {.from = 2, .to = 0, .kind = room},
   };
-  radiators_System system = {.parts = {parts, 4, 0}, .tolerance = 0.01};
-  Result balanced = radiators_balance(&system, example_pressure, NULL);
+  radiators_System system = {.parts = {parts, 4, 0}, .tolerance = 0.01 / unit};
+  Result balanced = radiators_balance(&system, example_pressure, &unit);
   EXPECT(balanced.kind == radiators_PlanOrInvalidOrUnsolved_ok);
+  EXPECT(balanced.ok.settings.data[1].value == 3 && balanced.ok.settings.data[3].value == 5);
   radiators_Limit limit = balanced.ok.limit;
   EXPECT(limit.radiator == 3 && fabs(limit.spare_pressure - 799.6) < 0.05);
   EXPECT(limit.margin.is_some && fabs(limit.margin.value - 846.2) < 0.05);
@@ -285,13 +286,13 @@ static void test_the_example_is_limited_by_its_far_room_and_short_a_mark_tighter
 
   radiators_F64OrNone settings[4] = {[1] = {true, 3}, [3] = {true, 4}};
   radiators_PredictionOrInvalidOrUnsolved result =
-    radiators_predict(&system, (radiators_F64OrNoneSlice){settings, 4}, example_pressure, NULL);
+    radiators_predict(&system, (radiators_F64OrNoneSlice){settings, 4}, example_pressure, &unit);
   EXPECT(result.kind == radiators_PredictionOrInvalidOrUnsolved_ok);
 
   radiators_Prediction prediction = result.ok;
-  EXPECT(fabs(prediction.flows.data[1] - 83.5) < 0.05 && fabs(prediction.flows.data[3] - 73.8) < 0.05);
+  EXPECT(fabs(prediction.flows.data[1] * unit - 83.5) < 0.05 && fabs(prediction.flows.data[3] * unit - 73.8) < 0.05);
   EXPECT(prediction.shortfalls.size == 1 && prediction.shortfalls.data[0].part == 3);
-  EXPECT(fabs(prediction.shortfalls.data[0].missing - 6.2) < 0.05);
+  EXPECT(fabs(prediction.shortfalls.data[0].missing * unit - 6.2) < 0.05);
   radiators_drop_Prediction(&prediction);
 }
 
@@ -465,7 +466,8 @@ int main(void) {
   test_radiators_in_series_are_throttled();
   test_a_towel_rail_with_no_valve_is_not_the_limit(false);
   test_a_towel_rail_with_no_valve_is_not_the_limit(true);
-  test_the_example_is_limited_by_its_far_room_and_short_a_mark_tighter();
+  test_the_example_is_limited_by_its_far_room_and_short_a_mark_tighter(1);
+  test_the_example_is_limited_by_its_far_room_and_short_a_mark_tighter(3.6e6);  // Cubic metres a second.
   test_a_plain_pump_needs_no_new_fields();
   test_speeds_are_read_in_place_and_left_alone();
   test_threads_can_share_a_system();
