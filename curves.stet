@@ -1,4 +1,8 @@
-// Reads the caller's product data, and extends each curve to flows in either direction.
+// Everything that reads the caller's product data. It asks the questions, refuses impossible
+// answers, and extends each curve to flows in either direction. From those answers it finds the
+// tangents and chords that the solver steps along, and the flow that a given pressure passes.
+//
+// `Unsolved` is here too, since any of that can fail with it.
 
 import ./heating { Part, is_a_pump }
 
@@ -40,8 +44,8 @@ pub Unsolved is Shown {
 // One part at one setting.
 pub data Curve { part: Size, setting: F64?, is_pump: Bool }
 
-// A point on a curve, and the slope there.
-pub data Tangent { drop: F64, slope: F64 }
+// A straight line that stands in for a curve, and meets it at this drop. It's a tangent or a chord.
+pub data Line { drop: F64, slope: F64 }
 
 // The fall in pressure that the caller's data gives for a curve, at a flow in either direction.
 pub spec fn drop_by_data(curve: Curve, flow: F64, ask: Curves) -> F64 {
@@ -117,17 +121,17 @@ pub fn Curve.drop(self, flow: F64, ask: Curves) -> F64 fails Unsolved {
 // Returns the tangent of the curve as it would be drawn with straight lines between the multiples
 // of `spacing`. That turns a jump into a steep ramp, which Newton's method can land on. Real curves
 // do jump, where a bypass valve opens or a pipe's flow turns turbulent.
-pub fn Curve.tangent(self, flow: F64, spacing: F64, ask: Curves) -> Tangent fails Unsolved {
+pub fn Curve.tangent(self, flow: F64, spacing: F64, ask: Curves) -> Line fails Unsolved {
   cell = (flow / spacing).floor()
   low = @drop(cell * spacing, ask)
   slope = (@drop((cell + 1.0) * spacing, ask) - low) / spacing
-  Tangent { drop: low + slope * (flow - cell * spacing), slope }
+  Line { drop: low + slope * (flow - cell * spacing), slope }
 }
 
 // Returns the line from the curve at `flow` to the point where it has this drop, so unlike a
 // tangent, it sees any jumps that lie between. The curve is drawn as for `tangent`. If there's no
 // such point within about `reach`, it's supposed to be that far off.
-pub fn Curve.chord(self, flow: F64, drop: F64, spacing: F64, reach: F64, ask: Curves) -> Tangent
+pub fn Curve.chord(self, flow: F64, drop: F64, spacing: F64, reach: F64, ask: Curves) -> Line
     fails Unsolved {
   claim if not fails :bad_answer(_) { Curve.answer never failed }
 
@@ -138,7 +142,7 @@ pub fn Curve.chord(self, flow: F64, drop: F64, spacing: F64, reach: F64, ask: Cu
   // `near` and `far` count multiples of `spacing`, and close in on the point from each side.
   var far = (flow / spacing).floor() + if rise > 0.0 { 1.0 } else { 0.0 }, near = far, stride = 1.0
   while (drop - @drop(far * spacing, ask)) * direction > 0.0 {
-    if stride * spacing > reach { return Tangent { ..start, slope: rise.abs() / reach } }
+    if stride * spacing > reach { return Line { ..start, slope: rise.abs() / reach } }
     (near, far, stride) = (far, far + direction * stride, 4.0 * stride)
   }
 
@@ -152,7 +156,7 @@ pub fn Curve.chord(self, flow: F64, drop: F64, spacing: F64, reach: F64, ask: Cu
 
   (near_drop, far_drop) = (@drop(near * spacing, ask), @drop(far * spacing, ask))
   run = (near * spacing - flow).abs() + spacing * (drop - near_drop) / (far_drop - near_drop)
-  Tangent { ..start, slope: rise.abs() / run }
+  Line { ..start, slope: rise.abs() / run }
 }
 
 // Returns the flow at which a radiator loses this much pressure, together with something in series

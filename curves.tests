@@ -18,9 +18,9 @@ test "the curves are told which part and setting is meant" {
 }
 
 test "a jump becomes a ramp" {
-  expect pipe.tangent(0.125, 0.5, (_, _, _) => 100.0) == Tangent { drop: 25.0, slope: 200.0 }
-  expect pipe.tangent(-0.125, 0.5, (_, _, _) => 100.0) == Tangent { drop: -25.0, slope: 200.0 }
-  expect pipe.tangent(0.75, 0.5, (_, _, _) => 100.0) == Tangent { drop: 100.0, slope: 0.0 }
+  expect pipe.tangent(0.125, 0.5, (_, _, _) => 100.0) == Line { drop: 25.0, slope: 200.0 }
+  expect pipe.tangent(-0.125, 0.5, (_, _, _) => 100.0) == Line { drop: -25.0, slope: 200.0 }
+  expect pipe.tangent(0.75, 0.5, (_, _, _) => 100.0) == Line { drop: 100.0, slope: 0.0 }
 }
 
 test "a chord runs to where the curve has the drop, past any jump between" {

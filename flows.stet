@@ -8,7 +8,7 @@
 // part. Where many curves jump, that would take a step for each. So then each curve is replaced by
 // its chord instead, from its present flow to the one that its present pressure would give.
 
-import ./curves { Curve, Curves, Tangent, Unsolved, strongest_pump }
+import ./curves { Curve, Curves, Line, Unsolved, strongest_pump }
 import ./heating { System }
 import ./network { Network }
 
@@ -134,16 +134,16 @@ fn Solver.set_pressures(edit self, take pressures: List<F64>) {
 fn Solver.settle(edit self, curves: [Curve], spacing: F64, ask: Curves) -> Bool fails Unsolved {
   claim if not fails :bad_answer(_) { Curve.answer never failed }
 
-  var tangents = tangents_at(curves, @flows, spacing, ask), damping = least_damping
+  var lines = tangents_at(curves, @flows, spacing, ask), damping = least_damping
   for step in 0..max_steps {
-    if @is_settled(tangents, spacing) { return true }
+    if @is_settled(lines, spacing) { return true }
     if step == max_tangent_steps { @uses_chords = true }
-    if @uses_chords { @aim_at_drops(edit tangents, curves, spacing, ask) }
-    (changes, pressures) = @newton_step(tangents, damping)
+    if @uses_chords { @replace_by_chords(edit lines, curves, spacing, ask) }
+    (changes, pressures) = @newton_step(lines, damping)
     if not changes.all(change => change.is_finite()) { return false }
     @set_pressures(pressures)
-    (reached, fraction) = @advance(curves, tangents, changes, spacing, ask)
-    tangents = reached
+    (reached, fraction) = @advance(curves, lines, changes, spacing, ask)
+    lines = reached
 
     // Rounded data can leave a whole loop flat. Without more damping, the vast change around that
     // loop would cut every step so short that nothing else moved.
@@ -153,10 +153,10 @@ fn Solver.settle(edit self, curves: [Curve], spacing: F64, ask: Curves) -> Bool 
   false
 }
 
-fn tangents_at(curves: [Curve], flows: [F64], spacing: F64, ask: Curves) -> List<Tangent>
+fn tangents_at(curves: [Curve], flows: [F64], spacing: F64, ask: Curves) -> List<Line>
     fails Unsolved {
   // A part that's held has a vertical curve, so no step changes its flow.
-  var tangents = List.filled(flows.size, Tangent { drop: 0.0, slope: F64.infinity() })
+  var tangents = List.filled(flows.size, Line { drop: 0.0, slope: F64.infinity() })
   for curve in curves {
     tangents[curve.part] = curve.tangent(flows[curve.part], spacing, ask)
   }
@@ -164,13 +164,13 @@ fn tangents_at(curves: [Curve], flows: [F64], spacing: F64, ask: Curves) -> List
   tangents
 }
 
-// Replaces each of these curves' tangents by its chord.
-fn Solver.aim_at_drops(self, edit tangents: [Tangent], curves: [Curve], spacing: F64, ask: Curves)
+// Replaces each of these curves' lines by its chord, from its present flow to its present drop.
+fn Solver.replace_by_chords(self, edit lines: [Line], curves: [Curve], spacing: F64, ask: Curves)
     fails Unsolved {
   reach = @reach()
   for curve in curves {
     at = curve.part
-    tangents[at] = curve.chord(@flows[at], @drops[at], spacing, reach, ask)
+    lines[at] = curve.chord(@flows[at], @drops[at], spacing, reach, ask)
   }
 }
 
@@ -184,30 +184,30 @@ fn Solver.working_pressure(self) -> F64 {
   if largest_drop == 0.0 { @pump_pressure } else { min(largest_drop, @pump_pressure) }
 }
 
-fn Solver.is_settled(self, tangents: [Tangent], spacing: F64) -> Bool {
+fn Solver.is_settled(self, lines: [Line], spacing: F64) -> Bool {
   pressure_error = min(@working_pressure(), @pressure_ceiling) * pressure_precision
-  for at, tangent in tangents {
+  for at, line in lines {
     // A coarse pass only has to get close. In the last, a steep ramp still magnifies rounding.
     flow_error = if spacing > @finest { spacing / 10.0 } else { @flows[at].abs() * 1e-14 }
-    allowed = pressure_error + tangent.slope.abs() * flow_error
-    if not ((tangent.drop - @drops[at]).abs() <= allowed) { return false }
+    allowed = pressure_error + line.slope.abs() * flow_error
+    if not ((line.drop - @drops[at]).abs() <= allowed) { return false }
   }
 
   // A flat curve's huge conductance magnifies a step's rounding, which the next step removes.
   largest(@network.net_inflows(@flows)) <= spacing
 }
 
-pub fn Solver.conductances(self, tangents: [Tangent], damping: F64 = least_damping) -> List<F64> {
+pub fn Solver.conductances(self, lines: [Line], damping: F64 = least_damping) -> List<F64> {
   floor = damping * @working_pressure() / @total_need
-  tangents.map(tangent => 1.0 / max(tangent.slope, floor))
+  lines.map(line => 1.0 / max(line.slope, floor))
 }
 
 // Returns the change in each flow, and the new pressures, that would solve the system if every
-// curve were its tangent. It solves for corrections, so that rounding shrinks along with them.
-fn Solver.newton_step(self, tangents: [Tangent], damping: F64) -> (List<F64>, List<F64>) {
-  conductances = @conductances(tangents, damping)
-  count = tangents.size
-  pushes = List.filled_by(count, at => conductances[at] * (@drops[at] - tangents[at].drop))
+// curve were its line. It solves for corrections, so that rounding shrinks along with them.
+fn Solver.newton_step(self, lines: [Line], damping: F64) -> (List<F64>, List<F64>) {
+  conductances = @conductances(lines, damping)
+  count = lines.size
+  pushes = List.filled_by(count, at => conductances[at] * (@drops[at] - lines[at].drop))
   pushed = List.filled_by(count, at => @flows[at] + pushes[at])
   rises = @network.balancing_pressures(pushed, conductances)
   corrections = @network.drops(rises)
@@ -221,13 +221,13 @@ fn Solver.newton_step(self, tangents: [Tangent], damping: F64) -> (List<F64>, Li
 fn Solver.advance(
   edit self,
   curves: [Curve],
-  tangents: [Tangent],
+  lines: [Line],
   changes: [F64],
   spacing: F64,
   ask: Curves,
-) -> (List<Tangent>, F64) fails Unsolved {
+) -> (List<Line>, F64) fails Unsolved {
   start = copy @flows
-  near_level = @gradient(tangents, changes).abs() / 4.0
+  near_level = @gradient(lines, changes).abs() / 4.0
   var low = 0.0, high = min(1.0, @reach() / largest(changes)), fraction = high, halvings = 0
   loop {
     @flows = List.filled_by(start.size, at => start[at] + fraction * changes[at])
@@ -245,9 +245,9 @@ fn Solver.advance(
 }
 
 // How fast the sum of the areas grows as the changes are made. It's positive after an overshoot.
-fn Solver.gradient(self, tangents: [Tangent], changes: [F64]) -> F64 {
+fn Solver.gradient(self, lines: [Line], changes: [F64]) -> F64 {
   var total = 0.0
-  for at, change in changes { total += change * (tangents[at].drop - @drops[at]) }
+  for at, change in changes { total += change * (lines[at].drop - @drops[at]) }
   total
 }
 

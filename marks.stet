@@ -21,6 +21,9 @@ pub fn rank_marks(at: Size, part: Part, reserve: F64, pump_pressure: F64, ask: C
   curves = radiator.marks.map(mark => Curve { part: at, setting: mark, is_pump: false })
   target = radiator.target(reserve)
   losses = curves.map(curve => curve.drop(target, ask))
+
+  // This first sort puts repeats, and marks whose losses are alike, next to each other. It's the
+  // whole ranking unless some are alike, and then telling them apart takes many more questions.
   var ranking = List<Size>.filled_by(curves.size, position => position)
   ranking.sort_by(position => (-losses[position], radiator.marks[position]))
   ranking.dedup_by(position => radiator.marks[position])
@@ -43,6 +46,8 @@ pub fn rank_marks(at: Size, part: Part, reserve: F64, pump_pressure: F64, ask: C
     if has_twin { sample_losses(curves[a], top, target * least_sample, ask) } else { [] }
   })
 
+  // The last sort is stable, so the one before it decides the order of marks that nothing tells
+  // apart. That has to be by their numbers, and not by the rounding in their losses.
   ranking.sort_by(position => radiator.marks[position])
   ranking.sort_with((a, b) => {
     if not are_alike(losses[a], losses[b]) { return losses[a] > losses[b] }

@@ -159,15 +159,25 @@ test "two radiators in series are both set to their fifth mark, and aren't left 
   expect trial.prediction.flows[1].is_near(96.7, 0.1)
 }
 
-test "thirty valves are still moved singly, however many radiators have none" {
+// The pair in series, beside this many more valves and one radiator that has none.
+fn series_house_with(others: Size) -> House {
   var house = series_house()
-  for _ in 0..28 { house.radiator(1, 0, 1.0, 2_000.0, [1.0, 2.0]) }
+  for _ in 0..others { house.radiator(1, 0, 1.0, 2_000.0, [1.0, 2.0]) }
   house.radiator(1, 0, 1.0, 2_000.0)
-  expect house.chosen().settings
+  house
+}
+
+test "up to 30 valves are set without estimates, however many radiators have none" {
+  expect series_house_with(28).chosen().settings
     == [none, some(5.0), some(5.0)] + List.filled(28, some(1.0)) + [none]
 }
 
-test "cross-connected houses that once missed the fairest settings by 0.17 to 0.31 now get them" {
+test "up to 200 valves are moved singly, however many radiators have none" {
+  house = series_house_with(198)
+  house.expect_no_move_is_fairer(house.plan())
+}
+
+test "cross-connected houses get the fairest settings, even where the sweep alone is far from them" {
   house = cross_connected_house(each(1252, 3312, 3421, 5044))
   expect house.unfairness_over_fairest() <= 1e-6
 }

@@ -202,7 +202,8 @@ static void test_rounded_product_data_is_solved(void) {
   }
 }
 
-// A reverse return leaves a dead end, whose flow once came out as 1e-50, which is zero as a float.
+// A reverse return leaves a dead end. Its flow has to be exactly zero, since a trace such as 1e-50 is
+// zero as a float, and the tubes' formula divides by it.
 static void test_a_dead_end_has_no_flow(void) {
   Building building = build(3, 6, 494.16202102018252, true);
   building.system.tolerance = 1;
@@ -212,7 +213,7 @@ static void test_a_dead_end_has_no_flow(void) {
   demolish(&building);
 }
 
-// These were once both left at 8, with 257 l/h.
+// Wide open, these would get 257 l/h.
 static void test_radiators_in_series_are_throttled(void) {
   Product products[] = {
     {"pump", PUMP, 0, 1, .pressure = 20000, .flow = 2000},
@@ -296,8 +297,8 @@ static void test_the_example_is_limited_by_its_far_room_and_short_a_mark_tighter
   radiators_drop_Prediction(&prediction);
 }
 
-// A program from before there were speeds may have left anything in the rest of a pump's part.
-static void test_a_plain_pump_needs_no_new_fields(void) {
+// Nothing past a plain pump's kind is read, so a caller may leave anything there.
+static void test_a_plain_pump_may_leave_its_speeds_unset(void) {
   Building building = build(1, 2, 30000, false);
   memset(&building.parts[0], 0xff, sizeof building.parts[0]);
   building.parts[0].from = 1;
@@ -468,7 +469,7 @@ int main(void) {
   test_a_towel_rail_with_no_valve_is_not_the_limit(true);
   test_the_example_is_limited_by_its_far_room_and_short_a_mark_tighter(1);
   test_the_example_is_limited_by_its_far_room_and_short_a_mark_tighter(3.6e6);  // Cubic metres a second.
-  test_a_plain_pump_needs_no_new_fields();
+  test_a_plain_pump_may_leave_its_speeds_unset();
   test_speeds_are_read_in_place_and_left_alone();
   test_threads_can_share_a_system();
   test_the_sample_keeps_a_twentieth_in_reserve();
