@@ -4,7 +4,9 @@
 
 import ./curves { Curve, Curves, Unsolved, is_fair_question }
 import ./flows { Solver }
-import ./heating { Invalid, System, has_mistake, has_wrong_setting }
+import ./heating {
+  Invalid, System, are_marked, are_speeds, has_mistake, has_wrong_setting, is_marked, keeps_speeds,
+}
 import ./limit { Limit, find_limit, is_circuit, is_hardest }
 import ./prediction {
   Prediction, Shortfall, balances, find_shortfalls, follows_curves, has_true_power,
@@ -13,7 +15,7 @@ import ./prediction {
 import ./speeds {
   Choice, find_best, has_every_choice, has_too_many_choices, is_first_of_best, list_choices,
 }
-import ./valves { are_marked, are_speeds, choose_settings, is_marked, keeps_speeds }
+import ./valves { choose_settings }
 
 pub data Plan {
   // For each part, the mark to set its valve to or the speed to run it at, or none if it has

@@ -1,8 +1,7 @@
 // Lists the ways to choose the pumps' speeds, and decides which serves best.
 
-import ./heating { Invalid, Part, max_choices }
+import ./heating { Invalid, Part, are_speeds, is_marked, max_choices }
 import ./prediction { Shortfall, shortage_of, squared_shortfalls }
-import ./valves { are_speeds, is_marked }
 
 // Sums of squared shortfalls count as equal within this much of the least, so that a room that no
 // speed can help doesn't turn the pump up.

@@ -28,7 +28,7 @@ import ./estimates { Estimate }
 import ./flat { find_flat, restore_flat_flows }
 import ./flows { Solver }
 import ./harm { find_harmed, harms_no_room, trace_of_water }
-import ./heating { Part, System }
+import ./heating { Part, System, are_marked, are_speeds, is_marked, keeps_speeds }
 import ./marks { rank_marks }
 import ./network { Network }
 import ./prediction {
@@ -86,38 +86,6 @@ type Search {
 
 // A whole search, before and after its valves were closed to save water.
 data Searched { unclosed: Search, closed: Search }
-
-pub spec fn are_marked(parts: [Part], settings: [F64?]) -> Bool {
-  settings.size == parts.size and every at in 0..parts.size { is_marked(parts[at], settings[at]) }
-}
-
-pub spec fn is_marked(part: Part, setting: F64?) -> Bool {
-  match (part.kind, setting) {
-    (:radiator(radiator), some(chosen)) => any mark in radiator.marks { identical(mark, chosen) }
-    (:radiator(radiator), none) => radiator.marks.size == 0
-    (:pump_with_speeds(speeds), some(chosen)) => any speed in speeds { identical(speed, chosen) }
-    (:pump_with_speeds(speeds), none) => speeds.size == 0
-    else => setting is none
-  }
-}
-
-// Each pump that lists speeds has one of them, and every other part has none.
-pub spec fn are_speeds(parts: [Part], speeds: [F64?]) -> Bool {
-  speeds.size == parts.size and every at in 0..parts.size {
-    if parts[at].kind is :radiator(_) {
-      speeds[at] is none
-    } else {
-      is_marked(parts[at], speeds[at])
-    }
-  }
-}
-
-// The settings differ from the speeds only at the radiators.
-pub spec fn keeps_speeds(parts: [Part], speeds: [F64?], settings: [F64?]) -> Bool {
-  speeds.size == parts.size and settings.size == parts.size and every at in 0..parts.size {
-    if parts[at].kind is not :radiator(_) { identical(settings[at], speeds[at]) }
-  }
-}
 
 spec fn is_sound(system: System, speeds: [F64?], trial: Trial) -> Bool {
   are_marked(system.parts, trial.settings)
