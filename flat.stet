@@ -2,9 +2,9 @@
 // and each trial lands somewhere else in that range. A room there can then seem to lose water to a
 // valve that doesn't affect it. This finds such losses, and gives the water back.
 
-import graph
 import ./network { Network }
 import ./prediction { Prediction, largest_drop }
+import ./routes { Routes }
 
 // Two drops are the same if they're within this fraction of the largest. That's a little more than
 // the solver's precision.
@@ -40,7 +40,7 @@ pub fn restore_flat_flows(
         0.0
       })
 
-      circuit = find_loop(network, gaps, room) else break
+      circuit = Routes.new(network, gaps).loop_through(room) else break
       least = circuit.map(at => gaps[at].abs()).min() else panic("the room is in its loop")
       for at in circuit {
         flows[at] = if gaps[at].abs() == least {
@@ -53,19 +53,4 @@ pub fn restore_flat_flows(
   }
 
   flows
-}
-
-// Returns the parts of a loop that follows these flows through `part`, whose own isn't zero.
-fn find_loop(network: Network, flows: [F64], part: Size) -> List<Size>? {
-  downstream = List<(Int, Int)>.filled_by(flows.size, at => {
-    ends = network.ends[at]
-    if flows[at] > 0.0 { (ends.from, ends.to) } else { (ends.to, ends.from) }
-  })
-
-  flowing = List<Size>.filled_by(flows.size, at => at).filter(at => flows[at] != 0.0)
-  directed = graph.Network.from_edges(network.junction_count, flowing.map(at => downstream[at]))
-    else panic("a system has under a billion parts")
-  (inlet, outlet) = downstream[part]
-  way_back = try directed.shortest_path(outlet, inlet, List.filled(flowing.size, u32(1)))
-  way_back.edges.map(edge => flowing[edge]) + [part]
 }

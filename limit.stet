@@ -1,12 +1,12 @@
 // Finds the circuit that limits the rest, which fitters call the index circuit.
 
-import graph
 import ./curves { Curve, Curves, Unsolved, drop_by_data }
 import ./flows { finest_flow }
 import ./heating { Part, Radiator, System, is_a_pump }
 import ./needs { AtNeeds, along, meets_needs, solve_at_needs }
 import ./network { Network }
 import ./prediction { Prediction, largest_drop }
+import ./routes { Routes }
 
 // Margins count as equal if they differ by no more than this fraction of the largest pressure
 // across a part in the plan, so that rounding doesn't choose between two radiators that are alike.
@@ -166,8 +166,9 @@ pub fn find_limit(system: System, settings: [F64?], prediction: Prediction, ask:
   claim if succeeds { is_hardest(result, system, settings, prediction, ask) }
   claim if succeeds { Curve.answer never failed }
 
-  routes = Routes.new(system, prediction.flows)
-  at_needs = if routes.drive_every_radiator(system, prediction) {
+  // A trickle may be only a shut valve.
+  routes = Routes.new(Network.new(system.parts), prediction.flows, trickle: finest_flow(system))
+  at_needs = if is_every_radiator_driven(routes, system, prediction) {
     solve_at_needs(system, settings, prediction, ask)
   } else {
     none
@@ -179,7 +180,7 @@ pub fn find_limit(system: System, settings: [F64?], prediction: Prediction, ask:
     (hardest(find_supplies(system.parts, prediction.drops, ask)), none)
   }
 
-  circuit = routes.circuit_through(worst.radiator, system, prediction)
+  circuit = circuit_through(worst.radiator, routes, system, prediction)
   if not circuit.is_empty()
       and not follows_water(circuit, worst.radiator, system.parts, prediction.flows) {
     panic("a shortest path follows the water, and repeats no part")
@@ -285,58 +286,29 @@ fn least_loss(part: Size, radiator: Radiator, ask: Curves) -> F64 fails Unsolved
   losses.min() else Curve { part, setting: none, is_pump: false }.drop(radiator.need, ask)
 }
 
-// The ways that the water runs in the plan. Each edge of the graph is one of the `flowing` parts.
-type Routes {
-  graph: graph.Network,
-  flowing: List<Size>,
-  costs: List<u32>,
-  // The junctions where each part's water comes in and goes out.
-  downstream: List<(Int, Int)>,
-}
-
-fn Routes.new(system: System, flows: [F64]) -> Routes {
-  parts = system.parts
-  network = Network.new(parts)
-  downstream = List<(Int, Int)>.filled_by(parts.size, at => {
-    ends = network.ends[at]
-    if flows[at] > 0.0 { (ends.from, ends.to) } else { (ends.to, ends.from) }
-  })
-
-  flowing = List<Size>.filled_by(parts.size, at => at).filter(at => flows[at] != 0.0)
-  directed = graph.Network.from_edges(network.junction_count, flowing.map(at => downstream[at]))
-    else panic("a system has under a billion parts")
-
-  // A trickle may be only a shut valve, so it costs more than the longest way around.
-  trickle = finest_flow(system)
-  costs = flowing.map(at => u32(if flows[at].abs() > trickle { 1 } else { flowing.size }))
-  Routes { graph: directed, flowing, costs, downstream }
-}
-
 // Rounding can leave a trace of flow where no pump drives it, or a flow around a loop that loses
 // nothing. Only a pump can keep up both a flow and a pressure, so most radiators need no search.
-fn Routes.drive_every_radiator(self, system: System, prediction: Prediction) -> Bool {
+fn is_every_radiator_driven(routes: Routes, system: System, prediction: Prediction) -> Bool {
   (trickle, faint) = (finest_flow(system), largest_drop(prediction.drops) * faint_pressure)
   every at in 0..system.parts.size {
     system.parts[at].kind is not :radiator(_)
       or (prediction.flows[at].abs() > trickle and prediction.drops[at].abs() > faint)
-      or not @circuit_through(at, system, prediction).is_empty()
+      or not circuit_through(at, routes, system, prediction).is_empty()
   }
 }
 
-// Follows the water from the radiator's outlet back around to its inlet.
-fn Routes.circuit_through(
-  self,
+// Returns the radiator's loop, starting at the pump that adds the most, or nothing if it has no
+// pump.
+fn circuit_through(
   radiator: Size,
+  routes: Routes,
   system: System,
   prediction: Prediction,
 ) -> List<Size> {
   (parts, flows) = (system.parts, prediction.flows)
   if flows[radiator] == 0.0 { return [] }
 
-  (inlet, outlet) = @downstream[radiator]
-  way_back = @graph.shortest_path(outlet, inlet, @costs) else return []
-
-  circuit = way_back.edges.map(edge => @flowing[edge]) + [radiator]
+  circuit = routes.loop_through(radiator) else return []
   pumps = circuit.filter(at => parts[at].is_pump())
   driver = pumps.min_by(at => prediction.drops[at] * flows[at].sign()) else return []
   start = circuit.find(driver) else panic("the pump came from the circuit")
