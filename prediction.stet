@@ -6,18 +6,11 @@ import ./curves {
 }
 import ./flows { Solver }
 import ./heating { Part, System, is_a_pump }
+import ./targets { Shortfall, find_shortfalls, names_the_short }
 
 // How far a part's pressure may be from its curve, as a fraction of the largest across any part, or
 // of the strongest pump's at no flow if that's less.
 const pressure_tolerance = 1e-6
-
-// A radiator that gets less than it needs, or in a list of those below target, less than its
-// target.
-pub data Shortfall {
-  part: Size,
-  // Its need or its target, less the flow through it in either direction.
-  missing: F64,
-}
 
 pub data Prediction {
   // The flow through each part, which is negative if it runs from `to` to `from`.
@@ -115,59 +108,6 @@ pub spec fn follows_curves(
       curve = Curve { part: at, setting: settings[at], is_pump: is_a_pump(parts[at]) }
       fits_curve(curve, flows[at], drops[at], allowed_flow_error(system), slack, ask)
     }
-}
-
-// A flow that isn't a number counts as short too.
-spec fn is_short(part: Part, flow: F64) -> Bool {
-  part.kind is :radiator(radiator) and not (flow.abs() >= radiator.need)
-}
-
-spec fn is_true_shortfall(shortfall: Shortfall, parts: [Part], flows: [F64]) -> Bool {
-  at = shortfall.part
-  at < parts.size
-    and at < flows.size
-    and is_short(parts[at], flows[at])
-    and parts[at].kind is :radiator(radiator)
-    and identical(shortfall.missing, radiator.need - flows[at].abs())
-}
-
-// Each radiator that's short is named once, in the order of the parts, and nothing else is.
-pub spec fn names_the_short(parts: [Part], flows: [F64], shortfalls: [Shortfall]) -> Bool {
-  flows.size == parts.size
-    and every shortfall in shortfalls { is_true_shortfall(shortfall, parts, flows) }
-    and every at in 0..parts.size {
-      if is_short(parts[at], flows[at]) { shortfalls.any(shortfall => shortfall.part == at) }
-    }
-    and every at in 1..shortfalls.size { shortfalls[at - 1].part < shortfalls[at].part }
-}
-
-// How far a radiator's flow is below its need times one plus the reserve, or none if it isn't.
-spec fn missing_from_target(part: Part, reserve: F64, flow: F64) -> F64? {
-  :radiator(radiator) = part.kind else return none
-  target = if reserve == 0.0 { radiator.need } else { radiator.need * (1.0 + reserve) }
-  if flow.abs() >= target { none } else { target - flow.abs() }
-}
-
-// Each radiator that's below target is listed once, in the order of the parts, with the difference,
-// and nothing else is.
-pub spec fn lists_below_target(
-  parts: [Part],
-  reserve: F64,
-  flows: [F64],
-  listed: [Shortfall],
-) -> Bool {
-  flows.size == parts.size
-    and every below in listed {
-      below.part < parts.size
-        and missing_from_target(parts[below.part], reserve, flows[below.part]) is some(missing)
-        and identical(below.missing, missing)
-    }
-    and every at in 0..parts.size {
-      if missing_from_target(parts[at], reserve, flows[at]) is not none {
-        listed.any(below => below.part == at)
-      }
-    }
-    and every at in 1..listed.size { listed[at - 1].part < listed[at].part }
 }
 
 // The power of the pumps among the first `count` parts. What a pump adds is the opposite of a drop.
@@ -340,23 +280,6 @@ fn is_on_curve(
     <= max(at_flow, max(below, above)) + drop_slack
 }
 
-// Returns the radiators that are below their targets. With no reserve, those are the short ones.
-pub fn find_shortfalls(parts: [Part], flows: [F64], reserve: F64 = 0.0) -> List<Shortfall> {
-  require flows.size == parts.size
-  claim lists_below_target(parts, reserve, flows, result)
-  claim if reserve == 0.0 { names_the_short(parts, flows, result) }
-
-  var shortfalls = List<Shortfall>()
-  for at, part in parts {
-    :radiator(radiator) = part.kind else continue
-    target = radiator.target(reserve)
-    if flows[at].abs() >= target { continue }
-    shortfalls.push(Shortfall { part: at, missing: target - flows[at].abs() })
-  }
-
-  shortfalls
-}
-
 fn pump_power(parts: [Part], flows: [F64], drops: [F64]) -> F64 {
   require flows.size == parts.size, drops.size == parts.size
   claim identical(result, power_of_first(parts.size, parts, flows, drops))
@@ -370,30 +293,4 @@ fn pump_power(parts: [Part], flows: [F64], drops: [F64]) -> F64 {
   }
 
   total
-}
-
-// The sum of the squared shortfalls, each a fraction of its need.
-pub spec fn shortage_of(parts: [Part], shortfalls: [Shortfall]) -> F64 {
-  last = shortfalls.last() else return 0.0
-  before = shortage_of(parts, shortfalls[..shortfalls.size - 1])
-  if last.part >= parts.size { return before }
-  :radiator(radiator) = parts[last.part].kind else return before
-  fraction = last.missing / radiator.need
-  before + fraction * fraction
-}
-
-pub fn squared_shortfalls(parts: [Part], shortfalls: [Shortfall]) -> F64 {
-  claim identical(result, shortage_of(parts, shortfalls))
-
-  var total = 0.0
-  for shortfall in shortfalls {
-    fraction = fraction_missing(parts, shortfall)
-    total += fraction * fraction
-  }
-
-  total
-}
-
-pub fn fraction_missing(parts: [Part], shortfall: Shortfall) -> F64 {
-  shortfall.missing / (parts[shortfall.part].need() else panic("only a radiator can be short"))
 }

@@ -47,17 +47,3 @@ test "a point is on a curve only if it's near in flow or in pressure" {
   pipe = Curve { part: 0, setting: none, is_pump: false }
   expect is_on_curve(pipe, 10.0, drop, 1.0, 0.5, (_, _, flow) => flow * flow) == is_on
 }
-
-test "the least shortfall is named, whichever way the water runs" {
-  parts = two_rooms().system.parts
-  expect find_shortfalls(parts, [0.0, 50.0, -50.0]) == []
-  expect find_shortfalls(parts, [0.0, 50.0 - 1.0 / 1024.0, -20.0])
-    == [Shortfall { part: 1, missing: 1.0 / 1024.0 }, Shortfall { part: 2, missing: 30.0 }]
-}
-
-test "a radiator is below target by its need times one plus the reserve, less its flow" {
-  parts = two_rooms().system.parts
-  expect find_shortfalls(parts, [0.0, 62.5, -62.5], 0.25) == []
-  expect find_shortfalls(parts, [0.0, 60.0, -20.0], 0.25)
-    == [Shortfall { part: 1, missing: 2.5 }, Shortfall { part: 2, missing: 42.5 }]
-}

@@ -8,13 +8,11 @@ import ./heating {
   Invalid, System, are_marked, are_speeds, has_mistake, has_wrong_setting, is_marked, keeps_speeds,
 }
 import ./limit { Limit, find_limit, is_circuit, is_hardest }
-import ./prediction {
-  Prediction, Shortfall, balances, find_shortfalls, follows_curves, has_true_power,
-  lists_below_target, names_the_short, predict_with,
-}
+import ./prediction { Prediction, balances, follows_curves, has_true_power, predict_with }
 import ./speeds {
   Choice, find_best, has_every_choice, has_too_many_choices, is_first_of_best, list_choices,
 }
+import ./targets { Gap, find_gaps, lists_below_target, names_the_short }
 import ./valves { choose_settings }
 
 pub data Plan {
@@ -32,16 +30,11 @@ pub data Plan {
   chosen: Size,
   // Every radiator that's below its target, in the order of the parts. With no reserve, those are
   // the short ones.
-  below_target: List<Shortfall>,
+  below_target: List<Gap>,
 }
 
 // What the plan would be at one choice of speeds.
-data Outcome {
-  settings: List<F64?>,
-  prediction: Prediction,
-  limit: Limit,
-  below_target: List<Shortfall>,
-}
+data Outcome { settings: List<F64?>, prediction: Prediction, limit: Limit, below_target: List<Gap> }
 
 spec fn is_true_outcome(outcome: Outcome, system: System, speeds: [F64?], reserve: F64) -> Bool {
   (parts, prediction, limit) = (system.parts, outcome.prediction, outcome.limit)
@@ -222,7 +215,7 @@ fn balance_at(system: System, speeds: [F64?], reserve: F64, ask: Curves) -> Outc
 
   trial = choose_settings(system, speeds, reserve, ask)
   limit = find_limit(system, trial.settings, trial.prediction, ask)
-  below_target = find_shortfalls(system.parts, trial.prediction.flows, reserve)
+  below_target = find_gaps(system.parts, trial.prediction.flows, reserve)
   Outcome { settings: trial.settings, prediction: trial.prediction, limit, below_target }
 }
 

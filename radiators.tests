@@ -362,8 +362,7 @@ fn vast_room_with_reserve(marks: [F64], reserve: F64) -> Plan {
 }
 
 test "a target that's too large for a double is infinite, and no valve can be set for it" {
-  expect vast_room_with_reserve([], 1.0).below_target
-    == [Shortfall { part: 1, missing: F64.infinity() }]
+  expect vast_room_with_reserve([], 1.0).below_target == [Gap { part: 1, missing: F64.infinity() }]
   expect vast_room_with_reserve([1.0, 2.0], 0.5) succeeds
   expect vast_room_with_reserve([1.0, 2.0], 1.0) fails Unsolved.off_curve(1)
 }

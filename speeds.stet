@@ -1,11 +1,11 @@
 // Lists the ways to choose the pumps' speeds, and decides which serves best.
 
 import ./heating { Invalid, Part, are_speeds, is_marked, max_choices }
-import ./prediction { Shortfall, shortage_of, squared_shortfalls }
+import ./targets { Gap, Shortfall, squares_over_needs, sum_of_squares }
 
-// Sums of squared shortfalls count as equal within this much of the least, so that a room that no
-// speed can help doesn't turn the pump up.
-const equal_shortages = 1e-6
+// Shortages, or distances from the targets, count as equal within this much of the least, so that a
+// room that no speed can help doesn't turn the pump up.
+const equal_sums = 1e-6
 
 // Powers count as equal within this fraction of the least.
 const equal_powers = 1e-6
@@ -18,7 +18,7 @@ pub data Choice {
   power: F64,
   shortfalls: List<Shortfall>,
   // As in a plan.
-  below_target: List<Shortfall>,
+  below_target: List<Gap>,
 }
 
 // How many ways there are to choose the speeds of the first `count` parts.
@@ -71,7 +71,8 @@ pub spec fn has_every_choice(parts: [Part], listed: [List<F64?>]) -> Bool {
 spec fn serves_needs_best(choice: Choice, choices: [Choice], parts: [Part]) -> Bool {
   if any other in choices { other.shortfalls.size == 0 } { return choice.shortfalls.size == 0 }
   every other in choices {
-    shortage_of(parts, choice.shortfalls) <= shortage_of(parts, other.shortfalls) + 1e-6
+    squares_over_needs(parts, choice.shortfalls)
+      <= squares_over_needs(parts, other.shortfalls) + 1e-6
   }
 }
 
@@ -81,7 +82,8 @@ spec fn serves_best(choice: Choice, choices: [Choice], parts: [Part]) -> Bool {
   if any other in choices { other.below_target.size == 0 } { return choice.below_target.size == 0 }
   serves_needs_best(choice, choices, parts) and every other in choices {
     if serves_needs_best(other, choices, parts) {
-      shortage_of(parts, choice.below_target) <= shortage_of(parts, other.below_target) + 1e-6
+      squares_over_needs(parts, choice.below_target)
+        <= squares_over_needs(parts, other.below_target) + 1e-6
     }
   }
 }
@@ -205,8 +207,8 @@ fn find_contenders(parts: [Part], choices: [Choice]) -> List<Size> {
   on_target = positions.filter(at => choices[at].below_target.is_empty())
   if not on_target.is_empty() { return on_target }
 
-  shortages = choices.map(choice => squared_shortfalls(parts, choice.below_target))
-  with_least_shortage(find_fairest(parts, choices), shortages)
+  distances = choices.map(choice => sum_of_squares(parts, choice.below_target))
+  near_least(find_fairest(parts, choices), distances)
 }
 
 // Returns the positions of the choices that leave no room short, or else of the fairest.
@@ -224,18 +226,18 @@ fn find_fairest(parts: [Part], choices: [Choice]) -> List<Size> {
   sufficient = positions.filter(at => choices[at].shortfalls.is_empty())
   if not sufficient.is_empty() { return sufficient }
 
-  shortages = choices.map(choice => squared_shortfalls(parts, choice.shortfalls))
-  with_least_shortage(positions, shortages)
+  shortages = choices.map(choice => sum_of_squares(parts, choice.shortfalls))
+  near_least(positions, shortages)
 }
 
-// Returns those of the positions whose shortages count as equal to the least of theirs.
-fn with_least_shortage(positions: [Size], shortages: [F64]) -> List<Size> {
-  require positions.all(at => at < shortages.size)
+// Returns those of the positions whose sums count as equal to the least of theirs.
+fn near_least(positions: [Size], sums: [F64]) -> List<Size> {
+  require positions.all(at => at < sums.size)
   claim every at in result { positions.has(at) }
   claim every at in positions {
-    result.has(at) == every other in positions { shortages[at] <= shortages[other] + 1e-6 }
+    result.has(at) == every other in positions { sums[at] <= sums[other] + 1e-6 }
   }
 
-  least = positions.map(at => shortages[at]).min() else panic("there's always a choice")
-  positions.filter(at => shortages[at] <= least + equal_shortages)
+  least = positions.map(at => sums[at]).min() else panic("there's always a choice")
+  positions.filter(at => sums[at] <= least + equal_sums)
 }

@@ -32,8 +32,11 @@ import ./heating { Part, System, are_marked, are_speeds, is_marked, keeps_speeds
 import ./marks { rank_marks }
 import ./network { Network }
 import ./prediction {
-  Prediction, Shortfall, balances, find_shortfalls, follows_curves, fraction_missing,
-  has_true_power, names_the_short, predict_with, read_solution, shortage_of, squared_shortfalls,
+  Prediction, balances, follows_curves, has_true_power, predict_with, read_solution,
+}
+import ./targets {
+  Gap, Shortfall, distance_from_targets, find_gaps, find_shortfalls, names_the_short,
+  share_of_target, squares_over_needs, sum_of_squares,
 }
 
 // Radiators whose shares of their targets are this close count as equally badly off, and open
@@ -50,7 +53,7 @@ const max_unestimated_valves = 30
 // Each round of estimates goes over every valve, and finds far less than the one before.
 const max_rounds = 8
 
-// A move has to lower the sum of squared shortfalls by this much, so that rounding moves no valve.
+// A move has to lower the distance from the targets by this much, so that rounding moves no valve.
 const least_gain = 1e-6
 
 // A move that costs no room anything may seem to raise that sum by this much, through rounding.
@@ -100,7 +103,7 @@ spec fn is_sound(system: System, speeds: [F64?], trial: Trial) -> Bool {
 spec fn is_no_worse(parts: [Part], shortfalls: [Shortfall], others: [Shortfall]) -> Bool {
   identical(shortfalls, others)
     or (shortfalls.size <= others.size
-      and shortage_of(parts, shortfalls) <= shortage_of(parts, others) + 1e-6)
+      and squares_over_needs(parts, shortfalls) <= squares_over_needs(parts, others) + 1e-6)
 }
 
 // The system has to be valid. `speeds` has each pump's setting, which is kept, and none for every
@@ -545,7 +548,7 @@ fn Search.open_where_free(edit self, system: System, speeds: [F64?], aim: Aim, a
       valves[at].notch += 1
       trial = run_trial(edit @solver, system, speeds, valves, ask)
       is_better = aim.is_free_gain(system.parts, at, @best, trial)
-        or aim.shortage(system.parts, @best) - aim.shortage(system.parts, trial) > least_gain
+        or aim.distance(system.parts, @best) - aim.distance(system.parts, trial) > least_gain
       if is_better and aim.allows(system.parts, trial.prediction.shortfalls) {
         (@best, @valves, has_moved) = (trial, valves, true)
       }
@@ -563,7 +566,7 @@ fn Search.find_unrivaled(self, parts: [Part], aim: Aim, ask: Curves) -> List<Siz
     is_fair_question(parts, curve, flow) and is_marked(parts[curve.part], curve.setting)
   }
 
-  rooms = aim.below_target(parts, @best).map(room => room.part).filter(at => @valves[at].can_open())
+  rooms = aim.gaps(parts, @best).map(room => room.part).filter(at => @valves[at].can_open())
   if rooms.is_empty() { return [] }
   curves = curves_at(parts, @best.settings)
   estimate = Estimate.new(@solver, curves, @best.prediction, @solver.finest, ask)
@@ -609,7 +612,7 @@ fn refine(
       if notch > start and aim.is_reached(system.parts, best) { continue }
       valves[at].notch = notch
       trial = run_trial(edit solver, system, speeds, valves, ask)
-      gain = aim.shortage(system.parts, best) - aim.shortage(system.parts, trial)
+      gain = aim.distance(system.parts, best) - aim.distance(system.parts, trial)
       is_better = aim.is_reached(system.parts, trial)
         or (gain > least_gain
           and (not has_closed or aim.is_sure_gain(system.parts, at, best, trial)))
@@ -678,11 +681,9 @@ fn open_worst(
   aim: Aim,
   latest: Trial,
 ) -> Bool {
-  shares = aim.below_target(parts, latest)
-    .filter(shortfall => valves[shortfall.part].can_open())
-    .map(
-      shortfall => (shortfall.part, 1.0 - fraction_missing(parts, shortfall) / (1.0 + aim.reserve))
-    )
+  shares = aim.gaps(parts, latest)
+    .filter(gap => valves[gap.part].can_open())
+    .map(gap => (gap.part, share_of_target(parts, gap, aim.reserve)))
   lowest = shares.map(((_, share)) => share).min() else return false
   if lowest >= level { level = lowest + share_step }
   for (at, share) in shares {
@@ -692,19 +693,17 @@ fn open_worst(
   true
 }
 
-fn Aim.below_target(self, parts: [Part], trial: Trial) -> List<Shortfall> {
+fn Aim.gaps(self, parts: [Part], trial: Trial) -> List<Gap> {
   // This is asked several times for each trial, and a call with no reserve shouldn't pay for that.
   if @reserve == 0.0 { return trial.prediction.shortfalls }
-  find_shortfalls(parts, trial.prediction.flows, @reserve)
+  find_gaps(parts, trial.prediction.flows, @reserve)
 }
 
 fn Aim.is_on_target(self, parts: [Part], flows: [F64], room: Size) -> Bool {
   parts[room].kind is :radiator(radiator) and flows[room].abs() >= radiator.target(@reserve)
 }
 
-fn Aim.is_reached(self, parts: [Part], trial: Trial) -> Bool {
-  @below_target(parts, trial).is_empty()
-}
+fn Aim.is_reached(self, parts: [Part], trial: Trial) -> Bool { @gaps(parts, trial).is_empty() }
 
 // No more rooms are short than are allowed to be, and by no more in all, apart from rounding.
 fn Aim.allows(self, parts: [Part], shortfalls: [Shortfall]) -> Bool {
@@ -712,20 +711,18 @@ fn Aim.allows(self, parts: [Part], shortfalls: [Shortfall]) -> Bool {
 
   allowed = @allowed else return true
   shortfalls.size <= allowed.size
-    and squared_shortfalls(parts, shortfalls) <= squared_shortfalls(parts, allowed) + least_gain
+    and sum_of_squares(parts, shortfalls) <= sum_of_squares(parts, allowed) + least_gain
 }
 
-// Squaring makes one very cold room worse than two cool ones, but doesn't let a hopeless radiator
-// drag all the others down to its level.
 fn Aim.is_fairer(self, parts: [Part], trial: Trial, other: Trial) -> Bool {
-  @shortage(parts, trial) < @shortage(parts, other) and @allows(parts, trial.prediction.shortfalls)
+  @distance(parts, trial) < @distance(parts, other) and @allows(parts, trial.prediction.shortfalls)
 }
 
 // The flows `after` are fairer than those `before`. Or else they're as fair, and either bring a
 // room up to its target or save water.
 fn Aim.is_improved(self, parts: [Part], before: [F64], after: [F64], saves_water: Bool) -> Bool {
-  (was, now) = (find_shortfalls(parts, before, @reserve), find_shortfalls(parts, after, @reserve))
-  gain = @sum_of_squares(parts, was) - @sum_of_squares(parts, now)
+  (was, now) = (find_gaps(parts, before, @reserve), find_gaps(parts, after, @reserve))
+  gain = distance_from_targets(parts, was, @reserve) - distance_from_targets(parts, now, @reserve)
   is_worthwhile = now.size < was.size or (saves_water and now.size == was.size)
   gain > least_gain or (is_worthwhile and gain > -trace_of_loss)
 }
@@ -740,8 +737,8 @@ fn Aim.is_free_gain(self, parts: [Part], room: Size, before: Trial, after: Trial
   }
 
   // The traces mustn't add up to so much that closing the valve again would count as a gain.
-  @below_target(parts, before).any(below => below.part == room)
-    and @shortage(parts, after) < @shortage(parts, before) + least_gain / 2.0
+  @gaps(parts, before).any(below => below.part == room)
+    and @distance(parts, after) < @distance(parts, before) + least_gain / 2.0
 }
 
 // `after` has to differ from `before` only in that this room's valve is tighter.
@@ -784,7 +781,8 @@ fn Aim.is_sure_gain(self, parts: [Part], valve: Size, before: Trial, after: Tria
     has[at]
   })
 
-  @shortage(parts, before) - @sum_of_squares(parts, find_shortfalls(parts, flows, @reserve))
+  @distance(parts, before)
+      - distance_from_targets(parts, find_gaps(parts, flows, @reserve), @reserve)
     > least_gain
 }
 
@@ -794,15 +792,11 @@ fn Aim.is_harmless(self, parts: [Part], before: [F64], after: [F64]) -> Bool {
   claim if result { harms_no_room(parts, @reserve, before, after) }
 
   if not find_harmed(parts, @reserve, before, after).is_empty() { return false }
-  (was, now) = (find_shortfalls(parts, before, @reserve), find_shortfalls(parts, after, @reserve))
-  @sum_of_squares(parts, now) < @sum_of_squares(parts, was) + least_gain / 2.0
+  (was, now) = (find_gaps(parts, before, @reserve), find_gaps(parts, after, @reserve))
+  distance_from_targets(parts, now, @reserve)
+    < distance_from_targets(parts, was, @reserve) + least_gain / 2.0
 }
 
-fn Aim.shortage(self, parts: [Part], trial: Trial) -> F64 {
-  @sum_of_squares(parts, @below_target(parts, trial))
-}
-
-// The sum of the squared differences from the targets, each a fraction of its target.
-fn Aim.sum_of_squares(self, parts: [Part], below_target: [Shortfall]) -> F64 {
-  squared_shortfalls(parts, below_target) / ((1.0 + @reserve) * (1.0 + @reserve))
+fn Aim.distance(self, parts: [Part], trial: Trial) -> F64 {
+  distance_from_targets(parts, @gaps(parts, trial), @reserve)
 }
