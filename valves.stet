@@ -23,21 +23,18 @@
 // theirs. If it does, the search is made for the needs, and then goes on toward the targets with
 // what's left.
 
+import ./aims { Aim, Rule, is_no_worse }
 import ./curves { Curve, Curves, Unsolved, curves_at, is_fair_question }
 import ./estimates { Estimate }
-import ./flat { find_flat, restore_flat_flows }
+import ./flat { restore_flat_flows }
 import ./flows { Solver }
-import ./harm { find_harmed, harms_no_room, trace_of_water }
-import ./heating { Part, System, are_marked, are_speeds, is_marked, keeps_speeds }
+import ./harm { find_harmed, harms_no_room }
+import ./heating { Part, System, are_marked, are_speeds, is_marked }
 import ./marks { rank_marks }
 import ./network { Network }
-import ./prediction {
-  Prediction, balances, follows_curves, has_true_power, predict_with, read_solution,
-}
-import ./targets {
-  Gap, Shortfall, distance_from_targets, find_gaps, find_shortfalls, names_the_short,
-  share_of_target, squares_over_needs, sum_of_squares,
-}
+import ./prediction { follows_curves, predict_with, read_solution }
+import ./targets { find_shortfalls, share_of_target }
+import ./trials { Trial, is_sound }
 
 // Radiators whose shares of their targets are this close count as equally badly off, and open
 // together. That keeps the number of trials from growing with the number of radiators.
@@ -53,30 +50,15 @@ const max_unestimated_valves = 30
 // Each round of estimates goes over every valve, and finds far less than the one before.
 const max_rounds = 8
 
-// A move has to lower the distance from the targets by this much, so that rounding moves no valve.
-const least_gain = 1e-6
-
-// A move that costs no room anything may seem to raise that sum by this much, through rounding.
-const trace_of_loss = 1e-9
-
-// As a fraction of its need, a room has gained some water if it's more than this.
-const some_water = 1e-5
-
 // A room plainly takes from the others if this much of its gain would come from them. Where they
 // rest on jumps, the ramps that those are drawn as can seem to give up less than that.
 const least_share_taken = 0.1
-
-// Some settings, and what they would do.
-pub data Trial { settings: List<F64?>, prediction: Prediction }
 
 // `ranking` has the position of each of a part's marks, tightest first. It's empty if there are
 // none.
 type Valve { ranking: List<Size>, notch: Size = 0 }
 
 data Move { part: Size, notch: Size }
-
-// What a search is after. If it has `allowed` shortfalls, it takes no trial whose own are worse.
-data Aim { reserve: F64, allowed: List<Shortfall>? = none }
 
 // The best trial so far, and the valves as they were set for it.
 type Search {
@@ -89,22 +71,6 @@ type Search {
 
 // A whole search, before and after its valves were closed to save water.
 data Searched { unclosed: Search, closed: Search }
-
-spec fn is_sound(system: System, speeds: [F64?], trial: Trial) -> Bool {
-  are_marked(system.parts, trial.settings)
-    and keeps_speeds(system.parts, speeds, trial.settings)
-    and balances(system, trial.prediction.flows)
-    and names_the_short(system.parts, trial.prediction.flows, trial.prediction.shortfalls)
-    and has_true_power(system.parts, trial.prediction)
-}
-
-// They're the same, or there are no more of them, and their squares add up to at most 0.000001
-// more.
-spec fn is_no_worse(parts: [Part], shortfalls: [Shortfall], others: [Shortfall]) -> Bool {
-  identical(shortfalls, others)
-    or (shortfalls.size <= others.size
-      and squares_over_needs(parts, shortfalls) <= squares_over_needs(parts, others) + 1e-6)
-}
 
 // The system has to be valid. `speeds` has each pump's setting, which is kept, and none for every
 // other part. Tests lower `max_refined` to treat a small house as a large one.
@@ -216,7 +182,7 @@ fn Search.improve(
   loop {
     if not open_worst(edit valves, edit level, parts, aim, latest) { break }
     latest = run_trial(edit @solver, system, speeds, valves, ask)
-    if aim.is_fairer(parts, latest, @best) { (@best, @valves) = (copy latest, copy valves) }
+    if aim.prefers(parts, :nearer, @best, latest) { (@best, @valves) = (copy latest, copy valves) }
   }
 
   adjustable = valves.count(valve => valve.is_adjustable())
@@ -224,9 +190,9 @@ fn Search.improve(
   if is_large and not aim.is_reached(parts, @best) {
     // The last trial suits every wing that can be suited, which single moves might not get back to.
     (fairest, its_valves) = (copy @best, copy @valves)
-    if aim.allows(parts, latest.prediction.shortfalls) { (@best, @valves) = (latest, copy valves) }
+    if aim.prefers(parts, :restart, @best, latest) { (@best, @valves) = (latest, copy valves) }
     @move_by_estimates(system, speeds, aim, ask)
-    if aim.is_fairer(parts, fairest, @best) {
+    if aim.prefers(parts, :nearer, @best, fairest) {
       (@best, @valves) = (fairest, its_valves)
       @move_by_estimates(system, speeds, aim, ask)
     }
@@ -238,7 +204,7 @@ fn Search.improve(
     }
 
     wide_open = run_trial(edit @solver, system, speeds, valves, ask)
-    if aim.is_fairer(parts, wide_open, @best) {
+    if aim.prefers(parts, :nearer, @best, wide_open) {
       (@best, @valves) = (wide_open, copy valves)
       if is_large { @move_by_estimates(system, speeds, aim, ask) }
     }
@@ -255,7 +221,7 @@ fn Search.move_singly(
   aim: Aim,
   ask: Curves,
   max_refined: Size,
-  has_closed: Bool = false,
+  rule: Rule = :single_move,
 ) fails Unsolved {
   proved require are_speeds(system.parts, speeds), is_sound(system, speeds, @best)
   claim if succeeds { is_sound(system, speeds, @best) }
@@ -272,7 +238,7 @@ fn Search.move_singly(
   claim if succeeds { Curve.answer never failed and predict_with never failed }
 
   if @valves.count(valve => valve.is_adjustable()) <= max_refined {
-    @closable = refine(edit @solver, system, speeds, aim, edit @valves, edit @best, ask, has_closed)
+    @closable = refine(edit @solver, system, speeds, aim, edit @valves, edit @best, ask, rule)
   } else {
     @open_where_free(system, speeds, aim, ask)
     @closable = @suggest_closable(system.parts, aim, ask)
@@ -312,7 +278,7 @@ fn Search.save_water(
     // Rounding can make it seem worth opening a valve that then closes again.
     if seen.has(@best.settings) { return }
     seen.push(@best.settings)
-    @move_singly(system, speeds, aim, ask, max_refined, has_closed: true)
+    @move_singly(system, speeds, aim, ask, max_refined, :single_move_after_closing)
     if seen.last() != @best.settings { before_closing = @best.prediction.flows }
   }
 }
@@ -358,16 +324,14 @@ fn Search.close_where_free(
     var valves = copy @valves
     for at in batch { valves[at].notch -= 1 }
     var trial = run_trial(edit @solver, system, speeds, valves, ask)
-    restored = aim.flows_after_closing(@solver.network, parts, batch, @best, trial)
+    restored = flows_after_closing(aim, @solver.network, parts, batch, @best, trial)
     if restored != trial.prediction.flows {
       @solver.set_flows(restored)
       trial.prediction = read_solution(@solver, system, trial.settings, ask)
     }
 
     flows = trial.prediction.flows
-    if aim.is_harmless(parts, @best.prediction.flows, flows)
-        and aim.is_harmless(parts, before_closing, flows)
-        and aim.allows(parts, trial.prediction.shortfalls) {
+    if aim.prefers(parts, :closing(before_closing), @best, trial) {
       (@best, @valves) = (trial, valves)
       closed.extend(batch)
       batches.push(batch.filter(at => @valves[at].notch > 0))
@@ -504,9 +468,7 @@ fn Search.try_in_batches(
     var valves = copy @valves
     for move in batch { valves[move.part].notch = move.notch }
     trial = run_trial(edit @solver, system, speeds, valves, ask)
-    saves_water = batch.all(move => move.notch < @valves[move.part].notch)
-    if aim.is_improved(system.parts, @best.prediction.flows, trial.prediction.flows, saves_water)
-        and aim.allows(system.parts, trial.prediction.shortfalls) {
+    if aim.prefers(system.parts, :estimated_moves, @best, trial) {
       (@best, @valves, has_moved) = (trial, valves, true)
       (done, batch_size) = (done + batch.size, 2 * batch.size)
     } else if batch.size > 1 {
@@ -547,9 +509,7 @@ fn Search.open_where_free(edit self, system: System, speeds: [F64?], aim: Aim, a
       var valves = copy @valves
       valves[at].notch += 1
       trial = run_trial(edit @solver, system, speeds, valves, ask)
-      is_better = aim.is_free_gain(system.parts, at, @best, trial)
-        or aim.distance(system.parts, @best) - aim.distance(system.parts, trial) > least_gain
-      if is_better and aim.allows(system.parts, trial.prediction.shortfalls) {
+      if aim.prefers(system.parts, :single_opening, @best, trial) {
         (@best, @valves, has_moved) = (trial, valves, true)
       }
     }
@@ -595,7 +555,7 @@ fn refine(
   edit valves: [Valve],
   edit best: Trial,
   ask: Curves,
-  has_closed: Bool,
+  rule: Rule,
 ) -> List<Size> fails Unsolved {
   proved require are_speeds(system.parts, speeds)
   claim if succeeds { Curve.answer never failed and predict_with never failed }
@@ -612,19 +572,14 @@ fn refine(
       if notch > start and aim.is_reached(system.parts, best) { continue }
       valves[at].notch = notch
       trial = run_trial(edit solver, system, speeds, valves, ask)
-      gain = aim.distance(system.parts, best) - aim.distance(system.parts, trial)
-      is_better = aim.is_reached(system.parts, trial)
-        or (gain > least_gain
-          and (not has_closed or aim.is_sure_gain(system.parts, at, best, trial)))
-        or (notch > start and aim.is_free_gain(system.parts, at, best, trial))
-      if is_better and aim.allows(system.parts, trial.prediction.shortfalls) {
+      if aim.prefers(system.parts, rule, best, trial) {
         best = trial
         unmoved = 0
         closable.clear()
         break
       }
 
-      if notch < start and aim.could_close(solver.network, system.parts, at, best, trial) {
+      if notch < start and could_close(aim, solver.network, system.parts, at, best, trial) {
         closable.push(at)
       }
 
@@ -657,7 +612,7 @@ fn run_trial(
   settings =
     List.filled_by(system.parts.size, at => valves[at].setting(system.parts[at], speeds[at]))
   prediction = predict_with(edit solver, system, settings, ask)
-  Trial { settings, prediction }
+  Trial { notches: valves.map(valve => valve.notch), settings, prediction }
 }
 
 fn Valve.setting(self, part: Part, speed: F64?) -> F64? {
@@ -693,57 +648,9 @@ fn open_worst(
   true
 }
 
-fn Aim.gaps(self, parts: [Part], trial: Trial) -> List<Gap> {
-  // This is asked several times for each trial, and a call with no reserve shouldn't pay for that.
-  if @reserve == 0.0 { return trial.prediction.shortfalls }
-  find_gaps(parts, trial.prediction.flows, @reserve)
-}
-
-fn Aim.is_on_target(self, parts: [Part], flows: [F64], room: Size) -> Bool {
-  parts[room].kind is :radiator(radiator) and flows[room].abs() >= radiator.target(@reserve)
-}
-
-fn Aim.is_reached(self, parts: [Part], trial: Trial) -> Bool { @gaps(parts, trial).is_empty() }
-
-// No more rooms are short than are allowed to be, and by no more in all, apart from rounding.
-fn Aim.allows(self, parts: [Part], shortfalls: [Shortfall]) -> Bool {
-  claim if result and @allowed is some(allowed) { is_no_worse(parts, shortfalls, allowed) }
-
-  allowed = @allowed else return true
-  shortfalls.size <= allowed.size
-    and sum_of_squares(parts, shortfalls) <= sum_of_squares(parts, allowed) + least_gain
-}
-
-fn Aim.is_fairer(self, parts: [Part], trial: Trial, other: Trial) -> Bool {
-  @distance(parts, trial) < @distance(parts, other) and @allows(parts, trial.prediction.shortfalls)
-}
-
-// The flows `after` are fairer than those `before`. Or else they're as fair, and either bring a
-// room up to its target or save water.
-fn Aim.is_improved(self, parts: [Part], before: [F64], after: [F64], saves_water: Bool) -> Bool {
-  (was, now) = (find_gaps(parts, before, @reserve), find_gaps(parts, after, @reserve))
-  gain = distance_from_targets(parts, was, @reserve) - distance_from_targets(parts, now, @reserve)
-  is_worthwhile = now.size < was.size or (saves_water and now.size == was.size)
-  gain > least_gain or (is_worthwhile and gain > -trace_of_loss)
-}
-
-// The room was below target and now has more water, and no other has less. That's worth having even
-// if the room was so nearly on target that the gain in fairness is lost in rounding.
-fn Aim.is_free_gain(self, parts: [Part], room: Size, before: Trial, after: Trial) -> Bool {
-  for at, part in parts {
-    need = part.need() else continue
-    gained = (after.prediction.flows[at].abs() - before.prediction.flows[at].abs()) / need
-    if not (gained > if at == room { some_water } else { -trace_of_water }) { return false }
-  }
-
-  // The traces mustn't add up to so much that closing the valve again would count as a gain.
-  @gaps(parts, before).any(below => below.part == room)
-    and @distance(parts, after) < @distance(parts, before) + least_gain / 2.0
-}
-
 // `after` has to differ from `before` only in that this room's valve is tighter.
-fn Aim.could_close(
-  self,
+fn could_close(
+  aim: Aim,
   network: Network,
   parts: [Part],
   room: Size,
@@ -751,52 +658,21 @@ fn Aim.could_close(
   after: Trial,
 ) -> Bool {
   had = before.prediction.flows
-  @is_on_target(parts, had, room)
-    and @is_on_target(parts, after.prediction.flows, room)
-    and @is_harmless(parts, had, @flows_after_closing(network, parts, [room], before, after))
+  aim.is_on_target(parts, had, room)
+    and aim.is_on_target(parts, after.prediction.flows, room)
+    and aim.is_harmless(parts, had, flows_after_closing(aim, network, parts, [room], before, after))
 }
 
 // Returns the flows `after` these valves were closed, without any harm that's only due to where a
 // flat loop's flow landed.
-fn Aim.flows_after_closing(
-  self,
+fn flows_after_closing(
+  aim: Aim,
   network: Network,
   parts: [Part],
   closed: [Size],
   before: Trial,
   after: Trial,
 ) -> List<F64> {
-  harmed = find_harmed(parts, @reserve, before.prediction.flows, after.prediction.flows)
+  harmed = find_harmed(parts, aim.reserve, before.prediction.flows, after.prediction.flows)
   restore_flat_flows(network, before.prediction, after.prediction, closed, harmed)
-}
-
-// Moving this valve is fairer even without the rooms whose pressure it leaves alone. Those can only
-// have gained by where a flat loop's flow landed.
-fn Aim.is_sure_gain(self, parts: [Part], valve: Size, before: Trial, after: Trial) -> Bool {
-  is_flat = find_flat(before.prediction, after.prediction, [valve])
-  (had, has) = (before.prediction.flows, after.prediction.flows)
-  flows = List.filled_by(parts.size, at => if is_flat[at] {
-    min(had[at].abs(), has[at].abs())
-  } else {
-    has[at]
-  })
-
-  @distance(parts, before)
-      - distance_from_targets(parts, find_gaps(parts, flows, @reserve), @reserve)
-    > least_gain
-}
-
-// No room is harmed, and the traces don't add up to so much that opening again would count as a
-// gain.
-fn Aim.is_harmless(self, parts: [Part], before: [F64], after: [F64]) -> Bool {
-  claim if result { harms_no_room(parts, @reserve, before, after) }
-
-  if not find_harmed(parts, @reserve, before, after).is_empty() { return false }
-  (was, now) = (find_gaps(parts, before, @reserve), find_gaps(parts, after, @reserve))
-  distance_from_targets(parts, now, @reserve)
-    < distance_from_targets(parts, was, @reserve) + least_gain / 2.0
-}
-
-fn Aim.distance(self, parts: [Part], trial: Trial) -> F64 {
-  distance_from_targets(parts, @gaps(parts, trial), @reserve)
 }

@@ -3,6 +3,7 @@ import ./houses {
   House, cross_connected_house, kinds_with_any_marks, small_house, tangle, terrace, unfairness,
   valve_marks,
 }
+import ./targets { Shortfall }
 
 // Moving single valves could hide a fault in the sweep or the estimates, which are all that a large
 // building gets.
