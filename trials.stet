@@ -20,6 +20,13 @@ pub spec fn is_sound(system: System, speeds: [F64?], trial: Trial) -> Bool {
     and has_true_power(system.parts, trial.prediction)
 }
 
+// Returns its notches, with one room's changed.
+pub fn Trial.notches_with(self, room: Size, notch: Size) -> List<Size> {
+  var notches = copy @notches
+  notches[room] = notch
+  notches
+}
+
 // Returns the rooms whose valves are set differently.
 pub fn Trial.moved_since(self, before: Trial) -> List<Size> {
   List<Size>.filled_by(@notches.size, at => at).filter(at => @notches[at] != before.notches[at])

@@ -7,16 +7,17 @@ import ./targets { Shortfall }
 
 // Moving single valves could hide a fault in the sweep or the estimates, which are all that a large
 // building gets.
-const with_and_without_moves: List<Size> = [max_refined_valves, 0]
+const as_if_large = Thresholds { max_unestimated: 0, max_tried_singly: 0 }
+const with_and_without_moves: List<Thresholds> = [Thresholds {}, as_if_large]
 
-fn House.chosen(self, max_refined: Size = max_refined_valves, reserve: F64 = 0.0) -> Trial {
+fn House.chosen(self, thresholds: Thresholds = Thresholds {}, reserve: F64 = 0.0) -> Trial {
   speeds = List<F64?>.filled(@system.parts.size, none)
   choose_settings(
     @system,
     speeds,
     reserve,
     (part, setting, flow) => @pressure(part, setting, flow),
-    max_refined,
+    thresholds,
   )
 }
 
@@ -113,7 +114,7 @@ test "if any settings suit every room in a two-pipe system, it finds the tightes
   var house = House { ..small_house(seed, false), valves: each(kinds_with_any_marks) }
   has_bypass = each(false, true)
   if has_bypass { house.pipe(2, -2, 0.5, 5_000.0) }
-  trials = with_and_without_moves.map(max_refined => house.chosen(max_refined))
+  trials = with_and_without_moves.map(thresholds => house.chosen(thresholds))
   for choice in house.every_choice() {
     if house.shares(house.flows_at(choice)).any(share => share < 1.0) { continue }
     for trial in trials {
@@ -124,21 +125,21 @@ test "if any settings suit every room in a two-pipe system, it finds the tightes
 }
 
 test "without single moves, estimates still give radiators in series their flow, and throttle them" {
-  trial = series_house().chosen(0)
+  trial = series_house().chosen(as_if_large)
   expect trial.prediction.shortfalls.is_empty() and trial.prediction.flows[1] < 100.0
 }
 
 test "without single moves, it's still never less fair than opening every valve" (seed: Int) {
   house = each(cross_connected_house(seed), tangle(seed))
-  expect unfairness(house.shares(house.chosen(0).prediction.flows))
+  expect unfairness(house.shares(house.chosen(as_if_large).prediction.flows))
     <= unfairness(house.shares(house.flows_at(house.wide_open()))) + 1e-4
 }
 
 // How far the chosen settings are from the best of all, in root-sum-square shortfall.
-fn House.unfairness_over_fairest(self, max_refined: Size = max_refined_valves) -> F64 {
+fn House.unfairness_over_fairest(self, thresholds: Thresholds = Thresholds {}) -> F64 {
   fairest = @every_choice().map(choice => unfairness(@shares(@flows_at(choice)))).min()
     else panic("there's always a choice")
-  unfairness(@shares(@chosen(max_refined).prediction.flows)).sqrt() - fairest.sqrt()
+  unfairness(@shares(@chosen(thresholds).prediction.flows)).sqrt() - fairest.sqrt()
 }
 
 test "in sixty small houses, it comes close to the fairest of all settings" {
@@ -210,18 +211,29 @@ test "closing valves puts no room below target, and leaves a search that reached
   var house = each(small_house(seed, true), cross_connected_house(seed), series_house())
   has_dead_end = each(false, true)
   if has_dead_end { house.radiator(1, 99, 50.0, 1.0) }
-  (max_refined, reserve) = (each(with_and_without_moves), each(0.0, 0.3))
+  (thresholds, reserve) = (each(with_and_without_moves), each(0.0, 0.3))
   speeds = List<F64?>.filled(house.system.parts.size, none)
-  searched = search_afresh(
+  var search = Search.new(
     house.system,
     speeds,
     reserve,
-    (part, setting, flow) => house.pressure(part, setting, flow),
-    max_refined,
+    (part, mark, flow) => house.pressure(part, mark, flow),
   )
-  before = house.shares(searched.unclosed.best.prediction.flows, reserve)
-  after = house.shares(searched.closed.best.prediction.flows, reserve)
-  if unfairness(before) == 0.0 { expect searched.closed.best == searched.unclosed.best }
+  closable = approach_targets(
+    edit search,
+    thresholds,
+    (part, mark, flow) => house.pressure(part, mark, flow),
+  )
+  unclosed = copy search.best
+  save_water(
+    edit search,
+    closable,
+    thresholds,
+    (part, mark, flow) => house.pressure(part, mark, flow),
+  )
+  before = house.shares(unclosed.prediction.flows, reserve)
+  after = house.shares(search.best.prediction.flows, reserve)
+  if unfairness(before) == 0.0 { expect search.best == unclosed }
 
   // Closing can make way for a move that shares the shortage more fairly.
   if unfairness(after) < unfairness(before) - 1e-7 { return }
@@ -246,7 +258,7 @@ test "if any settings reach every target in a two-pipe system, it finds the tigh
   if has_bypass { house.pipe(2, -2, 0.5, 5_000.0) }
   outcomes = house.every_choice().map(choice => (choice, house.shares(house.flows_at(choice))))
   for reserve in [0.05, 0.3, 1.0] {
-    trials = with_and_without_moves.map(max_refined => house.chosen(max_refined, reserve))
+    trials = with_and_without_moves.map(thresholds => house.chosen(thresholds, reserve))
     for (choice, shares) in outcomes {
       if shares.any(share => share < 1.0 + reserve) { continue }
       for trial in trials {
@@ -261,10 +273,10 @@ test "in any layout, a reserve gets the settings that raising the needs does, if
   seed: Int,
 ) {
   house = each(small_house(seed, true), cross_connected_house(seed), tangle(seed), series_house())
-  (max_refined, reserve) = (each(with_and_without_moves), each(0.1, 1.0))
-  by_hand = house.with_needs_raised(reserve).chosen(max_refined)
+  (thresholds, reserve) = (each(with_and_without_moves), each(0.1, 1.0))
+  by_hand = house.with_needs_raised(reserve).chosen(thresholds)
   if by_hand.prediction.shortfalls.is_empty() {
-    expect house.chosen(max_refined, reserve).settings == by_hand.settings
+    expect house.chosen(thresholds, reserve).settings == by_hand.settings
   }
 }
 
@@ -307,11 +319,11 @@ test "so does one that's a trace below its target, even if the next mark only br
 
 test "a room that nothing can help doesn't cost the others their reserve" {
   var house = terrace(6, 40_000.0)
-  max_refined = each(with_and_without_moves)
-  expected = house.chosen(max_refined, 0.2)
+  thresholds = each(with_and_without_moves)
+  expected = house.chosen(thresholds, 0.2)
   expect house.shares(expected.prediction.flows).all(share => share >= 1.2)
   house.radiator(7, 99, 80.0, 0.02)
-  expect house.chosen(max_refined, 0.2).settings == expected.settings + [none]
+  expect house.chosen(thresholds, 0.2).settings == expected.settings + [none]
 }
 
 test "if any settings suit every room in a two-pipe system, so do those for any reserve" (
@@ -327,10 +339,10 @@ test "in any layout, a reserve leaves the needs no worse met than none does, or 
   seed: Int,
 ) {
   house = each(small_house(seed, false), cross_connected_house(seed), tangle(seed))
-  max_refined = each(with_and_without_moves)
-  (plain, wide_open) = (house.chosen(max_refined).prediction, house.flows_at(house.wide_open()))
+  thresholds = each(with_and_without_moves)
+  (plain, wide_open) = (house.chosen(thresholds).prediction, house.flows_at(house.wide_open()))
   for reserve in [0.1, 1.0] {
-    prediction = house.chosen(max_refined, reserve).prediction
+    prediction = house.chosen(thresholds, reserve).prediction
     shortage = unfairness(house.shares(prediction.flows))
     expect prediction.shortfalls.size <= plain.shortfalls.size
     expect shortage <= unfairness(house.shares(plain.flows)) + 1e-6
@@ -339,14 +351,14 @@ test "in any layout, a reserve leaves the needs no worse met than none does, or 
 }
 
 test "where the needs have to come first, what's left still goes toward the targets" {
-  (house, max_refined) = (terrace(6, 20_000.0), each(with_and_without_moves))
+  (house, thresholds) = (terrace(6, 20_000.0), each(with_and_without_moves))
   raised = house.with_needs_raised(1.0)
-  expect house.shares(raised.chosen(max_refined).prediction.flows)[5] < 1.0
+  expect house.shares(raised.chosen(thresholds).prediction.flows)[5] < 1.0
 
-  trial = house.chosen(max_refined, 1.0)
+  trial = house.chosen(thresholds, 1.0)
   expect trial.prediction.shortfalls == []
   expect unfairness(raised.shares(trial.prediction.flows))
-    < unfairness(raised.shares(house.chosen(max_refined).prediction.flows)) - 0.1
+    < unfairness(raised.shares(house.chosen(thresholds).prediction.flows)) - 0.1
 }
 
 test "in a hundred small houses, it comes nearest to the targets of the settings that suit every room" {
