@@ -360,21 +360,6 @@ static double counted(void *context, int64_t part, radiators_F64OrNone setting, 
   return product_pressure(context, part, setting, flow);
 }
 
-// The number of questions stands in for the time, since it's the same on a slow machine.
-static void test_size(int floors, int rooms, double pump_pressure, bool is_reverse_return, bool is_enough) {
-  Building building = build(floors, rooms, pump_pressure, is_reverse_return);
-  clock_t start = clock();
-  question_count = 0;
-  radiators_Plan plan = checked_plan(&building, counted);
-  size_t short_count = plan.prediction.shortfalls.size;
-  printf("%d radiators, %zu short: %.3f s\n", floors * rooms, short_count, (double)(clock() - start) / CLOCKS_PER_SEC);
-  EXPECT((short_count == 0) == is_enough);
-  EXPECT(plan.limit.margin.is_some && (plan.limit.margin.value > 0) == is_enough);
-  EXPECT(question_count / (long)building.system.parts.size <= (is_enough ? 5000 : 50000));
-  radiators_drop_Plan(&plan);
-  demolish(&building);
-}
-
 // The tubes' formula divides by the flow, so the lookup starts at 1.
 static double at_whole_litres(void *context, int64_t part, radiators_F64OrNone setting, double flow) {
   return counted(context, part, setting, fmax(1, round(flow)));
@@ -386,15 +371,46 @@ static double with_sharp_limiters(void *context, int64_t part, radiators_F64OrNo
   return setting.is_some && flow > 20 * setting.value ? open + 1e6 : open;
 }
 
-static void test_size_with_jumps(const char *name, radiators_balance_pressure pressure, long most_questions) {
-  Building building = build(25, 40, 120000, false);
+typedef struct {
+  const char *name;
+  radiators_balance_pressure pressure;  // It has to count its questions.
+  int floors, rooms;
+  double pump_pressure;
+  enum { ON_TARGET, BELOW_TARGET, SHORT } worst_room;
+  long most_questions;  // For each part. They stand in for the time, since they're the same on a slow machine.
+  double reserve;
+} Size;
+
+static void test_size(Size size, bool is_reverse_return) {
+  Building building = build(size.floors, size.rooms, size.pump_pressure, is_reverse_return);
   clock_t start = clock();
   question_count = 0;
-  EXPECT(count_short(&building, pressure) == 0);
+  radiators_Plan plan = checked_plan_with_reserve(&building, size.reserve, size.pressure);
   long questions = question_count / (long)building.system.parts.size;
-  printf("1000 radiators %s, %ld questions a part: %.3f s\n", name, questions, (double)(clock() - start) / CLOCKS_PER_SEC);
-  EXPECT(questions <= most_questions);
+  size_t short_count = plan.prediction.shortfalls.size;
+  printf("%d radiators, %s, %zu short, %zu below target, %ld questions a part: %.3f s\n", size.floors * size.rooms,
+         size.name, short_count, plan.below_target.size, questions, (double)(clock() - start) / CLOCKS_PER_SEC);
+  EXPECT((plan.below_target.size == 0) == (size.worst_room == ON_TARGET));
+  EXPECT((short_count > 0) == (size.worst_room == SHORT));
+  EXPECT(plan.limit.margin.is_some && (plan.limit.margin.value > 0) == (short_count == 0));
+  EXPECT(questions <= size.most_questions);
+  radiators_drop_Plan(&plan);
   demolish(&building);
+}
+
+static void test_sizes(void) {
+  for (int is_reverse_return = 0; is_reverse_return <= 1; is_reverse_return++) {
+    test_size((Size){"strong pump", counted, 2, 8, 30000, ON_TARGET, 5000, 0}, is_reverse_return);
+    test_size((Size){"weak pump", counted, 2, 8, 3000, SHORT, 50000, 0}, is_reverse_return);
+    test_size((Size){"strong pump", counted, 3, 10, 30000, ON_TARGET, 5000, 0}, is_reverse_return);
+    test_size((Size){"weak pump", counted, 3, 10, 3000, SHORT, 50000, 0}, is_reverse_return);
+    test_size((Size){"strong pump", counted, 25, 40, 120000, ON_TARGET, 5000, 0}, is_reverse_return);
+    test_size((Size){"weak pump", counted, 25, 40, 8000, SHORT, 50000, 0}, is_reverse_return);
+  }
+  if (getenv("SLOW_TESTS")) test_size((Size){"whole litres", at_whole_litres, 25, 40, 120000, ON_TARGET, 100000, 0}, false);
+  test_size((Size){"sharp limiters", with_sharp_limiters, 25, 40, 120000, ON_TARGET, 5000, 0}, false);
+  test_size((Size){"reserve", counted, 25, 40, 120000, ON_TARGET, 10000, 0.1}, false);
+  test_size((Size){"reserve out of reach", counted, 25, 40, 92000, BELOW_TARGET, 100000, 1}, false);
 }
 
 static void test_the_sample_keeps_a_twentieth_in_reserve(void) {
@@ -415,19 +431,6 @@ static void test_the_sample_keeps_a_twentieth_in_reserve(void) {
   EXPECT(result.kind == radiators_PlanOrInvalidOrUnsolved_failed && question_count == 0);
   EXPECT(result.failed.kind == radiators_InvalidOrUnsolved_Invalid);
   expect_text(radiators_explain_invalid(&result.failed.Invalid), "the reserve has to be a number from 0 to 1");
-}
-
-// Whatever the pump, a reserve leaves no more rooms short than none does.
-static void test_size_with_reserve(double pump_pressure, double reserve, bool reaches_targets) {
-  Building building = build(25, 40, pump_pressure, false);
-  clock_t start = clock();
-  radiators_Plan plan = checked_plan_with_reserve(&building, reserve, product_pressure);
-  printf("1000 radiators, %zu short and %zu below target: %.3f s\n", plan.prediction.shortfalls.size,
-         plan.below_target.size, (double)(clock() - start) / CLOCKS_PER_SEC);
-  EXPECT((plan.below_target.size == 0) == reaches_targets);
-  EXPECT(plan.prediction.shortfalls.size <= count_short(&building, product_pressure));
-  radiators_drop_Plan(&plan);
-  demolish(&building);
 }
 
 // The pump's speed is its pressure at no flow, in kPa.
@@ -473,18 +476,7 @@ int main(void) {
   test_speeds_are_read_in_place_and_left_alone();
   test_threads_can_share_a_system();
   test_the_sample_keeps_a_twentieth_in_reserve();
-  for (int is_reverse_return = 0; is_reverse_return <= 1; is_reverse_return++) {
-    test_size(2, 8, 30000, is_reverse_return, true);
-    test_size(2, 8, 3000, is_reverse_return, false);
-    test_size(3, 10, 30000, is_reverse_return, true);
-    test_size(3, 10, 3000, is_reverse_return, false);
-    test_size(25, 40, 120000, is_reverse_return, true);
-    test_size(25, 40, 8000, is_reverse_return, false);
-  }
-  if (getenv("SLOW_TESTS")) test_size_with_jumps("at whole litres", at_whole_litres, 100000);
-  test_size_with_jumps("with sharp limiters", with_sharp_limiters, 5000);
-  test_size_with_reserve(120000, 0.1, true);
-  test_size_with_reserve(92000, 1, false);
+  test_sizes();
   test_the_most_choices(5, 10);
   test_rounded_product_data_is_solved();
   puts("passed");
