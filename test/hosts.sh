@@ -13,42 +13,45 @@ for entry in *; do
 done
 cd "$copy"
 
-c_block() { awk -v n="$1" '/^```$/ { on = 0 } on; /^```c$/ { on = ++seen == n }' README.md; }
-c_block 1 > example.c
-c_block 2 > speeds.c
-c_block 3 > reserve.c
-sed -n '/^```/,/^```$/d; s/^    //p' README.md > commands.sh
-
-# It has to be a release. A plain build checks less, and passing `stet prove` doesn't mean that a
-# release will pass.
-release=$(grep '^stet release ' commands.sh)
-sh -exc "$(sed "s/^stet release .*/& $*/" commands.sh)"
-
-# The last command runs the example, which has to print what its comment says, and nothing else.
-sh -ec "$(tail -n 1 commands.sh)" > out/example.txt 2>&1
-echo 'near: 3, far: 5' | diff - out/example.txt
-sed -n 's|.*printf(.*// ||p' example.c | diff - out/example.txt
-
-# It has to work again, over its own output.
-sh -ec "$release"
+# Prints one of README.md's fenced blocks, given its language and its number among those.
+block() {
+  awk -v fence="\`\`\`$1" -v n="$2" '/^```$/ { on = 0 } on; $0 == fence { on = ++seen == n }' README.md
+}
 
 compile() {
   cc -O2 -Wall -Wextra -Werror -iquote out "$1" out/radiators_rt.c out/libradiators.a \
     -pthread -lm -o "out/$(basename "$1" .c)"
 }
 
-# The example has to compile without warnings too.
-compile example.c
+# Takes an example's number, and the lines that it has to print and README.md has to show.
+check_example() {
+  number=$1
+  shift
+  block c "$number" > "example$number.c"
+  compile "example$number.c"
+  "out/example$number" > out/printed.txt 2>&1
+  printf '%s\n' "$@" | diff - out/printed.txt
+  block text "$number" | diff - out/printed.txt
+}
 
-compile speeds.c
-out/speeds > out/speeds.txt
-echo 'speed 2, 0.24 W' | diff - out/speeds.txt
-sed -n 's|.*printf(.*// ||p' speeds.c | diff - out/speeds.txt
+block c 1 > example.c
+block sh 1 > commands.sh
 
-compile reserve.c
-out/reserve > out/reserve.txt
-echo 'speed 3, 0 below target' | diff - out/reserve.txt
-sed -n 's|.*printf(.*// ||p' reserve.c | diff - out/reserve.txt
+# It has to be a release. A plain build checks less, and passing `stet prove` doesn't mean that a
+# release will pass.
+release=$(grep '^stet release ' commands.sh)
+sh -exc "$(sed "s/^stet release .*/& $*/" commands.sh)"
+
+# The last command runs the example, which has to print what README.md shows, and nothing else.
+sh -ec "$(tail -n 1 commands.sh)" > out/printed.txt 2>&1
+block text 1 | diff - out/printed.txt
+
+# It has to work again, over its own output.
+sh -ec "$release"
+
+check_example 1 'near: 3, far: 5'
+check_example 2 'reserve 0: speed 2, 0.24 W, 0 below target' \
+  'reserve 0.25: speed 3, 0.57 W, 0 below target'
 
 compile hosts/c/fitter.c
 out/fitter > out/sheet.txt
