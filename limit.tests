@@ -322,7 +322,7 @@ fn House.has_loop(self, route: [Size], flows: [F64], with_pump: Bool) -> Bool {
   }
 }
 
-// Each radiator's margin, by NOTES.md. The needed flows come from ordinary predictions, for a house
+// Each radiator's margin, by README.md. The needed flows come from ordinary predictions, for a house
 // whose radiators are swapped for pumps so steep that each all but fixes its flow.
 fn House.margins(self, plan: Plan) -> Map<Size, F64>? {
   flows = plan.prediction.flows
@@ -358,7 +358,7 @@ fn House.margins(self, plan: Plan) -> Map<Size, F64>? {
   Map.of_pairs(required.map((at, loss) => (at, left[at] - loss)))
 }
 
-// Checks a plan's limit against NOTES.md, with none of the code that finds it.
+// Checks a plan's limit against README.md, with none of the code that finds it.
 fn House.expect_hardest_is_named(self, plan: Plan) {
   var spares = Map<Size, F64>(), fractions = Map<Size, F64>()
   for at, part in @system.parts {

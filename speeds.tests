@@ -311,7 +311,7 @@ fn House.power_of(self, prediction: Prediction) -> F64 {
   power
 }
 
-// The plan that NOTES.md describes, found by fixing the pumps each way and comparing the sheets.
+// The plan that README.md describes, found by fixing the pumps each way and comparing the sheets.
 fn House.plan_by_hand(self) -> Plan {
   var plans = List<Plan>(), choices = List<Choice>()
   for (speeds, fixed) in @fixed_every_way() {
