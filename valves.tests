@@ -205,6 +205,21 @@ test "in any layout, closing a valve whose room is on target puts or leaves some
   house.expect_no_valve_could_close(house.plan_with_reserve(reserve), reserve, 1e-10)
 }
 
+// A search's best trials just before it closes valves, and after.
+fn around_closing(
+  system: System,
+  reserve: F64,
+  thresholds: Thresholds,
+  ask: Curves,
+) -> (Trial, Trial) {
+  speeds = List<F64?>.filled(system.parts.size, none)
+  var search = Search.new(system, speeds, reserve, ask)
+  closable = approach_targets(edit search, thresholds, ask)
+  unclosed = copy search.best
+  save_water(edit search, closable, thresholds, ask)
+  (unclosed, search.best)
+}
+
 test "closing valves puts no room below target, and leaves a search that reached them all alone" (
   seed: Int,
 ) {
@@ -212,28 +227,13 @@ test "closing valves puts no room below target, and leaves a search that reached
   has_dead_end = each(false, true)
   if has_dead_end { house.radiator(1, 99, 50.0, 1.0) }
   (thresholds, reserve) = (each(with_and_without_moves), each(0.0, 0.3))
-  speeds = List<F64?>.filled(house.system.parts.size, none)
-  var search = Search.new(
-    house.system,
-    speeds,
-    reserve,
-    (part, mark, flow) => house.pressure(part, mark, flow),
-  )
-  closable = approach_targets(
-    edit search,
-    thresholds,
-    (part, mark, flow) => house.pressure(part, mark, flow),
-  )
-  unclosed = copy search.best
-  save_water(
-    edit search,
-    closable,
-    thresholds,
-    (part, mark, flow) => house.pressure(part, mark, flow),
-  )
+  (unclosed, closed) = around_closing(house.system, reserve, thresholds, (part, setting, flow) => {
+    house.pressure(part, setting, flow)
+  })
+
   before = house.shares(unclosed.prediction.flows, reserve)
-  after = house.shares(search.best.prediction.flows, reserve)
-  if unfairness(before) == 0.0 { expect search.best == unclosed }
+  after = house.shares(closed.prediction.flows, reserve)
+  if unfairness(before) == 0.0 { expect closed == unclosed }
 
   // Closing can make way for a move that shares the shortage more fairly.
   if unfairness(after) < unfairness(before) - 1e-7 { return }
