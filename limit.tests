@@ -322,8 +322,8 @@ fn House.has_loop(self, route: [Size], flows: [F64], with_pump: Bool) -> Bool {
   }
 }
 
-// Each radiator's margin, by README.md. The needed flows come from ordinary predictions, for a house
-// whose radiators are swapped for pumps so steep that each all but fixes its flow.
+// Each radiator's margin, by README.md. The needed flows come from ordinary predictions, for a
+// house whose radiators are swapped for pumps so steep that each all but fixes its flow.
 fn House.margins(self, plan: Plan) -> Map<Size, F64>? {
   flows = plan.prediction.flows
   var forced = copy self, required = Map<Size, F64>()

@@ -42,6 +42,11 @@ pub fn Search.new(system: System, speeds: [F64?], reserve: F64, ask: Curves) -> 
     fails Unsolved {
   from system, speeds
   proved require are_speeds(system.parts, speeds)
+  claim if succeeds {
+    identical(result.system, system) and identical(result.speeds, speeds)
+  }
+
+  claim if succeeds { identical(result.aim, Aim { reserve }) }
   claim if succeeds { is_on_curves(result, ask) }
   claim if succeeds { has_met_no_failure() }
 
@@ -61,11 +66,20 @@ pub fn Search.change_aim(edit self, take aim: Aim) {
     is_no_worse(@system.parts, @best.prediction.shortfalls, allowed)
   }
 
+  claim identical(@aim, aim)
+
   @aim = aim
 }
 
 // Finds what these notches would do. It doesn't change the best trial.
 pub fn Search.run_trial(edit self, take notches: List<Size>, ask: Curves) -> Trial fails Unsolved {
+  claim if succeeds { is_sound(@system, @speeds, result) }
+  claim if succeeds {
+    follows_curves(@system, result.settings, result.prediction, ask)
+  }
+
+  claim if succeeds { has_met_no_failure() }
+
   solve_trial(edit @solver, @system, @speeds, @rankings, notches, ask)
 }
 

@@ -87,6 +87,10 @@ pub fn choose_settings(
 
 // Takes a search through every stage, starting from its best trial so far.
 fn run(edit search: Search, thresholds: Thresholds, ask: Curves) fails Unsolved {
+  claim if succeeds and old search.aim.allowed is some(allowed) {
+    is_no_worse(search.system.parts, search.best.prediction.shortfalls, allowed)
+  }
+
   claim if succeeds and is_on_curves(old search, ask) { is_on_curves(search, ask) }
   claim if succeeds { has_met_no_failure() }
 
